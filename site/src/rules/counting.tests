@@ -1,0 +1,48 @@
+import ./fixtures { total, walk }
+import ./record { Span, Steps }
+
+expect counted_steps([]) == 0
+
+test "a shared half hour counts once, at the higher reading" {
+  records = [walk(:watch, 480, 540, 6000), walk(:phone, 510, 570, 6600)]
+  expect claimed_steps(records) == 12_600
+  expect counted_steps(records) == 3000 + 6600
+  expect device_steps(records, preference: :watch) == 6000 + 3300
+}
+
+test "walks that only touch share no minute" {
+  expect counted_steps([walk(:watch, 0, 60, 6001), walk(:phone, 60, 1440, 77)]) == 6078
+}
+
+test "a device's total for the day is never added to another device's steps" {
+  expect counted_steps([total(:phone, 9000), walk(:watch, 480, 540, 6000)]) == 9000
+  expect counted_steps([total(:phone, 5000), walk(:watch, 480, 540, 6000)]) == 6000
+  expect counted_steps([total(:phone, 9000), total(:watch, 9100)]) == 9100
+}
+
+test "typed steps are added in full, however high" {
+  expect counted_steps([total(:hand, 600_000), walk(:watch, 480, 540, 6000)]) == 606_000
+  expect counted_steps([walk(:hand, 480, 540, 5000), walk(:watch, 480, 540, 6000)]) == 11_000
+}
+
+test "slow records don't interleave their steps to earn twice" {
+  expect counted_steps([walk(:watch, 0, 600, 100), walk(:phone, 0, 600, 101)]) == 101
+}
+
+test "two devices on one walk earn the higher count" (span: Span, a: Steps, b: Steps) {
+  records = [walk(:watch, span.from, span.to, a), walk(:phone, span.from, span.to, b)]
+  expect counted_steps(records) == max(a, b)
+}
+
+test "syncing again, in any order, earns nothing more" (records: List<Record>) {
+  expect device_steps(records + records.reversed()) == device_steps(records)
+}
+
+test "walks that don't overlap keep every step" (counts: List<Steps>) {
+  var records = List<Record>()
+  for hour in 0..min(24, counts.size) {
+    records.push(walk(:phone, hour * 60, hour * 60 + 60, counts[hour]))
+  }
+
+  expect counted_steps(records) == claimed_steps(records)
+}

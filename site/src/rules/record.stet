@@ -1,0 +1,70 @@
+// A record is one thing that a phone, a watch or a person reported.
+import json { Json }
+import time { Date }
+
+pub const minutes_a_day = 1440
+
+// The limit is far beyond any real day, so that a typing slip gets in and can be explained.
+pub type Steps = Int where 0 <= it <= 9_999_999, "Enter a count from 0 to 9,999,999."
+pub type Minute = Int where 0 <= it <= minutes_a_day
+
+pub table Source | label: Str {
+  watch          | "Watch"
+  phone          | "Phone"
+  hand           | "By hand"
+}
+
+pub Source is Json
+
+// The minutes from `from` up to, but not including, `to`.
+pub data Span { from: Minute, to: Minute } where from < to
+pub Span is Json
+
+pub fn Span.minutes(self) -> Int { @to - @from }
+
+// A record with no span is a total for its day.
+pub data Record {
+  walker: Text,
+  date: Date,
+  source: Source,
+  steps: Steps,
+  span: Span? = none,
+  note: Text = "",
+}
+
+pub Record is Json
+
+pub fn Record.is_typed(self) -> Bool { @source == :hand }
+
+pub fn Record.covers(self, minute: Int) -> Bool {
+  @span is some(span) and span.from <= minute < span.to
+}
+
+// A record's steps are taken to fall evenly over its minutes.
+pub fn Record.steps_in(self, minute: Int) -> Int {
+  claim result >= 0
+  claim if not @covers(minute) { result == 0 }
+
+  @steps_before(minute + 1) - @steps_before(minute)
+}
+
+fn Record.steps_before(self, minute: Int) -> Int {
+  span = @span else return 0
+  if minute <= span.from { return 0 }
+  if minute >= span.to { return @steps }
+  @steps * (minute - span.from) / span.minutes()
+}
+
+// Cutting a record into minutes neither loses a step nor makes one up.
+pub proof fn minutes_add_up(record: Record) {
+  require record.span is not none
+  claim range_list(0, minutes_a_day).sum(minute => record.steps_in(minute)) == record.steps
+
+  minutes_add_up_to(record, minutes_a_day)
+}
+
+proof fn minutes_add_up_to(record: Record, end: Minute) {
+  claim range_list(0, end).sum(minute => record.steps_in(minute)) == record.steps_before(end)
+
+  if end > 0 { minutes_add_up_to(record, end - 1) }
+}
