@@ -1,0 +1,69 @@
+// A challenge is everything that the page saves. Scores and cases are worked out from it.
+import json { Json }
+import time { Date }
+import ./record { Record }
+
+pub const max_days = 92
+pub const max_spread_days = 7
+
+pub type SpreadDays = Int where 2 <= it <= max_spread_days
+
+// A count for a whole day. The limit only keeps a team's total from overflowing.
+pub type DayCount = Int where 0 <= it <= 1_000_000_000_000
+
+// A spread covers its own day and the ones just before it.
+pub type Repair = recount(steps: DayCount) | spread(days: SpreadDays)
+pub Repair is Json
+
+// `agreed` is a count that the organizer entered after asking the walker.
+pub type Ruling = accepted | asked | repaired(Repair) | agreed(steps: DayCount)
+pub Ruling is Json
+
+// `evidence` is the day's records as the organizer saw them.
+pub data Verdict { walker: Text, date: Date, evidence: List<Record>, ruling: Ruling }
+pub Verdict is Json
+
+pub fn Verdict.is_about(self, walker: Str, date: Date) -> Bool {
+  @walker == walker and @date == date
+}
+
+pub data Period { first: Date, last: Date }
+  where 0 <= last.day_number() - first.day_number() < max_days
+
+pub Period is Json
+
+pub fn Period.between(first: Date, last: Date) -> Period? {
+  if not (0 <= last.day_number() - first.day_number() < max_days) { return none }
+  Period { first, last }
+}
+
+pub fn Period.has(self, date: Date) -> Bool { @first <= date and date <= @last }
+
+pub fn Period.dates(self) -> List<Date> { @first.through(@last) }
+
+pub data Challenge {
+  name: Text,
+  period: Period,
+  team_of: Map<Text, Text> = Map(),
+  records: List<Record> = [],
+  verdicts: List<Verdict> = [],
+  is_sample: Bool = false,
+}
+
+pub Challenge is Json
+
+// A verdict replaces any earlier one on its day. It never touches a record, so it can always be
+// taken back.
+pub fn Challenge.decide(edit self, verdict: Verdict) {
+  claim identical(self, Challenge { ..old self, verdicts: @verdicts })
+
+  @reopen(verdict.walker, verdict.date)
+  @verdicts.push(verdict)
+}
+
+pub fn Challenge.reopen(edit self, walker: Str, date: Date) {
+  claim identical(self, Challenge { ..old self, verdicts: @verdicts })
+  claim @verdicts == (old @verdicts).filter(verdict => not verdict.is_about(walker, date))
+
+  @verdicts.retain(verdict => not verdict.is_about(walker, date))
+}

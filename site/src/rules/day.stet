@@ -1,0 +1,76 @@
+// One day of one walker, with the organizer's ruling on it.
+import time { Date }
+import ./challenge { Ruling, Verdict }
+import ./counting
+import ./record { Record }
+
+pub type Day {
+  pub readonly date: Date,
+  pub readonly records: List<Record>,
+  pub readonly counted: Size,
+  // How many days in a row, just before this one, have no records.
+  pub readonly silent_before: Size,
+  pub readonly ruling: Ruling?,
+  // There was a verdict, but the records have changed since.
+  pub readonly has_lapsed: Bool,
+}
+
+pub fn Day.new(
+  date: Date,
+  take records: List<Record>,
+  silent_before: Size,
+  verdict: Verdict?,
+) -> Day {
+  claim result.date == date and result.records == records and result.silent_before == silent_before
+  claim result.counted == counting.counted_steps(records)
+  claim result.ruling is none
+    or (verdict is some(given) and result.ruling == given.ruling and given.evidence == records)
+  claim result.spread_days() <= silent_before + 1
+
+  ruling = if verdict is some(given) and still_fits(given, records, silent_before) {
+    some(given.ruling)
+  } else {
+    none
+  }
+
+  has_lapsed = verdict is not none and ruling is none
+  Day { date, counted: counting.counted_steps(records), records, silent_before, ruling, has_lapsed }
+}
+
+// A verdict is about what the organizer saw. A spread also lapses if one of its silent days gets
+// records of its own, since that day would otherwise be paid for twice.
+fn still_fits(verdict: Verdict, records: [Record], silent_before: Size) -> Bool {
+  if verdict.ruling is :repaired(:spread(days)) and days > silent_before + 1 { return false }
+  verdict.evidence == records
+}
+
+pub fn Day.is_silent(self) -> Bool { @records.is_empty() }
+
+pub fn Day.is_settled(self) -> Bool { @ruling is not none and @ruling != some(:asked) }
+
+// Only a typed entry can have been too low. A day of device records can't be ruled above its
+// once-a-minute count, which would bring the doubled minutes back.
+pub fn Day.ceiling(self) -> Size? {
+  if @records.any(record => record.is_typed()) { none } else { @counted }
+}
+
+// The steps that this day's records would earn under a ruling, on whichever days they land.
+pub fn Day.credit_if(self, ruling: Ruling?) -> Size {
+  claim if not is_recount(ruling) { result == @counted }
+  claim if every record in @records { record.source != :hand } { result <= @counted }
+
+  match ruling {
+    some(:repaired(:recount(steps))) | some(:agreed(steps)) => min(steps, @ceiling() else steps)
+    some(:repaired(:spread(_))) | some(:accepted) | some(:asked) | none => @counted
+  }
+}
+
+pub spec fn is_recount(ruling: Ruling?) -> Bool {
+  ruling is some(:repaired(:recount(_))) | some(:agreed(_))
+}
+
+pub fn Day.credit(self) -> Size { @credit_if(@ruling) }
+
+pub fn Day.spread_days(self) -> Int {
+  if @ruling is some(:repaired(:spread(days))) { days } else { 1 }
+}

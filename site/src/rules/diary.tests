@@ -1,0 +1,49 @@
+import ./fixtures { march, on_day, rule, total, walk, week }
+
+fn scores(challenge: Challenge) -> List<Int> { diary_of(challenge, "Ana", "Red").scores }
+
+test "sixty thousand steps stand until a verdict recounts them" {
+  var challenge = week([total(:hand, 60_000)])
+  expect scores(challenge) == [60_000, 0, 0, 0, 0, 0, 0]
+  rule(edit challenge, "Ana", 1, :asked)
+  expect scores(challenge)[0] == 60_000
+  rule(edit challenge, "Ana", 1, :repaired(:recount(6000)))
+  expect scores(challenge)[0] == 6000
+  challenge.reopen("Ana", march(1))
+  expect scores(challenge)[0] == 60_000
+}
+
+test "a spread keeps its odd steps" {
+  var challenge = week([total(:phone, 500), on_day(4, total(:phone, 30_002))])
+  rule(edit challenge, "Ana", 4, :repaired(:spread(3)))
+  expect scores(challenge) == [500, 10_000, 10_001, 10_001, 0, 0, 0]
+}
+
+test "a spread lapses when one of its silent days gets a record" {
+  var challenge = week([on_day(4, total(:phone, 30_000))])
+  rule(edit challenge, "Ana", 4, :repaired(:spread(3)))
+  challenge.records.push(on_day(2, total(:watch, 9000)))
+  expect scores(challenge) == [0, 9000, 0, 30_000, 0, 0, 0]
+  expect diary_of(challenge, "Ana", "Red").days[3].has_lapsed
+}
+
+test "a spread can't push steps out of the challenge" {
+  var challenge = week([on_day(2, total(:phone, 30_000))])
+  rule(edit challenge, "Ana", 2, :repaired(:spread(3)))
+  expect scores(challenge) == [0, 30_000, 0, 0, 0, 0, 0]
+}
+
+test "a recount doesn't swallow steps that arrive after it" {
+  var challenge = week([total(:hand, 60_000)])
+  rule(edit challenge, "Ana", 1, :repaired(:recount(6000)))
+  challenge.records.push(walk(:watch, 0, 10, 900))
+  expect scores(challenge)[0] == 60_900
+}
+
+test "no verdict brings doubled minutes back" {
+  var challenge = week([walk(:watch, 0, 60, 6000), walk(:phone, 0, 60, 5900)])
+  rule(edit challenge, "Ana", 1, :accepted)
+  expect scores(challenge)[0] == 6000
+  rule(edit challenge, "Ana", 1, :agreed(11_900))
+  expect scores(challenge)[0] == 6000
+}
