@@ -1,0 +1,157 @@
+// Looks for the innocent explanation of an odd day. A finding is only a suggestion: nothing here
+// changes a score.
+import ./challenge { Repair, SpreadDays, max_spread_days }
+import ./counting
+import ./day { Day }
+import ./record { Record, minutes_a_day }
+import ./slips { Slip }
+
+// It stands in for a walker's usual day until they have enough days of their own.
+pub const typical_steps = 8000
+const days_for_a_habit = 3
+
+// In steps a minute. A fast runner manages about 200.
+pub const max_human_pace = 250
+
+// Devices often overlap by a minute or two. That's counted once without troubling the organizer.
+const overlap_worth_showing = 500
+
+pub type Explanation =
+  | late_upload(days: SpreadDays)
+  | typing_slip(Slip)
+  | entered_twice(steps: Int)
+  | copied_from_device(steps: Int)
+  | overlap(doubled: Int)
+  | impossible_pace(pace: Int)
+  | long_walk(minutes: Int)
+  | unexplained
+
+pub data Finding { explanation: Explanation, repair: Repair? }
+
+// The median, which a few wild days can't drag upward.
+pub fn usual_steps(days: [Day]) -> Int? {
+  counts = days.map(day => Int(day.counted)).filter(steps => steps > 0).sorted()
+  if counts.size < days_for_a_habit { return none }
+  counts[(counts.size - 1) / 2]
+}
+
+// Returns the first explanation that fits, or none for an ordinary day.
+pub fn examine(day: Day, usual: Int) -> Finding? {
+  if entered_twice(day) is some(finding) { return finding }
+  if late_upload(day, usual) is some(finding) { return finding }
+  if typing_slip(day, usual) is some(finding) { return finding }
+  if copied_from_device(day) is some(finding) { return finding }
+  if impossible_pace(day) is some(finding) { return finding }
+
+  // An overlap doesn't explain a day that's still high once each minute counts once.
+  if high_count(day, usual) is some(finding) { return finding }
+  overlap(day)
+}
+
+fn is_high(steps: Int, usual: Int) -> Bool {
+  steps >= 35_000 or (steps >= 20_000 and steps * 2 >= usual * 5)
+}
+
+pub fn pace(record: Record) -> Int? { record.steps / (try record.span).minutes() }
+
+pub fn is_too_fast(record: Record) -> Bool {
+  pace(record) is some(steps) and steps > max_human_pace
+}
+
+fn recounted(explanation: Explanation, steps: Int) -> Finding {
+  Finding { explanation, repair: :recount(steps) }
+}
+
+fn entered_twice(day: Day) -> Finding? {
+  typed = day.records.filter(record => record.is_typed())
+  var repeated = 0
+  for at, entry in typed {
+    if typed[..at].any(other => other.steps == entry.steps and other.span == entry.span) {
+      repeated += entry.steps
+    }
+  }
+
+  if repeated == 0 { return none }
+  recounted(:entered_twice(repeated), day.counted - repeated)
+}
+
+// Silence, and then one lump that's about the size of the missing days.
+fn late_upload(day: Day, usual: Int) -> Finding? {
+  days = try SpreadDays.of(min(day.silent_before + 1, max_spread_days))
+  has_lump = day.records.any(record => is_lump(record) and record.steps * 2 > day.counted)
+  is_several_days = day.counted * 10 >= usual * 17
+  if not has_lump or not is_several_days or day.counted / days > usual * 2 { return none }
+  Finding { explanation: :late_upload(days), repair: :spread(days) }
+}
+
+fn is_lump(record: Record) -> Bool { record.span is none or is_too_fast(record) }
+
+fn typing_slip(day: Day, usual: Int) -> Finding? {
+  typed = try day.records.filter(record => record.is_typed()).map(record => record.steps).max()
+
+  // A small entry that has times, or sits beside other records, is just a short walk.
+  is_whole_day = day.records.size == 1 and day.records[0].span is none
+  slip = if is_high(typed, usual) {
+    try slips.too_long(typed, usual)
+  } else if is_whole_day {
+    try slips.too_short(typed, usual)
+  } else {
+    return none
+  }
+
+  recounted(:typing_slip(slip), day.counted - slip.typed + slip.meant)
+}
+
+// The repair drops whichever copy is smaller, so that the walker keeps the better figure.
+fn copied_from_device(day: Day) -> Finding? {
+  for entry in day.records {
+    if not entry.is_typed() { continue }
+    measured = measured_during(entry, day.records)
+    smaller = min(measured, entry.steps)
+    if smaller > 0 and smaller * 4 >= max(measured, entry.steps) * 3 {
+      return recounted(:copied_from_device(smaller), day.counted - smaller)
+    }
+  }
+
+  none
+}
+
+fn measured_during(entry: Record, records: [Record]) -> Int {
+  span = entry.span else return counting.device_steps(records)
+  counting.readings(records, :higher)[span.from..span.to].sum(reading => reading.steps)
+}
+
+fn impossible_pace(day: Day) -> Finding? {
+  fastest = try day.records.filter(is_too_fast).filter_map(pace).max()
+  possible = day.records.filter(record => not is_too_fast(record))
+  recounted(:impossible_pace(fastest), min(day.counted, counting.counted_steps(possible)))
+}
+
+fn high_count(day: Day, usual: Int) -> Finding? {
+  if not is_high(day.counted, usual) { return none }
+  is_measured = counting.timed_steps(day.records, :higher) * 10 >= day.counted * 9
+  explanation: Explanation = if is_measured {
+    :long_walk(minutes_walked(day))
+  } else {
+    :unexplained
+  }
+
+  // Someone who claims a huge count every day has no usual day to fall back on.
+  recounted(explanation, if is_high(usual, usual) { typical_steps } else { usual })
+}
+
+fn minutes_walked(day: Day) -> Int {
+  counting.readings(day.records, :higher).count(reading => reading.source is not none)
+}
+
+fn overlap(day: Day) -> Finding? {
+  doubled = counting.claimed_steps(day.records) - day.counted
+  if doubled < overlap_worth_showing { return none }
+  by_watch =
+    counting.device_steps(day.records, preference: :watch) + counting.typed_steps(day.records)
+  if by_watch >= day.counted {
+    return Finding { explanation: :overlap(doubled), repair: none }
+  }
+
+  recounted(:overlap(doubled), by_watch)
+}

@@ -1,0 +1,83 @@
+import ./fixtures { march, total, walk }
+
+fn found(records: [Record], silent_before: Size = 0, usual: Int = 8000) -> Finding? {
+  examine(Day(march(7), records, silent_before, none), usual)
+}
+
+test "ordinary days raise no doubt" {
+  expect found([]) is none
+  expect found([total(:hand, 19_999)]) is none
+  expect found([total(:phone, 9000)], silent_before: 2) is none
+  expect found([total(:phone, 7000), total(:hand, 800)]) is none
+  expect found([walk(:hand, 600, 610, 800)]) is none
+  expect found([walk(:watch, 0, 60, 6000), walk(:phone, 58, 90, 3000)]) is none
+}
+
+test "a lump after silence is a late upload" {
+  spread = Finding { explanation: :late_upload(3), repair: :spread(3) }
+  expect found([total(:phone, 25_001)], silent_before: 2) == spread
+  expect found([walk(:phone, 480, 483, 25_001)], silent_before: 2) == spread
+  expect found([total(:phone, 60_001)], silent_before: 30)?.explanation == :late_upload(7)
+}
+
+test "silence doesn't excuse any lump, or turn a measured walk into one" {
+  expect found([total(:phone, 90_001)], silent_before: 1) == recounted(:unexplained, 8000)
+  expect found([walk(:watch, 480, 720, 25_000)], silent_before: 2)
+    == recounted(:long_walk(240), 8000)
+}
+
+test "a slip's repair changes only the typed entry" {
+  slip = Slip { kind: :extra_zero, typed: 60_000, meant: 6000 }
+  expect found([total(:hand, 60_000), total(:phone, 700)]) == recounted(:typing_slip(slip), 6700)
+}
+
+test "a slip can be in the walker's favor to repair" {
+  expect found([total(:hand, 812)])?.repair == some(:recount(8120))
+}
+
+test "a form sent three times counts once" {
+  entry = total(:hand, 7000)
+  expect found([entry, entry, entry]) == recounted(:entered_twice(14_000), 7000)
+}
+
+test "a typed copy of a device's count keeps the better figure" {
+  expect found([total(:hand, 9000), total(:watch, 8800)])
+    == recounted(:copied_from_device(8800), 9000)
+  expect found([walk(:hand, 0, 30, 2900), walk(:watch, 0, 90, 9000)])
+    == recounted(:copied_from_device(2900), 9000)
+}
+
+test "an impossible burst can be left out" {
+  expect found([walk(:watch, 0, 60, 6000), walk(:phone, 100, 110, 4000)])
+    == recounted(:impossible_pace(400), 6000)
+}
+
+test "an overlap offers the watch's count, if that differs" {
+  expect found([walk(:watch, 0, 60, 6000), walk(:phone, 0, 60, 6600)])
+    == recounted(:overlap(6000), 6000)
+  expect found([walk(:watch, 0, 60, 6600), walk(:phone, 0, 60, 6000)])
+    == Finding { explanation: :overlap(6000), repair: none }
+}
+
+test "an overlap doesn't hide a huge total" {
+  expect found([total(:phone, 61_234), total(:watch, 5000)])?.explanation == :unexplained
+}
+
+test "a huge count is shown even if it's claimed every day" {
+  expect found([total(:phone, 60_000)], usual: 60_000) == recounted(:unexplained, 8000)
+}
+
+test "the usual day is a median that leaves silent days out" {
+  days = [0, 0, 0, 5000, 90_000, 7000].map(steps => Day(march(1), [total(:hand, steps)], 0, none))
+  expect usual_steps(days) == 7000
+  expect usual_steps(days[..5]) is none
+}
+
+test "a suggested repair does just what it says" (records: List<Record>, silent: u8, usual: u16) {
+  day = Day(march(7), records, silent, none)
+  match examine(day, usual)?.repair {
+    some(:recount(steps)) => expect day.credit_if(:repaired(:recount(steps))) == steps
+    some(:spread(days)) => expect days <= Int(silent) + 1
+    none => {}
+  }
+}
