@@ -1,0 +1,130 @@
+// Who is winning, who still could, and which open cases have a say in it.
+
+// `changes` has what each of the team's open cases would add or take away if it were repaired.
+pub data Team { key name: Text, walkers: Int, steps: Int, changes: List<Int> = [] }
+  where walkers >= 1
+
+pub fn Team.fewest_steps(self) -> Int { @steps + @changes.sum(change => min(change, 0)) }
+
+pub fn Team.most_steps(self) -> Int { @steps + @changes.sum(change => max(change, 0)) }
+
+// Teams are ranked by steps per walker, so that a small team has a chance. They're compared in
+// millionths, so that a lead of one step isn't rounded away.
+pub fn Team.standing(self, steps: Int) -> Int { (steps * 1_000_000).floor_div(@walkers) }
+
+// Steps per walker as they're shown, to the nearest step.
+pub fn Team.average(self, steps: Int) -> Int { (steps * 2 + @walkers) / (@walkers * 2) }
+
+// Whether a team comes first, alone or in a tie, if the teams end with these totals.
+fn wins(teams: [Team], totals: [Int], at: Size) -> Bool {
+  require totals.size == teams.size and at < teams.size
+  claim result == every other in 0..teams.size {
+    teams[other].standing(totals[other]) <= teams[at].standing(totals[at])
+  }
+
+  for other, team in teams {
+    if team.standing(totals[other]) > teams[at].standing(totals[at]) { return false }
+  }
+
+  true
+}
+
+fn winners(teams: [Team], totals: [Int]) -> List<Text> {
+  var names = List<Text>()
+  for at, team in teams {
+    if wins(teams, totals, at) { names.push(team.name) }
+  }
+
+  names
+}
+
+pub fn leaders(teams: [Team]) -> List<Text> { winners(teams, teams.map(team => team.steps)) }
+
+pub fn leaders_after(teams: [Team], at: Size, change: Int) -> List<Text> {
+  var totals = teams.map(team => team.steps)
+  totals[at] += change
+  winners(teams, totals)
+}
+
+pub type Chance = sure | open | out
+
+pub fn chance(teams: [Team], at: Size) -> Chance {
+  require at < teams.size
+  claim (result == :out) == any other in teams { always_beats(other, teams[at]) }
+  claim if result != :out {
+    (result == :sure)
+      == every other in 0..teams.size { other == at or always_beats(teams[at], teams[other]) }
+  }
+
+  if teams.any(other => always_beats(other, teams[at])) { return :out }
+  for other, team in teams {
+    if other != at and not always_beats(teams[at], team) { return :open }
+  }
+
+  :sure
+}
+
+fn always_beats(team: Team, other: Team) -> Bool {
+  team.standing(team.fewest_steps()) > other.standing(other.most_steps())
+}
+
+// A case is `decisive` if its repair alone changes who leads, and `shared` if it moves the score of
+// a team whose chance is open. They're in the order of the queue.
+pub type Stakes = decisive | shared | harmless
+
+pub fn stakes(teams: [Team], at: Size, change: Int) -> Stakes {
+  require at < teams.size
+
+  if change == 0 or chance(teams, at) != :open { return :harmless }
+  if leaders_after(teams, at, change) != leaders(teams) { :decisive } else { :shared }
+}
+
+spec fn is_possible(team: Team, total: Int) -> Bool {
+  team.fewest_steps() <= total <= team.most_steps()
+}
+
+// However the other cases go, the verdict on a harmless one makes no team win or lose.
+pub proof fn harmless_cases_decide_nothing(
+  teams: [Team],
+  at: Size,
+  change: Int,
+  accepted: [Int],
+  repaired: [Int],
+) {
+  require at < teams.size and accepted.size == teams.size and repaired.size == teams.size
+  require every i in 0..teams.size {
+    is_possible(teams[i], accepted[i])
+      and is_possible(teams[i], repaired[i])
+      and repaired[i] == accepted[i] + (if i == at { change } else { 0 })
+  }
+
+  require stakes(teams, at, change) == :harmless
+  claim every i in 0..teams.size { wins(teams, accepted, i) == wins(teams, repaired, i) }
+
+  prove every i in 0..teams.size {
+    stands_in_range(teams[i], accepted[i]) and stands_in_range(teams[i], repaired[i])
+  } by {
+    more_steps_stand_higher(teams[i], accepted[i])
+    more_steps_stand_higher(teams[i], repaired[i])
+  }
+}
+
+spec fn stands_in_range(team: Team, total: Int) -> Bool {
+  team.standing(team.fewest_steps()) <= team.standing(total) <= team.standing(team.most_steps())
+}
+
+proof fn more_steps_stand_higher(team: Team, total: Int) {
+  require is_possible(team, total)
+  claim stands_in_range(team, total)
+}
+
+// Whichever repairs are taken, a team ends within its range.
+pub proof fn ranges_cover_every_outcome(changes: [Int], taken: [Int]) {
+  require taken.size == changes.size
+  require every i in 0..changes.size { taken[i] == 0 or taken[i] == changes[i] }
+  claim changes.sum(change => min(change, 0))
+    <= taken.sum()
+    <= changes.sum(change => max(change, 0))
+
+  if changes.size > 0 { ranges_cover_every_outcome(changes[1..], taken[1..]) }
+}

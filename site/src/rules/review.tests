@@ -1,0 +1,64 @@
+import ./fixtures { march, rule, total, week }
+import ./record { Record, Steps }
+
+// Each walker is a team of one, who typed a single day.
+fn typed_by(entries: [(Str, Steps)]) -> Challenge {
+  var challenge = Challenge { ..week([]), team_of: Map() }
+  for entry in entries {
+    (walker, steps) = entry
+    challenge.team_of[walker] = "Team {walker}"
+    challenge.records.push(Record { ..total(:hand, steps), walker })
+  }
+
+  challenge
+}
+
+fn queued(challenge: Challenge) -> List<Text> {
+  review_of(challenge).queue.map(case => "{case.id.walker} {case.stakes.name} {case.change()}")
+}
+
+test "the queue is put in order again after each verdict" {
+  var challenge = typed_by([("Cy", 812), ("Bo", 50_000), ("Ana", 60_000), ("Di", 15_000)])
+  expect queued(challenge) == ["Ana decisive -54000", "Bo shared -45000", "Cy harmless 7308"]
+  rule(edit challenge, "Ana", 1, :repaired(:recount(6000)))
+  expect queued(challenge) == ["Bo decisive -45000", "Cy harmless 7308"]
+  rule(edit challenge, "Ana", 1, :accepted)
+  expect queued(challenge) == ["Bo harmless -45000", "Cy harmless 7308"]
+  rule(edit challenge, "Bo", 1, :asked)
+  expect queued(challenge) == ["Cy harmless 7308", "Bo harmless -45000"]
+}
+
+test "an ordinary day can be looked at, and joins the queue if its walker is asked" {
+  var challenge = typed_by([("Ana", 9000)])
+  expect review_of(challenge).case(DayKey { walker: "Ana", date: march(1) })?.day.counted == 9000
+  expect queued(challenge).is_empty()
+  rule(edit challenge, "Ana", 1, :asked)
+  expect queued(challenge) == ["Ana harmless 0"]
+}
+
+// The bits of `repairs` say which of the cases are repaired. The rest are accepted.
+fn winners_after(take challenge: Challenge, queue: [Case], repairs: Int) -> List<Text> {
+  for at, case in queue {
+    if (repairs >> at) & 1 == 1 and case.repair() is some(repair) {
+      challenge.decide(case.verdict(:repaired(repair)))
+    }
+  }
+
+  race.leaders(review_of(challenge).teams).sorted()
+}
+
+test "the stakes agree with trying every set of verdicts" (picks: [u8; 4]) {
+  counts: [Steps; 8] = [700, 812, 6000, 7000, 15_000, 41_234, 50_000, 60_000]
+  names: [Str; 4] = ["Ana", "Bo", "Cy", "Di"]
+  var challenge = typed_by(List.filled_by(4, at => (names[at], counts[picks[at] % 8])))
+  challenge.period.last = march(1)
+  challenge.team_of["Bo"] = "Team Ana"
+  queue = review_of(challenge).queue
+  outcomes = List.filled_by(1 << queue.size, repairs => winners_after(challenge, queue, repairs))
+  for at, case in queue {
+    expect (case.stakes == :decisive) == (outcomes[0] != outcomes[1 << at])
+    for repairs, winners in outcomes {
+      if case.stakes == :harmless { expect winners == outcomes[repairs ^ (1 << at)] }
+    }
+  }
+}
