@@ -68,3 +68,6 @@ proof fn minutes_add_up_to(record: Record, end: Minute) {
 
   if end > 0 { minutes_add_up_to(record, end - 1) }
 }
+
+// As in 08:05. The end of the day is 24:00.
+pub fn clock_text(minute: Int) -> Text { "{(minute / 60).zero_pad(2)}:{(minute % 60).zero_pad(2)}" }

@@ -1,0 +1,173 @@
+// Reads records from a spreadsheet's rows. A row that can't be read is reported, and never guessed
+// at.
+import csv
+import time { Date }
+import unicode
+import ./record { Record, Source, Span, Steps, minutes_a_day }
+
+// One row as it was written, in a file or in the form.
+pub data Row {
+  walker: Text = "",
+  team: Text = "",
+  date: Text = "",
+  source: Text = "",
+  start: Text = "",
+  end: Text = "",
+  steps: Text = "",
+  note: Text = "",
+}
+
+// `team` is blank if the row didn't name one.
+pub data Entry { record: Record, team: Text }
+pub data Unreadable { reason: Text }
+pub data Sheet { entries: List<Entry> = [], problems: List<Text> = [] }
+
+const required_columns: List<Text> = ["walker", "date", "source", "steps"]
+
+// Past this, an end before its start is likelier to be two swapped times than a night's walking.
+const longest_night_walk = 6 * 60
+
+pub fn read_sheet(text: Str) -> Sheet {
+  var sheet = Sheet {}
+  if text.is_blank() { return sheet }
+  read_rows(text, edit sheet) catch e {
+    return Sheet { problems: ["Line {e.line}: {e.kind.message()}."] }
+  }
+
+  sheet
+}
+
+fn read_rows(text: Str, edit sheet: Sheet) {
+  separator = csv.guess_separator(text)
+  repaired = csv.repair(text, separator)
+  var reader = csv.reader(repaired, separator)
+  if not reader.next() { return }
+  columns = reader.row.map(heading => column_name(heading))
+  if required_columns.first_where(name => not columns.has(name)) is some(missing) {
+    sheet.problems.push("The first line has to name the columns, and “{missing}” is missing.")
+    return
+  }
+
+  while reader.next() {
+    if reader.row.all(cell => cell.is_blank()) { continue }
+    entries = read_row(row_from(columns, reader.row)) catch e {
+      sheet.problems.push("Line {reader.line}: {e.reason}")
+      continue
+    }
+
+    sheet.entries.append(entries)
+  }
+}
+
+fn column_name(heading: Str) -> Text {
+  name = heading.trim().lower_ascii()
+  match name {
+    "name" | "person" => "walker"
+    "device" => "source"
+    "from" | "start time" => "start"
+    "to" | "end time" => "end"
+    "notes" | "comment" => "note"
+    else => name
+  }
+}
+
+fn row_from(columns: [Text], cells: [Text]) -> Row {
+  if cells.size != columns.size {
+    fail Unreadable {
+      reason: "It has {cells.size} cells for {columns.size} columns. Check its commas.",
+    }
+  }
+
+  Row {
+    walker: cell(columns, cells, "walker"),
+    team: cell(columns, cells, "team"),
+    date: cell(columns, cells, "date"),
+    source: cell(columns, cells, "source"),
+    start: cell(columns, cells, "start"),
+    end: cell(columns, cells, "end"),
+    steps: cell(columns, cells, "steps"),
+    note: cell(columns, cells, "note"),
+  }
+}
+
+fn cell(columns: [Text], cells: [Text], name: Str) -> Text {
+  at = columns.find_where(column => column == name) else return ""
+  csv.unescape_formula(cells[at])
+}
+
+// A row that runs past midnight gives an entry for each day.
+pub fn read_row(row: Row) -> List<Entry> {
+  walker = unicode.trim(row.walker)
+  if walker.is_empty() { fail Unreadable { reason: "The walker's name is missing." } }
+  date = Date.parse(row.date.trim()) else fail is_not(row.date, "a date such as 2026-03-09")
+  source = source_named(row.source.trim().lower_ascii())
+    else fail is_not(row.source, "watch, phone or hand")
+  steps = read_steps(row.steps) else fail is_not(row.steps, "a count from 0 to 9,999,999")
+  record = Record { walker, date, source, steps, note: unicode.trim(row.note) }
+  with_times(record, row.start.trim(), row.end.trim())
+    .map(part => Entry { record: part, team: unicode.trim(row.team) })
+}
+
+fn is_not(text: Str, expected: Str) -> Unreadable {
+  Unreadable { reason: "“{text.trim().first_bytes(40)}” isn't {expected}." }
+}
+
+fn source_named(word: Str) -> Source? {
+  match word {
+    "watch" | "apple watch" | "fitbit" | "garmin" | "tracker" => :watch
+    "phone" | "iphone" | "android" => :phone
+    "hand" | "by hand" | "manual" | "typed" => :hand
+    else => none
+  }
+}
+
+// Commas may only separate thousands, so that 8,5 isn't taken for 85.
+pub fn read_steps(text: Str) -> Steps? {
+  count = try text.trim().replace(",", "").parse_digits(10)
+  if text.has(',') and count.with_commas() != text.trim() { return none }
+  Steps.of(count)
+}
+
+fn with_times(record: Record, start: Str, end: Str) -> List<Record> {
+  if start.is_empty() and end.is_empty() { return [record] }
+  if start.is_empty() or end.is_empty() {
+    fail Unreadable { reason: "Give both a start and an end, or neither." }
+  }
+
+  from = read_time(start) else fail is_not(start, "a time such as 17:30")
+  to = read_time(end) else fail is_not(end, "a time such as 17:30")
+  if from == minutes_a_day { fail is_not(start, "a time that a walk can start") }
+
+  // A record that starts and ends in the same minute gets that minute.
+  if from <= to {
+    return [Record { ..record, span: Span { from, to: max(to, from + 1) } }]
+  }
+
+  cut_at_midnight(record, from, to)
+}
+
+fn cut_at_midnight(record: Record, from: Int, to: Int) -> List<Record> {
+  evening = Span { from, to: minutes_a_day }
+  if to == 0 { return [Record { ..record, span: evening }] }
+  minutes = evening.minutes() + to
+  if minutes > longest_night_walk { fail Unreadable { reason: "It ends before it starts." } }
+  next_day = record.date.plus_days(1) else fail Unreadable { reason: "It runs off the calendar." }
+  steps = record.steps * evening.minutes() / minutes
+  [
+    Record { ..record, steps, span: evening },
+    Record { ..record, date: next_day, steps: record.steps - steps, span: Span { from: 0, to } },
+  ]
+}
+
+// Reads 7:05 or 07:05:30 as minutes since midnight. Seconds are dropped.
+fn read_time(text: Str) -> Int? {
+  var parts = List<Int>()
+  for part in text.split(':') {
+    if part.size > 2 { return none }
+    parts.push(try part.parse_digits(10))
+  }
+
+  if parts.size is not 2..=3 or parts[1..].any(part => part > 59) { return none }
+  minute = parts[0] * 60 + parts[1]
+  if minute > minutes_a_day { none } else { minute }
+}

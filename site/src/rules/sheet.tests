@@ -1,0 +1,70 @@
+import ./fixtures { on_day, total, walk }
+
+fn rows(lines: Str) -> Sheet {
+  read_sheet("walker,team,date,source,start,end,steps\n{lines}")
+}
+
+fn records(sheet: Sheet) -> List<Record> { sheet.entries.map(entry => entry.record) }
+
+test "phone, watch and typed rows are read" {
+  sheet = rows(
+    "Ana,Red,2026-03-01,Fitbit,8:00,09:00:30,6000\n Ana ,,2026-03-01,manual,,,\"8,450\"\n,,,,,,\n"
+  )
+  expect records(sheet) == [walk(:watch, 480, 540, 6000), total(:hand, 8450)]
+  expect sheet.entries.map(entry => entry.team) == ["Red", ""]
+  expect sheet.problems.is_empty()
+}
+
+test "cells pasted from a spreadsheet are read, in any order" {
+  expect records(read_sheet("Steps\tName\tDevice\tDate\r\n8,450\tAna\tphone\t2026-03-01"))
+    == [total(:phone, 8450)]
+}
+
+test "a walk past midnight is cut in two, and keeps its total" {
+  expect records(rows("Ana,Red,2026-03-01,phone,23:40,00:10,3001"))
+    == [walk(:phone, 1420, 1440, 2000), on_day(2, walk(:phone, 0, 10, 1001))]
+  expect records(rows("Ana,Red,2026-03-01,phone,23:40,00:00,9")) == [walk(:phone, 1420, 1440, 9)]
+  expect records(rows("Ana,Red,2026-03-01,phone,23:59,23:59,9")) == [walk(:phone, 1439, 1440, 9)]
+}
+
+test "each bad row is named, and the good ones are kept" {
+  sheet = rows("""
+    ,Red,2026-03-01,phone,,,1
+    Ana,Red,03/01/2026,phone,,,1
+    Ana,Red,2026-03-01,dog,,,1
+    Ana,Red,2026-03-01,phone,,,-5
+    Ana,Red,2026-03-01,phone,,,8,450
+    Ana,Red,2026-03-01,phone,09:00,,1
+    Ana,Red,2026-03-01,phone,09:00,08:00,1
+    Ana,Red,2026-03-01,phone,09:60,10:00,1
+    Ana,Red,2026-03-01,phone,,,7
+    """)
+  expect records(sheet) == [total(:phone, 7)]
+  expect sheet.problems == [
+    "Line 2: The walker's name is missing.",
+    "Line 3: “03/01/2026” isn't a date such as 2026-03-09.",
+    "Line 4: “dog” isn't watch, phone or hand.",
+    "Line 5: “-5” isn't a count from 0 to 9,999,999.",
+    "Line 6: It has 8 cells for 7 columns. Check its commas.",
+    "Line 7: Give both a start and an end, or neither.",
+    "Line 8: It ends before it starts.",
+    "Line 9: “09:60” isn't a time such as 17:30.",
+  ]
+}
+
+expect read_sheet("walker,date,steps").problems
+  == ["The first line has to name the columns, and “source” is missing."]
+
+expect read_steps("8,5") is none and read_steps("8.450") is none and read_steps("") is none
+
+test "no text makes the reader panic" (text: Text) {
+  _ = read_sheet(text)
+  _ = rows(text)
+}
+
+test "any times that are read keep the row's total" (times: [u8; 4], steps: Steps) {
+  start = "{times[0] % 25}:{times[1] % 60}"
+  end = "{times[2] % 25}:{times[3] % 60}"
+  sheet = rows("Ana,Red,2026-03-01,phone,{start},{end},{steps}")
+  expect sheet.problems.size == 1 or records(sheet).sum(record => Int(record.steps)) == steps
+}
