@@ -1,0 +1,97 @@
+// Adds records to a challenge, and takes them out.
+import time { Date }
+import unicode
+import ./challenge { Challenge, Period }
+import ./record { Record }
+import ./sheet { Entry }
+
+const no_team = "No team"
+
+// What a merge did, to show before it's confirmed.
+pub data Report { added: Int = 0, already_there: Int = 0, outside: Int = 0, moves: List<Text> = [] }
+
+// Records that the challenge already has are skipped, so a growing export can be added every week.
+// A row that the file itself repeats is kept, and left for the organizer to rule on.
+pub fn merge(edit challenge: Challenge, entries: [Entry]) -> Report {
+  if challenge.records.is_empty() and busiest_period(entries) is some(period) {
+    if not (challenge.period.has(period.first) and challenge.period.has(period.last)) {
+      challenge.period = period
+    }
+  }
+
+  teams_before = copy challenge.team_of
+  var report = Report {}, unmatched = tally(challenge.records)
+  for entry in entries {
+    record = enroll(edit challenge.team_of, entry)
+    edit copies = unmatched.get_or_insert(without_note(record), 0)
+    if copies > 0 {
+      copies -= 1
+      report.already_there += 1
+      continue
+    }
+
+    report.added += 1
+    if not challenge.period.has(record.date) { report.outside += 1 }
+    challenge.records.push(record)
+  }
+
+  Report { ..report, moves: moves(teams_before, challenge.team_of) }
+}
+
+fn without_note(record: Record) -> Record { Record { ..record, note: "" } }
+
+fn tally(records: [Record]) -> Map<Record, Int> {
+  var copies = Map<Record, Int>()
+  for record in records { copies.get_or_insert(without_note(record), 0) += 1 }
+  copies
+}
+
+// Puts the walker on the entry's team, and returns the record under the name that they already
+// have.
+fn enroll(edit team_of: Map<Text, Text>, entry: Entry) -> Record {
+  if team_of.get(entry.record.walker) == entry.team { return entry.record }
+  walker = known_spelling(team_of.keys(), entry.record.walker)
+  team = if entry.team.is_empty() { team_of.get(walker) else no_team } else { entry.team }
+  team_of[walker] = known_spelling(team_of.values(), team)
+  Record { ..entry.record, walker }
+}
+
+fn known_spelling(known: [Text], name: Str) -> Text {
+  if known.any(other => other == name) { return name }
+  wanted = unicode.name_key(name)
+  known.first_where(other => unicode.name_key(other) == wanted) else name
+}
+
+fn moves(before: Map<Text, Text>, after: Map<Text, Text>) -> List<Text> {
+  var sentences = List<Text>()
+  for walker, team in before {
+    if after.get(walker) is some(joined) and joined != team {
+      sentences.push("{walker} moves from {team} to {joined}.")
+    }
+  }
+
+  sentences
+}
+
+// The dates that take in the most entries, so that one mistyped year doesn't set the calendar.
+fn busiest_period(entries: [Entry]) -> Period? {
+  dates = entries.map(entry => entry.record.date).sorted()
+  var best: Period? = none, most = 0, from = 0
+  for to, last in dates {
+    while Period.between(dates[from], last) is none { from += 1 }
+    if to - from + 1 > most {
+      (best, most) = (Period.between(dates[from], last), to - from + 1)
+    }
+  }
+
+  best
+}
+
+// A walker leaves with their last record, so that a misspelled name doesn't dilute a team.
+pub fn remove(edit challenge: Challenge, record: Record) {
+  at = challenge.records.find(record) else return
+  _ = challenge.records.remove(at)
+  if challenge.records.any(other => other.walker == record.walker) { return }
+  challenge.team_of.retain((walker, _) => walker != record.walker)
+  challenge.verdicts.retain(verdict => verdict.walker != record.walker)
+}

@@ -1,0 +1,49 @@
+import ./fixtures { march, on_day, total, week }
+
+fn entry(walker: Str, team: Str, record: Record) -> Entry {
+  Entry { record: Record { ..record, walker }, team }
+}
+
+test "adding the same entries again adds nothing" (entries: List<Entry>) {
+  var challenge = week([])
+  expect merge(edit challenge, entries).added == entries.size
+  once = copy challenge
+  expect merge(edit challenge, entries).already_there == entries.size
+  expect challenge.records == once.records
+}
+
+test "a row that the file repeats is kept" {
+  var challenge = week([total(:hand, 7000)])
+  repeated = entry("Ana", "Red", total(:hand, 7000))
+  expect merge(edit challenge, [repeated, repeated]) == Report { added: 1, already_there: 1 }
+}
+
+test "names match whatever their case, and a move is reported" {
+  var challenge = week([total(:hand, 7000)])
+  report = merge(edit challenge, [
+    entry("Bo", "RED", total(:hand, 1)),
+    entry("ANA", "Blue", total(:hand, 2)),
+    entry("bo", "", total(:hand, 3)),
+    entry("Cy", "", on_day(8, total(:hand, 4))),
+  ])
+
+  expect report == Report { added: 4, outside: 1, moves: ["Ana moves from Red to Blue."] }
+  expect challenge.team_of.map((walker, team) => "{walker} {team}")
+    == ["Ana Blue", "Bo Red", "Cy No team"]
+}
+
+test "an empty challenge takes its dates from its first records, but not from a stray" {
+  var challenge = week([])
+  stray = Record { ..total(:hand, 1), date: Date { year: 2006, month: 3, day: 10 } }
+  records = [on_day(20, total(:hand, 1)), stray, on_day(9, total(:hand, 1))]
+  expect merge(edit challenge, records.map(record => entry("Ana", "", record))).outside == 1
+  expect challenge.period == Period { first: march(9), last: march(20) }
+}
+
+test "a walker leaves with their last record" {
+  var challenge = week([total(:hand, 1), total(:hand, 1)])
+  remove(edit challenge, total(:hand, 1))
+  expect challenge.records.size == 1 and challenge.team_of.has("Ana")
+  remove(edit challenge, total(:hand, 1))
+  expect challenge.team_of.size == 0
+}
