@@ -1,0 +1,17 @@
+import test_tabs { css }
+import ../office { open_office }
+
+test "the race shows each team's steps per walker, its range and its chance" with test_tabs {
+  tab = open_office()
+  expect tab.texts(css("h1")) == ["Red lead, for now"]
+  expect tab.is_visible("4 days are in doubt, and 2 teams could still win on your verdicts.")
+  expect tab.texts(css(".teams .team")) == ["Red", "Blue", "Green"]
+  expect tab.texts(css(".average")) == ["57,001", "32,600", "15,500"]
+  expect tab.texts(css(".chance")) == ["Could win", "Could win", "Out of reach"]
+  expect tab.attribute(css("li:first-child .track"), "aria-label") == "From 30,001 to 57,001"
+  expect tab.attribute(css("li:last-child .track"), "aria-label") == "From 15,500 to 21,800"
+
+  // The axis runs from 13,839 to 58,662.
+  expect tab.attribute(css("li:first-child .band"), "style") == "left: 36.06%; width: 60.24%;"
+  expect tab.attribute(css("li:last-child .dot"), "style") == "left: 3.71%;"
+}

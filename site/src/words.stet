@@ -1,0 +1,32 @@
+// Small pieces of wording that several screens share.
+import locale
+import time { Date }
+import ./rules/challenge { Period }
+
+pub fn short_date(date: Date) -> Text {
+  "{locale.date(date, :short_weekday)}, {locale.date(date, :month_and_day)}"
+}
+
+pub fn weekday(date: Date) -> Text { locale.date(date, :weekday) }
+
+pub fn period(dates: Period) -> Text { "{locale.date(dates.first)} to {locale.date(dates.last)}" }
+
+pub fn signed(change: Int) -> Text {
+  if change < 0 { "−{change.abs().with_commas()}" } else { "+{change.with_commas()}" }
+}
+
+pub fn duration(minutes: Int) -> Text {
+  if minutes < 60 { "{minutes} min" } else { "{minutes / 60} h {minutes % 60} min" }
+}
+
+pub fn list(names: [Text]) -> Text {
+  if names.size < 2 { return names.join("") }
+  "{names[..names.size - 1].join(", ")} and {names[names.size - 1]}"
+}
+
+pub fn lead(leaders: [Text]) -> Text {
+  if leaders.size == 1 { "{leaders[0]} lead" } else { "{list(leaders)} are tied" }
+}
+
+expect list(["Red", "Blue", "Green"]) == "Red, Blue and Green"
+expect lead(["Red", "Blue"]) == "Red and Blue are tied"
