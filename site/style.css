@@ -23,6 +23,20 @@ body { background: var(--paper) }
 .masthead .title { display: flex; align-items: center; gap: 0.5rem; font: 700 1.3rem var(--font-heading) }
 .masthead .title svg { color: var(--primary-text) }
 
+.sheet {
+  display: grid;
+  grid-template-columns: minmax(0, 1fr);
+  gap: 1rem;
+  padding: 1.25rem 1.5rem;
+  border: 1px solid var(--rule);
+  border-radius: 1rem;
+  background: var(--sheet);
+}
+
+.sheet h2 { font-size: 1.7rem; line-height: 1.2 }
+.caption { color: var(--muted-foreground); font: 600 0.7rem/1.6 var(--font-sans); letter-spacing: 0.06em; text-transform: uppercase }
+
 @media (max-width: 60rem) {
   .page { padding-inline: 0.75rem }
+  .sheet { padding: 1rem }
 }

@@ -1,5 +1,6 @@
 import icons { Icon }
 import widgets/tooltips
+import ./views/queue { QueueScreen }
 import ./views/race_board { RaceBoard }
 
 view Page() {
@@ -9,6 +10,7 @@ view Page() {
     </header>
     <main class="screen">
       <RaceBoard/>
+      <QueueScreen/>
     </main>
     <tooltips.Tooltips/>
   </div>

@@ -3,7 +3,7 @@
 // Red has 78,000 (Ana) and 36,001 (Bo), or 57,001 each. Blue is Cy alone, with 32,600. Green is Di,
 // with 15,500.
 import json
-import test_tabs { BrowserTab, open_blank_tab }
+import test_tabs { BrowserTab, css, open_blank_tab }
 import ./rules/challenge { Challenge, Period }
 import ./rules/fixtures { march }
 import ./rules/merging
@@ -36,3 +36,5 @@ pub fn open_office(more_rows: Str = "") -> BrowserTab {
   tab.visit("/")
   tab
 }
+
+pub fn open_case(tab: BrowserTab, title: Str) { tab.click(css(".ticket strong", text: title)) }

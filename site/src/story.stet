@@ -1,0 +1,88 @@
+// Puts a case into words. They describe the records, and never the walker's honesty.
+import ./rules/counting
+import ./rules/findings { Explanation }
+import ./rules/review { Case }
+import ./rules/slips { Slip }
+import ./words
+
+pub type Advice = accept | repair | ask
+
+pub fn advice(case: Case) -> Advice? {
+  match try case.finding?.explanation {
+    :overlap(_) | :long_walk(_) => :accept
+    :typing_slip(slip) if slip.kind == :missing_digit => :ask
+    :late_upload(_) | :typing_slip(_) | :entered_twice(_) | :copied_from_device(_) => :repair
+    :impossible_pace(_) | :unexplained => :ask
+  }
+}
+
+pub fn title(case: Case) -> Text {
+  finding = case.finding else return plain_title(case)
+  match finding.explanation {
+    :late_upload(3) if case.id.date.weekday() == 1 => "A weekend uploaded at once"
+    :late_upload(days) => "{days} days uploaded at once"
+    :typing_slip(slip) => match slip.kind {
+      :extra_zero => "One zero too many"
+      :doubled_digit => "A key pressed twice"
+      :missing_digit => "A digit went missing"
+    }
+    :entered_twice(_) => "The same entry sent twice"
+    :copied_from_device(_) => "Typed in, but already counted"
+    :overlap(_) if case.day.records.any(counting.is_device_total) => "One day on two devices"
+    :overlap(_) => "One walk recorded twice"
+    :impossible_pace(_) => "Faster than feet can go"
+    :long_walk(_) => "A very long walk"
+    :unexplained => "A big day with little detail"
+  }
+}
+
+fn plain_title(case: Case) -> Text {
+  if case.day.is_silent() { return "No records" }
+  if case.day.has_lapsed { "Changed since your verdict" } else { "An ordinary day" }
+}
+
+pub fn explanation(case: Case) -> Text {
+  if case.finding is some(finding) { return explain(finding.explanation, case) }
+  if case.day.is_silent() {
+    "Nothing was sent in for this day."
+  } else {
+    "Nothing about this day looks odd."
+  }
+}
+
+fn explain(likely: Explanation, case: Case) -> Text {
+  counted = case.day.counted.with_commas()
+  match likely {
+    :late_upload(days) => "Nothing arrived for {case.day.silent_before.with_noun("day", "days")}, "
+      + "and then {counted} steps did. Over {days} days that's about "
+      + "{(case.day.counted / days).with_commas()} a day, {beside_usual(case)}."
+    :typing_slip(slip) => "{explain_slip(slip)}, {beside_usual(case)}."
+    :entered_twice(steps) => "The very same count was typed in more than once, as happens when a "
+      + "form seems not to have gone through. That adds {steps.with_commas()} steps."
+    :copied_from_device(steps) => "A typed entry closely matches what a device measured over the "
+      + "same time. If it's the same walking, {steps.with_commas()} steps are in here twice."
+    :overlap(doubled) => "Device records cover the same minutes. Each minute already counts once, "
+      + "at the higher reading, which leaves out {doubled.with_commas()} doubled steps."
+    :impossible_pace(pace) => "One record runs at {pace.with_commas()} steps a minute, where a "
+      + "fast runner manages about 200. A bumpy ride can do that, and so can a wrong end time."
+    :long_walk(minutes) => "{counted} is a lot, {beside_usual(case)}. But a device measured "
+      + "{words.duration(minutes)} of walking at a human pace, so it looks real."
+    :unexplained => "{counted} is a lot, {beside_usual(case)}. The records show neither a mistake "
+      + "nor when all of it was walked, so only the walker can say."
+  }
+}
+
+fn explain_slip(slip: Slip) -> Text {
+  mend = match slip.kind {
+    :extra_zero => "With one zero fewer it's"
+    :doubled_digit => "Without the repeated digit it's"
+    :missing_digit => "With one more digit it's about"
+  }
+
+  "{slip.typed.with_commas()} was typed by hand. {mend} {slip.meant.with_commas()}"
+}
+
+fn beside_usual(case: Case) -> Text {
+  usual = case.usual else return "next to a typical walker's {findings.typical_steps.with_commas()}"
+  "next to their usual {usual.with_commas()}"
+}

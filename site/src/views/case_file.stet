@@ -1,0 +1,32 @@
+// One day in full: what was sent in, what probably happened, and what can be done about it.
+import avatar
+import ../rules/counting
+import ../rules/review { Case }
+import ../story
+import ../words
+
+pub view CaseFile(case: Case) {
+  <article class="sheet" id="case" tabindex="-1">
+    <header>
+      <avatar.Avatar name={case.id.walker}/>
+      <div class="who">
+        <strong>{case.id.walker}</strong>
+        <small>"{case.team} · {words.short_date(case.id.date)}"</small>
+      </div>
+    </header>
+    <div class="account">
+      <div>
+        if case.finding is not none { <p class="caption">"Likely explanation"</p> }
+        <h2>{story.title(case)}</h2>
+        <p class="explanation">{story.explanation(case)}</p>
+      </div>
+      <dl class="figures">
+        <div>
+          <dt class="caption">"Sent in"</dt>
+          <dd>{counting.claimed_steps(case.day.records).with_commas()}</dd>
+        </div>
+        <div><dt class="caption">"Counts now"</dt><dd>{case.day.credit().with_commas()}</dd></div>
+      </dl>
+    </div>
+  </article>
+}

@@ -1,0 +1,62 @@
+// The list of cases, beside the one that's open.
+import icons { Icon }
+import ../desk
+import ../rules/race { Stakes }
+import ../rules/review { Case }
+import ../story
+import ../words
+import ./case_file { CaseFile }
+
+pub table stakes_label(stakes: Stakes) -> Str {
+  :decisive => "Could change the winner"
+  :shared   => "May matter with other cases"
+  :harmless => "Won't change the winner"
+}
+
+pub view QueueScreen() {
+  <div class="desk">
+    <nav class="queue" aria-label="Cases">
+      for stakes in Stakes.all {
+        cases = desk.current.queue.filter(case => case.stakes == stakes)
+        <Group class="stakes-{stakes.name}" label={stakes_label(stakes)} cases={cases}/>
+      }
+      <Group class="settled" label="Settled" cases={desk.current.settled}/>
+    </nav>
+    if desk.shown_case is some(case) {
+      <CaseFile key={case.id} case={case}/>
+    } else {
+      <div class="sheet all-clear">
+        <Icon name={icons.party_popper}/>
+        <h2>"The queue is clear"</h2>
+        <p>"No day is waiting for a verdict, so the standings are ready to share."</p>
+      </div>
+    }
+  </div>
+}
+
+view Group(label: Str, cases: [Case], ...section) {
+  if cases.is_empty() { return }
+  <section ...>
+    <h2>{label} <span>{cases.size}</span></h2>
+    for case in cases { <Ticket case={case}/> }
+  </section>
+}
+
+view Ticket(case: Case) {
+  <button
+    class="plain ticket"
+    aria-current={desk.shown_case?.id == case.id}
+    on.click={desk.show(case.id)}
+  >
+    <strong>{story.title(case)}</strong>
+    <span class="change">{change_text(case)}</span>
+    <small>"{case.id.walker} · {words.short_date(case.id.date)}"</small>
+    if case.day.ruling is some(:asked) { <span class="badge">"Asked"</span> }
+  </button>
+}
+
+// What the verdict did to the team's steps, or else what the repair would do.
+fn change_text(case: Case) -> Text {
+  change = if case.day.is_settled() { case.day.credit() - case.day.counted } else { case.change() }
+  if change == 0 { "±0" } else { words.signed(change) }
+}

@@ -1,0 +1,30 @@
+import test_tabs { css }
+import ../office { open_case, open_office }
+
+with test_tabs
+
+test "the case that could change the winner is first, and is open" {
+  tab = open_office()
+  expect tab.texts(css(".stakes-decisive small")) == ["Ana · Wed, Mar 4"]
+  expect tab.texts(css(".stakes-harmless small")) == ["Di · Tue, Mar 3", "Bo · Thu, Mar 5"]
+  expect tab.texts(css(".stakes-shared small")) == ["Cy · Mon, Mar 2"]
+  expect tab.texts(css(".change")) == ["−54,000", "−300", "+6,300", "±0"]
+  expect tab.texts(css(".figures dd")) == ["60,000", "60,000"]
+  expect tab.is_visible(
+    "60,000 was typed by hand. With one zero fewer it's 6,000, next to their usual 6,000."
+  )
+}
+
+test "an overlap counts once before any verdict" {
+  tab = open_office()
+  open_case(tab, "One walk recorded twice")
+  expect tab.texts(css(".figures dd")) == ["12,600", "9,600"]
+  expect tab.has_text(css(".explanation"), "leaves out 3,000 doubled steps")
+}
+
+test "a late upload is explained by its silent days" {
+  tab = open_office()
+  open_case(tab, "3 days uploaded at once")
+  expect tab.has_text(css(".explanation"), "Nothing arrived for 2 days, and then 21,001 steps did.")
+  expect tab.has_text(css(".explanation"), "about 7,000 a day, next to their usual 8,000.")
+}
