@@ -15,6 +15,12 @@ pub fn signed(change: Int) -> Text {
   if change < 0 { "−{change.abs().with_commas()}" } else { "+{change.with_commas()}" }
 }
 
+// As in 874, 6.4k or 60k, for a drawing with little room.
+pub fn thousands(steps: Int) -> Text {
+  if steps < 1000 { return "{steps}" }
+  "{(F64(steps) / 1000.0).to_fixed(if steps < 9950 { 1 } else { 0 })}k"
+}
+
 pub fn duration(minutes: Int) -> Text {
   if minutes < 60 { "{minutes} min" } else { "{minutes / 60} h {minutes % 60} min" }
 }

@@ -6,6 +6,7 @@ header { display: flex; align-items: center; gap: 0.7rem }
 .account { display: flex; flex-wrap: wrap; align-items: start; gap: 0.75rem 2.5rem }
 .account > div { flex: 1 1 22rem }
 .explanation { margin-top: 0.25rem; font-size: 1rem }
+.note { margin-top: 0.25rem; color: var(--muted-foreground); font-style: italic }
 
 .figures { display: flex; gap: 1.75rem; margin: 0 }
 .figures > div { display: block }

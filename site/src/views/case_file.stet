@@ -1,9 +1,12 @@
 // One day in full: what was sent in, what probably happened, and what can be done about it.
 import avatar
+import ../desk
 import ../rules/counting
 import ../rules/review { Case }
 import ../story
 import ../words
+import ./nearby_days { NearbyDays }
+import ./timeline { Timeline }
 
 pub view CaseFile(case: Case) {
   <article class="sheet" id="case" tabindex="-1">
@@ -19,6 +22,9 @@ pub view CaseFile(case: Case) {
         if case.finding is not none { <p class="caption">"Likely explanation"</p> }
         <h2>{story.title(case)}</h2>
         <p class="explanation">{story.explanation(case)}</p>
+        for note in Set.of(case.day.records.map(record => record.note)) {
+          if not note.is_empty() { <p class="note">"Their note: “{note}”"</p> }
+        }
       </div>
       <dl class="figures">
         <div>
@@ -28,5 +34,7 @@ pub view CaseFile(case: Case) {
         <div><dt class="caption">"Counts now"</dt><dd>{case.day.credit().with_commas()}</dd></div>
       </dl>
     </div>
+    if not case.day.is_silent() { <Timeline records={case.day.records}/> }
+    if desk.current.diary(case.id.walker) is some(diary) { <NearbyDays case={case} diary={diary}/> }
   </article>
 }

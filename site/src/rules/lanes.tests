@@ -1,0 +1,20 @@
+import ./fixtures { total, walk }
+
+test "the credited blocks add up to what the devices earn" (records: List<Record>) {
+  expect credited_blocks(records).sum(block => block.steps) == counting.device_steps(records)
+}
+
+test "every record is in a lane" (records: List<Record>) {
+  expect lanes_of(records).sum(lane => lane.blocks.size) == records.size
+}
+
+test "a phone that synced twice gets two lanes" {
+  morning = walk(:phone, 480, 540, 6000)
+  lanes = lanes_of([morning, walk(:phone, 540, 600, 10), morning])
+  expect lanes.map(lane => lane.blocks.size) == [2, 1]
+}
+
+test "a device's total shares every minute that another device measured" {
+  expect shared_spans([total(:phone, 1), walk(:watch, 5, 9, 1), walk(:hand, 20, 30, 1)])
+    == [Span { from: 5, to: 9 }]
+}
