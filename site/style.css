@@ -22,6 +22,7 @@ body { background: var(--paper) }
 .masthead { display: flex; flex-wrap: wrap; align-items: center; gap: 0.5rem 2rem; padding-block: 0.8rem }
 .masthead .title { display: flex; align-items: center; gap: 0.5rem; font: 700 1.3rem var(--font-heading) }
 .masthead .title svg { color: var(--primary-text) }
+.masthead .tools { display: flex; flex-wrap: wrap; gap: 0.35rem; margin-inline-start: auto }
 
 .sheet {
   display: grid;
@@ -33,7 +34,7 @@ body { background: var(--paper) }
   background: var(--sheet);
 }
 
-.sheet h2 { font-size: 1.7rem; line-height: 1.2 }
+.sheet h2, dialog h2 { font: 700 1.7rem/1.2 var(--font-heading) }
 .caption { color: var(--muted-foreground); font: 600 0.7rem/1.6 var(--font-sans); letter-spacing: 0.06em; text-transform: uppercase }
 
 @media (max-width: 60rem) {

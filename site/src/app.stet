@@ -1,5 +1,6 @@
 import icons { Icon }
 import widgets/tooltips
+import ./desk
 import ./views/queue { QueueScreen }
 import ./views/race_board { RaceBoard }
 
@@ -7,6 +8,11 @@ view Page() {
   <div class="page">
     <header class="masthead">
       <span class="title"><Icon name={icons.footprints}/>"Did Those Steps Count"</span>
+      <div class="tools">
+        <button class="ghost" disabled={not desk.can_undo} on.click={desk.undo_last()}>
+          <Icon name={icons.undo_2}/>"Undo"
+        </button>
+      </div>
     </header>
     <main class="screen">
       <RaceBoard/>

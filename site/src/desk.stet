@@ -1,15 +1,53 @@
-// The page's state: the saved challenge, and what follows from it.
+// The page's state: the saved challenge, what follows from it, and the case that's open.
 import storage
-import ./rules/review { DayKey, review_of }
+import extra/undo
+import ./rules/challenge { Challenge, Ruling }
+import ./rules/review { Case, DayKey, review_of }
 import ./rules/sample { sample_challenge }
 
-live saved = storage.slot("challenge", sample_challenge())
+data Snapshot { challenge: Challenge, chosen: DayKey? }
+
+var history = undo.History<Snapshot>.new(max_steps: 50)
+
+// Undo would erase another tab's work, so it starts afresh when one saves.
+live saved = storage.slot("challenge", sample_challenge(), on.outside_change: @history.clear())
 
 pub live challenge = @saved.value
 pub live current = review_of(@challenge)
+pub live can_undo = @history.can_undo()
 
 var chosen: DayKey? = none
 live chosen_case = if @chosen is some(id) { @current.case(id) } else { none }
 pub live shown_case = if @chosen_case is none { @current.queue.first() } else { @chosen_case }
 
 pub fn show(id: DayKey) { @chosen = id }
+
+// Moves along the queue, and round its ends. From a day that isn't in it, this goes to its head.
+pub fn move_by(places: Int) {
+  shown = copy @shown_case?.id
+  @chosen = @current.queue
+    .find_where(case => case.id == shown)
+    .map(at => @current.queue[(at + places).floor_mod(@current.queue.size)].id)
+}
+
+// The case stays open after its verdict, so that a second press can't rule on the next walker.
+pub fn decide(case: Case, ruling: Ruling) {
+  show(case.id)
+  verdict = case.verdict(ruling)
+  change(it => it.decide(verdict))
+}
+
+pub fn reopen(id: DayKey) { change(it => it.reopen(id.walker, id.date)) }
+
+fn change(make_change: pure fn(edit Challenge)) {
+  before = Snapshot { challenge: @challenge, chosen: @chosen }
+  @saved.change(it => make_change(edit it))
+  if @challenge != before.challenge { @history.record(before) }
+}
+
+pub fn undo_last() {
+  var snapshot = Snapshot { challenge: @challenge, chosen: @chosen }
+  if not @history.undo(edit snapshot) { return }
+  @saved.set(snapshot.challenge)
+  @chosen = snapshot.chosen
+}

@@ -38,3 +38,7 @@ pub fn open_office(more_rows: Str = "") -> BrowserTab {
 }
 
 pub fn open_case(tab: BrowserTab, title: Str) { tab.click(css(".ticket strong", text: title)) }
+
+pub fn choice(label: Str) -> Text { css(".choice strong", text: label) }
+
+pub fn averages(tab: BrowserTab) -> List<Text> { tab.texts(css(".average")) }

@@ -1,4 +1,5 @@
 // Puts a case into words. They describe the records, and never the walker's honesty.
+import ./rules/challenge { Ruling }
 import ./rules/counting
 import ./rules/findings { Explanation }
 import ./rules/review { Case }
@@ -43,7 +44,9 @@ fn plain_title(case: Case) -> Text {
 
 pub fn explanation(case: Case) -> Text {
   if case.finding is some(finding) { return explain(finding.explanation, case) }
-  if case.day.is_silent() {
+  if case.day.is_silent() and case.score > 0 {
+    "This day has its share of a late upload that you spread."
+  } else if case.day.is_silent() {
     "Nothing was sent in for this day."
   } else {
     "Nothing about this day looks odd."
@@ -85,4 +88,31 @@ fn explain_slip(slip: Slip) -> Text {
 fn beside_usual(case: Case) -> Text {
   usual = case.usual else return "next to a typical walker's {findings.typical_steps.with_commas()}"
   "next to their usual {usual.with_commas()}"
+}
+
+pub fn describe_repair(case: Case) -> Text? {
+  finding = try case.finding
+  steps = match try finding.repair {
+    :spread(days) => return "Spread all {case.day.counted.with_commas()} over {days} days."
+    :recount(steps) => steps.with_commas()
+  }
+
+  match finding.explanation {
+    :typing_slip(_) | :late_upload(_) => "Count {steps}."
+    :entered_twice(_) | :copied_from_device(_) => "Count it once, for {steps}."
+    :overlap(_) => "Go by the watch, for {steps}."
+    :impossible_pace(_) => "Leave out the burst, for {steps}."
+    :long_walk(_) | :unexplained => "Count an ordinary day, {steps}."
+  }
+}
+
+pub fn describe_ruling(case: Case, ruling: Ruling) -> Text {
+  steps = case.day.credit().with_commas()
+  match ruling {
+    :asked => "Waiting for an answer. The day keeps its {steps} steps meanwhile."
+    :accepted => "You accepted the claim. The day counts {steps} steps."
+    :repaired(:recount(_)) => "You took the repair. The day counts {steps} steps."
+    :repaired(:spread(days)) => "You took the repair. All {steps} steps count, over {days} days."
+    :agreed(_) => "You entered the walker's answer. The day counts {steps} steps."
+  }
 }

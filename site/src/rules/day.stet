@@ -46,7 +46,9 @@ fn still_fits(verdict: Verdict, records: [Record], silent_before: Size) -> Bool 
 
 pub fn Day.is_silent(self) -> Bool { @records.is_empty() }
 
-pub fn Day.is_settled(self) -> Bool { @ruling is not none and @ruling != some(:asked) }
+// This has to be a pattern. In a page, Stet 56 takes `@ruling == some(:asked)` to be true of any
+// ruling.
+pub fn Day.is_settled(self) -> Bool { @ruling is some(ruling) and ruling is not :asked }
 
 // Only a typed entry can have been too low. A day of device records can't be ruled above its
 // once-a-minute count, which would bring the doubled minutes back.

@@ -13,6 +13,8 @@ pub data Case {
   key id: DayKey,
   team: Text,
   day: Day,
+  // What this date scores, once late uploads have been spread.
+  score: Int,
   usual: Int?,
   finding: Finding?,
   stakes: Stakes = :harmless,
@@ -31,7 +33,7 @@ pub fn Case.verdict(self, ruling: Ruling) -> Verdict {
 }
 
 fn Case.is_open(self) -> Bool {
-  if @day.ruling is some(ruling) { return ruling == :asked }
+  if @day.ruling is some(ruling) { return ruling is :asked }
   @finding is not none or (@day.has_lapsed and not @day.is_silent())
 }
 
@@ -50,13 +52,14 @@ pub fn review_of(challenge: Challenge) -> Review {
 
 fn cases_in(diary: Diary) -> List<Case> {
   usual = findings.usual_steps(diary.days)
-  diary.days.map(day => Case {
-    id: DayKey { walker: diary.walker, date: day.date },
-    team: diary.team,
-    day,
-    usual,
-    finding: findings.examine(day, usual else findings.typical_steps),
-  })
+  var cases = List<Case>()
+  for at, day in diary.days {
+    id = DayKey { walker: diary.walker, date: day.date }
+    finding = findings.examine(day, usual else findings.typical_steps)
+    cases.push(Case { id, team: diary.team, day, score: diary.scores[at], usual, finding })
+  }
+
+  cases
 }
 
 fn ranked_teams(diaries: [Diary], open: [Case]) -> List<Team> {

@@ -1,12 +1,12 @@
 article:focus { outline: none }
-header { display: flex; align-items: center; gap: 0.7rem }
-.who { display: grid; flex: 1; min-width: 0; line-height: 1.3 }
+header { display: flex; flex-wrap: wrap; align-items: center; gap: 0.7rem }
+.who { display: grid; flex: 1 1 14rem; min-width: 0; line-height: 1.3 }
 .who small { color: var(--muted-foreground) }
 
-.account { display: flex; flex-wrap: wrap; align-items: start; gap: 0.75rem 2.5rem }
-.account > div { flex: 1 1 22rem }
-.explanation { margin-top: 0.25rem; font-size: 1rem }
-.note { margin-top: 0.25rem; color: var(--muted-foreground); font-style: italic }
+.account { margin-top: -0.4rem }
+.account > * { max-width: 52rem; margin: 0 }
+.account .explanation { margin-top: 0.25rem; font-size: 1rem }
+.account .note { margin-top: 0.25rem; color: var(--muted-foreground); font-style: italic }
 
 .figures { display: flex; gap: 1.75rem; margin: 0 }
 .figures > div { display: block }

@@ -7,6 +7,7 @@ import ../story
 import ../words
 import ./nearby_days { NearbyDays }
 import ./timeline { Timeline }
+import ./verdicts { Verdicts }
 
 pub view CaseFile(case: Case) {
   <article class="sheet" id="case" tabindex="-1">
@@ -16,25 +17,29 @@ pub view CaseFile(case: Case) {
         <strong>{case.id.walker}</strong>
         <small>"{case.team} · {words.short_date(case.id.date)}"</small>
       </div>
-    </header>
-    <div class="account">
-      <div>
-        if case.finding is not none { <p class="caption">"Likely explanation"</p> }
-        <h2>{story.title(case)}</h2>
-        <p class="explanation">{story.explanation(case)}</p>
-        for note in Set.of(case.day.records.map(record => record.note)) {
-          if not note.is_empty() { <p class="note">"Their note: “{note}”"</p> }
-        }
-      </div>
       <dl class="figures">
         <div>
           <dt class="caption">"Sent in"</dt>
           <dd>{counting.claimed_steps(case.day.records).with_commas()}</dd>
         </div>
-        <div><dt class="caption">"Counts now"</dt><dd>{case.day.credit().with_commas()}</dd></div>
+        <div><dt class="caption">"Counts now"</dt><dd>{case.score.with_commas()}</dd></div>
       </dl>
+    </header>
+    if case.day.has_lapsed and not case.day.is_silent() {
+      <p class="alert warning">
+        "The records have changed since your verdict, so it no longer applies."
+      </p>
+    }
+    <div class="account">
+      if case.finding is not none { <p class="caption">"Likely explanation"</p> }
+      <h2>{story.title(case)}</h2>
+      <p class="explanation">{story.explanation(case)}</p>
+      for note in Set.of(case.day.records.map(record => record.note)) {
+        if not note.is_empty() { <p class="note">"Their note: “{note}”"</p> }
+      }
     </div>
     if not case.day.is_silent() { <Timeline records={case.day.records}/> }
     if desk.current.diary(case.id.walker) is some(diary) { <NearbyDays case={case} diary={diary}/> }
+    if not case.day.is_silent() { <Verdicts case={case}/> }
   </article>
 }

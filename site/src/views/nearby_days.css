@@ -13,7 +13,7 @@ figcaption .caption { margin-right: auto }
 .bar { background: light-dark(#d5cfbf, #4a504b) }
 .day:hover .bar { filter: brightness(0.92) }
 .day[aria-current="true"] .bar { background: var(--doubt) }
-.outline, .repair-key::before { border: 2px solid var(--primary-text); background: color-mix(in srgb, var(--watch) 22%, transparent) }
+.outline, .repair-key::before { border: 2px solid var(--primary-text); background: color-mix(in srgb, var(--watch) 25%, var(--sheet)) }
 
 .usual { position: absolute; inset-inline: 0; pointer-events: none }
 .usual, .usual-key::before { border-top: 1px dashed var(--muted-foreground) }
