@@ -36,6 +36,8 @@ body { background: var(--paper) }
 
 .sheet h2, dialog h2 { font: 700 1.7rem/1.2 var(--font-heading) }
 .caption { color: var(--muted-foreground); font: 600 0.7rem/1.6 var(--font-sans); letter-spacing: 0.06em; text-transform: uppercase }
+dialog.roomy { width: min(40rem, 100vw - 1.5rem); max-width: none }
+dialog.roomy form { max-width: none }
 
 @media (max-width: 60rem) {
   .page { padding-inline: 0.75rem }

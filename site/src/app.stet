@@ -1,4 +1,5 @@
 import icons { Icon }
+import widgets/toasts
 import widgets/tooltips
 import ./desk
 import ./views/queue { QueueScreen }
@@ -18,6 +19,7 @@ view Page() {
       <RaceBoard/>
       <QueueScreen/>
     </main>
+    <toasts.ToastList/>
     <tooltips.Tooltips/>
   </div>
 }

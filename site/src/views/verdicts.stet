@@ -6,6 +6,7 @@ import ../rules/race
 import ../rules/review { Case }
 import ../story
 import ../words
+import ./asking { AnswerForm, AskDialog }
 
 pub view Verdicts(case: Case) {
   <footer class="verdicts">
@@ -15,12 +16,14 @@ pub view Verdicts(case: Case) {
 }
 
 view Choices(case: Case) {
+  var is_asking = false
+
   advice = story.advice(case)
 
   <div class="choices">
     <Choice
       label="Accept the claim"
-      is_advised={advice == some(:accept)}
+      is_advised={advice is some(:accept)}
       on.choose={desk.decide(case, :accepted)}
     >
       <span>"Count {case.day.counted.with_commas()}."</span>
@@ -29,14 +32,27 @@ view Choices(case: Case) {
     if case.repair() is some(repair) and story.describe_repair(case) is some(description) {
       <Choice
         label="Take the repair"
-        is_advised={advice == some(:repair)}
+        is_advised={advice is some(:repair)}
         on.choose={desk.decide(case, :repaired(repair))}
       >
         <span>{description}</span>
         <Effect case={case} ruling={:repaired(repair)}/>
       </Choice>
     }
+    if case.day.ruling is some(:asked) {
+      <AnswerForm case={case}/>
+    } else {
+      <Choice
+        label="Ask the walker"
+        is_advised={advice is some(:ask)}
+        on.choose={@is_asking = true}
+      >
+        <span>"Draft a friendly note."</span>
+        <small>"Nothing changes meanwhile."</small>
+      </Choice>
+    }
   </div>
+  if @is_asking { <AskDialog case={case} on.close={@is_asking = false}/> }
 }
 
 view Choice(label: Str, is_advised: Bool, on.choose, children: view()) {

@@ -1,0 +1,45 @@
+import test_tabs { css, role }
+import ../office { averages, choice, open_case, open_office }
+
+with test_tabs
+
+test "asking copies a note and costs nothing, and the answer becomes the count" {
+  tab = open_office()
+  tab.click(choice("Ask the walker"))
+  message = tab.value("Message")
+  expect message.contains(
+    "The entry says 60,000. Is that right, or did you mean something like 6,000?"
+  )
+  tab.click("Copy and mark as asked")
+  expect tab.copied() == message
+  expect averages(tab)[0] == "57,001"
+  expect tab.texts(css(".stakes-decisive .badge")) == ["Asked"]
+  tab.click("Use it")
+  expect tab.texts(role(:alert)) == ["Enter a whole number of steps."]
+  tab.type("Their count for the day", "16,000")
+  tab.click("Use it")
+  expect averages(tab)[0] == "35,001"
+}
+
+test "a canceled question leaves no trace" {
+  tab = open_office()
+  tab.click(choice("Ask the walker"))
+  tab.click("Cancel")
+  expect tab.count(css(".ticket .badge")) == 0 and tab.is_disabled("Undo")
+}
+
+test "an answer can't bring doubled minutes back, or follow the organizer to another case" {
+  tab = open_office()
+  for title in ["One zero too many", "One walk recorded twice"] {
+    open_case(tab, title)
+    tab.click(choice("Ask the walker"))
+    tab.click("Just mark as asked")
+  }
+
+  tab.type("Their count for the day", "12600")
+  tab.click("Use it")
+  expect tab.has_text(role(:alert), "The devices measured 9,600")
+  expect tab.texts(css(".figures dd")) == ["12,600", "9,600"]
+  open_case(tab, "One zero too many")
+  expect tab.value("Their count for the day") == ""
+}
