@@ -1,25 +1,45 @@
 import icons { Icon }
+import widgets/tabs
 import widgets/toasts
 import widgets/tooltips
-import ./desk
+import ./desk { Screen }
 import ./views/queue { QueueScreen }
 import ./views/race_board { RaceBoard }
+import ./views/standings { StandingsScreen }
 
 view Page() {
   <div class="page">
-    <header class="masthead">
-      <span class="title"><Icon name={icons.footprints}/>"Did Those Steps Count"</span>
-      <div class="tools">
-        <button class="ghost" disabled={not desk.can_undo} on.click={desk.undo_last()}>
-          <Icon name={icons.undo_2}/>"Undo"
-        </button>
-      </div>
-    </header>
-    <main class="screen">
-      <RaceBoard/>
-      <QueueScreen/>
+    <Masthead/>
+    <main>
+      <tabs.Panel id="screens" class="screen">
+        <RaceBoard/>
+        match desk.screen {
+          :queue => <QueueScreen/>
+          :standings => <StandingsScreen/>
+        }
+      </tabs.Panel>
     </main>
     <toasts.ToastList/>
     <tooltips.Tooltips/>
   </div>
+}
+
+view Masthead() {
+  <header class="masthead">
+    <span class="title"><Icon name={icons.footprints}/>"Did Those Steps Count"</span>
+    <tabs.Tabs
+      id="screens"
+      aria-label="Screens"
+      items={Screen.all}
+      selected={desk.screen}
+      on.select={desk.go_to(value)}
+    >
+      view label(screen) { {screen.label} }
+    </tabs.Tabs>
+    <div class="tools">
+      <button class="ghost" disabled={not desk.can_undo} on.click={desk.undo_last()}>
+        <Icon name={icons.undo_2}/>"Undo"
+      </button>
+    </div>
+  </header>
 }

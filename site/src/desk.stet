@@ -5,6 +5,11 @@ import ./rules/challenge { Challenge, Ruling }
 import ./rules/review { Case, DayKey, review_of }
 import ./rules/sample { sample_challenge }
 
+pub table Screen | label: Str {
+  queue          | "Queue"
+  standings      | "Standings"
+}
+
 data Snapshot { challenge: Challenge, chosen: DayKey? }
 
 var history = undo.History<Snapshot>.new(max_steps: 50)
@@ -16,11 +21,17 @@ pub live challenge = @saved.value
 pub live current = review_of(@challenge)
 pub live can_undo = @history.can_undo()
 
+pub var screen = Screen.queue
 var chosen: DayKey? = none
 live chosen_case = if @chosen is some(id) { @current.case(id) } else { none }
 pub live shown_case = if @chosen_case is none { @current.queue.first() } else { @chosen_case }
 
-pub fn show(id: DayKey) { @chosen = id }
+pub fn go_to(next: Screen) { @screen = next }
+
+pub fn show(id: DayKey) {
+  @chosen = id
+  @screen = :queue
+}
 
 // Moves along the queue, and round its ends. From a day that isn't in it, this goes to its head.
 pub fn move_by(places: Int) {
