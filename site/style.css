@@ -38,6 +38,7 @@ body { background: var(--paper) }
 .caption { color: var(--muted-foreground); font: 600 0.7rem/1.6 var(--font-sans); letter-spacing: 0.06em; text-transform: uppercase }
 dialog.roomy { width: min(40rem, 100vw - 1.5rem); max-width: none }
 dialog.roomy form { max-width: none }
+.pair { display: grid; grid-template-columns: repeat(auto-fit, minmax(min(14rem, 100%), 1fr)); gap: 0.75rem 1rem }
 
 @media (max-width: 60rem) {
   .page { padding-inline: 0.75rem }

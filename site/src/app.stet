@@ -5,6 +5,7 @@ import widgets/tooltips
 import ./desk { Screen }
 import ./views/queue { QueueScreen }
 import ./views/race_board { RaceBoard }
+import ./views/records { RecordsScreen }
 import ./views/standings { StandingsScreen }
 
 view Page() {
@@ -16,6 +17,7 @@ view Page() {
         match desk.screen {
           :queue => <QueueScreen/>
           :standings => <StandingsScreen/>
+          :records => <RecordsScreen/>
         }
       </tabs.Panel>
     </main>

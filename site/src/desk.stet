@@ -2,12 +2,16 @@
 import storage
 import extra/undo
 import ./rules/challenge { Challenge, Ruling }
+import ./rules/merging
+import ./rules/record { Record }
 import ./rules/review { Case, DayKey, review_of }
 import ./rules/sample { sample_challenge }
+import ./rules/sheet { Entry }
 
 pub table Screen | label: Str {
   queue          | "Queue"
   standings      | "Standings"
+  records        | "Records"
 }
 
 data Snapshot { challenge: Challenge, chosen: DayKey? }
@@ -49,6 +53,12 @@ pub fn decide(case: Case, ruling: Ruling) {
 }
 
 pub fn reopen(id: DayKey) { change(it => it.reopen(id.walker, id.date)) }
+
+pub fn add(entries: [Entry]) {
+  change(it => { _ = merging.merge(edit it, entries) })
+}
+
+pub fn remove(record: Record) { change(it => merging.remove(edit it, record)) }
 
 fn change(make_change: pure fn(edit Challenge)) {
   before = Snapshot { challenge: @challenge, chosen: @chosen }

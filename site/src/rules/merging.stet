@@ -38,6 +38,10 @@ pub fn merge(edit challenge: Challenge, entries: [Entry]) -> Report {
   Report { ..report, moves: moves(teams_before, challenge.team_of) }
 }
 
+pub fn preview(take challenge: Challenge, entries: [Entry]) -> Report {
+  merge(edit challenge, entries)
+}
+
 fn without_note(record: Record) -> Record { Record { ..record, note: "" } }
 
 fn tally(records: [Record]) -> Map<Record, Int> {

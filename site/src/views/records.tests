@@ -1,0 +1,47 @@
+import test_tabs { BrowserTab, css }
+import ../office { averages, choice, open_office }
+
+with test_tabs
+
+fn fill_in(tab: BrowserTab, walker: Str, date: Str, steps: Str) {
+  tab.type(css("dialog [aria-label=Walker]"), walker)
+  tab.type(css("dialog [type=date]"), date)
+  tab.type(css("dialog [inputmode=numeric]"), steps)
+  tab.click("Add it")
+}
+
+test "the right record is removed from a sorted table, and Undo brings it back" {
+  tab = open_office()
+  tab.click("Records")
+  expect tab.count(css("tbody tr")) == 14
+  expect tab.texts(css("tbody tr"))[0] == "Bo Mar 6, 2026 Phone All day 8,000"
+  tab.click("Remove Cy's 6,600 steps on 2026-03-02")
+  expect averages(tab)[1] == "29,000"
+  tab.click("Undo")
+  expect averages(tab)[1] == "32,600"
+}
+
+test "a new record on a settled day reopens it" {
+  tab = open_office()
+  tab.click(choice("Take the repair"))
+  tab.click("Records")
+  tab.click("Add a record")
+  fill_in(tab, "ana", "2026-03-04", "500")
+  tab.click("Queue")
+  expect tab.is_visible("The records have changed since your verdict, so it no longer applies.")
+  expect tab.texts(css(".advised span")) == ["Count 6,500."]
+}
+
+test "the form says what's wrong, and adds nothing" {
+  tab = open_office()
+  tab.click("Records")
+  tab.click("Add a record")
+  fill_in(tab, " ", "2026-03-06", "500")
+  expect tab.is_visible("The walker's name is missing.")
+  fill_in(tab, "Ana", "2026-04-06", "500")
+  expect tab.is_visible("The challenge runs from Mar 2, 2026 to Mar 6, 2026.")
+  fill_in(tab, "Ana", "2026-03-02", "5000")
+  expect tab.is_visible("That record is already here.")
+  tab.click("Cancel")
+  expect tab.count(css("dialog")) == 0 and tab.is_disabled("Undo")
+}
