@@ -3,10 +3,13 @@ import widgets/tabs
 import widgets/toasts
 import widgets/tooltips
 import ./desk { Screen }
+import ./views/importing { ImportDialog }
 import ./views/queue { QueueScreen }
 import ./views/race_board { RaceBoard }
 import ./views/records { RecordsScreen }
 import ./views/standings { StandingsScreen }
+
+var is_importing = false
 
 view Page() {
   <div class="page">
@@ -21,6 +24,7 @@ view Page() {
         }
       </tabs.Panel>
     </main>
+    if @is_importing { <ImportDialog on.close={@is_importing = false}/> }
     <toasts.ToastList/>
     <tooltips.Tooltips/>
   </div>
@@ -42,6 +46,7 @@ view Masthead() {
       <button class="ghost" disabled={not desk.can_undo} on.click={desk.undo_last()}>
         <Icon name={icons.undo_2}/>"Undo"
       </button>
+      <button on.click={@is_importing = true}><Icon name={icons.upload}/>"Import records"</button>
     </div>
   </header>
 }

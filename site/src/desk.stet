@@ -58,6 +58,15 @@ pub fn add(entries: [Entry]) {
   change(it => { _ = merging.merge(edit it, entries) })
 }
 
+pub fn start_over(fresh: Challenge, entries: [Entry] = []) {
+  change(it => {
+    it = fresh
+    _ = merging.merge(edit it, entries)
+  })
+
+  (@chosen, @screen) = (none, :queue)
+}
+
 pub fn remove(record: Record) { change(it => merging.remove(edit it, record)) }
 
 fn change(make_change: pure fn(edit Challenge)) {

@@ -13,12 +13,6 @@ pub data Report { added: Int = 0, already_there: Int = 0, outside: Int = 0, move
 // Records that the challenge already has are skipped, so a growing export can be added every week.
 // A row that the file itself repeats is kept, and left for the organizer to rule on.
 pub fn merge(edit challenge: Challenge, entries: [Entry]) -> Report {
-  if challenge.records.is_empty() and busiest_period(entries) is some(period) {
-    if not (challenge.period.has(period.first) and challenge.period.has(period.last)) {
-      challenge.period = period
-    }
-  }
-
   teams_before = copy challenge.team_of
   var report = Report {}, unmatched = tally(challenge.records)
   for entry in entries {
@@ -75,6 +69,11 @@ fn moves(before: Map<Text, Text>, after: Map<Text, Text>) -> List<Text> {
   }
 
   sentences
+}
+
+// An empty challenge whose dates suit these entries.
+pub fn challenge_for(entries: [Entry]) -> Challenge? {
+  Challenge { name: "Our step challenge", period: try busiest_period(entries) }
 }
 
 // The dates that take in the most entries, so that one mistyped year doesn't set the calendar.

@@ -32,12 +32,11 @@ test "names match whatever their case, and a move is reported" {
     == ["Ana Blue", "Bo Red", "Cy No team"]
 }
 
-test "an empty challenge takes its dates from its first records, but not from a stray" {
-  var challenge = week([])
+test "a new challenge takes its dates from its records, but not from a stray" {
   stray = Record { ..total(:hand, 1), date: Date { year: 2006, month: 3, day: 10 } }
   records = [on_day(20, total(:hand, 1)), stray, on_day(9, total(:hand, 1))]
-  expect merge(edit challenge, records.map(record => entry("Ana", "", record))).outside == 1
-  expect challenge.period == Period { first: march(9), last: march(20) }
+  challenge = challenge_for(records.map(record => entry("Ana", "", record)))
+  expect challenge?.period == Period { first: march(9), last: march(20) }
 }
 
 test "a walker leaves with their last record" {

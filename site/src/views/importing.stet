@@ -1,0 +1,112 @@
+// Reads a file or pasted cells, and says what adding them would do before it's done.
+import icons { Icon }
+import uploads
+import widgets/dialog
+import widgets/toasts
+import ../desk
+import ../rules/merging { Report }
+import ../rules/sheet
+
+const example = """
+  walker,team,date,source,start,end,steps,note
+  Ana,Red,2026-03-09,watch,08:10,08:50,4200,
+  Bo,Blue,2026-03-09,hand,,,9100,Pedometer
+  """
+
+const problems_shown = 20
+
+pub view ImportDialog(on.close) {
+  var text = ""
+  var file_name: Text? = none
+  var file_problem = ""
+  var replaces_sample = true
+  live found = sheet.read_sheet(@text)
+  live fresh = if desk.challenge.is_sample and @replaces_sample {
+    merging.challenge_for(@found.entries)
+  } else {
+    none
+  }
+
+  live report = merging.preview(@fresh else desk.challenge, @found.entries)
+
+  action open(files: List<File>) {
+    restart if running
+
+    [file] = files else {
+      @file_problem = "Add one file at a time."
+      return
+    }
+
+    @text = await Files.read_text(file) else {
+      @file_problem = "That file couldn't be read. Save it as CSV (UTF-8), or paste its cells."
+      return
+    }
+
+    (@file_name, @file_problem) = (Files.name(file), "")
+  }
+
+  fn submit() {
+    toasts.show("Added {@report.added.with_noun("record", "records")}.", kind: :success)
+    if @fresh is some(blank) {
+      desk.start_over(blank, entries: @found.entries)
+    } else {
+      desk.add(@found.entries)
+    }
+
+    on.close()
+  }
+
+  <dialog.AlertDialog class="roomy" aria-label="Import" on.close={on.close()}>
+    <form on.submit={submit()}>
+      <h2>"Import records"</h2>
+      <p>
+        "Each row needs a " <b>"walker"</b> ", a " <b>"date"</b> ", its " <b>"steps"</b> " and a "
+        <b>"source"</b> ": watch, phone or hand. Team, start, end and note are optional. "
+        "Nothing leaves this browser."
+      </p>
+      <uploads.DropZone class="drop" on.files={open(value)}>
+        <uploads.FileButton accept=".csv,.tsv,.txt" multiple={false} on.files={open(value)}>
+          <Icon name={icons.file_up}/>"Choose a CSV file"
+        </uploads.FileButton>
+        <span class="muted">{@file_name else "or drop one here"}</span>
+      </uploads.DropZone>
+      if @file_name is none {
+        <label>
+          "Or paste cells" <textarea rows="5" placeholder={example} value={edit @text}></textarea>
+        </label>
+      }
+      if not @file_problem.is_empty() { <p class="alert danger" role="alert">{@file_problem}</p> }
+      if not @text.is_blank() { <Preview report={@report} problems={@found.problems}/> }
+      if desk.challenge.is_sample {
+        <label>
+          <input type="checkbox" checked={edit @replaces_sample}/>"Replace the sample challenge"
+        </label>
+      }
+      <footer>
+        <button type="button" class="ghost" on.click={on.close()}>"Cancel"</button>
+        <button class="primary" disabled={@report.added == 0 and @report.moves.is_empty()}>
+          "Add them"
+        </button>
+      </footer>
+    </form>
+  </dialog.AlertDialog>
+}
+
+view Preview(report: Report, problems: [Text]) {
+  <ul class="preview" aria-live="polite">
+    <li><b>"{report.added.with_noun("new record", "new records")}."</b></li>
+    if report.already_there > 0 {
+      <li>"{report.already_there} already here, and not added again."</li>
+    }
+    if report.outside > 0 {
+      <li>"{report.outside} outside the challenge's dates, kept but not counted."</li>
+    }
+    for move in report.moves { <li>{move}</li> }
+    for problem in problems[..min(problems.size, problems_shown)] {
+      <li class="danger">"Left out. {problem}"</li>
+    }
+    if problems.size > problems_shown {
+      <li class="danger">"{problems.size - problems_shown} more left out."</li>
+    }
+  </ul>
+}

@@ -1,0 +1,44 @@
+import test_tabs { css, open_tab, role }
+import ../office { averages, heading, open_office }
+
+with test_tabs
+
+test "the preview accounts for every row, and a second import adds nothing" {
+  cells = """
+    {heading}
+    Ana,Red,2026-03-02,hand,,,5000
+    Di,Green,2026-03-06,hand,,,8000
+    Di,Green,2026-03-07,hand,,,8000
+    Di,Green,2026-03-05,hand,,,lots
+    """
+
+  tab = open_office()
+  tab.click("Import records")
+  tab.type("Or paste cells", cells)
+  expect tab.texts(css(".preview li")) == [
+    "2 new records.",
+    "1 already here, and not added again.",
+    "1 outside the challenge's dates, kept but not counted.",
+    "Left out. Line 5: “lots” isn't a count from 0 to 9,999,999.",
+  ]
+
+  tab.click("Add them")
+  expect averages(tab) == ["57,001", "32,600", "23,500"]
+  tab.click("Import records")
+  tab.type("Or paste cells", cells)
+  expect tab.is_disabled("Add them")
+}
+
+test "a dropped file replaces the sample, in one step that can be undone" {
+  tab = open_tab("/")
+  tab.add_file("ours.csv", "text/csv", "{heading}\nZoë,Owls,2027-01-04,phone,,,9000".bytes)
+  tab.add_file("ours.xlsx", "application/zip", [0x50, 0x4b, 0xff])
+  tab.click("Import records")
+  tab.drop_files(css(".drop-zone"), ["ours.xlsx"])
+  expect tab.has_text(role(:alert), "Save it as CSV") and tab.is_disabled("Add them")
+  tab.drop_files(css(".drop-zone"), ["ours.csv"])
+  tab.click("Add them")
+  expect averages(tab) == ["9,000"]
+  tab.click("Undo")
+  expect tab.texts(css("h1")) == ["Sole Mates lead, for now"]
+}
