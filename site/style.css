@@ -36,6 +36,10 @@ body { background: var(--paper) }
 
 .sheet h2, dialog h2 { font: 700 1.7rem/1.2 var(--font-heading) }
 .caption { color: var(--muted-foreground); font: 600 0.7rem/1.6 var(--font-sans); letter-spacing: 0.06em; text-transform: uppercase }
+.sample { max-width: none; margin-bottom: -0.6rem; color: var(--muted-foreground) }
+.blank { justify-items: center; padding-block: 5rem; text-align: center }
+.blank > svg { width: 3rem; height: 3rem; color: var(--primary-text) }
+
 dialog.roomy { width: min(40rem, 100vw - 1.5rem); max-width: none }
 dialog.roomy form { max-width: none }
 .pair { display: grid; grid-template-columns: repeat(auto-fit, minmax(min(14rem, 100%), 1fr)); gap: 0.75rem 1rem }

@@ -1,30 +1,44 @@
 import icons { Icon }
+import widgets/dialog
 import widgets/tabs
 import widgets/toasts
 import widgets/tooltips
 import ./desk { Screen }
 import ./views/importing { ImportDialog }
+import ./views/notices { NoRecords, Notices }
 import ./views/queue { QueueScreen }
 import ./views/race_board { RaceBoard }
 import ./views/records { RecordsScreen }
+import ./views/settings { SettingsDialog }
 import ./views/standings { StandingsScreen }
 
-var is_importing = false
+type Overlay = importing | settings
+
+var overlay: Overlay? = none
 
 view Page() {
   <div class="page">
     <Masthead/>
     <main>
       <tabs.Panel id="screens" class="screen">
-        <RaceBoard/>
+        <Notices/>
+        has_records = not desk.challenge.records.is_empty()
+        if has_records { <RaceBoard/> }
         match desk.screen {
+          :queue | :standings if not has_records => <NoRecords on.start={@overlay = :importing}/>
           :queue => <QueueScreen/>
           :standings => <StandingsScreen/>
           :records => <RecordsScreen/>
         }
       </tabs.Panel>
     </main>
-    if @is_importing { <ImportDialog on.close={@is_importing = false}/> }
+    if @overlay is some(shown) {
+      match shown {
+        :importing => <ImportDialog on.close={@overlay = none}/>
+        :settings => <SettingsDialog on.close={@overlay = none}/>
+      }
+    }
+    <dialog.ConfirmDialog/>
     <toasts.ToastList/>
     <tooltips.Tooltips/>
   </div>
@@ -46,7 +60,10 @@ view Masthead() {
       <button class="ghost" disabled={not desk.can_undo} on.click={desk.undo_last()}>
         <Icon name={icons.undo_2}/>"Undo"
       </button>
-      <button on.click={@is_importing = true}><Icon name={icons.upload}/>"Import records"</button>
+      <button class="ghost" on.click={@overlay = :settings}>
+        <Icon name={icons.calendar_cog}/>"Settings"
+      </button>
+      <button on.click={@overlay = :importing}><Icon name={icons.upload}/>"Import records"</button>
     </div>
   </header>
 }

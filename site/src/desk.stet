@@ -1,7 +1,7 @@
 // The page's state: the saved challenge, what follows from it, and the case that's open.
 import storage
 import extra/undo
-import ./rules/challenge { Challenge, Ruling }
+import ./rules/challenge { Challenge, Period, Ruling }
 import ./rules/merging
 import ./rules/record { Record }
 import ./rules/review { Case, DayKey, review_of }
@@ -23,6 +23,7 @@ live saved = storage.slot("challenge", sample_challenge(), on.outside_change: @h
 
 pub live challenge = @saved.value
 pub live current = review_of(@challenge)
+pub live is_unreadable = @saved.is_unreadable
 pub live can_undo = @history.can_undo()
 
 pub var screen = Screen.queue
@@ -68,6 +69,13 @@ pub fn start_over(fresh: Challenge, entries: [Entry] = []) {
 }
 
 pub fn remove(record: Record) { change(it => merging.remove(edit it, record)) }
+
+pub fn set_details(name: Str, period: Period) {
+  change(it => {
+    it.name = name
+    it.period = period
+  })
+}
 
 fn change(make_change: pure fn(edit Challenge)) {
   before = Snapshot { challenge: @challenge, chosen: @chosen }

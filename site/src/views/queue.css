@@ -27,9 +27,6 @@ section h2 span, small { color: var(--muted-foreground); font-weight: 400 }
 .ticket[aria-current="true"] { border-color: var(--primary-text); background: var(--sheet); box-shadow: 0 0 0 1px var(--primary-text) }
 .change { font-size: 0.85rem; font-variant-numeric: tabular-nums; text-align: end }
 
-.all-clear { justify-items: center; padding-block: 5rem; text-align: center }
-.all-clear > :global(svg) { width: 3rem; height: 3rem; color: var(--primary-text) }
-
 /* On a narrow screen the queue is a strip that scrolls sideways, above the case. */
 @media (max-width: 60rem) {
   .desk { grid-template-columns: minmax(0, 1fr) }

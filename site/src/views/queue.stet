@@ -25,7 +25,7 @@ pub view QueueScreen() {
     if desk.shown_case is some(case) {
       <CaseFile key={case.id} case={case}/>
     } else {
-      <div class="sheet all-clear">
+      <div class="sheet blank">
         <Icon name={icons.party_popper}/>
         <h2>"The queue is clear"</h2>
         <p>"No day is waiting for a verdict, so the standings are ready to share."</p>
