@@ -1,9 +1,11 @@
 import icons { Icon }
 import widgets/dialog
+import widgets/shortcuts
 import widgets/tabs
 import widgets/toasts
 import widgets/tooltips
 import ./desk { Screen }
+import ./keys
 import ./views/importing { ImportDialog }
 import ./views/notices { NoRecords, Notices }
 import ./views/queue { QueueScreen }
@@ -17,7 +19,12 @@ type Overlay = importing | settings
 var overlay: Overlay? = none
 
 view Page() {
-  <div class="page">
+  var listener = shortcuts.Listener()
+
+  <div
+    class="page"
+    on.keydown={if @listener.press(event, keys.commands) is some(id) { keys.run(id) }}
+  >
     <Masthead/>
     <main>
       <tabs.Panel id="screens" class="screen">

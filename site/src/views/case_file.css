@@ -1,4 +1,4 @@
-article:focus { outline: none }
+h2:focus { outline: none }
 header { display: flex; flex-wrap: wrap; align-items: center; gap: 0.7rem }
 .who { display: grid; flex: 1 1 14rem; min-width: 0; line-height: 1.3 }
 .who small { color: var(--muted-foreground) }

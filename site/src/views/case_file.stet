@@ -9,8 +9,11 @@ import ./nearby_days { NearbyDays }
 import ./timeline { Timeline }
 import ./verdicts { Verdicts }
 
+// The button that opened a case may be a long way down the page.
+pub fn focus_case() { Window.focus("case-title") }
+
 pub view CaseFile(case: Case) {
-  <article class="sheet" id="case" tabindex="-1">
+  <article class="sheet">
     <header>
       <avatar.Avatar name={case.id.walker}/>
       <div class="who">
@@ -32,7 +35,7 @@ pub view CaseFile(case: Case) {
     }
     <div class="account">
       if case.finding is not none { <p class="caption">"Likely explanation"</p> }
-      <h2>{story.title(case)}</h2>
+      <h2 id="case-title" tabindex="-1">{story.title(case)}</h2>
       <p class="explanation">{story.explanation(case)}</p>
       for note in Set.of(case.day.records.map(record => record.note)) {
         if not note.is_empty() { <p class="note">"Their note: “{note}”"</p> }

@@ -27,10 +27,13 @@ section h2 span, small { color: var(--muted-foreground); font-weight: 400 }
 .ticket[aria-current="true"] { border-color: var(--primary-text); background: var(--sheet); box-shadow: 0 0 0 1px var(--primary-text) }
 .change { font-size: 0.85rem; font-variant-numeric: tabular-nums; text-align: end }
 
+.hints { display: flex; flex-wrap: wrap; justify-content: center; gap: 0.5rem 1.25rem; max-width: none; margin-top: 0.75rem; color: var(--muted-foreground); font-size: 0.8rem }
+
 /* On a narrow screen the queue is a strip that scrolls sideways, above the case. */
 @media (max-width: 60rem) {
   .desk { grid-template-columns: minmax(0, 1fr) }
   .queue { display: flex }
+  .hints { display: none }
   section h2 { grid-area: 1 / 1 }
   .ticket { grid-row: 2; width: 17.5rem }
 }

@@ -1,13 +1,15 @@
 // The list of cases, beside the one that's open.
 import icons { Icon }
+import widgets/shortcuts
 import ../desk
+import ../keys
 import ../rules/race { Stakes }
 import ../rules/review { Case }
 import ../story
 import ../words
 import ./case_file { CaseFile }
 
-pub table stakes_label(stakes: Stakes) -> Str {
+table stakes_label(stakes: Stakes) -> Str {
   :decisive => "Could change the winner"
   :shared   => "May matter with other cases"
   :harmless => "Won't change the winner"
@@ -23,7 +25,10 @@ pub view QueueScreen() {
       <Group class="settled" label="Settled" cases={desk.current.settled}/>
     </nav>
     if desk.shown_case is some(case) {
-      <CaseFile key={case.id} case={case}/>
+      <div>
+        <CaseFile key={case.id} case={case}/>
+        <KeyHints/>
+      </div>
     } else {
       <div class="sheet blank">
         <Icon name={icons.party_popper}/>
@@ -32,6 +37,14 @@ pub view QueueScreen() {
       </div>
     }
   </div>
+}
+
+view KeyHints() {
+  <p class="hints">
+    for command in keys.commands key command.keys {
+      <span><shortcuts.KeyCaps keys={command.keys}/>" {command.label}"</span>
+    }
+  </p>
 }
 
 view Group(label: Str, cases: [Case], ...section) {

@@ -7,6 +7,7 @@ import ../rules/diary { Diary }
 import ../rules/ledger { Line }
 import ../rules/review { DayKey }
 import ../words
+import ./case_file { focus_case }
 import ./scale { Scale }
 
 // Every walker's bars have the same scale, and a day above it fills its bar.
@@ -74,7 +75,10 @@ view DayStrip(diary: Diary) {
         class.ruled={day.is_settled()}
         aria-label={label}
         data-tip={label}
-        on.click={desk.show(DayKey { walker: diary.walker, date: day.date })}
+        on.click={
+          desk.show(DayKey { walker: diary.walker, date: day.date })
+          focus_case()
+        }
       >
         <span style.height="{bar_scale.at(min(diary.scores[at], bar_scale.high))}%"></span>
       </button>

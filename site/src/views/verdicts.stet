@@ -7,6 +7,7 @@ import ../rules/review { Case }
 import ../story
 import ../words
 import ./asking { AnswerForm, AskDialog }
+import ./case_file { focus_case }
 
 pub view Verdicts(case: Case) {
   <footer class="verdicts">
@@ -80,7 +81,13 @@ view Outcome(case: Case, ruling: Ruling) {
     <button on.click={desk.reopen(case.id)}>
       if ruling is :asked { "Stop waiting" } else { "Reopen" }
     </button>
-    <button class="primary" on.click={desk.move_by(1)}>
+    <button
+      class="primary"
+      on.click={
+        desk.move_by(1)
+        focus_case()
+      }
+    >
       if desk.current.queue.is_empty() { "Finish" } else { "Next case" }
     </button>
   </div>
