@@ -9,12 +9,36 @@ import ./words
 pub type Advice = accept | repair | ask
 
 pub fn advice(case: Case) -> Advice? {
+  if stays_high(case) { return :ask }
   match try case.finding?.explanation {
     :overlap(_) | :long_walk(_) => :accept
     :typing_slip(slip) if slip.kind == :missing_digit => :ask
     :late_upload(_) | :typing_slip(_) | :entered_twice(_) | :copied_from_device(_) => :repair
     :impossible_pace(_) | :unexplained => :ask
   }
+}
+
+// A day can have a second thing wrong with it, behind the one that its repair mends.
+fn stays_high(case: Case) -> Bool {
+  case.repair() is some(:recount(steps))
+    and findings.is_high(steps, case.usual else findings.typical_steps)
+}
+
+// What the organizer should know beyond the likely explanation.
+pub fn caveats(case: Case) -> List<Text> {
+  var sentences = List<Text>()
+  doubled = counting.claimed_steps(case.day.records) - case.day.counted
+  if doubled > 0 and case.finding?.explanation is not some(:overlap(_)) {
+    sentences.push(
+      "Where devices overlap, {doubled.with_commas()} doubled steps are already left out."
+    )
+  }
+
+  if stays_high(case) {
+    sentences.push("Even with the repair it's a very big day, so it's worth asking.")
+  }
+
+  sentences
 }
 
 pub fn title(case: Case) -> Text {

@@ -48,7 +48,7 @@ pub fn examine(day: Day, usual: Int) -> Finding? {
   overlap(day)
 }
 
-fn is_high(steps: Int, usual: Int) -> Bool {
+pub fn is_high(steps: Int, usual: Int) -> Bool {
   steps >= 35_000 or (steps >= 20_000 and steps * 2 >= usual * 5)
 }
 

@@ -37,6 +37,7 @@ pub view CaseFile(case: Case) {
       if case.finding is not none { <p class="caption">"Likely explanation"</p> }
       <h2 id="case-title" tabindex="-1">{story.title(case)}</h2>
       <p class="explanation">{story.explanation(case)}</p>
+      for caveat in story.caveats(case) { <p class="caveat">{caveat}</p> }
       for note in Set.of(case.day.records.map(record => record.note)) {
         if not note.is_empty() { <p class="note">"Their note: “{note}”"</p> }
       }

@@ -28,3 +28,17 @@ test "a late upload is explained by its silent days" {
   expect tab.has_text(css(".explanation"), "Nothing arrived for 2 days, and then 21,001 steps did.")
   expect tab.has_text(css(".explanation"), "about 7,000 a day, next to their usual 8,000.")
 }
+
+test "one explanation doesn't hide the rest of a day's story" {
+  tab = open_office("""
+    Ana,Red,2026-03-04,hand,,,60000
+    Ana,Red,2026-03-04,phone,,,300
+    Ana,Red,2026-03-04,watch,,,400
+    """)
+  expect tab.texts(css("#case-title")) == ["The same entry sent twice"]
+  expect tab.texts(css(".advised strong")) == ["Ask the walker"]
+  expect tab.texts(css(".caveat")) == [
+    "Where devices overlap, 300 doubled steps are already left out.",
+    "Even with the repair it's a very big day, so it's worth asking.",
+  ]
+}
