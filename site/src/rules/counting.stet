@@ -1,6 +1,6 @@
 // Counts one walker's day. Each minute has room for one device's reading, so however the records
 // overlap, no minute can be paid for twice.
-import ./record { Record, Source, minutes_a_day }
+import ./record { Record, Source, minutes_a_day, minutes_add_up }
 
 // What a minute earns, and the device that it came from.
 pub data Reading { steps: Int = 0, source: Source? = none }
@@ -67,7 +67,36 @@ fn rank(record: Record, preference: Preference) -> (Bool, Int, Int, Int) {
 }
 
 pub fn timed_steps(records: [Record], preference: Preference) -> Int {
-  readings(records, preference).sum(reading => reading.steps)
+  claim if records is [only] {
+    result == if is_timed_device(only) { only.steps } else { 0 }
+  }
+
+  day = readings(records, preference)
+  proof a_lone_record_keeps_its_minutes(day, records)
+  day.sum(reading => reading.steps)
+}
+
+spec fn is_timed_device(record: Record) -> Bool {
+  not record.is_typed() and record.span is not none
+}
+
+proof fn a_lone_record_keeps_its_minutes(day: [Reading], records: [Record]) {
+  require day.size == minutes_a_day
+  require every minute in 0..minutes_a_day { is_one_reading(day[minute], records, minute) }
+  claim if records is [only] {
+    day.sum(reading => reading.steps) == if is_timed_device(only) { only.steps } else { 0 }
+  }
+
+  if records.size != 1 { return }
+  only = records[0]
+  if is_timed_device(only) {
+    minutes_add_up(only)
+    prove every minute in 0..minutes_a_day { day[minute].steps == only.steps_in(minute) }
+    prove day.map(reading => reading.steps)
+      == range_list(0, minutes_a_day).map(minute => only.steps_in(minute))
+  } else {
+    prove every reading in day { reading.steps == 0 }
+  }
 }
 
 // A device's total for the day covers every minute of it. So it stands in for the other device
@@ -96,7 +125,12 @@ pub fn typed_steps(records: [Record]) -> Int {
 }
 
 // What the day earns until the organizer says otherwise. Typed steps are taken on trust.
-pub fn counted_steps(records: [Record]) -> Int { device_steps(records) + typed_steps(records) }
+pub fn counted_steps(records: [Record]) -> Int {
+  // There's no cap. A record that has the day to itself earns every one of its steps.
+  claim if records is [only] { result == only.steps }
+
+  device_steps(records) + typed_steps(records)
+}
 
 // What the records come to if they're simply added up.
 pub fn claimed_steps(records: [Record]) -> Int { records.sum(record => Int(record.steps)) }
