@@ -34,7 +34,7 @@ body { background: var(--paper) }
   background: var(--sheet);
 }
 
-.sheet h2, dialog h2 { font: 700 1.7rem/1.2 var(--font-heading) }
+.sheet h2, dialog h2 { margin: 0; font: 700 1.7rem/1.2 var(--font-heading) }
 .caption { color: var(--muted-foreground); font: 600 0.7rem/1.6 var(--font-sans); letter-spacing: 0.06em; text-transform: uppercase }
 .sample { max-width: none; margin-bottom: -0.6rem; color: var(--muted-foreground) }
 .blank { justify-items: center; padding-block: 5rem; text-align: center }
@@ -47,4 +47,13 @@ dialog.roomy form { max-width: none }
 @media (max-width: 60rem) {
   .page { padding-inline: 0.75rem }
   .sheet { padding: 1rem }
+}
+
+/* On a phone the tools are icons beside the title, and screen readers still get their words. */
+@media (max-width: 40rem) {
+  .masthead { column-gap: 0.25rem }
+  .masthead .title { font-size: 1.1rem }
+  .masthead [role="tablist"] { order: 1; width: 100% }
+  .masthead .tools { gap: 0 }
+  .masthead .tools span { position: absolute; width: 1px; overflow: hidden; clip-path: inset(50%) }
 }

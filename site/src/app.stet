@@ -65,12 +65,14 @@ view Masthead() {
     </tabs.Tabs>
     <div class="tools">
       <button class="ghost" disabled={not desk.can_undo} on.click={desk.undo_last()}>
-        <Icon name={icons.undo_2}/>"Undo"
+        <Icon name={icons.undo_2}/><span>"Undo"</span>
       </button>
       <button class="ghost" on.click={@overlay = :settings}>
-        <Icon name={icons.calendar_cog}/>"Settings"
+        <Icon name={icons.calendar_cog}/><span>"Settings"</span>
       </button>
-      <button on.click={@overlay = :importing}><Icon name={icons.upload}/>"Import records"</button>
+      <button on.click={@overlay = :importing}>
+        <Icon name={icons.upload}/><span>"Import records"</span>
+      </button>
     </div>
   </header>
 }

@@ -1,8 +1,40 @@
 import test_tabs { css, open_tab }
+import ./office { averages, choice, open_office }
 
 with test_tabs
 
-test "a first visit opens on the sample" {
+test "a first visit opens on the sample, whose repairs hand the win to its third team" {
+  set_time_limit(120s)
   tab = open_tab("/")
   expect tab.texts(css("h1")) == ["Sole Mates lead, for now"]
+  for _ in 0..11 {
+    tab.press(if tab.count(choice("Take the repair")) == 1 { "r" } else { "a" })
+    tab.press("j")
+  }
+
+  expect tab.is_visible("The queue is clear")
+  expect tab.texts(css("h1")) == ["Walkie Talkies lead"]
+
+  // Sole Mates had 595,598 among four, less 54,000, 9,315 and 7,000.
+  expect averages(tab)[1] == "131,321"
+}
+
+test "a tie is called a tie" {
+  tab = open_office("Di,Green,2026-03-05,hand,,,17100")
+  expect tab.texts(css(".upset")) == ["Then Blue and Green are tied."]
+}
+
+test "every screen fits a phone" {
+  set_time_limit(120s)
+  tab = open_tab("/")
+  tab.resize(360, 800)
+  for screen in ["Standings", "Records", "Queue"] {
+    tab.click(screen)
+    expect not tab.overflows_horizontally(css("html"))
+  }
+}
+
+test "clicking and typing at random breaks nothing" {
+  set_time_limit(120s)
+  open_office().run_random_steps(200)
 }

@@ -53,7 +53,10 @@ pub fn decide(case: Case, ruling: Ruling) {
   change(it => it.decide(verdict))
 }
 
-pub fn reopen(id: DayKey) { change(it => it.reopen(id.walker, id.date)) }
+pub fn reopen(id: DayKey) {
+  show(id)
+  change(it => it.reopen(id.walker, id.date))
+}
 
 pub fn add(entries: [Entry]) {
   change(it => { _ = merging.merge(edit it, entries) })

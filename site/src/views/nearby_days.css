@@ -19,7 +19,7 @@ figcaption .caption { margin-right: auto }
 .usual, .usual-key::before { border-top: 1px dashed var(--muted-foreground) }
 
 .count, .date { color: var(--muted-foreground); font-size: 0.7rem; white-space: nowrap }
-.count { z-index: 1; width: fit-content; margin: 0 auto 2px; background: var(--sheet); line-height: 1.1 }
+.day > .count { inset-inline: 50% auto; z-index: 1; margin-bottom: 2px; translate: -50%; background: var(--sheet); line-height: 1.1 }
 .date { top: calc(100% + 3px) }
 .day[aria-current="true"] > span { color: var(--foreground); font-weight: 700 }
 

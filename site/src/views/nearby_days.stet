@@ -51,6 +51,7 @@ view Column(id: DayKey, score: Int, repaired: Int?, axis: Scale, ...button) {
     }
     <span class="count" style.bottom="{axis.at(max(score, repaired else 0))}%">
       {words.thousands(score)}
+      if repaired is some(steps) { <span class="wide-only">"→{words.thousands(steps)}"</span> }
     </span>
     <span class="date">
       <span class="wide-only">"{locale.date(id.date, :short_weekday)} "</span>{id.date.day}

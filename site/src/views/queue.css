@@ -11,6 +11,8 @@ section h2 { display: flex; align-items: center; gap: 0.5rem; margin-bottom: 0.1
 section h2::before { content: ""; width: 0.6rem; height: 0.6rem; border-radius: 50%; background: var(--flag) }
 section h2 span, small { color: var(--muted-foreground); font-weight: 400 }
 
+.tickets { display: grid; gap: 0.25rem }
+
 .ticket {
   display: grid;
   grid-template-columns: minmax(0, 1fr) auto;
@@ -25,6 +27,7 @@ section h2 span, small { color: var(--muted-foreground); font-weight: 400 }
 
 .ticket:hover { background: var(--sheet) }
 .ticket[aria-current="true"] { border-color: var(--primary-text); background: var(--sheet); box-shadow: 0 0 0 1px var(--primary-text) }
+.proviso { color: var(--muted-foreground); font-size: 0.72rem; text-align: end }
 .change { font-size: 0.85rem; font-variant-numeric: tabular-nums; text-align: end }
 
 .hints { display: flex; flex-wrap: wrap; justify-content: center; gap: 0.5rem 1.25rem; max-width: none; margin-top: 0.75rem; color: var(--muted-foreground); font-size: 0.8rem }
@@ -34,6 +37,6 @@ section h2 span, small { color: var(--muted-foreground); font-weight: 400 }
   .desk { grid-template-columns: minmax(0, 1fr) }
   .queue { display: flex }
   .hints { display: none }
-  section h2 { grid-area: 1 / 1 }
-  .ticket { grid-row: 2; width: 17.5rem }
+  section h2 { position: sticky; left: 0; width: fit-content }
+  .tickets { grid-auto-flow: column; grid-auto-columns: 18rem }
 }

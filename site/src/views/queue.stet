@@ -51,7 +51,9 @@ view Group(label: Str, cases: [Case], ...section) {
   if cases.is_empty() { return }
   <section ...>
     <h2>{label} <span>{cases.size}</span></h2>
-    for case in cases { <Ticket case={case}/> }
+    <div class="tickets">
+      for case in cases { <Ticket case={case}/> }
+    </div>
   </section>
 }
 
@@ -64,7 +66,11 @@ view Ticket(case: Case) {
     <strong>{story.title(case)}</strong>
     <span class="change">{change_text(case)}</span>
     <small>"{case.id.walker} · {words.short_date(case.id.date)}"</small>
-    if case.day.ruling is some(:asked) { <span class="badge">"Asked"</span> }
+    if case.day.ruling is some(:asked) {
+      <span class="badge">"Asked"</span>
+    } else if case.day.ruling is none and case.repair() is not none {
+      <span class="proviso">"if repaired"</span>
+    }
   </button>
 }
 
