@@ -19,8 +19,21 @@ body { background: var(--paper) }
 .page { max-width: 84rem; margin-inline: auto; padding: 0 1.5rem 3rem; overflow-wrap: break-word }
 .screen { display: grid; grid-template-columns: minmax(0, 1fr); gap: 1.25rem }
 
-.masthead { display: flex; flex-wrap: wrap; align-items: center; gap: 0.5rem 2rem; padding-block: 0.8rem }
-.masthead .title { display: flex; align-items: center; gap: 0.5rem; font: 700 1.3rem var(--font-heading) }
+.masthead {
+  display: flex;
+  flex-wrap: wrap;
+  align-items: center;
+  gap: 0.5rem 2rem;
+  padding-block: 0.8rem;
+}
+
+.masthead .title {
+  display: flex;
+  align-items: center;
+  gap: 0.5rem;
+  font: 700 1.3rem var(--font-heading);
+}
+
 .masthead .title svg { color: var(--primary-text) }
 .masthead .tools { display: flex; flex-wrap: wrap; gap: 0.35rem; margin-inline-start: auto }
 
@@ -35,14 +48,27 @@ body { background: var(--paper) }
 }
 
 .sheet h2, dialog h2 { margin: 0; font: 700 1.7rem/1.2 var(--font-heading) }
-.caption { color: var(--muted-foreground); font: 600 0.7rem/1.6 var(--font-sans); letter-spacing: 0.06em; text-transform: uppercase }
+.sheet h2:focus { outline: none }
+
+.caption {
+  color: var(--muted-foreground);
+  font: 600 0.7rem/1.6 var(--font-sans);
+  letter-spacing: 0.06em;
+  text-transform: uppercase;
+}
+
 .sample { max-width: none; margin-bottom: -0.6rem; color: var(--muted-foreground) }
 .blank { justify-items: center; padding-block: 5rem; text-align: center }
 .blank > svg { width: 3rem; height: 3rem; color: var(--primary-text) }
 
 dialog.roomy { width: min(40rem, 100vw - 1.5rem); max-width: none }
 dialog.roomy form { max-width: none }
-.pair { display: grid; grid-template-columns: repeat(auto-fit, minmax(min(14rem, 100%), 1fr)); gap: 0.75rem 1rem }
+
+.pair {
+  display: grid;
+  grid-template-columns: repeat(auto-fit, minmax(min(14rem, 100%), 1fr));
+  gap: 0.75rem 1rem;
+}
 
 @media (max-width: 60rem) {
   .page { padding-inline: 0.75rem }

@@ -1,4 +1,3 @@
-h2:focus { outline: none }
 header { display: flex; flex-wrap: wrap; align-items: center; gap: 0.7rem }
 .who { display: grid; flex: 1 1 14rem; min-width: 0; line-height: 1.3 }
 .who small { color: var(--muted-foreground) }
@@ -10,5 +9,11 @@ header { display: flex; flex-wrap: wrap; align-items: center; gap: 0.7rem }
 
 .figures { display: flex; gap: 1.75rem; margin: 0 }
 .figures > div { display: block }
-.figures dd { margin: 0; font: 700 1.7rem/1.2 var(--font-heading); font-variant-numeric: lining-nums }
+
+.figures dd {
+  margin: 0;
+  font: 700 1.7rem/1.2 var(--font-heading);
+  font-variant-numeric: lining-nums;
+}
+
 .figures > :last-child dd { color: var(--primary-text) }

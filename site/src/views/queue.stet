@@ -32,7 +32,7 @@ pub view QueueScreen() {
     } else {
       <div class="sheet blank">
         <Icon name={icons.party_popper}/>
-        <h2>"The queue is clear"</h2>
+        <h2 id="case-title" tabindex="-1">"The queue is clear"</h2>
         <p>"No day is waiting for a verdict, so the standings are ready to share."</p>
       </div>
     }
@@ -66,10 +66,12 @@ view Ticket(case: Case) {
     <strong>{story.title(case)}</strong>
     <span class="change">{change_text(case)}</span>
     <small>"{case.id.walker} · {words.short_date(case.id.date)}"</small>
-    if case.day.ruling is some(:asked) {
-      <span class="badge">"Asked"</span>
-    } else if case.day.ruling is none and case.repair() is not none {
-      <span class="proviso">"if repaired"</span>
+    match case.day.ruling {
+      none => if case.repair() is not none { <span class="proviso">"if repaired"</span> }
+      some(:asked) => <span class="badge">"Asked"</span>
+      some(:accepted) => <span class="proviso">"accepted"</span>
+      some(:repaired(_)) => <span class="proviso">"repaired"</span>
+      some(:agreed(_)) => <span class="proviso">"answered"</span>
     }
   </button>
 }

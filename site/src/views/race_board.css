@@ -24,13 +24,26 @@ h1 { margin: 0.15rem 0 0.3rem; font-size: 1.9rem; line-height: 1.15 }
   overflow-y: auto;
 }
 
-li { --mark: #f3c35b; display: grid; grid-column: 1 / -1; grid-template-columns: subgrid; align-items: center; margin: 0 }
+li {
+  --mark: #f3c35b;
+  display: grid;
+  grid-column: 1 / -1;
+  grid-template-columns: subgrid;
+  align-items: center;
+  margin: 0;
+}
+
 .chance-out { --mark: #7fa398; color: #aecbc0 }
 li:not(.chance-out) .chance { color: var(--mark) }
 .team { overflow: hidden; text-overflow: ellipsis; white-space: nowrap }
 .average { font-variant-numeric: tabular-nums; font-weight: 600; text-align: end }
 
-.track { position: relative; height: 14px; background: linear-gradient(#fff2, #fff2) center / 100% 1px no-repeat }
+.track {
+  position: relative;
+  height: 14px;
+  background: linear-gradient(#fff2, #fff2) center / 100% 1px no-repeat;
+}
+
 .band, .dot { position: absolute; border-radius: 7px; background: var(--mark) }
 .band { inset-block: 2px; opacity: 0.35 }
 .dot { width: 14px; height: 14px; margin-left: -7px; box-shadow: 0 0 0 2px var(--pine) }

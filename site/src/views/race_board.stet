@@ -7,7 +7,7 @@ import ./scale { Scale }
 table chance_label(chance: Chance) -> Str {
   :sure => "Ahead either way"
   :open => "Could win"
-  :out  => "Out of reach"
+  :out  => "Behind either way"
 }
 
 pub view RaceBoard() {
@@ -49,7 +49,9 @@ view Lane(team: Team, chance: Chance, axis: Scale) {
       <span class="dot" style.left="{axis.at(now)}%"></span>
     </span>
     <span class="average">{now.with_commas()}</span>
-    <span class="chance">{chance_label(chance)}</span>
+    <span class="chance">
+      if not desk.current.queue.is_empty() { "{chance_label(chance)}" }
+    </span>
   </li>
 }
 

@@ -7,7 +7,7 @@ test "the race shows each team's steps per walker, its range and its chance" wit
   expect tab.is_visible("4 days are in doubt, and 2 teams could still win on your verdicts.")
   expect tab.texts(css(".teams .team")) == ["Red", "Blue", "Green"]
   expect tab.texts(css(".average")) == ["57,001", "32,600", "15,500"]
-  expect tab.texts(css(".chance")) == ["Could win", "Could win", "Out of reach"]
+  expect tab.texts(css(".chance")) == ["Could win", "Could win", "Behind either way"]
   expect tab.attribute(css("li:first-child .track"), "aria-label") == "From 30,001 to 57,001"
   expect tab.attribute(css("li:last-child .track"), "aria-label") == "From 15,500 to 21,800"
 

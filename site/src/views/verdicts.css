@@ -1,5 +1,16 @@
-.verdicts { display: grid; gap: 0.75rem; margin-block: -0.25rem -0.75rem; padding-block: 0.75rem; background: var(--sheet) }
-.choices { display: grid; grid-template-columns: repeat(auto-fit, minmax(11rem, 1fr)); gap: 0.75rem }
+.verdicts {
+  display: grid;
+  gap: 0.75rem;
+  margin-block: -0.25rem -0.75rem;
+  padding-block: 0.75rem;
+  background: var(--sheet);
+}
+
+.choices {
+  display: grid;
+  grid-template-columns: repeat(auto-fit, minmax(11rem, 1fr));
+  gap: 0.75rem;
+}
 
 .choice {
   position: relative;
@@ -13,12 +24,20 @@
   text-align: start;
 }
 
-.choice:hover { border-color: var(--primary-text); background: color-mix(in srgb, var(--watch) 14%, var(--sheet)) }
+.choice:hover {
+  border-color: var(--primary-text);
+  background: color-mix(in srgb, var(--watch) 14%, var(--sheet));
+}
+
 .choice strong { font-size: 1rem }
 .choice small { color: var(--muted-foreground) }
 .choice .upset { color: light-dark(#a4480f, var(--hand)); font-weight: 700 }
 
-.advised { border-color: var(--primary-text); background: color-mix(in srgb, var(--watch) 7%, var(--sheet)); box-shadow: 0 0 0 1px var(--primary-text) }
+.advised {
+  border-color: var(--primary-text);
+  background: color-mix(in srgb, var(--watch) 7%, var(--sheet));
+  box-shadow: 0 0 0 1px var(--primary-text);
+}
 
 .choice em {
   position: absolute;
@@ -40,9 +59,9 @@
   background: color-mix(in srgb, var(--watch) 13%, var(--sheet));
 }
 
-.outcome p { flex: 1 1 15rem; max-width: none; font-weight: 600 }
+.outcome p { flex: 1 1 15rem; max-width: none; margin: 0; font-weight: 600 }
 
 /* Where there's room, the choices stay in view beside the evidence. */
-@media (min-width: 60rem) and (min-height: 40rem) {
+@media (min-width: 60rem) and (min-height: 52rem) {
   .verdicts { position: sticky; bottom: 0; z-index: 2 }
 }

@@ -26,6 +26,7 @@ test "accepting every claim clears the queue and changes no score" {
   }
 
   expect tab.is_visible("The queue is clear") and tab.is_visible("No day is in doubt.")
+  expect tab.count(css(".proviso", text: "accepted")) == 4
   expect averages(tab) == ["57,001", "32,600", "15,500"]
 }
 
