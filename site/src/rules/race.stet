@@ -105,6 +105,8 @@ pub proof fn harmless_cases_decide_nothing(
     stands_in_range(teams[i], accepted[i]) and stands_in_range(teams[i], repaired[i])
   } by {
     more_steps_stand_higher(teams[i], accepted[i])
+
+    // Both outcomes lie in the same ranges, so a team that's sure or out is so in each of them.
     more_steps_stand_higher(teams[i], repaired[i])
   }
 }
