@@ -6,8 +6,10 @@ with test_tabs
 test "a repair does what its button says, lasts through a reload, and can be reopened" {
   tab = open_office()
   expect tab.texts(css(".advised span")) == ["Count 6,000."]
+  expect tab.texts(css(".choice:first-child span")) == ["Count 60,000."]
   expect tab.texts(css(".upset")) == ["Then Blue lead."]
   tab.click(choice("Take the repair"))
+  expect tab.is_visible("You took the repair. The day counts 6,000 steps.")
   tab.reload()
   expect tab.texts(css("h1")) == ["Blue lead"]
   expect averages(tab) == ["32,600", "30,001", "15,500"]
