@@ -10,6 +10,33 @@ test "a shared half hour counts once, at the higher reading" {
   expect device_steps(records, preference: :watch) == 6000 + 3300
 }
 
+test "a walk inside a longer record earns once" {
+  all_day = [walk(:watch, 0, 1439, 8000), walk(:phone, 480, 540, 6000)]
+  expect counted_steps(all_day) == 8000
+  expect counted_steps(all_day + [total(:hand, 1500)]) == 9500
+  expect counted_steps([walk(:watch, 480, 540, 3000), walk(:phone, 490, 520, 3000)]) == 3000
+}
+
+test "a walk across two of a watch's hours earns once" {
+  hours = [walk(:watch, 480, 540, 2000), walk(:watch, 540, 600, 1000)]
+  expect counted_steps(hours + [walk(:phone, 520, 550, 3000)]) == 3000
+}
+
+test "a long record is left out if the walks inside it come to more" {
+  walks = [walk(:watch, 480, 510, 3000), walk(:watch, 660, 690, 3300)]
+  expect counted_steps(walks + [walk(:phone, 480, 720, 5000)]) == 6300
+}
+
+test "the shorter record is the one that's cut, though it's the faster" {
+  expect counted_steps([walk(:watch, 480, 540, 4800), walk(:phone, 530, 560, 3600)]) == 4800 + 2400
+}
+
+test "a record for every minute, beside one for every hour" {
+  minutes = List.filled_by(960, at => walk(:phone, 360 + at, 361 + at, 10))
+  hours = List.filled_by(16, at => walk(:watch, 360 + at * 60, 420 + at * 60, 660))
+  expect counted_steps(minutes + hours) == 10_560
+}
+
 test "walks that only touch share no minute" {
   expect counted_steps([walk(:watch, 0, 60, 6001), walk(:phone, 60, 1440, 77)]) == 6078
 }
