@@ -89,7 +89,7 @@ fn explain(likely: Explanation, case: Case) -> Text {
     :copied_from_device(steps) => "A typed entry closely matches what a device measured over the "
       + "same time. If it's the same walking, {steps.with_commas()} steps are in here twice."
     :overlap(doubled) => "Device records cover the same minutes. Each minute already counts once, "
-      + "at the higher reading, which leaves out {doubled.with_commas()} doubled steps."
+      + "as the Merged row shows, which leaves out {doubled.with_commas()} doubled steps."
     :impossible_pace(pace) => "One record runs at {pace.with_commas()} steps a minute, where a "
       + "fast runner manages about 200. A bumpy ride can do that, and so can a wrong end time."
     :long_walk(minutes) => "{counted} is a lot, {beside_usual(case)}. But a device measured "

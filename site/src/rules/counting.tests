@@ -3,11 +3,16 @@ import ./record { Span, Steps }
 
 expect counted_steps([]) == 0
 
-test "a shared half hour counts once, at the higher reading" {
+test "a shared half hour counts once, for whichever of two equally long records gives more" {
   records = [walk(:watch, 480, 540, 6000), walk(:phone, 510, 570, 6600)]
   expect claimed_steps(records) == 12_600
   expect counted_steps(records) == 3000 + 6600
-  expect device_steps(records, preference: :watch) == 6000 + 3300
+  expect steps_by_watch(records) == 6000 + 3300
+}
+
+test "among equally long records, one may win at one end and be cut at the other" {
+  records = [walk(:watch, 0, 60, 6000), walk(:phone, 30, 90, 4800), walk(:watch, 60, 120, 600)]
+  expect counted_steps(records) == 6000 + 2400 + 300
 }
 
 test "a walk inside a longer record earns once" {

@@ -3,7 +3,7 @@
 import ./challenge { Repair, SpreadDays, max_spread_days }
 import ./counting
 import ./day { Day }
-import ./record { Record, minutes_a_day }
+import ./record { Record }
 import ./slips { Slip }
 
 // It stands in for a walker's usual day until they have enough days of their own.
@@ -116,9 +116,11 @@ fn copied_from_device(day: Day) -> Finding? {
   none
 }
 
+// This looks at the entry's times alone. The day's count may leave out the very walk that was
+// copied, in favor of a longer record around it.
 fn measured_during(entry: Record, records: [Record]) -> Int {
   span = entry.span else return counting.device_steps(records)
-  counting.readings(records, :higher)[span.from..span.to].sum(reading => reading.steps)
+  counting.timed_steps(records.filter_map(record => record.trimmed_to(span)))
 }
 
 fn impossible_pace(day: Day) -> Finding? {
@@ -129,7 +131,7 @@ fn impossible_pace(day: Day) -> Finding? {
 
 fn high_count(day: Day, usual: Int) -> Finding? {
   if not is_high(day.counted, usual) { return none }
-  is_measured = counting.timed_steps(day.records, :higher) * 10 >= day.counted * 9
+  is_measured = counting.timed_steps(day.records) * 10 >= day.counted * 9
   explanation: Explanation = if is_measured {
     :long_walk(minutes_walked(day))
   } else {
@@ -141,14 +143,13 @@ fn high_count(day: Day, usual: Int) -> Finding? {
 }
 
 fn minutes_walked(day: Day) -> Int {
-  counting.readings(day.records, :higher).count(reading => reading.source is not none)
+  counting.timed_parts(day.records).sum(part => part.span.minutes())
 }
 
 fn overlap(day: Day) -> Finding? {
   doubled = counting.claimed_steps(day.records) - day.counted
   if doubled < overlap_worth_showing { return none }
-  by_watch =
-    counting.device_steps(day.records, preference: :watch) + counting.typed_steps(day.records)
+  by_watch = counting.steps_by_watch(day.records)
   if by_watch >= day.counted {
     return Finding { explanation: :overlap(doubled), repair: none }
   }

@@ -47,6 +47,19 @@ test "a typed copy of a device's count keeps the better figure" {
     == recounted(:copied_from_device(2900), 9000)
 }
 
+test "a typed copy of a walk is noticed, whichever record of that walk counts" {
+  phone = walk(:phone, 490, 520, 3000)
+  expect found([walk(:watch, 0, 1439, 8000), phone, walk(:hand, 490, 520, 3000)])
+    == recounted(:copied_from_device(3000), 8000)
+  expect found([walk(:watch, 480, 540, 3000), phone, walk(:hand, 480, 540, 3000)])
+    == recounted(:copied_from_device(3000), 3000)
+}
+
+test "a long walk lasts as long as the records that count" {
+  walks = [walk(:watch, 480, 600, 12_000), walk(:watch, 660, 780, 13_000)]
+  expect found(walks + [walk(:phone, 0, 1439, 20_000)]) == recounted(:long_walk(240), 8000)
+}
+
 test "an impossible burst can be left out" {
   expect found([walk(:watch, 0, 60, 6000), walk(:phone, 100, 110, 4000)])
     == recounted(:impossible_pace(400), 6000)
@@ -56,6 +69,11 @@ test "an overlap offers the watch's count, if that differs" {
   expect found([walk(:watch, 0, 60, 6000), walk(:phone, 0, 60, 6600)])
     == recounted(:overlap(6000), 6000)
   expect found([walk(:watch, 0, 60, 6600), walk(:phone, 0, 60, 6000)])
+    == Finding { explanation: :overlap(6000), repair: none }
+}
+
+test "the watch's count isn't offered when it's above the day's" {
+  expect found([walk(:phone, 0, 1439, 8000), walk(:watch, 480, 540, 6000)])
     == Finding { explanation: :overlap(6000), repair: none }
 }
 

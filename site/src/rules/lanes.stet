@@ -43,24 +43,14 @@ pub fn shared_spans(records: [Record]) -> List<Span> {
   spans
 }
 
-// The device steps that earn credit, by the device that each stretch came from.
+// The device records that count, each with the minutes and steps that it keeps.
 pub fn credited_blocks(records: [Record]) -> List<Block> {
-  highest_total = copy records.filter(counting.is_device_total).max_by(record => record.steps)
-  if highest_total is some(total) and total.steps > counting.timed_steps(records, :higher) {
+  totals = records.filter(counting.is_device_total)
+  highest_total = totals.max_by(record => (record.steps, -Int(record.source)))
+  if highest_total is some(total) and total.steps > counting.timed_steps(records) {
     return [block_of(total)]
   }
 
-  readings = counting.readings(records, :higher)
-  var blocks = List<Block>(), from = 0
-  for to in 1..=minutes_a_day {
-    if to < minutes_a_day and readings[to].source == readings[from].source { continue }
-    if readings[from].source is some(source) {
-      steps = readings[from..to].sum(reading => reading.steps)
-      blocks.push(Block { source, span: Span { from, to }, steps })
-    }
-
-    from = to
-  }
-
-  blocks
+  counting.timed_parts(records)
+    .map(part => Block { source: part.record.source, span: part.span, steps: part.steps() })
 }

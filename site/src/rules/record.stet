@@ -36,6 +36,9 @@ pub Record is Json
 
 pub fn Record.is_typed(self) -> Bool { @source == :hand }
 
+// A record with no times is a record of the whole day.
+pub fn Record.times(self) -> Span { @span else Span { from: 0, to: minutes_a_day } }
+
 pub fn Record.covers(self, minute: Int) -> Bool {
   @span is some(span) and span.from <= minute < span.to
 }
@@ -48,7 +51,19 @@ pub fn Record.steps_in(self, minute: Int) -> Int {
   @steps_before(minute + 1) - @steps_before(minute)
 }
 
-fn Record.steps_before(self, minute: Int) -> Int {
+pub fn Record.steps_during(self, span: Span) -> Int {
+  @steps_before(span.to) - @steps_before(span.from)
+}
+
+// What the record says of these minutes alone, if its times include any of them.
+pub fn Record.trimmed_to(self, limits: Span) -> Record? {
+  own = try @span
+  (from, to) = (max(own.from, limits.from), min(own.to, limits.to))
+  if from >= to { return none }
+  Record { ..self, span: Span { from, to }, steps: @steps_during(limits) }
+}
+
+pub fn Record.steps_before(self, minute: Int) -> Int {
   span = @span else return 0
   if minute <= span.from { return 0 }
   if minute >= span.to { return @steps }

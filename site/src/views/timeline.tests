@@ -18,6 +18,48 @@ test "the timeline shows both records, their shared half hour, and what's credit
   expect tab.is_visible("30 minutes of overlap")
 }
 
+test "a walk inside an all-day record is queued, and the merged row leaves it out" {
+  tab = open_office("""
+    Di,Green,2026-03-06,watch,00:00,23:59,8000
+    Di,Green,2026-03-06,phone,08:00,09:00,6000
+    """)
+  tab.click(css(".ticket small", text: "Di · Fri, Mar 6"))
+  expect tab.texts(css("#case-title")) == ["One walk recorded twice"]
+  expect tab.texts(css(".figures dd")) == ["14,000", "8,000"]
+  expect tab.texts(css(".explanation")) == [
+    "Device records cover the same minutes. Each minute already counts once, as the Merged row "
+      + "shows, which leaves out 6,000 doubled steps.",
+  ]
+
+  expect tab.attribute(css(".once .block"), "aria-label") == "Watch, 00:00 to 23:59: 8,000 steps"
+  expect tab.texts(css(".choice strong")) == ["Accept the claim", "Ask the walker"]
+}
+
+test "the merged row leaves out a long record that lost to the walks inside it" {
+  tab = open_office("""
+    Di,Green,2026-03-06,phone,08:00,12:00,5000
+    Di,Green,2026-03-06,watch,08:00,08:30,3000
+    Di,Green,2026-03-06,watch,11:00,11:30,3300
+    """)
+  tab.click(css(".ticket small", text: "Di · Fri, Mar 6"))
+  expect tab.texts(css(".figures dd")) == ["11,300", "6,300"]
+  expect tab.texts(css(".once .block")) == ["3,000", "3,300"]
+  expect tab.count(css(".once .source-phone")) == 0
+}
+
+test "the merged row shows what a cut record keeps" {
+  tab = open_office("""
+    Di,Green,2026-03-06,watch,08:00,09:00,4800
+    Di,Green,2026-03-06,phone,08:50,09:20,3600
+    """)
+  tab.click(css(".ticket small", text: "Di · Fri, Mar 6"))
+  expect tab.texts(css(".figures dd")) == ["8,400", "7,200"]
+  expect tab.attribute(css(".once .source-watch"), "aria-label")
+    == "Watch, 08:00 to 09:00: 4,800 steps"
+  expect tab.attribute(css(".once .source-phone"), "aria-label")
+    == "Phone, 09:00 to 09:20: 2,400 steps"
+}
+
 test "the clock widens for a walk at night" {
   tab = open_office("Ana,Red,2026-03-04,phone,23:00,24:00,900")
   expect tab.texts(css(".hours span")).last() == "24:00"
