@@ -11,6 +11,15 @@ fn is_timed_device(record: Record) -> Bool { not record.is_typed() and record.sp
 
 // The device records with times that count, and the minutes that each of them keeps.
 pub fn timed_parts(records: [Record]) -> List<Part> {
+  // No minute goes to two records, or to one that didn't measure it.
+  claim overlaps.are_apart(result)
+  claim every part in result {
+    records.has(part.record)
+      and every minute in part.span.from..part.span.to { measures(part.record, minute) }
+  }
+
+  claim overlaps.none_is_cut_for_a_shorter(result)
+
   overlaps.best_parts(records.filter(is_timed_device))
 }
 
@@ -22,19 +31,21 @@ pub fn timed_steps(records: [Record]) -> Int {
   timed_parts(records).sum(part => part.steps())
 }
 
-pub fn device_steps(records: [Record]) -> Int { or_highest_total(timed_steps(records), records) }
-
 // A device's total for the day covers every minute of it. So it stands in for the other device
 // records if it's higher, and is never added to them.
-fn or_highest_total(timed: Int, records: [Record]) -> Int {
-  claim result >= timed
+pub fn device_steps(records: [Record]) -> Int {
+  claim result >= timed_steps(records)
   claim every record in records {
     if is_device_total(record) { result >= record.steps }
   }
 
-  claim result == timed
+  claim result == timed_steps(records)
     or any record in records { is_device_total(record) and result == record.steps }
 
+  or_highest_total(timed_steps(records), records)
+}
+
+fn or_highest_total(timed: Int, records: [Record]) -> Int {
   var steps = timed
   for record in records {
     if is_device_total(record) { steps = max(steps, record.steps) }
@@ -55,6 +66,18 @@ pub fn counted_steps(records: [Record]) -> Int {
   claim if records is [only] { result == only.steps }
 
   device_steps(records) + typed_steps(records)
+}
+
+pub proof fn one_more_record_never_lowers_the_count(fewer: [Record], more: [Record], at: Int) {
+  require 0 <= at < more.size and fewer == more.without(at)
+  claim if counted_steps(fewer) returns before {
+    if counted_steps(more) returns after { before <= after }
+  }
+
+  overlaps.more_records_never_count_less(
+    fewer.filter(is_timed_device),
+    more.filter(is_timed_device),
+  )
 }
 
 // What the records come to if they're simply added up.

@@ -1,109 +1,97 @@
 // Chooses which of a day's overlapping records count. Each minute goes to one record at most, and a
 // record is never cut to make room for a shorter one. Of those choices, the highest total wins.
-//
-// A record that's at least as long as another can't lie strictly inside it. So a cut only takes
-// minutes off a record's ends, and a choice is a series of records that take turns through the day.
-import ./record { Minute, Record, Span }
+import ./choice { Choice, is_among, stays_among }
+import ./record { Record, Span }
+import ./sweep { best_choice }
 
 // The minutes that a counted record keeps.
-pub data Part { record: Record, span: Span }
+pub type Part { pub readonly record: Record, pub readonly span: Span }
+  claim @record.times().from <= @span.from and @span.to <= @record.times().to
 
 pub fn Part.steps(self) -> Int { @record.steps_during(@span) }
 
-// Whether the count may pass from one record to the next at this minute.
-fn may_hand_over(first: Span, next: Span, minute: Int) -> Bool {
-  if minute == next.from {
-    first.to <= minute or first.minutes() <= next.minutes()
-  } else {
-    minute == first.to and next.from < minute < next.to and next.minutes() <= first.minutes()
+pub spec fn are_apart(parts: [Part]) -> Bool {
+  every later in 0..parts.size {
+    every earlier in 0..later { parts[earlier].span.to <= parts[later].span.from }
   }
 }
 
-// One allowed choice of records. The last of them counts from `from` to its end, and `earlier` has
-// the minutes before that.
-type Choice { earlier: Frozen<Choice>?, last: Record, from: Minute, steps: Int }
-
-fn Choice.new(earlier: Choice?, last: Record, from: Minute) -> Choice {
-  steps = (earlier?.steps_before(from) else 0) + last.steps - last.steps_before(from)
-  Choice { earlier: earlier.map(choice => Frozen.of(choice)), last, from, steps }
-}
-
-fn Choice.end(self) -> Minute { @last.times().to }
-
-// What's left if the last record is cut at this minute.
-fn Choice.steps_before(self, minute: Int) -> Int {
-  @steps - @last.steps + @last.steps_before(minute)
+// Wherever one counted record has minutes within another's times, it's at least as long.
+pub spec fn none_is_cut_for_a_shorter(parts: [Part]) -> Bool {
+  every cut in parts {
+    every other in parts {
+      if other.span.from < cut.record.times().to and cut.record.times().from < other.span.to {
+        cut.record.times().minutes() <= other.record.times().minutes()
+      }
+    }
+  }
 }
 
 // Returns the counted records in order of time.
-pub fn best_parts(records: [Record]) -> List<Part> { parts_of(best_choice(records) else return []) }
+pub fn best_parts(records: [Record]) -> List<Part> {
+  proved require every record in records { record.span is not none }
+  claim every part in result { records.has(part.record) }
+  claim are_apart(result) and none_is_cut_for_a_shorter(result)
+  claim result.sum(part => part.steps()) == (best_choice(records)?.steps else 0)
+  claim if records is [only] { result.sum(part => part.steps()) == only.steps } by {
+    prove every record in records { is_among(Choice(none, record, record.times().from), records) }
+  }
+
+  parts_of(best_choice(records) else return [])
+}
+
+// Every choice that was allowed still is, so the best of them can't get worse.
+pub proof fn more_records_never_count_less(fewer: [Record], more: [Record]) {
+  require every record in more { record.span is not none }
+  require every record in fewer { more.has(record) }
+  claim if best_parts(fewer) returns before {
+    if best_parts(more) returns after {
+      before.sum(part => part.steps()) <= after.sum(part => part.steps())
+    }
+  }
+
+  if best_choice(fewer) is some(best) { stays_among(best, fewer, more) }
+}
 
 fn parts_of(take choice: Choice) -> List<Part> {
+  claim every records: List<Record> {
+    if is_among(old choice, records) {
+      every part in result { records.has(part.record) }
+    }
+  }
+
+  claim are_apart(result) and none_is_cut_for_a_shorter(result)
+  claim result.sum(part => part.steps()) == old choice.steps
+
   var parts = List<Part>(), to = choice.end()
   loop {
+    invariant choice.from < to <= choice.end()
+    invariant parts.sum(part => part.steps()) + choice.steps_before(to) == old choice.steps
+    invariant none_is_cut_for_a_shorter(parts)
+
+    // Where this record and a later one overlap, the one that kept the minutes is at least as long.
+    invariant every part in parts {
+      (times, later) = (choice.last.times(), part.record.times())
+      to <= part.span.from
+        and (if part.span.from < times.to { times.minutes() <= later.minutes() })
+        and if later.from < to {
+          later.minutes() <= times.minutes() and times.from < later.from
+        }
+    }
+
+    invariant every later in 0..parts.size {
+      every earlier in 0..later { parts[later].span.to <= parts[earlier].span.from }
+    }
+
+    invariant every records: List<Record> {
+      if is_among(old choice, records) {
+        is_among(choice, records) and every part in parts { records.has(part.record) }
+      }
+    }
+
     parts.push(Part { record: choice.last, span: Span { from: choice.from, to } })
     earlier = copy choice.earlier else return parts.reversed()
     to = min(earlier.end(), choice.from)
     choice = earlier.value
   }
-}
-
-// Goes through the minutes at which a record starts or ends. Sorting settles ties, so the order in
-// which records arrived makes no difference.
-fn best_choice(records: [Record]) -> Choice? {
-  sorted = records.sorted_by(
-    record => (record.times().from, record.times().to, record.steps, Int(record.source))
-  )
-
-  var sweep = Sweep {}
-  for minute in edges_of(records) {
-    first = sorted.partition_point(record => record.times().from < minute)
-    end = sorted.partition_point(record => record.times().from <= minute)
-    sweep = sweep.advanced(minute, sorted[first..end])
-  }
-
-  sweep.finished
-}
-
-fn edges_of(records: [Record]) -> List<Minute> {
-  var edges = Set<Minute>()
-  for record in records {
-    edges.add(record.times().from)
-    edges.add(record.times().to)
-  }
-
-  edges.keys().sorted()
-}
-
-// The best choice whose records have all ended, and the best that leads to each record that hasn't.
-type Sweep { finished: Choice? = none, running: List<Choice> = [] }
-
-fn Sweep.advanced(self, minute: Minute, starting: [Record]) -> Sweep {
-  ending = @running.filter(choice => choice.end() == minute)
-  going_on = @running.filter(choice => choice.end() > minute)
-  finished = best_of(@finished, ending)
-  running = going_on.map(choice => improved(choice, ending, minute))
-    + starting.map(record => improved(Choice(finished, record, minute), going_on, minute))
-  Sweep { finished, running }
-}
-
-// A tie goes to the newer choice, so that a record isn't left out for nothing.
-fn best_of(take best: Choice?, newer: [Choice]) -> Choice? {
-  for choice in newer {
-    if choice.steps >= (best?.steps else 0) { best = choice }
-  }
-
-  best
-}
-
-// Lets one of the others have the time before this minute, if it may and it earns more there.
-fn improved(take choice: Choice, others: [Choice], minute: Minute) -> Choice {
-  for other in others {
-    if may_hand_over(other.last.times(), choice.last.times(), minute)
-        and other.steps_before(minute) > choice.steps_before(minute) {
-      choice = Choice(other, choice.last, minute)
-    }
-  }
-
-  choice
 }

@@ -52,6 +52,10 @@ pub fn Record.steps_in(self, minute: Int) -> Int {
 }
 
 pub fn Record.steps_during(self, span: Span) -> Int {
+  claim result == range_list(span.from, span.to).sum(minute => @steps_in(minute)) by {
+    minutes_add_up(self, span.from, span.to)
+  }
+
   @steps_before(span.to) - @steps_before(span.from)
 }
 
@@ -63,7 +67,7 @@ pub fn Record.trimmed_to(self, limits: Span) -> Record? {
   Record { ..self, span: Span { from, to }, steps: @steps_during(limits) }
 }
 
-pub fn Record.steps_before(self, minute: Int) -> Int {
+pub fn Record.steps_before(self, minute: Int) -> Steps {
   span = @span else return 0
   if minute <= span.from { return 0 }
   if minute >= span.to { return @steps }
@@ -71,17 +75,12 @@ pub fn Record.steps_before(self, minute: Int) -> Int {
 }
 
 // Cutting a record into minutes neither loses a step nor makes one up.
-pub proof fn minutes_add_up(record: Record) {
-  require record.span is not none
-  claim range_list(0, minutes_a_day).sum(minute => record.steps_in(minute)) == record.steps
+proof fn minutes_add_up(record: Record, from: Minute, to: Minute) {
+  require from <= to
+  claim range_list(from, to).sum(minute => record.steps_in(minute))
+    == record.steps_before(to) - record.steps_before(from)
 
-  minutes_add_up_to(record, minutes_a_day)
-}
-
-proof fn minutes_add_up_to(record: Record, end: Minute) {
-  claim range_list(0, end).sum(minute => record.steps_in(minute)) == record.steps_before(end)
-
-  if end > 0 { minutes_add_up_to(record, end - 1) }
+  if from < to { minutes_add_up(record, from, to - 1) }
 }
 
 // As in 08:05. The end of the day is 24:00.
