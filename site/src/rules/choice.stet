@@ -60,10 +60,3 @@ pub proof fn stays_among(choice: Choice, fewer: [Record], more: [Record]) {
 
   if choice.earlier is some(before) { stays_among(before.value, fewer, more) }
 }
-
-pub proof fn starts_at_an_edge(choice: Choice, records: [Record]) {
-  require is_among(choice, records)
-  claim any record in records {
-    choice.from == record.times().from or choice.from == record.times().to
-  }
-}

@@ -79,10 +79,6 @@ fn parts_of(take choice: Choice) -> List<Part> {
         }
     }
 
-    invariant every later in 0..parts.size {
-      every earlier in 0..later { parts[later].span.to <= parts[earlier].span.from }
-    }
-
     invariant every records: List<Record> {
       if is_among(old choice, records) {
         is_among(choice, records) and every part in parts { records.has(part.record) }

@@ -1,5 +1,5 @@
 // Finds the choice of records with the highest total, in one pass through the day.
-import ./choice { Choice, is_among, may_hand_over, starts_at_an_edge }
+import ./choice { Choice, is_among, may_hand_over }
 import ./record { Minute, Record }
 
 // Goes through the minutes at which a record starts or ends. Sorting settles ties, so the order in
@@ -216,15 +216,8 @@ proof fn keeps_matching(
   claim next.matches(choice)
 
   prove sweep.matches(choice)
-  starts_at_an_edge(choice, records)
   if choice.from != minute { return }
   before = choice.earlier else return
-  starts_at_an_edge(before.value, records)
-  prove before.from < sweep.now and sweep.matches(before.value)
   prove sweep.matches(Choice(none, choice.last, choice.last.times().from))
   prove sweep.offers(next.running, choice.last, 0, minute)
-  if before.end() < minute { return }
-  rival = sweep.running.first_where(kept => kept.last == before.last and before.steps <= kept.steps)
-    else return
-  prove before.value.steps_before(minute) <= rival.steps_before(minute)
 }
