@@ -47,3 +47,14 @@ test "no verdict brings doubled minutes back" {
   rule(edit challenge, "Ana", 1, :agreed(11_900))
   expect scores(challenge)[0] == 6000
 }
+
+test "a saved repair that's above the day's count doesn't bring doubled minutes back" {
+  entry = total(:hand, 1500)
+  var challenge = week([walk(:watch, 0, 1439, 8000), walk(:phone, 480, 540, 6000), entry, entry])
+  rule(edit challenge, "Ana", 1, :repaired(:recount(15_166)))
+  expect scores(challenge)[0] == 11_000
+
+  // The walker's own answer may still correct the typed steps upward.
+  rule(edit challenge, "Ana", 1, :agreed(15_166))
+  expect scores(challenge)[0] == 15_166
+}
