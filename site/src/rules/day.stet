@@ -60,6 +60,9 @@ pub fn Day.ceiling(self) -> Size? {
 pub fn Day.credit_if(self, ruling: Ruling?) -> Size {
   claim if not is_recount(ruling) { result == @counted }
   claim if every record in @records { record.source != :hand } { result <= @counted }
+  claim if ruling is some(:repaired(_)) and any record in @records { record.source != :hand } {
+    result <= @counted
+  }
 
   match ruling {
     some(:repaired(:recount(steps))) | some(:agreed(steps)) => min(steps, @ceiling() else steps)
