@@ -65,6 +65,9 @@ pub fn Day.credit_if(self, ruling: Ruling?) -> Size {
   }
 
   match ruling {
+    // A saved figure may hold doubled steps. The only repair that adds any is a missing digit.
+    some(:repaired(:recount(steps))) if @records.any(record => not record.is_typed()) =>
+      min(steps, @counted)
     some(:repaired(:recount(steps))) | some(:agreed(steps)) => min(steps, @ceiling() else steps)
     some(:repaired(:spread(_))) | some(:accepted) | some(:asked) | none => @counted
   }

@@ -1,3 +1,4 @@
+import ./challenge { Ruling }
 import ./fixtures { march, on_day, rule, total, walk, week }
 
 fn scores(challenge: Challenge) -> List<Int> { diary_of(challenge, "Ana", "Red").scores }
@@ -46,6 +47,15 @@ test "no verdict brings doubled minutes back" {
   expect scores(challenge)[0] == 6000
   rule(edit challenge, "Ana", 1, :agreed(11_900))
   expect scores(challenge)[0] == 6000
+}
+
+test "a saved verdict stands, on a day that's counted by the rule for overlaps" {
+  var challenge = week([walk(:watch, 0, 1439, 8000), walk(:phone, 480, 540, 6000)])
+  for ruling in [Ruling.accepted, :agreed(13_666), :repaired(:recount(13_000))] {
+    rule(edit challenge, "Ana", 1, ruling)
+    expect diary_of(challenge, "Ana", "Red").days[0].is_settled()
+    expect scores(challenge)[0] == 8000
+  }
 }
 
 test "a saved repair that's above the day's count doesn't bring doubled minutes back" {
