@@ -1,4 +1,4 @@
-import ./fixtures { march, rule, total, week }
+import ./fixtures { march, on_day, rule, total, week }
 import ./record { Record, Steps }
 
 // Each walker is a team of one, who typed a single day.
@@ -61,4 +61,33 @@ test "the stakes agree with trying every set of verdicts" (picks: [u8; 4]) {
       if case.stakes == :harmless { expect winners == outcomes[repairs ^ (1 << at)] }
     }
   }
+}
+
+// Ana's phone totals for March 1 to 28, by their days.
+fn month_of(totals: [(Int, Steps)]) -> Challenge {
+  var challenge = week(totals.map(((day, steps)) => on_day(day, total(:phone, steps))))
+  challenge.period.last = march(28)
+  challenge
+}
+
+test "each weekly upload is spread over its week, and the total is kept" {
+  var challenge = month_of([(7, 56_007), (14, 56_014), (21, 56_021), (28, 56_028)])
+  before = review_of(challenge)
+  expect before.queue.size == 4 and before.diaries[0].score() == 224_070
+  for case in before.queue {
+    expect case.usual == 8002
+    expect case.finding == Finding { explanation: :late_upload(7), repair: :spread(7) }
+    challenge.decide(case.verdict(:repaired(:spread(7))))
+  }
+
+  after = review_of(challenge)
+  expect after.diaries[0].scores == List.filled_by(28, at => 8001 + at / 7)
+  expect after.diaries[0].score() == 224_070 and after.queue.is_empty()
+}
+
+test "someone who walks three days a week isn't taken to upload late" {
+  review =
+    review_of(month_of([2, 4, 6, 9, 11, 13, 16, 18, 20, 23, 25, 27].map(day => (day, Steps(7000)))))
+  expect review.case(DayKey { walker: "Ana", date: march(9) })?.usual == 7000
+  expect review.queue.is_empty()
 }

@@ -29,6 +29,23 @@ test "a late upload is explained by its silent days" {
   expect tab.has_text(css(".explanation"), "about 7,000 a day, next to their usual 8,000.")
 }
 
+test "a weekly upload is explained as one, with its spread suggested" {
+  tab = open_office(
+    more_rows: """
+      Wes,Green,2026-03-08,phone,,,56007
+      Wes,Green,2026-03-15,phone,,,56014
+      Wes,Green,2026-03-22,phone,,,56021
+      Wes,Green,2026-03-29,phone,,,56028
+      """,
+    last_day: 29,
+  )
+  expect tab.count(css(".ticket strong", text: "7 days uploaded at once")) == 4
+  tab.click(css(".ticket small", text: "Wes · Sun, Mar 29"))
+  expect tab.has_text(css(".explanation"), "about 8,004 a day, next to their usual 8,002.")
+  expect tab.texts(css(".advised span")) == ["Spread all 56,028 over 7 days."]
+  expect tab.is_visible("Usual day, 8,002")
+}
+
 test "one explanation doesn't hide the rest of a day's story" {
   tab = open_office("""
     Ana,Red,2026-03-04,hand,,,60000
