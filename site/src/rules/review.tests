@@ -1,5 +1,5 @@
 import ./fixtures { march, on_day, rule, total, week }
-import ./record { Record, Steps }
+import ./record { Record, Source, Span, Steps }
 
 // Each walker is a team of one, who typed a single day.
 fn typed_by(entries: [(Str, Steps)]) -> Challenge {
@@ -90,4 +90,37 @@ test "someone who walks three days a week isn't taken to upload late" {
     review_of(month_of([2, 4, 6, 9, 11, 13, 16, 18, 20, 23, 25, 27].map(day => (day, Steps(7000)))))
   expect review.case(DayKey { walker: "Ana", date: march(9) })?.usual == 7000
   expect review.queue.is_empty()
+}
+
+// Two days of this come to 20,000 or more, and one doesn't.
+type DailySteps = Int where 10_000 <= it < 20_000
+type UploadDays = Int where 1 <= it <= 7
+data Upload { days: UploadDays, source: Source, is_burst: Bool }
+
+test "however a steady walker batches their days, the repairs give each day its steps" (
+  daily: DailySteps,
+  uploads: [Upload; 4],
+) {
+  var challenge = week([]), day = 0
+  for upload in uploads {
+    day += upload.days
+    span: Span? = if upload.is_burst and upload.days > 1 {
+      Span { from: 600, to: 605 }
+    } else {
+      none
+    }
+
+    challenge.records.push(Record {
+      ..on_day(day, total(upload.source, daily * upload.days)),
+      span,
+    })
+  }
+
+  challenge.period.last = march(day)
+  for case in review_of(challenge).queue {
+    expect case.usual == daily
+    challenge.decide(case.verdict(:repaired(case.repair() else panic("it has no repair"))))
+  }
+
+  expect review_of(challenge).diaries[0].scores == List.filled(day, Int(daily))
 }
