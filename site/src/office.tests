@@ -29,7 +29,11 @@ const rows = """
   """
 
 pub fn open_office(more_rows: Str = "", last_day: Int = 6) -> BrowserTab {
-  var office = Challenge { name: "Office", period: Period { first: march(2), last: march(last_day) } }
+  var office = Challenge {
+    name: "Office",
+    period: Period { first: march(2), last: march(last_day) },
+  }
+
   _ = merging.merge(edit office, sheet.read_sheet("{heading}\n{rows}\n{more_rows}").entries)
   tab = open_blank_tab()
   tab.store(:local, "challenge", json.encode(office))

@@ -10,6 +10,9 @@ import ./slips { Slip }
 pub const typical_steps = 8000
 const days_for_a_habit = 3
 
+// A smaller total after silence may well be one day's walking.
+const big_upload_steps = 20_000
+
 // In steps a minute. A fast runner manages about 200.
 pub const max_human_pace = 250
 
@@ -30,9 +33,18 @@ pub data Finding { explanation: Explanation, repair: Repair? }
 
 // The median, which a few wild days can't drag upward.
 pub fn usual_steps(days: [Day]) -> Int? {
-  counts = days.map(day => Int(day.counted)).filter(steps => steps > 0).sorted()
+  counts = days.map(one_days_steps).filter(steps => steps > 0).sorted()
   if counts.size < days_for_a_habit { return none }
   counts[(counts.size - 1) / 2]
+}
+
+// A big upload is taken at its daily average, or a weekly uploader's usual day would be a week.
+fn one_days_steps(day: Day) -> Int {
+  if day.counted >= big_upload_steps and has_lump(day) {
+    day.counted / upload_days(day)
+  } else {
+    day.counted
+  }
 }
 
 // Returns the first explanation that fits, or none for an ordinary day.
@@ -77,11 +89,17 @@ fn entered_twice(day: Day) -> Finding? {
 
 // Silence, and then one lump that's about the size of the missing days.
 fn late_upload(day: Day, usual: Int) -> Finding? {
-  days = try SpreadDays.of(min(day.silent_before + 1, max_spread_days))
-  has_lump = day.records.any(record => is_lump(record) and record.steps * 2 > day.counted)
+  days = try SpreadDays.of(upload_days(day))
   is_several_days = day.counted * 10 >= usual * 17
-  if not has_lump or not is_several_days or day.counted / days > usual * 2 { return none }
+  if not has_lump(day) or not is_several_days or day.counted / days > usual * 2 { return none }
   Finding { explanation: :late_upload(days), repair: :spread(days) }
+}
+
+// The day itself, and the silent ones just before it that an upload could stand for.
+fn upload_days(day: Day) -> Int { min(day.silent_before + 1, max_spread_days) }
+
+fn has_lump(day: Day) -> Bool {
+  day.records.any(record => is_lump(record) and record.steps * 2 > day.counted)
 }
 
 fn is_lump(record: Record) -> Bool { record.span is none or is_too_fast(record) }

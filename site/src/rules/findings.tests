@@ -91,6 +91,25 @@ test "the usual day is a median that leaves silent days out" {
   expect usual_steps(days[..5]) is none
 }
 
+fn usual_of(records: [Record], silent_before: Size) -> Int? {
+  usual_steps(List.filled(3, Day(march(7), records, silent_before, none)))
+}
+
+test "a big upload is taken at its daily average, over a week at most and rounded down" {
+  expect usual_of([total(:phone, 20_000)], 1) == 10_000
+  expect usual_of([total(:hand, 20_000)], 2) == 6666
+  expect usual_of([total(:phone, 70_006)], 30) == 10_000
+  expect usual_of([walk(:phone, 0, 100, 25_100)], 1) == 12_550
+  expect usual_of([total(:hand, 10_001), walk(:watch, 0, 100, 9999)], 1) == 10_000
+}
+
+test "any other day is taken as it counts" {
+  expect usual_of([total(:phone, 19_999)], 1) == 19_999
+  expect usual_of([total(:phone, 56_000)], 0) == 56_000
+  expect usual_of([walk(:phone, 0, 100, 25_000)], 1) == 25_000
+  expect usual_of([total(:hand, 10_000), walk(:watch, 0, 100, 10_000)], 1) == 20_000
+}
+
 test "a suggested repair does just what it says" (records: List<Record>, silent: u8, usual: u16) {
   day = Day(march(7), records, silent, none)
   match examine(day, usual)?.repair {

@@ -26,7 +26,7 @@ test "a late upload is explained by its silent days" {
   tab = open_office()
   open_case(tab, "3 days uploaded at once")
   expect tab.has_text(css(".explanation"), "Nothing arrived for 2 days, and then 21,001 steps did.")
-  expect tab.has_text(css(".explanation"), "about 7,000 a day, next to their usual 8,000.")
+  expect tab.has_text(css(".explanation"), "about 7,000 a day, next to their usual 7,000.")
 }
 
 test "a weekly upload is explained as one, with its spread suggested" {
