@@ -1,7 +1,7 @@
 // Counts one walker's day. Each minute goes to one device record at most, so however the records
 // overlap, no minute can be paid for twice.
 import ./overlaps { Part }
-import ./record { Record, Span, minutes_a_day }
+import ./record { Record, minutes_a_day }
 
 pub fn measures(record: Record, minute: Int) -> Bool {
   not record.is_typed() and record.covers(minute)

@@ -2,7 +2,7 @@
 // the rule's words, and against what the walker really walked.
 import ./counting { counted_steps }
 import ./fixtures { total, walk }
-import ./record { Record, Source, Span, minutes_a_day }
+import ./record { Source, minutes_a_day }
 
 // There are few times to choose from, so that records often overlap, touch or are equally long.
 const slot_minutes = 7
