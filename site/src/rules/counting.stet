@@ -24,6 +24,7 @@ pub fn timed_parts(records: [Record]) -> List<Part> {
 }
 
 pub fn timed_steps(records: [Record]) -> Int {
+  claim result == timed_parts(records).sum(part => part.steps())
   claim if records is [only] {
     result == if is_timed_device(only) { only.steps } else { 0 }
   }
@@ -57,6 +58,8 @@ fn or_highest_total(timed: Int, records: [Record]) -> Int {
 pub fn is_device_total(record: Record) -> Bool { not record.is_typed() and record.span is none }
 
 pub fn typed_steps(records: [Record]) -> Int {
+  claim result == records.filter(record => record.source == :hand).sum(record => Int(record.steps))
+
   records.sum(record => if record.is_typed() { Int(record.steps) } else { 0 })
 }
 

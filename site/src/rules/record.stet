@@ -46,7 +46,11 @@ pub fn Record.covers(self, minute: Int) -> Bool {
 // A record's steps are taken to fall evenly over its minutes.
 pub fn Record.steps_in(self, minute: Int) -> Int {
   claim result >= 0
-  claim if not @covers(minute) { result == 0 }
+  claim if @span is some(span) and span.from <= minute < span.to {
+    @steps / span.minutes() <= result <= @steps / span.minutes() + 1
+  } else {
+    result == 0
+  }
 
   @steps_before(minute + 1) - @steps_before(minute)
 }
@@ -55,6 +59,8 @@ pub fn Record.steps_during(self, span: Span) -> Int {
   claim result == range_list(span.from, span.to).sum(minute => @steps_in(minute)) by {
     minutes_add_up(self, span.from, span.to)
   }
+
+  claim if @span is some(own) and span.from <= own.from and own.to <= span.to { result == @steps }
 
   @steps_before(span.to) - @steps_before(span.from)
 }
