@@ -7,7 +7,7 @@ pub fn measures(record: Record, minute: Int) -> Bool {
   not record.is_typed() and record.covers(minute)
 }
 
-fn is_timed_device(record: Record) -> Bool { not record.is_typed() and record.span is not none }
+pub fn is_timed_device(record: Record) -> Bool { not record.is_typed() and record.span is not none }
 
 // The device records with times that count, and the minutes that each of them keeps.
 pub fn timed_parts(records: [Record]) -> List<Part> {
