@@ -27,6 +27,14 @@ pub fn Day.new(
     or (verdict is some(given) and result.ruling == given.ruling and given.evidence == records)
   claim result.spread_days() <= silent_before + 1
 
+  // A verdict is only set aside if the day's records have changed, or its spread has no room.
+  claim if verdict is some(given) and given.evidence == records {
+    (result.ruling is none)
+      == (given.ruling is :repaired(:spread(days)) and days > silent_before + 1)
+  }
+
+  claim result.has_lapsed == (verdict is not none and result.ruling is none)
+
   ruling = if verdict is some(given) and still_fits(given, records, silent_before) {
     some(given.ruling)
   } else {
@@ -80,5 +88,7 @@ pub spec fn is_recount(ruling: Ruling?) -> Bool {
 pub fn Day.credit(self) -> Size { @credit_if(@ruling) }
 
 pub fn Day.spread_days(self) -> Int {
+  claim 1 <= result <= 7
+
   if @ruling is some(:repaired(:spread(days))) { days } else { 1 }
 }

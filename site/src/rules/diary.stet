@@ -27,9 +27,78 @@ pub fn diary_of(challenge: Challenge, walker: Str, team: Str) -> Diary {
     }
   }
 
+  claim lands_on_its_own_days(result.scores, result.days)
+  claim lands_nowhere_else(result.scores, result.days)
+
+  // A day's verdict applies for as long as its records are the same, and any spread has room.
+  claim every at, day in result.days {
+    is_silence_before(result.days, at, day.silent_before)
+      and day == Day(
+        day.date,
+        day.records,
+        day.silent_before,
+        challenge.verdicts.first_where(verdict => verdict.is_about(walker, day.date)),
+      )
+  }
+
+  // No steps are moved to another day without a verdict that spreads them.
+  claim every day in result.days {
+    day.spread_days() == 1 or any verdict in challenge.verdicts {
+      verdict.walker == walker
+        and verdict.date == day.date
+        and verdict.evidence == day.records
+        and verdict.ruling is :repaired(:spread(days))
+        and days == day.spread_days()
+    }
+  }
+
   verdicts = challenge.verdicts.filter(verdict => verdict.walker == walker)
   days = days_of(challenge.period.dates(), records_of(challenge, walker), verdicts)
   Diary { walker, team, scores: daily_scores(days), days }
+}
+
+// A day's credit is shared between itself and the silent days that it's spread over, which get
+// nothing else. So a day that isn't spread scores its own credit.
+spec fn lands_on_its_own_days(scores: [Int], days: [Day]) -> Bool {
+  scores.size == days.size and every at, day in days {
+    day.is_silent() or every on in at + 1 - day.spread_days()..=at {
+      0 <= on
+        and (on == at or days[on].is_silent())
+        and scores[on] == share_of(day.credit(), day.spread_days(), at - on)
+    }
+  }
+}
+
+// A silent day that no spread reaches scores nothing.
+spec fn lands_nowhere_else(scores: [Int], days: [Day]) -> Bool {
+  every on, day in days {
+    if day.is_silent() and scores[on] != 0 {
+      any at in on + 1..days.size {
+        not days[at].is_silent() and at - days[at].spread_days() < on
+      }
+    }
+  }
+}
+
+// An even share of a total, for the day that's `back` days before the last.
+spec fn share_of(total: Int, days: Int, back: Int) -> Int {
+  total / days + if back < total % days { 1 } else { 0 }
+}
+
+// Each day knows just how long the silence before it was, and no spread reaches past that.
+spec fn know_their_silences(days: [Day]) -> Bool {
+  every at, day in days {
+    is_silence_before(days, at, day.silent_before)
+      and day.spread_days() <= day.silent_before + 1
+      and if day.is_silent() { day.credit() == 0 }
+  }
+}
+
+spec fn is_silence_before(days: [Day], at: Int, length: Int) -> Bool {
+  first = at - length
+  0 <= first
+    and (first == 0 or not days[first - 1].is_silent())
+    and every on in first..at { days[on].is_silent() }
 }
 
 fn records_of(challenge: Challenge, walker: Str) -> List<Record> {
@@ -41,8 +110,12 @@ fn on_date(records: [Record], date: Date) -> List<Record> {
 }
 
 fn days_of(dates: [Date], records: [Record], verdicts: [Verdict]) -> List<Day> {
+  claim know_their_silences(result)
+
   var days = List<Day>(), silent_before: Size = 0
   for date in dates {
+    invariant know_their_silences(days) and is_silence_before(days, days.size, silent_before)
+
     verdict = copy verdicts.first_where(given => given.date == date)
     day = Day(date, on_date(records, date), silent_before, verdict)
     silent_before = if day.is_silent() { silent_before + 1 } else { 0 }
@@ -54,12 +127,16 @@ fn days_of(dates: [Date], records: [Record], verdicts: [Verdict]) -> List<Day> {
 
 // Puts each day's credit on the days where it belongs. Spreading never changes the total.
 fn daily_scores(days: [Day]) -> List<Int> {
-  proved require every at, day in days { day.spread_days() <= at + 1 }
-  claim result.size == days.size
+  proved require know_their_silences(days)
+  claim lands_on_its_own_days(result, days)
+  claim lands_nowhere_else(result, days)
   claim result.sum() == days.sum(day => day.credit())
 
   var scores = List<Int>()
-  for day in days {
+  for at, day in days {
+    invariant lands_on_its_own_days(scores, days[..at])
+    invariant lands_nowhere_else(scores, days[..at])
+
     scores.push(0)
     add_to_end(edit scores, shares(day.credit(), day.spread_days()))
   }
@@ -71,6 +148,10 @@ fn add_to_end(edit scores: List<Int>, amounts: [Int]) {
   require amounts.size <= scores.size
   claim scores.size == old scores.size
   claim scores.sum() == old scores.sum() + amounts.sum()
+  claim every at, score in scores {
+    back = scores.size - at
+    score == (old scores)[at] + if back <= amounts.size { amounts[amounts.size - back] } else { 0 }
+  }
 
   start = scores.size - amounts.size
   for at, amount in amounts { scores[start + at] += amount }
@@ -82,6 +163,7 @@ pub fn shares(total: Size, days: Int) -> List<Int> {
   claim result.size == days
   claim result.sum() == total
   claim every share in result { total / days <= share <= total / days + 1 }
+  claim every at, share in result { share == share_of(total, days, days - 1 - at) }
 
   odd_steps = total % days
   List.filled(days - odd_steps, total / days) + List.filled(odd_steps, total / days + 1)
