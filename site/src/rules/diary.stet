@@ -10,6 +10,8 @@ pub data Diary { key walker: Text, team: Text, days: List<Day>, scores: List<Int
 pub fn Diary.score(self) -> Int { @scores.sum() }
 
 pub fn diary_of(challenge: Challenge, walker: Str, team: Str) -> Diary {
+  claim result.walker == walker and result.team == team
+  claim result.days.all_distinct(day => day.date)
   claim result.days.size == challenge.period.dates().size
   claim every at, day in result.days { day.date == challenge.period.dates()[at] }
   claim every day in result.days {

@@ -49,6 +49,10 @@ fn one_days_steps(day: Day) -> Int {
 
 // Returns the first explanation that fits, or none for an ordinary day.
 pub fn examine(day: Day, usual: Int) -> Finding? {
+  claim if day.counted >= 35_000 or (day.counted >= 20_000 and day.counted * 2 >= usual * 5) {
+    result is not none
+  }
+
   if entered_twice(day) is some(finding) { return finding }
   if late_upload(day, usual) is some(finding) { return finding }
   if typing_slip(day, usual) is some(finding) { return finding }

@@ -40,17 +40,53 @@ fn Case.is_open(self) -> Bool {
 pub data Review { diaries: List<Diary>, teams: List<Team>, queue: List<Case>, settled: List<Case> }
 
 pub fn review_of(challenge: Challenge) -> Review {
+  claim has_each_walker_once(result.diaries, challenge)
+  claim adds_up(result.teams, result.diaries)
+  claim has_each_doubtful_day_once(result.queue, result.diaries)
+  claim is_weighed(result.queue, result.teams)
   claim is_in_order(result.queue)
 
+  // Nobody wins on a huge day that the organizer was never shown.
+  claim every diary in result.diaries {
+    every day in diary.days {
+      if day.counted >= 35_000 and day.ruling is none {
+        any case in result.queue { case.id.walker == diary.walker and case.id.date == day.date }
+      }
+    }
+  }
+
   diaries = challenge.team_of.map((walker, team) => diary_of(challenge, walker, team))
-  cases = diaries.flat_map(cases_in)
+  cases = all_cases(diaries)
   open = cases.filter(case => case.is_open())
   teams = ranked_teams(diaries, open)
   queue = queue_of(open, teams)
+  prove has_each_doubtful_day_once(open, diaries)
+  proof weighing_keeps_the_cases(open, teams, queue, diaries)
+  proof weighing_is_by_team(open, teams, queue)
   Review { diaries, teams, queue, settled: cases.filter(case => case.day.is_settled()) }
 }
 
+fn all_cases(diaries: [Diary]) -> List<Case> {
+  proved require diaries.all_distinct(diary => diary.walker)
+  proved require every diary in diaries { diary.days.all_distinct(day => day.date) }
+  claim has_each_day_once(result, diaries)
+
+  var cases = List<Case>()
+  for at, diary in diaries {
+    invariant has_each_day_once(cases, diaries[..at])
+
+    cases.append(cases_in(diary))
+  }
+
+  cases
+}
+
 fn cases_in(diary: Diary) -> List<Case> {
+  claim result.size == diary.days.size
+  claim every at, case in result {
+    is_about(case, diary.days[at], diary) and case.score == diary.scores[at]
+  }
+
   usual = findings.usual_steps(diary.days)
   var cases = List<Case>()
   for at, day in diary.days {
@@ -63,8 +99,14 @@ fn cases_in(diary: Diary) -> List<Case> {
 }
 
 fn ranked_teams(diaries: [Diary], open: [Case]) -> List<Team> {
+  claim adds_up(result, diaries)
+  claim every team in result {
+    team.changes == open.filter(case => case.team == team.name).map(case => case.change())
+  }
+
   var teams = List<Team>()
   for name in Set.of(diaries.map(diary => diary.team)) {
+    proof filter_sum(diaries, diary => diary.team == name, diary => diary.score())
     teams.push(Team {
       name,
       walkers: diaries.count(diary => diary.team == name),
@@ -93,6 +135,8 @@ spec fn is_in_order(queue: [Case]) -> Bool {
 }
 
 fn weighed(case: Case, teams: [Team]) -> Case {
+  claim identical(result, Case { ..case, stakes: result.stakes })
+
   Case { ..case, stakes: race.stakes(teams, place_of(teams, case.team), case.change()) }
 }
 
@@ -112,4 +156,142 @@ pub fn Review.case(self, id: DayKey) -> Case? {
 pub fn Review.leaders_if(self, case: Case, ruling: Ruling) -> List<Text> {
   change = case.day.credit_if(ruling) - case.day.credit()
   race.leaders_after(@teams, place_of(@teams, case.team), change)
+}
+
+// The rest of this file says what a review has to be.
+
+spec fn has_each_walker_once(diaries: [Diary], challenge: Challenge) -> Bool {
+  diaries.all_distinct(diary => diary.walker)
+    and (every walker, _ in challenge.team_of {
+      any diary in diaries { diary.walker == walker }
+    })
+    and every diary in diaries {
+      challenge.team_of.get(diary.walker) == diary.team
+        and diary == diary_of(challenge, diary.walker, diary.team)
+    }
+}
+
+// Each team is there once, with just its own walkers and their scores.
+spec fn adds_up(teams: [Team], diaries: [Diary]) -> Bool {
+  teams.all_distinct(team => team.name)
+    and (every diary in diaries {
+      any team in teams { team.name == diary.team }
+    })
+    and every team in teams {
+      members = diaries.filter(diary => diary.team == team.name)
+      team.walkers == members.size and team.steps == members.sum(diary => diary.score())
+    }
+}
+
+spec fn has_each_doubtful_day_once(queue: [Case], diaries: [Diary]) -> Bool {
+  queue.all_distinct(case => case.id)
+    and (every diary in diaries {
+      every day in diary.days {
+        if is_doubtful(day, diary) {
+          any case in queue { is_about(case, day, diary) }
+        }
+      }
+    })
+    and every case in queue {
+      any diary in diaries {
+        any day in diary.days { is_about(case, day, diary) and is_doubtful(day, diary) }
+      }
+    }
+}
+
+// Its walker has been asked, or it has no verdict and either looks odd or has outlived one.
+spec fn is_doubtful(day: Day, diary: Diary) -> Bool {
+  day.ruling is some(:asked)
+    or (day.ruling is none
+      and (finding_on(day, diary) is not none or (day.has_lapsed and not day.records.is_empty())))
+}
+
+spec fn finding_on(day: Day, diary: Diary) -> Finding? {
+  opaque
+
+  findings.examine(day, findings.usual_steps(diary.days) else findings.typical_steps)
+}
+
+spec fn is_about(case: Case, day: Day, diary: Diary) -> Bool {
+  case.id.walker == diary.walker
+    and case.id.date == day.date
+    and case.team == diary.team
+    and case.day == day
+    and case.finding == finding_on(day, diary)
+    and if day.counted >= 35_000 { case.finding is not none }
+}
+
+// A team's range comes from just its own cases in the queue, and each case's stakes from those
+// ranges.
+spec fn is_weighed(queue: [Case], teams: [Team]) -> Bool {
+  every at, team in teams {
+    is_permutation(
+      team.changes,
+      queue.filter(case => case.team == team.name).map(case => case.change()),
+    )
+      and every case in queue {
+        if case.team == team.name { case.stakes == race.stakes(teams, at, case.change()) }
+      }
+  }
+}
+
+spec fn has_each_day_once(cases: [Case], diaries: [Diary]) -> Bool {
+  cases.all_distinct(case => case.id)
+    and (every diary in diaries {
+      every day in diary.days {
+        any case in cases { is_about(case, day, diary) }
+      }
+    })
+    and every case in cases {
+      any diary in diaries {
+        any day in diary.days { is_about(case, day, diary) }
+      }
+    }
+}
+
+proof fn weighing_keeps_the_cases(open: [Case], teams: [Team], queue: [Case], diaries: [Diary]) {
+  require every case in open { weighed(case, teams) returns _ }
+  require is_permutation(queue, open.map(case => weighed(case, teams)))
+  require has_each_doubtful_day_once(open, diaries)
+  claim has_each_doubtful_day_once(queue, diaries)
+
+  prove has_each_doubtful_day_once(open.map(case => weighed(case, teams)), diaries)
+}
+
+proof fn weighing_is_by_team(open: [Case], teams: [Team], queue: [Case]) {
+  require every case in open { weighed(case, teams) returns _ }
+  require is_permutation(queue, open.map(case => weighed(case, teams)))
+  require teams.all_distinct(team => team.name)
+  require every team in teams {
+    team.changes == open.filter(case => case.team == team.name).map(case => case.change())
+  }
+
+  claim is_weighed(queue, teams)
+
+  spec all = open.map(case => weighed(case, teams))
+  prove every team in teams {
+    is_permutation(
+      team.changes,
+      queue.filter(case => case.team == team.name).map(case => case.change()),
+    )
+  } by {
+    same_changes(open, all, team.name)
+    permutation_filter(queue, all, case => case.team == team.name)
+    permutation_map(
+      queue.filter(case => case.team == team.name),
+      all.filter(case => case.team == team.name),
+      case => case.change(),
+    )
+  }
+}
+
+proof fn same_changes(before: [Case], after: [Case], name: Text) {
+  require before.size == after.size
+  require every at, case in after { identical(case, Case { ..before[at], stakes: case.stakes }) }
+  claim before.filter(case => case.team == name).map(case => case.change())
+    == after.filter(case => case.team == name).map(case => case.change())
+
+  if before.size > 0 {
+    same_changes(before[..before.size - 1], after[..after.size - 1], name)
+  }
 }
