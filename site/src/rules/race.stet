@@ -16,7 +16,7 @@ pub fn Team.standing(self, steps: Int) -> Int { (steps * 1_000_000).floor_div(@w
 pub fn Team.average(self, steps: Int) -> Int { (steps * 2 + @walkers) / (@walkers * 2) }
 
 // Whether a team comes first, alone or in a tie, if the teams end with these totals.
-fn wins(teams: [Team], totals: [Int], at: Size) -> Bool {
+pub fn wins(teams: [Team], totals: [Int], at: Size) -> Bool {
   require totals.size == teams.size and at < teams.size
   claim result == every other in 0..teams.size {
     teams[other].standing(totals[other]) <= teams[at].standing(totals[at])
@@ -30,20 +30,57 @@ fn wins(teams: [Team], totals: [Int], at: Size) -> Bool {
 }
 
 fn winners(teams: [Team], totals: [Int]) -> List<Text> {
+  require totals.size == teams.size
+  claim result == first_among(teams.size, teams, totals)
+
   var names = List<Text>()
   for at, team in teams {
+    invariant names == first_among(at, teams, totals)
+
     if wins(teams, totals, at) { names.push(team.name) }
   }
 
   names
 }
 
-pub fn leaders(teams: [Team]) -> List<Text> { winners(teams, teams.map(team => team.steps)) }
+// Those of the first `count` teams that no team is ahead of.
+spec fn first_among(count: Int, teams: [Team], totals: [Int]) -> [Text] {
+  require 0 <= count <= teams.size and totals.size == teams.size
+
+  if count == 0 { return [] }
+  first_among(count - 1, teams, totals)
+    + if comes_first(teams, totals, count - 1) { [teams[count - 1].name] } else { [] }
+}
+
+spec fn comes_first(teams: [Team], totals: [Int], at: Int) -> Bool {
+  require 0 <= at < teams.size and totals.size == teams.size
+
+  every other in 0..teams.size {
+    per_walker(teams[other], totals[other]) <= per_walker(teams[at], totals[at])
+  }
+}
+
+spec fn per_walker(team: Team, steps: Int) -> Int { (steps * 1_000_000).floor_div(team.walkers) }
+
+pub fn leaders(teams: [Team]) -> List<Text> {
+  claim result == first_among(teams.size, teams, teams.map(team => team.steps))
+
+  winners(teams, teams.map(team => team.steps))
+}
 
 pub fn leaders_after(teams: [Team], at: Size, change: Int) -> List<Text> {
+  require at < teams.size
+  claim result == first_among(teams.size, teams, totals_after(teams, at, change))
+
   var totals = teams.map(team => team.steps)
   totals[at] += change
   winners(teams, totals)
+}
+
+spec fn totals_after(teams: [Team], at: Size, change: Int) -> [Int] {
+  require at < teams.size
+
+  teams.map(team => team.steps).with_item_at(at, teams[at].steps + change)
 }
 
 pub type Chance = sure | open | out
@@ -74,6 +111,15 @@ pub type Stakes = decisive | shared | harmless
 
 pub fn stakes(teams: [Team], at: Size, change: Int) -> Stakes {
   require at < teams.size
+
+  // A case is marked decisive just when its repair alone changes who leads.
+  claim if teams[at].changes.has(change) {
+    (result == :decisive)
+      == (first_among(teams.size, teams, teams.map(team => team.steps))
+        != first_among(teams.size, teams, totals_after(teams, at, change)))
+  } by {
+    if change != 0 and chance(teams, at) != :open { settled_teams_keep_the_lead(teams, at, change) }
+  }
 
   if change == 0 or chance(teams, at) != :open { return :harmless }
   if leaders_after(teams, at, change) != leaders(teams) { :decisive } else { :shared }
@@ -129,4 +175,42 @@ pub proof fn ranges_cover_every_outcome(changes: [Int], taken: [Int]) {
     <= changes.sum(change => max(change, 0))
 
   if changes.size > 0 { ranges_cover_every_outcome(changes[1..], taken[1..]) }
+}
+
+proof fn settled_teams_keep_the_lead(teams: [Team], at: Size, change: Int) {
+  require at < teams.size and teams[at].changes.has(change) and chance(teams, at) != :open
+
+  spec now = teams.map(team => team.steps)
+  spec after = totals_after(teams, at, change)
+  claim first_among(teams.size, teams, now) == first_among(teams.size, teams, after)
+
+  prove every team in teams { is_possible(team, team.steps) }
+  prove is_possible(teams[at], teams[at].steps + change)
+  prove every i in 0..teams.size {
+    per_walker(teams[i], teams[i].fewest_steps())
+        <= per_walker(teams[i], now[i])
+        <= per_walker(teams[i], teams[i].most_steps())
+      and per_walker(teams[i], teams[i].fewest_steps())
+        <= per_walker(teams[i], after[i])
+        <= per_walker(teams[i], teams[i].most_steps())
+  }
+
+  prove every i in 0..teams.size { comes_first(teams, now, i) == comes_first(teams, after, i) }
+  prove every count in 0..=teams.size {
+    first_among(count, teams, now) == first_among(count, teams, after)
+  }
+}
+
+// Comparing in millionths loses nothing, for teams of up to a thousand.
+pub proof fn standings_are_exact(a: Team, b: Team) {
+  require a.walkers <= 1000 and b.walkers <= 1000
+  claim (per_walker(a, a.steps) <= per_walker(b, b.steps))
+    == (a.steps * b.walkers <= b.steps * a.walkers)
+
+  spec (x, y) = (per_walker(a, a.steps), per_walker(b, b.steps))
+  spec both = a.walkers * b.walkers
+  prove both <= 1_000_000
+  prove x * both <= a.steps * b.walkers * 1_000_000 < (x + 1) * both
+  prove y * both <= b.steps * a.walkers * 1_000_000 < (y + 1) * both
+  prove if x <= y { x * both <= y * both } else { (y + 1) * both <= x * both }
 }
