@@ -125,7 +125,7 @@ pub fn stakes(teams: [Team], at: Size, change: Int) -> Stakes {
   if leaders_after(teams, at, change) != leaders(teams) { :decisive } else { :shared }
 }
 
-spec fn is_possible(team: Team, total: Int) -> Bool {
+pub spec fn is_possible(team: Team, total: Int) -> Bool {
   team.fewest_steps() <= total <= team.most_steps()
 }
 

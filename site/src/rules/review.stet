@@ -223,7 +223,7 @@ spec fn is_about(case: Case, day: Day, diary: Diary) -> Bool {
 
 // A team's range comes from just its own cases in the queue, and each case's stakes from those
 // ranges.
-spec fn is_weighed(queue: [Case], teams: [Team]) -> Bool {
+pub spec fn is_weighed(queue: [Case], teams: [Team]) -> Bool {
   every at, team in teams {
     is_permutation(
       team.changes,
