@@ -6,6 +6,7 @@ import widgets/toasts
 import widgets/tooltips
 import ./desk { Screen }
 import ./keys
+import ./rules/review { Case }
 import ./views/importing { ImportDialog }
 import ./views/notices { NoRecords, Notices }
 import ./views/queue { QueueScreen }
@@ -13,6 +14,18 @@ import ./views/race_board { RaceBoard }
 import ./views/records { RecordsScreen }
 import ./views/settings { SettingsDialog }
 import ./views/standings { StandingsScreen }
+import ./views/verdicts
+
+// Nothing but Undo goes around desk.save, which makes no verdict unless it's asked for one.
+claim never uses Storage.set except [desk.save, desk.undo_last]
+
+// Only the verdict controls and their keys ask for one. So importing, removing or any other handler
+// never does.
+claim before desk.save(change) {
+  if change is :decide(verdict) { Case.verdict returned verdict }
+}
+
+claim never uses Case.verdict except [verdicts.Verdicts, keys.run]
 
 type Overlay = importing | settings
 

@@ -2,7 +2,7 @@
 import storage
 import extra/undo
 import ./rules/challenge { Challenge, Period, Ruling }
-import ./rules/merging
+import ./rules/changes { Change }
 import ./rules/record { Record }
 import ./rules/review { Case, DayKey, review_of }
 import ./rules/sample { sample_challenge }
@@ -49,40 +49,28 @@ pub fn move_by(places: Int) {
 // The case stays open after its verdict, so that a second press can't rule on the next walker.
 pub fn decide(case: Case, ruling: Ruling) {
   show(case.id)
-  verdict = case.verdict(ruling)
-  change(it => it.decide(verdict))
+  save(:decide(case.verdict(ruling)))
 }
 
 pub fn reopen(id: DayKey) {
   show(id)
-  change(it => it.reopen(id.walker, id.date))
+  save(:reopen(id.walker, id.date))
 }
 
-pub fn add(entries: [Entry]) {
-  change(it => { _ = merging.merge(edit it, entries) })
-}
+pub fn add(entries: [Entry]) { save(:add(entries)) }
 
 pub fn start_over(fresh: Challenge, entries: [Entry] = []) {
-  change(it => {
-    it = fresh
-    _ = merging.merge(edit it, entries)
-  })
-
+  save(:start_over(fresh, entries))
   (@chosen, @screen) = (none, :queue)
 }
 
-pub fn remove(record: Record) { change(it => merging.remove(edit it, record)) }
+pub fn remove(record: Record) { save(:remove(record)) }
 
-pub fn set_details(name: Str, period: Period) {
-  change(it => {
-    it.name = name
-    it.period = period
-  })
-}
+pub fn set_details(name: Str, period: Period) { save(:set_details(name, period)) }
 
-fn change(make_change: pure fn(edit Challenge)) {
+fn save(change: Change) {
   before = Snapshot { challenge: @challenge, chosen: @chosen }
-  @saved.change(it => make_change(edit it))
+  @saved.change(it => changes.apply(edit it, change))
   if @challenge != before.challenge { @history.record(before) }
 }
 

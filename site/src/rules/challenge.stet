@@ -52,10 +52,15 @@ pub data Challenge {
 
 pub Challenge is Json
 
+pub spec fn Challenge.has_a_team_for_all(self) -> Bool {
+  every record in @records { @team_of.has(record.walker) }
+}
+
 // A verdict replaces any earlier one on its day. It never touches a record, so it can always be
 // taken back.
 pub fn Challenge.decide(edit self, verdict: Verdict) {
   claim identical(self, Challenge { ..old self, verdicts: @verdicts })
+  claim @verdicts.filter(given => given.is_about(verdict.walker, verdict.date)) == [verdict]
 
   @reopen(verdict.walker, verdict.date)
   @verdicts.push(verdict)

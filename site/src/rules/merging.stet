@@ -13,6 +13,17 @@ pub data Report { added: Int = 0, already_there: Int = 0, outside: Int = 0, move
 // Records that the challenge already has are skipped, so a growing export can be added every week.
 // A row that the file itself repeats is kept, and left for the organizer to rule on.
 pub fn merge(edit challenge: Challenge, entries: [Entry]) -> Report {
+  claim identical(challenge, Challenge {
+    ..old challenge,
+    records: challenge.records,
+    team_of: challenge.team_of,
+  })
+
+  claim challenge.records.starts_with(old challenge.records)
+  claim challenge.records.size == old challenge.records.size + result.added
+  claim result.added + result.already_there == entries.size
+  claim if old challenge.has_a_team_for_all() { challenge.has_a_team_for_all() }
+
   teams_before = copy challenge.team_of
   var report = Report {}, unmatched = tally(challenge.records)
   for entry in entries {
@@ -47,6 +58,10 @@ fn tally(records: [Record]) -> Map<Record, Int> {
 // Puts the walker on the entry's team, and returns the record under the name that they already
 // have.
 fn enroll(edit team_of: Map<Text, Text>, entry: Entry) -> Record {
+  claim team_of.has(result.walker)
+  claim every walker, _ in old team_of { team_of.has(walker) }
+  claim result == Record { ..entry.record, walker: result.walker }
+
   if team_of.get(entry.record.walker) == entry.team { return entry.record }
   walker = known_spelling(team_of.keys(), entry.record.walker)
   team = if entry.team.is_empty() { team_of.get(walker) else no_team } else { entry.team }
@@ -92,9 +107,20 @@ fn busiest_period(entries: [Entry]) -> Period? {
 
 // A walker leaves with their last record, so that a misspelled name doesn't dilute a team.
 pub fn remove(edit challenge: Challenge, record: Record) {
+  claim is_without(challenge.records, old challenge.records, record)
+
   at = challenge.records.find(record) else return
   _ = challenge.records.remove(at)
   if challenge.records.any(other => other.walker == record.walker) { return }
   challenge.team_of.retain((walker, _) => walker != record.walker)
   challenge.verdicts.retain(verdict => verdict.walker != record.walker)
+}
+
+// Just one copy of the record has gone, if there was one.
+pub spec fn is_without(after: [Record], before: [Record], record: Record) -> Bool {
+  if before.has(record) {
+    any at in 0..before.size { before[at] == record and after == before.without(at) }
+  } else {
+    after == before
+  }
 }
