@@ -1,0 +1,113 @@
+// Gives real verdicts on drawn challenges. The proofs stop at one review, and these compare it with
+// the next. They also run as JavaScript.
+import random
+import ./challenge { Ruling }
+import ./drawn { Kind, challenge_of, kinds_from, last_day, walkers }
+import ./fixtures { total }
+import ./record { Record }
+
+fn decided(take challenge: Challenge, case: Case, ruling: Ruling) -> Challenge {
+  challenge.decide(case.verdict(ruling))
+  challenge
+}
+
+fn rulings_for(case: Case) -> List<Ruling> {
+  var rulings: List<Ruling> = [:accepted, :asked, :agreed(5000)]
+  if case.repair() is some(repair) { rulings.append(List.filled(3, :repaired(repair))) }
+  rulings
+}
+
+// One walker's scores by the README's words. A spread is dealt out a step at a time, from its last
+// day backward.
+fn plain_scores(kinds: [Kind], rulings: [Ruling?]) -> List<Int> {
+  var scores = kinds.map(kind => kind.counts)
+  for at, ruling in rulings {
+    match ruling {
+      some(:repaired(:recount(steps))) | some(:agreed(steps)) => scores[at] = steps
+      some(:repaired(:spread(days))) => {
+        scores[at] = 0
+        for back in 0..days {
+          scores[at - back] += (kinds[at].counts - back).ceil_div(days)
+        }
+      }
+      else => {}
+    }
+  }
+
+  scores
+}
+
+fn repairs(cases: [Case]) -> List<(Text, Int, Int)> {
+  cases.map(case => (case.id.walker, Int(case.id.date.day), case.change())).sorted()
+}
+
+test "each verdict does what was promised, and leaves the other cases as they were" (seed: u32) {
+  kinds = kinds_from(seed)
+  var challenge = challenge_of(kinds), rng = random.new(seed)
+  var given: List<List<Ruling?>> = List.filled(3, List.filled(last_day, none))
+  var before = review_of(challenge)
+  for _ in 0..6 {
+    if before.queue.is_empty() { break }
+    case = copy before.queue[rng.below(before.queue.size)]
+    rulings = rulings_for(case)
+    ruling = rulings[rng.below(rulings.size)]
+    challenge = decided(challenge, case, ruling)
+    given[walkers.find(case.id.walker) else panic("it's a walker's")][case.id.date.day - 1] = ruling
+    after = review_of(challenge)
+
+    scores = List.filled_by(3, who => plain_scores(kinds[who], given[who]))
+    (red, blue) = (scores[0].sum() + scores[1].sum(), scores[2].sum())
+    expect after.diaries.map(diary => diary.scores) == scores
+    expect after.teams.map(team => (team.name, team.walkers, team.steps)).sorted()
+      == [("Blue", 1, blue), ("Red", 2, red)]
+    expect race.leaders(after.teams).sorted() == before.leaders_if(case, ruling).sorted()
+    expect race.leaders(after.teams).has("Red") == (red >= blue * 2)
+
+    gained = after.teams.sum(team => team.steps) - before.teams.sum(team => team.steps)
+    if ruling is :repaired(_) { expect gained == case.change() }
+    expect repairs(after.queue)
+      == repairs(before.queue.filter(other => other.id != case.id or ruling is :asked))
+    expect repairs(after.settled)
+      == repairs(before.settled + if ruling is :asked { [] } else { [case] })
+    before = after
+  }
+}
+
+// The bits of `taken` say which of the cases are repaired.
+fn leaders_with(take challenge: Challenge, cases: [Case], taken: Int) -> List<Text> {
+  for at, case in cases {
+    if (taken >> at) & 1 == 1 and case.repair() is some(repair) {
+      challenge = decided(challenge, case, :repaired(repair))
+    }
+  }
+
+  race.leaders(review_of(challenge).teams).sorted()
+}
+
+test "with every kind of odd day, the stakes agree with trying every set of verdicts" (seed: u32) {
+  var challenge = challenge_of(kinds_from(seed))
+  var cases = review_of(challenge).queue, rng = random.new(seed)
+  rng.shuffle(edit cases)
+  for case in cases[min(3, cases.size)..] { challenge = decided(challenge, case, :accepted) }
+  queue = review_of(challenge).queue
+  outcomes = List.filled_by(1 << queue.size, taken => leaders_with(challenge, queue, taken))
+  for at, case in queue {
+    expect (case.stakes == :decisive) == (outcomes[0] != outcomes[1 << at])
+    for taken, leaders in outcomes {
+      if case.stakes == :harmless { expect leaders == outcomes[taken ^ (1 << at)] }
+    }
+  }
+}
+
+// JavaScript's own numbers stop being exact at 2^53, and standings are kept in millionths.
+test "a lead of one step holds among the largest counts" {
+  var challenge = challenge_of(List.filled(3, []))
+  for walker in walkers {
+    entry = Record { ..total(:hand, 9_999_999), walker }
+    challenge.records.append(List.filled(2000, entry))
+  }
+
+  expect race.leaders(review_of(challenge).teams).sorted() == ["Blue", "Red"]
+  challenge.records.push(total(:phone, 1))
+  expect race.leaders(review_of(challenge).teams) == ["Red"]
+}
