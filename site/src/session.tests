@@ -1,0 +1,136 @@
+// Plays drawn sessions on the built page, beside the proved rules. After every step, what the page
+// has saved and what it shows have to be what those rules give.
+import json
+import random { Rng }
+import test_tabs { BrowserTab, css, open_blank_tab }
+import ./office { averages, choice, heading }
+import ./rules/challenge { Challenge }
+import ./rules/changes { Change }
+import ./rules/drawn
+import ./rules/record { Record, clock_text }
+import ./rules/review { Case, Review, review_of }
+import ./rules/sheet { Entry }
+
+with test_tabs
+
+type Step = accept | repair | ask | reopen | import_day | remove | undo | reload
+
+const weekdays: [Str; 5] = ["Sun", "Mon", "Tue", "Wed", "Thu"]
+
+fn label(case: Case) -> Text {
+  day = Int(case.id.date.day)
+  "{case.id.walker} · {weekdays[day - 1]}, Mar {day}"
+}
+
+fn row(record: Record) -> Text {
+  times = record.span.map(span => "{clock_text(span.from)},{clock_text(span.to)}") else ","
+  "{record.walker},,{record.date},{record.source.name},{times},{record.steps}"
+}
+
+// Opens one of the cases, if there are any.
+fn open_one(tab: BrowserTab, cases: [Case], edit rng: Rng) -> Case? {
+  if cases.is_empty() { return none }
+  case = cases[rng.below(cases.size)]
+  tab.click(css(".ticket small", text: label(case)))
+  case
+}
+
+// Takes a step that changes the challenge, and returns the change that the organizer meant by it.
+fn take_step(tab: BrowserTab, step: Step, challenge: Challenge, edit rng: Rng) -> Change? {
+  now = review_of(challenge)
+  match step {
+    :accept => {
+      case = try open_one(tab, now.queue, edit rng)
+      if rng.below(2) == 0 { tab.press("a") } else { tab.click(choice("Accept the claim")) }
+      :decide(case.verdict(:accepted))
+    }
+    :repair => {
+      case = try open_one(tab, now.queue.filter(open => open.repair() is not none), edit rng)
+      if rng.below(2) == 0 { tab.press("r") } else { tab.click(choice("Take the repair")) }
+      :decide(case.verdict(:repaired(try case.repair())))
+    }
+    :ask => {
+      case = try open_one(tab, now.queue, edit rng)
+      if case.day.ruling is some(:asked) {
+        tab.type("Their count for the day", "5000")
+        tab.click("Use it")
+        return :decide(case.verdict(:agreed(5000)))
+      }
+
+      tab.click(choice("Ask the walker"))
+      tab.click("Just mark as asked")
+      :decide(case.verdict(:asked))
+    }
+    :reopen => {
+      case = try open_one(tab, now.settled, edit rng)
+
+      // A key can't overrule a verdict.
+      tab.press("a")
+      tab.press("r")
+      expect saved_in(tab) == challenge
+      tab.click("Reopen")
+      :reopen(case.id.walker, case.id.date)
+    }
+    :import_day => {
+      kind = drawn.Kind.all[1 + rng.below(drawn.Kind.all.size - 1)]
+      records = drawn.records_for(kind, drawn.walkers[rng.below(3)], 1 + rng.below(drawn.last_day))
+      if records.any(record => challenge.records.has(record)) { return none }
+      tab.click("Import records")
+      tab.type("Or paste cells", "{heading}\n{records.map(row).join("\n")}")
+      tab.click("Add them")
+      :add(records.map(record => Entry { record, team: "" }))
+    }
+    :remove => {
+      record = challenge.records[rng.below(challenge.records.size)]
+      if challenge.records.count(other => other == record) > 1 { return none }
+      tab.click("Records")
+      tab.click("Remove {record.walker}'s {record.steps.with_commas()} steps on {record.date}")
+      tab.click("Queue")
+      :remove(record)
+    }
+    :undo | :reload => none
+  }
+}
+
+fn saved_in(tab: BrowserTab) -> Challenge? {
+  json.try_decode<Challenge>(try tab.stored(:local, "challenge"))
+}
+
+fn expect_to_show(tab: BrowserTab, review: Review) {
+  expect tab.texts(css(".teams .team")) == review.teams.map(team => team.name)
+  expect averages(tab) == review.teams.map(team => team.average(team.steps).with_commas())
+  expect tab.texts(css(".ticket small")) == (review.queue + review.settled).map(label)
+  for stakes in ["decisive", "shared", "harmless"] {
+    expect tab.count(css(".stakes-{stakes} .ticket"))
+      == review.queue.count(case => case.stakes.name == stakes)
+  }
+}
+
+test "the page saves and shows what the rules say, through a drawn session" {
+  set_time_limit(120s)
+  seed = each(0..8)
+  var challenge = drawn.challenge_of(drawn.kinds_from(u32(seed))), earlier = List<Challenge>()
+  var rng = random.new(u32(seed))
+  tab = open_blank_tab()
+  tab.store(:local, "challenge", json.encode(challenge))
+  tab.visit("/")
+
+  var steps = Step.all[..] + Step.all + [Step.repair, :repair, :ask, :ask]
+  rng.shuffle(edit steps)
+  for step in steps {
+    if take_step(tab, step, challenge, edit rng) is some(change) {
+      earlier.push(challenge)
+      changes.apply(edit challenge, change)
+    } else if step == :undo and earlier.pop() is some(before) {
+      tab.click("Undo")
+      challenge = before
+    } else if step == :reload {
+      tab.reload()
+      earlier.clear()
+    }
+
+    expect saved_in(tab) == challenge
+    expect tab.is_disabled("Undo") == earlier.is_empty()
+    expect_to_show(tab, review_of(challenge))
+  }
+}
