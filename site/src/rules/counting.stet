@@ -83,6 +83,19 @@ pub proof fn one_more_record_never_lowers_the_count(fewer: [Record], more: [Reco
   )
 }
 
+// Neither syncing a record again nor the order of arrival changes what the devices earn.
+pub proof fn the_same_records_count_the_same(some_way: [Record], another: [Record]) {
+  require every record in some_way { another.has(record) }
+  require every record in another { some_way.has(record) }
+  claim if device_steps(some_way) returns first {
+    if device_steps(another) returns second { first == second }
+  }
+
+  spec (these, those) = (some_way.filter(is_timed_device), another.filter(is_timed_device))
+  overlaps.more_records_never_count_less(these, those)
+  overlaps.more_records_never_count_less(those, these)
+}
+
 // What the records come to if they're simply added up.
 pub fn claimed_steps(records: [Record]) -> Int { records.sum(record => Int(record.steps)) }
 
