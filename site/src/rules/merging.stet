@@ -24,9 +24,22 @@ pub fn merge(edit challenge: Challenge, entries: [Entry]) -> Report {
   claim result.added + result.already_there == entries.size
   claim if old challenge.has_a_team_for_all() { challenge.has_a_team_for_all() }
 
+  // No entry is skipped for a record of another day, source, count or time.
+  claim every entry in entries {
+    any record in challenge.records { is_same_walking(record, entry.record) }
+  }
+
   teams_before = copy challenge.team_of
   var report = Report {}, unmatched = tally(challenge.records)
-  for entry in entries {
+  for at, entry in entries {
+    invariant every key, left in unmatched {
+      left <= 0 or any kept in challenge.records { is_same_walking(kept, key) }
+    }
+
+    invariant every done in entries[..at] {
+      any kept in challenge.records { is_same_walking(kept, done.record) }
+    }
+
     record = enroll(edit challenge.team_of, entry)
     edit copies = unmatched.get_or_insert(without_note(record), 0)
     if copies > 0 {
@@ -43,6 +56,10 @@ pub fn merge(edit challenge: Challenge, entries: [Entry]) -> Report {
   Report { ..report, moves: moves(teams_before, challenge.team_of) }
 }
 
+spec fn is_same_walking(a: Record, b: Record) -> Bool {
+  a.date == b.date and a.source == b.source and a.steps == b.steps and a.span == b.span
+}
+
 pub fn preview(take challenge: Challenge, entries: [Entry]) -> Report {
   merge(edit challenge, entries)
 }
@@ -50,6 +67,10 @@ pub fn preview(take challenge: Challenge, entries: [Entry]) -> Report {
 fn without_note(record: Record) -> Record { Record { ..record, note: "" } }
 
 fn tally(records: [Record]) -> Map<Record, Int> {
+  claim every key, _ in result {
+    any record in records { is_same_walking(record, key) }
+  }
+
   var copies = Map<Record, Int>()
   for record in records { copies.get_or_insert(without_note(record), 0) += 1 }
   copies

@@ -1,4 +1,4 @@
-import ./fixtures { march, on_day, total, week }
+import ./fixtures { march, on_day, total, walk, week }
 
 fn entry(walker: Str, team: Str, record: Record) -> Entry {
   Entry { record: Record { ..record, walker }, team }
@@ -16,6 +16,22 @@ test "a row that the file repeats is kept" {
   var challenge = week([total(:hand, 7000)])
   repeated = entry("Ana", "Red", total(:hand, 7000))
   expect merge(edit challenge, [repeated, repeated]) == Report { added: 1, already_there: 1 }
+}
+
+test "a record is skipped only if it differs in nothing but its note or its name's spelling" {
+  there = walk(:phone, 480, 540, 6000)
+  others = [
+    entry("Bo", "Red", there),
+    entry("Ana", "Red", on_day(2, there)),
+    entry("Ana", "Red", walk(:watch, 480, 540, 6000)),
+    entry("Ana", "Red", walk(:phone, 480, 541, 6000)),
+    entry("Ana", "Red", walk(:phone, 480, 540, 6001)),
+    entry("Ana", "Red", total(:phone, 6000)),
+  ]
+
+  expect preview(week([there]), others) == Report { added: 6 }
+  expect preview(week([there]), [entry("ANA", "", Record { ..there, note: "Park" })])
+    == Report { already_there: 1 }
 }
 
 test "names match whatever their case, and a move is reported" {
