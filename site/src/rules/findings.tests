@@ -13,6 +13,19 @@ test "ordinary days raise no doubt" {
   expect found([walk(:watch, 0, 60, 6000), walk(:phone, 58, 90, 3000)]) is none
 }
 
+test "a day is high at 35,000, or at 20,000 if that's two and a half usual days" {
+  expect found([total(:phone, 35_000)], usual: 19_000) is not none
+  expect found([total(:phone, 34_999)], usual: 19_000) is none
+  expect found([total(:phone, 20_000)], usual: 8000) is not none
+  expect found([total(:phone, 20_000)], usual: 8001) is none
+  expect found([total(:phone, 19_999)], usual: 1000) is none
+}
+
+test "an overlap is queued once it doubles 500 steps" {
+  expect found([total(:watch, 8000), total(:phone, 500)])?.explanation == :overlap(500)
+  expect found([total(:watch, 8000), total(:phone, 499)]) is none
+}
+
 test "a lump after silence is a late upload" {
   spread = Finding { explanation: :late_upload(3), repair: :spread(3) }
   expect found([total(:phone, 25_001)], silent_before: 2) == spread

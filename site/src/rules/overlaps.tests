@@ -1,6 +1,6 @@
 // Tries the rule for overlapping records on drawn days: against a slow model that's written from
 // the rule's words, and against what the walker really walked.
-import ./counting { counted_steps }
+import ./counting { counted_steps, steps_by_watch }
 import ./fixtures { total, walk }
 import ./record { Source, minutes_a_day }
 
@@ -71,4 +71,29 @@ test "true reports by the hour, or by longer stretches, earn no more than was wa
   walked = hourly.sum(count => Int(count))
   expect counted_steps(records) <= walked
   expect counted_steps(records + [walk(:watch, 0, 480, walked)]) == walked
+}
+
+// The README's words for "Go by the watch", a minute at a time. Paces are whole and all different,
+// so there's no rounding and no tie.
+test "going by the watch gives it its minutes, and each other to the fastest record" (
+  sketches: Sketches,
+  whole_day: u16,
+  typed: u16,
+) {
+  paced = List.filled_by(sketches.size, at => {
+    Sketch { ..sketches[at], pace: sketches[at].pace % 40 * 6 + u8(at), odd_steps: 0 }
+  })
+
+  var by_minutes = 0
+  for minute in 0..16 * slot_minutes {
+    there = paced.filter(sketch => drawn(sketch).covers(minute))
+    watches = there.filter(sketch => sketch.is_watch)
+    by_minutes += (if watches.is_empty() { there } else { watches })
+        .map(sketch => Int(sketch.pace))
+        .max()
+      else 0
+  }
+
+  records = paced.map(drawn) + [total(:phone, whole_day), total(:hand, typed)]
+  expect steps_by_watch(records) == max(by_minutes, whole_day) + typed
 }

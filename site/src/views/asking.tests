@@ -43,3 +43,16 @@ test "an answer can't bring doubled minutes back, or follow the organizer to ano
   open_case(tab, "One zero too many")
   expect tab.value("Their count for the day") == ""
 }
+
+test "an answer may be all that the devices measured, and not a step more" {
+  tab = open_office()
+  open_case(tab, "One walk recorded twice")
+  tab.click(choice("Ask the walker"))
+  tab.click("Just mark as asked")
+  tab.type("Their count for the day", "9601")
+  tab.click("Use it")
+  expect tab.has_text(role(:alert), "The devices measured 9,600")
+  tab.type("Their count for the day", "9600")
+  tab.click("Use it")
+  expect tab.is_visible("You entered the walker's answer. The day counts 9,600 steps.")
+}

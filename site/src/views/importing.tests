@@ -42,3 +42,14 @@ test "a dropped file replaces the sample, in one step that can be undone" {
   tab.click("Undo")
   expect tab.texts(css("h1")) == ["Sole Mates lead, for now"]
 }
+
+test "the sample and its verdicts are kept if she says not to replace it" {
+  tab = open_tab("/")
+  tab.press("r")
+  tab.click("Import records")
+  tab.type("Or paste cells", "{heading}\nZoë,Owls,2026-03-04,phone,,,9000")
+  tab.click("Replace the sample challenge")
+  tab.click("Add them")
+  expect averages(tab).size == 5 and averages(tab)[4] == "9,000"
+  expect tab.texts(css(".settled .change")) == ["−54,000"]
+}

@@ -15,3 +15,18 @@ test "the race shows each team's steps per walker, its range and its chance" wit
   expect tab.attribute(css("li:first-child .band"), "style") == "left: 36.06%; width: 60.24%;"
   expect tab.attribute(css("li:last-child .dot"), "style") == "left: 3.71%;"
 }
+
+test "the race is still open if it takes two repairs to change the lead" with test_tabs {
+  // Green has 60,000 to Red's 57,001, and each of these days may lose 2,000.
+  tab = open_office("""
+    Di,Green,2026-03-05,phone,,,18000
+    Di,Green,2026-03-05,hand,,,2000
+    Di,Green,2026-03-05,hand,,,2000
+    Di,Green,2026-03-06,phone,,,18500
+    Di,Green,2026-03-06,hand,,,2000
+    Di,Green,2026-03-06,hand,,,2000
+    """)
+  expect tab.count(css(".stakes-decisive")) == 0
+  expect tab.texts(css("h1")) == ["Green lead, for now"]
+  expect tab.is_visible("6 days are in doubt, and 2 teams could still win on your verdicts.")
+}

@@ -18,6 +18,13 @@ test "records outside the dates are kept, and count again when the dates allow" 
   expect averages(tab)[0] == "57,001"
 }
 
+test "saving with nothing changed leaves nothing to undo" {
+  tab = open_office()
+  tab.click("Settings")
+  tab.click("Save")
+  expect tab.count(css("dialog")) == 0 and tab.is_disabled("Undo")
+}
+
 test "starting afresh asks first, and every screen copes with no records" {
   tab = open_office()
   tab.click("Settings")
