@@ -39,7 +39,15 @@ pub fn Period.between(first: Date, last: Date) -> Period? {
 
 pub fn Period.has(self, date: Date) -> Bool { @first <= date and date <= @last }
 
-pub fn Period.dates(self) -> List<Date> { @first.through(@last) }
+pub fn Period.dates(self) -> List<Date> {
+  claim every date: Date {
+    result.has(date) == (@first.day_number() <= date.day_number() <= @last.day_number())
+  }
+
+  claim every at, date in result { date.day_number() == @first.day_number() + at }
+
+  @first.through(@last)
+}
 
 pub data Challenge {
   name: Text,

@@ -26,14 +26,7 @@ pub fn Day.new(
   claim result.ruling is none
     or (verdict is some(given) and result.ruling == given.ruling and given.evidence == records)
   claim result.spread_days() <= silent_before + 1
-
-  // A verdict is only set aside if the day's records have changed, or its spread has no room.
-  claim if verdict is some(given) and given.evidence == records {
-    (result.ruling is none)
-      == (given.ruling is :repaired(:spread(days)) and days > silent_before + 1)
-  }
-
-  claim result.has_lapsed == (verdict is not none and result.ruling is none)
+  claim result.follows(verdict)
 
   ruling = if verdict is some(given) and still_fits(given, records, silent_before) {
     some(given.ruling)
@@ -43,6 +36,14 @@ pub fn Day.new(
 
   has_lapsed = verdict is not none and ruling is none
   Day { date, counted: counting.counted_steps(records), records, silent_before, ruling, has_lapsed }
+}
+
+// A verdict applies unless the day's records have changed, or its spread has no room.
+pub spec fn Day.follows(self, verdict: Verdict?) -> Bool {
+  given = verdict else return @ruling is none and not @has_lapsed
+  lacks_room = given.ruling is :repaired(:spread(days)) and days - 1 > @silent_before
+  if given.evidence != @records or lacks_room { return @ruling is none and @has_lapsed }
+  @ruling == given.ruling and not @has_lapsed
 }
 
 // A verdict is about what the organizer saw. A spread also lapses if one of its silent days gets

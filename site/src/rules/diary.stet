@@ -35,12 +35,7 @@ pub fn diary_of(challenge: Challenge, walker: Str, team: Str) -> Diary {
   // A day's verdict applies for as long as its records are the same, and any spread has room.
   claim every at, day in result.days {
     is_silence_before(result.days, at, day.silent_before)
-      and day == Day(
-        day.date,
-        day.records,
-        day.silent_before,
-        challenge.verdicts.first_where(verdict => verdict.is_about(walker, day.date)),
-      )
+      and day.follows(challenge.verdicts.first_where(verdict => verdict.is_about(walker, day.date)))
   }
 
   // No steps are moved to another day without a verdict that spreads them.
@@ -113,9 +108,13 @@ fn on_date(records: [Record], date: Date) -> List<Record> {
 
 fn days_of(dates: [Date], records: [Record], verdicts: [Verdict]) -> List<Day> {
   claim know_their_silences(result)
+  claim result.size == dates.size
+  claim every at, day in result { is_made_from(day, dates[at], records, verdicts) }
 
   var days = List<Day>(), silent_before: Size = 0
-  for date in dates {
+  for at, date in dates {
+    invariant days.size == at
+    invariant every done, day in days { is_made_from(day, dates[done], records, verdicts) }
     invariant know_their_silences(days) and is_silence_before(days, days.size, silent_before)
 
     verdict = copy verdicts.first_where(given => given.date == date)
@@ -125,6 +124,13 @@ fn days_of(dates: [Date], records: [Record], verdicts: [Verdict]) -> List<Day> {
   }
 
   days
+}
+
+spec fn is_made_from(day: Day, date: Date, records: [Record], verdicts: [Verdict]) -> Bool {
+  day.date == date
+    and day.records == on_date(records, date)
+    and day.counted == counting.counted_steps(day.records)
+    and day.follows(verdicts.first_where(given => given.date == date))
 }
 
 // Puts each day's credit on the days where it belongs. Spreading never changes the total.
