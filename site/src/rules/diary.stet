@@ -114,6 +114,8 @@ fn days_of(dates: [Date], records: [Record], verdicts: [Verdict]) -> List<Day> {
   var days = List<Day>(), silent_before: Size = 0
   for at, date in dates {
     invariant days.size == at
+
+    // Each day so far has just its own date's records and verdict.
     invariant every done, day in days { is_made_from(day, dates[done], records, verdicts) }
     invariant know_their_silences(days) and is_silence_before(days, days.size, silent_before)
 

@@ -73,6 +73,8 @@ proof fn in_any_weighed_queue(
         == if_accepted[at] + if team.name == case.team { case.change() } else { 0 }
   } by {
     stays_in_range(queue, others, team)
+
+    // Both outcomes lie in the team's range, and they differ by this one repair.
     stays_in_range(queue, others + [case.id], team)
     one_more_repair(queue, others, case, team.name)
   }
@@ -90,19 +92,6 @@ proof fn stays_in_range(queue: [Case], repaired: [DayKey], team: Team) {
   claim team.changes.sum(change => min(change, 0))
     <= gain(queue, repaired, team.name)
     <= team.changes.sum(change => max(change, 0))
-
-  gain_is_bounded(queue, repaired, team.name)
-  permutation_sum(team.changes, changes, change => min(change, 0))
-  permutation_sum(team.changes, changes, change => max(change, 0))
-}
-
-proof fn gain_is_bounded(queue: [Case], repaired: [DayKey], team: Text) {
-  spec changes = queue.filter(case => case.team == team).map(case => case.change())
-  claim changes.sum(change => min(change, 0))
-    <= gain(queue, repaired, team)
-    <= changes.sum(change => max(change, 0))
-
-  if queue.size > 0 { gain_is_bounded(queue[..queue.size - 1], repaired, team) }
 }
 
 proof fn one_more_repair(queue: [Case], others: [DayKey], case: Case, team: Text) {

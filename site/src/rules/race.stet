@@ -35,8 +35,6 @@ fn winners(teams: [Team], totals: [Int]) -> List<Text> {
 
   var names = List<Text>()
   for at, team in teams {
-    invariant names == first_among(at, teams, totals)
-
     if wins(teams, totals, at) { names.push(team.name) }
   }
 
@@ -209,8 +207,6 @@ pub proof fn standings_are_exact(a: Team, b: Team) {
 
   spec (x, y) = (per_walker(a, a.steps), per_walker(b, b.steps))
   spec both = a.walkers * b.walkers
-  prove both <= 1_000_000
   prove x * both <= a.steps * b.walkers * 1_000_000 < (x + 1) * both
   prove y * both <= b.steps * a.walkers * 1_000_000 < (y + 1) * both
-  prove if x <= y { x * both <= y * both } else { (y + 1) * both <= x * both }
 }

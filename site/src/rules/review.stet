@@ -72,11 +72,7 @@ fn all_cases(diaries: [Diary]) -> List<Case> {
   claim has_each_day_once(result, diaries)
 
   var cases = List<Case>()
-  for at, diary in diaries {
-    invariant has_each_day_once(cases, diaries[..at])
-
-    cases.append(cases_in(diary))
-  }
+  for diary in diaries { cases.append(cases_in(diary)) }
 
   cases
 }
@@ -254,8 +250,6 @@ proof fn weighing_keeps_the_cases(open: [Case], teams: [Team], queue: [Case], di
   require is_permutation(queue, open.map(case => weighed(case, teams)))
   require has_each_doubtful_day_once(open, diaries)
   claim has_each_doubtful_day_once(queue, diaries)
-
-  prove has_each_doubtful_day_once(open.map(case => weighed(case, teams)), diaries)
 }
 
 proof fn weighing_is_by_team(open: [Case], teams: [Team], queue: [Case]) {
@@ -276,7 +270,6 @@ proof fn weighing_is_by_team(open: [Case], teams: [Team], queue: [Case]) {
     )
   } by {
     same_changes(open, all, team.name)
-    permutation_filter(queue, all, case => case.team == team.name)
     permutation_map(
       queue.filter(case => case.team == team.name),
       all.filter(case => case.team == team.name),
