@@ -99,10 +99,19 @@ spec fn is_silence_before(days: [Day], at: Int, length: Int) -> Bool {
 }
 
 fn records_of(challenge: Challenge, walker: Str) -> List<Record> {
+  claim every record: Record {
+    result.count_of(record)
+      == if record.walker == walker { challenge.records.count_of(record) } else { 0 }
+  }
+
   challenge.records.filter(record => record.walker == walker)
 }
 
 fn on_date(records: [Record], date: Date) -> List<Record> {
+  claim every record: Record {
+    result.count_of(record) == if record.date == date { records.count_of(record) } else { 0 }
+  }
+
   records.filter(record => record.date == date)
 }
 

@@ -16,3 +16,8 @@ test "the sample opens on the sixty thousand, and has cases with all three stake
     "Felix Moreau harmless 0",
   ]
 }
+
+test "every walker in the sample has a team" {
+  sample = sample_challenge()
+  expect sample.records.all(record => sample.team_of.has(record.walker))
+}
