@@ -1,5 +1,4 @@
 // Adds records to a challenge, and takes them out.
-import time { Date }
 import unicode
 import ./challenge { Challenge, Period }
 import ./record { Record }

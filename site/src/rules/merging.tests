@@ -1,3 +1,4 @@
+import time { Date }
 import ./fixtures { march, on_day, total, walk, week }
 
 fn entry(walker: Str, team: Str, record: Record) -> Entry {
