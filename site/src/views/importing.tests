@@ -53,3 +53,33 @@ test "the sample and its verdicts are kept if she says not to replace it" {
   expect averages(tab).size == 5 and averages(tab)[4] == "9,000"
   expect tab.texts(css(".settled .change")) == ["−54,000"]
 }
+
+test "replacing the sample keeps the records and verdicts that she added to it" {
+  tab = open_tab("/")
+  tab.click("Import records")
+  tab.type("Or paste cells", "{heading}\nZoë,Owls,2026-03-04,hand,,,70000")
+  tab.click("Replace the sample challenge")
+  tab.click("Add them")
+  tab.click(css(".ticket small", text: "Zoë · Wed, Mar 4"))
+  tab.press("r")
+  tab.reload()
+  tab.click("Import records")
+  tab.type("Or paste cells", "{heading}\nYan,Larks,2026-03-05,phone,,,6000")
+  tab.click("Add them")
+  expect tab.texts(css(".teams .team")) == ["Owls", "Larks"]
+  expect averages(tab) == ["7,000", "6,000"]
+}
+
+test "replacing the sample keeps the name and dates that she set" {
+  tab = open_tab("/")
+  tab.click("Settings")
+  tab.type("Name", "Winter walk")
+  tab.type("First day", "2027-01-04")
+  tab.type("Last day", "2027-01-31")
+  tab.click("Save")
+  tab.click("Import records")
+  tab.type("Or paste cells", "{heading}\nZoë,Owls,2027-01-05,phone,,,9000")
+  tab.click("Add them")
+  expect tab.texts(css(".eyebrow")) == ["Winter walk · Jan 4, 2027 to Jan 31, 2027"]
+  expect averages(tab) == ["9,000"]
+}
