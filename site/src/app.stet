@@ -27,6 +27,11 @@ claim before desk.save(change) {
 
 claim never uses Case.verdict except [verdicts.Verdicts, keys.run]
 
+// Starting over may lose anything, so no handler does it without her leave.
+claim before desk.save(change) {
+  if change is :start_over(_, _) { settings.may_discard returned true }
+}
+
 type Overlay = importing | settings
 
 var overlay: Overlay? = none

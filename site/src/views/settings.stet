@@ -62,7 +62,7 @@ pub view SettingsDialog(on.close) {
   </dialog.Dialog>
 }
 
-fn may_discard() -> Bool {
+pub fn may_discard() -> Bool {
   if desk.challenge.records.is_empty() { return true }
   await dialog.confirm(
     "Discard every record and verdict?",
