@@ -29,7 +29,7 @@ claim never uses Case.verdict except [verdicts.Verdicts, keys.run]
 
 // Starting over may lose anything, so no handler does it without her leave.
 claim before desk.save(change) {
-  if change is :start_over(_, _) { settings.may_discard returned true }
+  if change is :start_over(_) { settings.may_discard returned true }
 }
 
 type Overlay = importing | settings

@@ -59,8 +59,13 @@ pub fn reopen(id: DayKey) {
 
 pub fn add(entries: [Entry]) { save(:add(entries)) }
 
-pub fn start_over(fresh: Challenge, entries: [Entry] = []) {
-  save(:start_over(fresh, entries))
+pub fn replace_sample(entries: [Entry]) {
+  save(:replace_sample(entries))
+  (@chosen, @screen) = (none, :queue)
+}
+
+pub fn start_over(fresh: Challenge) {
+  save(:start_over(fresh))
   (@chosen, @screen) = (none, :queue)
 }
 

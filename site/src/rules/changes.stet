@@ -3,15 +3,17 @@ import time { Date }
 import ./challenge { Challenge, Period, Verdict }
 import ./merging
 import ./record { Record }
+import ./sample { sample_challenge }
 import ./sheet { Entry }
 
 pub type Change =
   | decide(Verdict)
   | reopen(walker: Text, date: Date)
   | add(List<Entry>)
+  | replace_sample(List<Entry>)
   | remove(Record)
   | set_details(name: Text, period: Period)
-  | start_over(fresh: Challenge, entries: List<Entry>)
+  | start_over(fresh: Challenge)
 
 pub fn apply(edit challenge: Challenge, change: Change) {
   // Every verdict was there before, word for word, or else is the one that's being given.
@@ -28,25 +30,29 @@ pub fn apply(edit challenge: Challenge, change: Change) {
       :reopen(walker, date) => verdict.walker == walker and verdict.date == date
       :remove(record) =>
         verdict.walker == record.walker and not challenge.team_of.has(record.walker)
-      :start_over(_, _) => true
+      :replace_sample(_) => every record in old challenge.records {
+        if record.walker == verdict.walker { sample_challenge().records.has(record) }
+      }
+      :start_over(_) => true
       else => false
     }
   }
 
-  // A record is only lost if it's the one that she removes.
+  // A record is only lost if it's the one that she removes, or came with the sample.
   claim match change {
     :add(_) => challenge.records.starts_with(old challenge.records)
     :remove(record) => merging.is_without(challenge.records, old challenge.records, record)
-    :start_over(_, _) => true
+    :replace_sample(_) => if sample_challenge() returns sample {
+      every record in old challenge.records {
+        challenge.records.has(record) or sample.records.has(record)
+      }
+    }
+    :start_over(_) => true
     else => challenge.records == old challenge.records
   }
 
   // A record whose walker had no team would never be counted.
-  claim if (if change is :start_over(fresh, _) {
-    fresh
-  } else {
-    old challenge
-  }).has_a_team_for_all() {
+  claim if (if change is :start_over(fresh) { fresh } else { old challenge }).has_a_team_for_all() {
     challenge.has_a_team_for_all()
   }
 
@@ -54,11 +60,12 @@ pub fn apply(edit challenge: Challenge, change: Change) {
     :decide(verdict) => challenge.decide(verdict)
     :reopen(walker, date) => challenge.reopen(walker, date)
     :add(entries) => _ = merging.merge(edit challenge, entries)
-    :remove(record) => merging.remove(edit challenge, record)
-    :set_details(name, period) => (challenge.name, challenge.period) = (name, period)
-    :start_over(fresh, entries) => {
-      challenge = Challenge { ..fresh, verdicts: [] }
+    :replace_sample(entries) => {
+      challenge = merging.without_sample(challenge, entries)
       _ = merging.merge(edit challenge, entries)
     }
+    :remove(record) => merging.remove(edit challenge, record)
+    :set_details(name, period) => (challenge.name, challenge.period) = (name, period)
+    :start_over(fresh) => challenge = Challenge { ..fresh, verdicts: [] }
   }
 }

@@ -28,6 +28,6 @@ test "a new challenge has no verdicts" {
   var challenge = week([total(:hand, 60_000)])
   rule(edit challenge, "Ana", 1, :repaired(:recount(6000)))
   fresh = copy challenge
-  apply(edit challenge, :start_over(fresh, []))
+  apply(edit challenge, :start_over(fresh))
   expect score(challenge) == 60_000
 }

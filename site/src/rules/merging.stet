@@ -2,6 +2,7 @@
 import unicode
 import ./challenge { Challenge, Period }
 import ./record { Record }
+import ./sample { sample_challenge }
 import ./sheet { Entry }
 
 const no_team = "No team"
@@ -106,14 +107,29 @@ fn moves(before: Map<Text, Text>, after: Map<Text, Text>) -> List<Text> {
   sentences
 }
 
-// An empty challenge whose dates suit these entries.
-pub fn challenge_for(entries: [Entry]) -> Challenge? {
-  Challenge { name: "Our step challenge", period: try busiest_period(entries) }
+// Takes out what came with the sample, to make way for these entries. Whatever the organizer has
+// added or changed stays.
+pub fn without_sample(take challenge: Challenge, entries: [Entry]) -> Challenge {
+  claim if old challenge.has_a_team_for_all() { result.has_a_team_for_all() }
+
+  sample = sample_challenge()
+  made_up = Set.of(sample.records)
+  challenge.records.retain(record => not made_up.has(record))
+  staying = Set.of(challenge.records.map(record => record.walker))
+  challenge.team_of.retain((walker, _) => staying.has(walker))
+  challenge.verdicts.retain(verdict => staying.has(verdict.walker))
+  if challenge.name == sample.name { challenge.name = "Our step challenge" }
+  if challenge.period == sample.period {
+    challenge.period =
+      busiest_period(challenge.records + entries.map(entry => entry.record)) else sample.period
+  }
+
+  Challenge { ..challenge, is_sample: false }
 }
 
-// The dates that take in the most entries, so that one mistyped year doesn't set the calendar.
-fn busiest_period(entries: [Entry]) -> Period? {
-  dates = entries.map(entry => entry.record.date).sorted()
+// The dates that take in the most records, so that one mistyped year doesn't set the calendar.
+fn busiest_period(records: [Record]) -> Period? {
+  dates = records.map(record => record.date).sorted()
   var best: Period? = none, most = 0, from = 0
   for to, last in dates {
     while Period.between(dates[from], last) is none { from += 1 }

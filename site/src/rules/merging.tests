@@ -52,8 +52,9 @@ test "names match whatever their case, and a move is reported" {
 test "a new challenge takes its dates from its records, but not from a stray" {
   stray = Record { ..total(:hand, 1), date: Date { year: 2006, month: 3, day: 10 } }
   records = [on_day(20, total(:hand, 1)), stray, on_day(9, total(:hand, 1))]
-  challenge = challenge_for(records.map(record => entry("Ana", "", record)))
-  expect challenge?.period == Period { first: march(9), last: march(20) }
+  challenge = without_sample(sample_challenge(), records.map(record => entry("Ana", "", record)))
+  period = Period { first: march(9), last: march(20) }
+  expect challenge == Challenge { name: "Our step challenge", period }
 }
 
 test "a walker leaves with their last record" {

@@ -21,13 +21,16 @@ pub view ImportDialog(on.close) {
   var file_problem = ""
   var replaces_sample = true
   live found = sheet.read_sheet(@text)
-  live fresh = if desk.challenge.is_sample and @replaces_sample {
-    merging.challenge_for(@found.entries)
+  live is_replacing =
+    desk.challenge.is_sample and @replaces_sample and not @found.entries.is_empty()
+  live kept = if @is_replacing {
+    merging.without_sample(desk.challenge, @found.entries)
   } else {
-    none
+    desk.challenge
   }
 
-  live report = merging.preview(@fresh else desk.challenge, @found.entries)
+  live report = merging.preview(@kept, @found.entries)
+  live changes_nothing = @report.added == 0 and @report.moves.is_empty() and not @is_replacing
 
   action open(files: List<File>) {
     restart if running
@@ -47,12 +50,7 @@ pub view ImportDialog(on.close) {
 
   fn submit() {
     toasts.show("Added {@report.added.with_noun("record", "records")}.", kind: :success)
-    if @fresh is some(blank) {
-      desk.start_over(blank, entries: @found.entries)
-    } else {
-      desk.add(@found.entries)
-    }
-
+    if @is_replacing { desk.replace_sample(@found.entries) } else { desk.add(@found.entries) }
     on.close()
   }
 
@@ -81,12 +79,15 @@ pub view ImportDialog(on.close) {
         <label>
           <input type="checkbox" checked={edit @replaces_sample}/>"Replace the sample challenge"
         </label>
+        if @is_replacing and not @kept.records.is_empty() {
+          <p class="muted">
+            "This keeps the {@kept.records.size.with_noun("record", "records")} that you added."
+          </p>
+        }
       }
       <footer>
         <button type="button" class="ghost" on.click={on.close()}>"Cancel"</button>
-        <button class="primary" disabled={@report.added == 0 and @report.moves.is_empty()}>
-          "Add them"
-        </button>
+        <button class="primary" disabled={@changes_nothing}>"Add them"</button>
       </footer>
     </form>
   </dialog.AlertDialog>

@@ -65,9 +65,22 @@ test "replacing the sample keeps the records and verdicts that she added to it" 
   tab.reload()
   tab.click("Import records")
   tab.type("Or paste cells", "{heading}\nYan,Larks,2026-03-05,phone,,,6000")
+  expect tab.is_visible("This keeps the 1 record that you added.")
   tab.click("Add them")
   expect tab.texts(css(".teams .team")) == ["Owls", "Larks"]
   expect averages(tab) == ["7,000", "6,000"]
+}
+
+test "a file that she added to the sample can replace it afterward" {
+  tab = open_tab("/")
+  for keeps_sample in [true, false] {
+    tab.click("Import records")
+    tab.type("Or paste cells", "{heading}\nZoë,Owls,2026-03-04,phone,,,9000")
+    if keeps_sample { tab.click("Replace the sample challenge") }
+    tab.click("Add them")
+  }
+
+  expect averages(tab) == ["9,000"] and not tab.is_visible("This is a made-up office.")
 }
 
 test "replacing the sample keeps the name and dates that she set" {
