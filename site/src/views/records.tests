@@ -45,3 +45,10 @@ test "the form says what's wrong, and adds nothing" {
   tab.click("Cancel")
   expect tab.count(css("dialog")) == 0 and tab.is_disabled("Undo")
 }
+
+test "a double click removes one record, and not the next walk too" {
+  tab = open_office("Di,Green,2026-03-06,hand,,,7000\nDi,Green,2026-03-06,hand,,,7100")
+  tab.click("Records")
+  tab.double_click("Remove Di's 7,000 steps on 2026-03-06")
+  expect averages(tab)[2] == "22,600"
+}
