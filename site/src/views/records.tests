@@ -52,3 +52,23 @@ test "a double click removes one record, and not the next walk too" {
   tab.double_click("Remove Di's 7,000 steps on 2026-03-06")
   expect averages(tab)[2] == "22,600"
 }
+
+test "a second press removes nothing more, on any row, even beside its own copy" {
+  set_time_limit(120s)
+  by_keyboard = each(false, true)
+  tab = open_office("Di,Green,2026-03-06,hand,,,7000\n".repeat(3))
+  tab.click("Records")
+  rows = tab.texts(css("tbody tr"))
+  for at in 0..rows.size {
+    button = css("tbody tr:nth-child({at + 1}) button")
+    if by_keyboard {
+      tab.press_in(button, "enter")
+      tab.press("enter")
+    } else {
+      tab.double_click(button)
+    }
+
+    expect tab.texts(css("tbody tr")) == rows[..at] + rows[at + 1..]
+    tab.click("Undo")
+  }
+}
