@@ -1,6 +1,7 @@
 // The records just as they were sent in.
 import fields
 import icons { Icon }
+import json
 import locale
 import time { Date }
 import extra/data_table { DataTable, column }
@@ -10,7 +11,8 @@ import ../rules/record { Record, clock_text }
 import ./record_form { RecordDialog }
 
 pub data Row {
-  id: Size,
+  id: Text,
+  at: Size,
   walker: Text,
   date: Date,
   source: Text,
@@ -23,8 +25,7 @@ pub Row is fields.Fields
 
 pub view RecordsScreen() {
   var is_adding = false
-  live rows =
-    List.filled_by(desk.challenge.records.size, at => row_of(desk.challenge.records[at], at))
+  live rows = rows_of(desk.challenge.records)
   live columns = [
     column("walker", "Walker", filter: true),
     column("date", "Date"),
@@ -35,7 +36,7 @@ pub view RecordsScreen() {
     data_table.actions_column("Remove"),
   ]
 
-  live table = data_table.table(@rows, row => "{row.id}", @columns, default_sort: "-date,walker")
+  live table = data_table.table(@rows, row => row.id, @columns, default_sort: "-date,walker")
 
   <section class="sheet">
     <h2>"The records as they came in"</h2>
@@ -58,7 +59,7 @@ pub view RecordsScreen() {
 
 view RemoveButton(row: Row) {
   what = "{row.walker}'s {row.steps.with_commas()} steps on {row.date}"
-  record = desk.challenge.records.get(row.id) else return
+  record = desk.challenge.records.get(row.at) else return
 
   <button
     class="ghost icon small"
@@ -72,9 +73,26 @@ view RemoveButton(row: Row) {
   </button>
 }
 
-fn row_of(record: Record, id: Size) -> Row {
+// A row's id goes when its record does, so that a second press can't land on another record. Equal
+// records are numbered, as in "1 of 3", so removing one of them renames the rest.
+fn rows_of(records: [Record]) -> List<Row> {
+  var places = Map<Record, List<Size>>()
+  for at, record in records { places.get_or_insert(record, []).push(at) }
+
+  var rows = List<Row>()
+  for record, copies in places {
+    for nth, at in copies {
+      rows.push(row_of(record, "{json.encode(record)} {nth + 1} of {copies.size}", at))
+    }
+  }
+
+  rows
+}
+
+fn row_of(record: Record, id: Text, at: Size) -> Row {
   Row {
     id,
+    at,
     walker: record.walker,
     date: record.date,
     source: record.source.label,
