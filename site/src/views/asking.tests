@@ -56,3 +56,16 @@ test "an answer may be all that the devices measured, and not a step more" {
   tab.click("Use it")
   expect tab.is_visible("You entered the walker's answer. The day counts 9,600 steps.")
 }
+
+test "after asking, the next case is still one that could change the winner" {
+  // Green has 57,500 to Red's 57,001, and either of these repairs would lose it the lead.
+  tab = open_office("""
+    Di,Green,2026-03-05,hand,,,21013
+    Di,Green,2026-03-06,hand,,,20987
+    """)
+  expect tab.texts(css(".stakes-decisive small")) == ["Di · Thu, Mar 5", "Di · Fri, Mar 6"]
+  tab.click(choice("Ask the walker"))
+  tab.click("Just mark as asked")
+  tab.click("Next case")
+  expect tab.texts(css(".who small")) == ["Green · Fri, Mar 6"]
+}
