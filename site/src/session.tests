@@ -106,6 +106,14 @@ fn expect_to_show(tab: BrowserTab, review: Review) {
   }
 }
 
+// Whatever the verdict was, going on never passes over a case that she hasn't dealt with.
+fn expect_to_go_on_in_order(tab: BrowserTab, queue: [Case]) {
+  first_new = queue.find_where(case => case.day.ruling is none) else return
+  tab.click("Next case")
+  opened = tab.texts(css(".ticket[aria-current=true] small"))
+  expect queue[..=first_new].any(case => opened == [label(case)])
+}
+
 test "the page saves and shows what the rules say, through a drawn session" {
   set_time_limit(120s)
   seed = each(0..8)
@@ -121,6 +129,7 @@ test "the page saves and shows what the rules say, through a drawn session" {
     if take_step(tab, step, challenge, edit rng) is some(change) {
       earlier.push(challenge)
       changes.apply(edit challenge, change)
+      if change is :decide(_) { expect_to_go_on_in_order(tab, review_of(challenge).queue) }
     } else if step == :undo and earlier.pop() is some(before) {
       tab.click("Undo")
       challenge = before
