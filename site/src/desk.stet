@@ -46,6 +46,12 @@ pub fn move_by(places: Int) {
     .map(at => @current.queue[(at + places).floor_mod(@current.queue.size)].id)
 }
 
+// Asking sends a case to the end of its group, so going on from there would skip the rest of them.
+pub fn go_on() {
+  next = copy @current.queue.first_where(case => case.day.ruling is none)?.id
+  if next is none { move_by(1) } else { @chosen = next }
+}
+
 // The case stays open after its verdict, so that a second press can't rule on the next walker.
 pub fn decide(case: Case, ruling: Ruling) {
   show(case.id)

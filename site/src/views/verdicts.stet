@@ -84,7 +84,7 @@ view Outcome(case: Case, ruling: Ruling) {
     <button
       class="primary"
       on.click={
-        desk.move_by(1)
+        desk.go_on()
         focus_case()
       }
     >
