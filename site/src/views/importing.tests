@@ -96,3 +96,19 @@ test "replacing the sample keeps the name and dates that she set" {
   expect tab.texts(css(".eyebrow")) == ["Winter walk · Jan 4, 2027 to Jan 31, 2027"]
   expect averages(tab) == ["9,000"]
 }
+
+test "records that aren't counted don't change who leads" {
+  tab = open_office()
+  tab.click("Import records")
+  tab.type(
+    "Or paste cells",
+    """
+      {heading}
+      Yan,Red,2025-03-04,phone,,,9000
+      Zed,Red,2025-03-04,phone,,,9000
+      """,
+  )
+  expect tab.is_visible("2 outside the challenge's dates, kept but not counted.")
+  tab.click("Add them")
+  expect averages(tab) == ["57,001", "32,600", "15,500"]
+}
