@@ -46,6 +46,11 @@ pub fn review_of(challenge: Challenge) -> Review {
   claim is_weighed(result.queue, result.teams)
   claim is_in_order(result.queue)
 
+  // No team's steps are divided among people who have no record within the challenge.
+  claim every diary in result.diaries {
+    any day in diary.days { not day.records.is_empty() }
+  }
+
   // Nobody wins on a huge day that the organizer was never shown.
   claim every diary in result.diaries {
     every day in diary.days {
