@@ -47,10 +47,10 @@ view Page() {
     <main>
       <tabs.Panel id="screens" class="screen">
         <Notices/>
-        has_records = not desk.challenge.records.is_empty()
-        if has_records { <RaceBoard/> }
+        has_teams = not desk.current.teams.is_empty()
+        if has_teams { <RaceBoard/> }
         match desk.screen {
-          :queue | :standings if not has_records => <NoRecords on.start={@overlay = :importing}/>
+          :queue | :standings if not has_teams => <NoRecords on.start={@overlay = :importing}/>
           :queue => <QueueScreen/>
           :standings => <StandingsScreen/>
           :records => <RecordsScreen/>

@@ -9,6 +9,8 @@ pub data Diary { key walker: Text, team: Text, days: List<Day>, scores: List<Int
 
 pub fn Diary.score(self) -> Int { @scores.sum() }
 
+pub fn Diary.has_records(self) -> Bool { @days.any(day => not day.is_silent()) }
+
 pub fn diary_of(challenge: Challenge, walker: Str, team: Str) -> Diary {
   claim result.walker == walker and result.team == team
   claim result.days.all_distinct(day => day.date)
@@ -17,6 +19,12 @@ pub fn diary_of(challenge: Challenge, walker: Str, team: Str) -> Diary {
   claim every day in result.days {
     day.records == on_date(records_of(challenge, walker), day.date)
       and day.counted == counting.counted_steps(day.records)
+  }
+
+  claim every record in challenge.records {
+    if record.walker == walker and challenge.period.dates().has(record.date) {
+      any day in result.days { day.records.has(record) }
+    }
   }
 
   claim result.score() == result.days.sum(day => day.credit())

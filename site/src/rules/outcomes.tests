@@ -46,6 +46,8 @@ test "each verdict does what was promised, and leaves the other cases as they we
   var challenge = challenge_of(kinds), rng = random.new(seed)
   var given: List<List<Ruling?>> = List.filled(3, List.filled(last_day, none))
   var before = review_of(challenge)
+  taking_part = [0, 1, 2].filter(who => kinds[who].any(kind => kind != :silent))
+  (reds, blues) = (taking_part.count(who => who < 2), taking_part.count(who => who == 2))
   for _ in 0..6 {
     if before.queue.is_empty() { break }
     case = copy before.queue[rng.below(before.queue.size)]
@@ -57,11 +59,12 @@ test "each verdict does what was promised, and leaves the other cases as they we
 
     scores = List.filled_by(3, who => plain_scores(kinds[who], given[who]))
     (red, blue) = (scores[0].sum() + scores[1].sum(), scores[2].sum())
-    expect after.diaries.map(diary => diary.scores) == scores
+    expect after.diaries.map(diary => diary.scores) == taking_part.map(who => scores[who])
+    teams: List<(Text, Int, Int)> = [("Blue", blues, blue), ("Red", reds, red)]
     expect after.teams.map(team => (team.name, team.walkers, team.steps)).sorted()
-      == [("Blue", 1, blue), ("Red", 2, red)]
+      == teams.filter(team => team.1 > 0)
     expect race.leaders(after.teams).sorted() == before.leaders_if(case, ruling).sorted()
-    expect race.leaders(after.teams).has("Red") == (red >= blue * 2)
+    expect race.leaders(after.teams).has("Red") == (reds > 0 and red * blues >= blue * reds)
 
     gained = after.teams.sum(team => team.steps) - before.teams.sum(team => team.steps)
     if ruling is :repaired(_) { expect gained == case.change() }

@@ -60,7 +60,7 @@ pub fn review_of(challenge: Challenge) -> Review {
     }
   }
 
-  diaries = challenge.team_of.map((walker, team) => diary_of(challenge, walker, team))
+  diaries = diaries_of(challenge)
   cases = all_cases(diaries)
   open = cases.filter(case => case.is_open())
   teams = ranked_teams(diaries, open)
@@ -69,6 +69,29 @@ pub fn review_of(challenge: Challenge) -> Review {
   proof weighing_keeps_the_cases(open, teams, queue, diaries)
   proof weighing_is_by_team(open, teams, queue)
   Review { diaries, teams, queue, settled: cases.filter(case => case.day.is_settled()) }
+}
+
+// Someone whose records all lie outside the challenge's dates isn't taking part.
+fn diaries_of(challenge: Challenge) -> List<Diary> {
+  claim has_each_walker_once(result, challenge)
+  claim every diary in result {
+    any day in diary.days { not day.records.is_empty() }
+  }
+
+  all = challenge.team_of.map((walker, team) => diary_of(challenge, walker, team))
+  prove every walker, _ in challenge.team_of {
+    any diary in all { diary.walker == walker }
+  }
+
+  prove every diary in all {
+    every record in challenge.records {
+      if record.walker == diary.walker and challenge.period.dates().has(record.date) {
+        diary.has_records()
+      }
+    }
+  }
+
+  all.filter(diary => diary.has_records())
 }
 
 fn all_cases(diaries: [Diary]) -> List<Case> {
@@ -163,8 +186,10 @@ pub fn Review.leaders_if(self, case: Case, ruling: Ruling) -> List<Text> {
 
 spec fn has_each_walker_once(diaries: [Diary], challenge: Challenge) -> Bool {
   diaries.all_distinct(diary => diary.walker)
-    and (every walker, _ in challenge.team_of {
-      any diary in diaries { diary.walker == walker }
+    and (every record in challenge.records {
+      if challenge.team_of.has(record.walker) and challenge.period.dates().has(record.date) {
+        any diary in diaries { diary.walker == record.walker }
+      }
     })
     and every diary in diaries {
       challenge.team_of.get(diary.walker) == diary.team

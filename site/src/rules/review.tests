@@ -36,6 +36,12 @@ test "an ordinary day can be looked at, and joins the queue if its walker is ask
   expect queued(challenge) == ["Ana harmless 0"]
 }
 
+test "a walker takes part with any record within the dates, even one of no steps" {
+  var challenge = typed_by([("Ana", 9000), ("Bo", 0), ("Cy", 9000)])
+  challenge.records[2].date = march(8)
+  expect review_of(challenge).diaries.map(diary => diary.walker) == ["Ana", "Bo"]
+}
+
 // The bits of `repairs` say which of the cases are repaired. The rest are accepted.
 fn winners_after(take challenge: Challenge, queue: [Case], repairs: Int) -> List<Text> {
   for at, case in queue {

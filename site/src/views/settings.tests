@@ -18,6 +18,18 @@ test "records outside the dates are kept, and count again when the dates allow" 
   expect averages(tab)[0] == "57,001"
 }
 
+test "dates that take in no record leave no race, until they're put back" {
+  tab = open_office()
+  tab.click("Settings")
+  tab.type("First day", "2026-04-01")
+  tab.type("Last day", "2026-04-30")
+  tab.click("Save")
+  expect tab.is_visible("Office has no steps yet") and averages(tab).is_empty()
+  expect tab.has_text(css(".alert"), "14 records are outside the challenge's dates")
+  tab.click("Undo")
+  expect averages(tab) == ["57,001", "32,600", "15,500"]
+}
+
 test "saving with nothing changed leaves nothing to undo" {
   tab = open_office()
   tab.click("Settings")
