@@ -112,3 +112,17 @@ test "records that aren't counted don't change who leads" {
   tab.click("Add them")
   expect averages(tab) == ["57,001", "32,600", "15,500"]
 }
+
+test "the preview says when one name is on two teams" {
+  tab = open_office()
+  tab.click("Import records")
+  tab.type(
+    "Or paste cells",
+    "{heading}\nSam,Red,2026-03-04,phone,,,9000\nsam,Blue,2026-03-04,phone,,,8000",
+  )
+  expect tab.texts(css(".preview li")) == [
+    "2 new records.",
+    "Sam has rows for Red and Blue, and they'll all count for Blue. If that's more than one person, "
+      + "give them different names.",
+  ]
+}
