@@ -126,3 +126,22 @@ test "the preview says when one name is on two teams" {
       + "give them different names.",
   ]
 }
+
+test "the preview names every team that a walker's steps won't count for" {
+  // Ana is on Red already, and Sam is new.
+  walker = each("Ana", "Sam")
+  teams: [Str; 4] = ["", "Red", "RED", "Blue"]
+  tab = open_office()
+  tab.click("Import records")
+  for drawn in 0..64 {
+    named = [drawn % 4, drawn / 4 % 4, drawn / 16].map(at => teams[at])
+    rows = named.map(team => "{walker},{team},2026-03-06,phone,,,9000")
+    tab.type("Or paste cells", "{heading}\n{rows.join("\n")}")
+    history = (if walker == "Ana" { ["Red"] + named } else { named })
+      .filter(team => not team.is_empty())
+      .map(team => team.replace("RED", "Red"))
+    said = tab.texts(css(".preview li")).filter(line => line.starts_with(walker)).join(" ")
+    expect said.is_empty() == (Set.of(history).size < 2)
+    expect said.is_empty() or history.all(team => said.contains(team))
+  }
+}
