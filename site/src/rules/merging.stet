@@ -8,7 +8,16 @@ import ./sheet { Entry }
 const no_team = "No team"
 
 // What a merge did, to show before it's confirmed.
-pub data Report { added: Int = 0, already_there: Int = 0, outside: Int = 0, moves: List<Text> = [] }
+pub data Report {
+  added: Int = 0,
+  already_there: Int = 0,
+  outside: Int = 0,
+  moves: List<Text> = [],
+  namesakes: List<Namesakes> = [],
+}
+
+// One name that the entries put on several teams. It may have moved, or be several people.
+pub data Namesakes { key walker: Text, teams: List<Text>, counts_for: Text }
 
 // Records that the challenge already has are skipped, so a growing export can be added every week.
 // A row that the file itself repeats is kept, and left for the organizer to rule on.
@@ -30,7 +39,7 @@ pub fn merge(edit challenge: Challenge, entries: [Entry]) -> Report {
   }
 
   teams_before = copy challenge.team_of
-  var report = Report {}, unmatched = tally(challenge.records)
+  var report = Report {}, unmatched = tally(challenge.records), named = Map<Text, Set<Text>>()
   for at, entry in entries {
     invariant every key, left in unmatched {
       left <= 0 or any kept in challenge.records { is_same_walking(kept, key) }
@@ -41,6 +50,10 @@ pub fn merge(edit challenge: Challenge, entries: [Entry]) -> Report {
     }
 
     record = enroll(edit challenge.team_of, entry)
+    if not entry.team.is_empty() {
+      named.get_or_insert(record.walker, Set()).add(challenge.team_of[record.walker])
+    }
+
     edit copies = unmatched.get_or_insert(without_note(record), 0)
     if copies > 0 {
       copies -= 1
@@ -53,7 +66,11 @@ pub fn merge(edit challenge: Challenge, entries: [Entry]) -> Report {
     challenge.records.push(record)
   }
 
-  Report { ..report, moves: moves(teams_before, challenge.team_of) }
+  Report {
+    ..report,
+    moves: moves(teams_before, challenge.team_of),
+    namesakes: namesakes(named, challenge.team_of),
+  }
 }
 
 spec fn is_same_walking(a: Record, b: Record) -> Bool {
@@ -105,6 +122,12 @@ fn moves(before: Map<Text, Text>, after: Map<Text, Text>) -> List<Text> {
   }
 
   sentences
+}
+
+fn namesakes(named: Map<Text, Set<Text>>, team_of: Map<Text, Text>) -> List<Namesakes> {
+  named
+    .map((walker, teams) => Namesakes { walker, teams: teams.keys(), counts_for: team_of[walker] })
+    .filter(name => name.teams.size > 1)
 }
 
 // Takes out what came with the sample, to make way for these entries. Whatever the organizer has

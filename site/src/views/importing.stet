@@ -6,6 +6,7 @@ import widgets/toasts
 import ../desk
 import ../rules/merging { Report }
 import ../rules/sheet
+import ../words
 
 const example = """
   walker,team,date,source,start,end,steps,note
@@ -103,6 +104,12 @@ view Preview(report: Report, problems: [Text]) {
       <li>"{report.outside} outside the challenge's dates, kept but not counted."</li>
     }
     for move in report.moves { <li>{move}</li> }
+    for name in report.namesakes {
+      <li class="danger">
+        "{name.walker} has rows for {words.list(name.teams)}, and they'll all count for "
+        "{name.counts_for}. If that's more than one person, give them different names."
+      </li>
+    }
     for problem in problems[..min(problems.size, problems_shown)] {
       <li class="danger">"Left out. {problem}"</li>
     }

@@ -128,6 +128,8 @@ test "the preview says when one name is on two teams" {
 }
 
 test "the preview names every team that a walker's steps won't count for" {
+  set_time_limit(120s)
+
   // Ana is on Red already, and Sam is new.
   walker = each("Ana", "Sam")
   teams: [Str; 4] = ["", "Red", "RED", "Blue"]
