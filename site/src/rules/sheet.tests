@@ -68,3 +68,20 @@ test "any times that are read keep the row's total" (times: [u8; 4], steps: Step
   sheet = rows("Ana,Red,2026-03-01,phone,{start},{end},{steps}")
   expect sheet.problems.size == 1 or records(sheet).sum(record => Int(record.steps)) == steps
 }
+
+test "a column that isn't read is reported" {
+  sheet = read_sheet(
+    "walker,date,source,start_time,end_time,steps\nAna,2026-03-01,watch,08:00,09:00,3000"
+  )
+  expect records(sheet) == [total(:watch, 3000)]
+  expect sheet.problems == [
+    "The columns “start_time” and “end_time” aren't read. The ones that are: walker, team, date, "
+      + "source, start, end, steps and note.",
+  ]
+}
+
+test "a second column for the same thing is reported" {
+  expect read_sheet(
+    "Name,Walker,date,source,steps\nMorning walk,Ana,2026-03-01,watch,3000"
+  ).problems == ["The column “Walker” isn't read, since “Name” is taken for the walker."]
+}
