@@ -1,3 +1,4 @@
+import random
 import ./fixtures { on_day, total, walk }
 
 fn rows(lines: Str) -> Sheet {
@@ -84,4 +85,40 @@ test "a second column for the same thing is reported" {
   expect read_sheet(
     "Name,Walker,date,source,steps\nMorning walk,Ana,2026-03-01,watch,3000"
   ).problems == ["The column “Walker” isn't read, since “Name” is taken for the walker."]
+}
+
+// A heading, and two things that a cell under it might say.
+const columns_tried: List<(Text, Text, Text)> = [
+  ("Walker", "Ana", "Bo"),
+  ("Person", "Cy", "Di"),
+  ("Team", "Red", "Blue"),
+  ("Team name", "Owls", "Larks"),
+  ("Date", "2026-03-01", "2026-03-02"),
+  ("Source", "watch", "phone"),
+  ("Device", "hand", "phone"),
+  ("From", "08:00", "08:10"),
+  ("Began", "07:00", "07:10"),
+  ("End time", "09:00", "09:10"),
+  ("Steps", "3000", "4000"),
+  ("Comment", "Park", "Gym"),
+]
+
+test "every column is either read or reported, and not both" (seed: u32, picks: [u8; 4]) {
+  var columns = [0, 4, 5, 7, 9, 10].map(at => columns_tried[at]), rng = random.new(seed)
+  for pick in picks {
+    column = columns_tried[pick % 12]
+    if not columns.has(column) { columns.push(column) }
+  }
+
+  rng.shuffle(edit columns)
+  headings = columns.map(column => column.0).join(",")
+  cells = columns.map(column => column.1)
+  sheet = read_sheet("{headings}\n{cells.join(",")}")
+  for at, column in columns {
+    var changed = copy cells
+    changed[at] = column.2
+    is_read = read_sheet("{headings}\n{changed.join(",")}").entries != sheet.entries
+    reported = sheet.problems.map(problem => problem.cut_text("n't read").0)
+    expect is_read != reported.any(subject => subject.contains("“{column.0}”"))
+  }
 }
