@@ -3,6 +3,7 @@
 import csv
 import time { Date }
 import unicode
+import ../words
 import ./record { Record, Source, Span, Steps, minutes_a_day }
 
 // One row as it was written, in a file or in the form.
@@ -21,6 +22,10 @@ pub data Row {
 pub data Entry { record: Record, team: Text }
 pub data Unreadable { reason: Text }
 pub data Sheet { entries: List<Entry> = [], problems: List<Text> = [] }
+
+const known_columns: List<Text> = [
+  "walker", "team", "date", "source", "start", "end", "steps", "note",
+]
 
 const required_columns: List<Text> = ["walker", "date", "source", "steps"]
 
@@ -48,6 +53,7 @@ fn read_rows(text: Str, edit sheet: Sheet) {
     return
   }
 
+  sheet.problems.append(unread_columns(reader.row))
   while reader.next() {
     if reader.row.all(cell => cell.is_blank()) { continue }
     entries = read_row(row_from(columns, reader.row)) catch e {
@@ -69,6 +75,31 @@ fn column_name(heading: Str) -> Text {
     "notes" | "comment" => "note"
     else => name
   }
+}
+
+// A walk whose times aren't read becomes a total for its day, so the organizer has to be told.
+fn unread_columns(headings: [Text]) -> List<Text> {
+  var problems = List<Text>(), unknown = List<Text>(), taken = Map<Text, Text>()
+  for heading in headings {
+    if heading.is_blank() { continue }
+    (name, quoted) = (column_name(heading), "“{heading.trim().first_bytes(40)}”")
+    if not known_columns.has(name) {
+      unknown.push(quoted)
+    } else if taken.get(name) is some(first) {
+      problems.push("The column {quoted} isn't read, since {first} is taken for the {name}.")
+    } else {
+      taken[name] = quoted
+    }
+  }
+
+  if unknown.is_empty() { return problems }
+  subject = if unknown is [only] {
+    "column {only} isn't"
+  } else {
+    "columns {words.list(unknown)} aren't"
+  }
+
+  problems + ["The {subject} read. The ones that are: {words.list(known_columns)}."]
 }
 
 fn row_from(columns: [Text], cells: [Text]) -> Row {
