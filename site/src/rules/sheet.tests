@@ -1,4 +1,5 @@
 import random
+import ./counting
 import ./fixtures { on_day, total, walk }
 
 fn rows(lines: Str) -> Sheet {
@@ -121,4 +122,10 @@ test "every column is either read or reported, and not both" (seed: u32, picks: 
     reported = sheet.problems.map(problem => problem.cut_text("n't read").0)
     expect is_read != reported.any(subject => subject.contains("“{column.0}”"))
   }
+}
+
+test "a walk inside a record from midnight to midnight earns once" {
+  sheet =
+    rows("Ana,Red,2026-03-01,watch,00:00,00:00,8000\nAna,Red,2026-03-01,phone,08:00,09:00,6000")
+  expect counting.counted_steps(records(sheet)) == 8000
 }
