@@ -129,3 +129,11 @@ test "a walk inside a record from midnight to midnight earns once" {
     rows("Ana,Red,2026-03-01,watch,00:00,00:00,8000\nAna,Red,2026-03-01,phone,08:00,09:00,6000")
   expect counting.counted_steps(records(sheet)) == 8000
 }
+
+test "an end at midnight is the end of the day, whatever the start and however it's written" {
+  from = each(0..minutes_a_day)
+  for end in ["24:00", "00:00", "0:00", "00:00:00"] {
+    expect records(rows("Ana,Red,2026-03-01,phone,{record.clock_text(from)},{end},900"))
+      == [walk(:phone, from, minutes_a_day, 900)]
+  }
+}
