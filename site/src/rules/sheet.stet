@@ -166,7 +166,7 @@ fn with_times(record: Record, start: Str, end: Str) -> List<Record> {
   }
 
   from = read_time(start) else fail is_not(start, "a time such as 17:30")
-  to = read_time(end) else fail is_not(end, "a time such as 17:30")
+  to = read_end(end) else fail is_not(end, "a time such as 17:30")
   if from == minutes_a_day { fail is_not(start, "a time that a walk can start") }
 
   // A record that starts and ends in the same minute gets that minute.
@@ -188,6 +188,12 @@ fn cut_at_midnight(record: Record, from: Int, to: Int) -> List<Record> {
     Record { ..record, steps, span: evening },
     Record { ..record, date: next_day, steps: record.steps - steps, span: Span { from: 0, to } },
   ]
+}
+
+// An end of 00:00 is the end of the day. One of 00:00:40 is still in its first minute.
+fn read_end(text: Str) -> Int? {
+  minute = try read_time(text)
+  if text.bytes.all(c => c is '0' | ':') { minutes_a_day } else { minute }
 }
 
 // Reads 7:05 or 07:05:30 as minutes since midnight. Seconds are dropped.

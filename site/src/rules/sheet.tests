@@ -130,6 +130,11 @@ test "a walk inside a record from midnight to midnight earns once" {
   expect counting.counted_steps(records(sheet)) == 8000
 }
 
+test "seconds tell a day's first minute from the whole of it" {
+  expect records(rows("Ana,Red,2026-03-01,phone,00:00:10,00:00:40,9")) == [walk(:phone, 0, 1, 9)]
+  expect records(rows("Ana,Red,2026-03-01,phone,23:40,00:00:40,9")) == [walk(:phone, 1420, 1440, 9)]
+}
+
 test "an end at midnight is the end of the day, whatever the start and however it's written" {
   from = each(0..minutes_a_day)
   for end in ["24:00", "00:00", "0:00", "00:00:00"] {
