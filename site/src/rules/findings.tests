@@ -131,3 +131,9 @@ test "a suggested repair does just what it says" (records: List<Record>, silent:
     none => {}
   }
 }
+
+test "two walks that were both typed in again are both counted once" {
+  walks = [walk(:watch, 480, 540, 4000), walk(:watch, 1080, 1140, 5000)]
+  expect found(walks + walks.map(measured => Record { ..measured, source: :hand }))
+    == recounted(:copied_from_device(9000), 9000)
+}
