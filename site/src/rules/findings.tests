@@ -137,3 +137,27 @@ test "two walks that were both typed in again are both counted once" {
   expect found(walks + walks.map(measured => Record { ..measured, source: :hand }))
     == recounted(:copied_from_device(9000), 9000)
 }
+
+type WalkSteps = Int where 1 <= it <= 4000
+data Outing { measured: WalkSteps, is_typed_too: Bool }
+
+test "whichever walks were typed in again, the repair counts what was walked" (
+  outings: [Outing; 4],
+) {
+  var records = List<Record>()
+  for hour, outing in outings {
+    measured = walk(:watch, hour * 60, hour * 60 + 60, outing.measured)
+    records.push(measured)
+    if outing.is_typed_too { records.push(Record { ..measured, source: :hand }) }
+  }
+
+  walked = outings.sum(outing => Int(outing.measured))
+  doubled = counting.claimed_steps(records) - walked
+  for arrival in [records, records.reversed()] {
+    if doubled == 0 {
+      expect found(arrival) is none
+    } else {
+      expect found(arrival) == recounted(:copied_from_device(doubled), walked)
+    }
+  }
+}
