@@ -124,18 +124,18 @@ fn typing_slip(day: Day, usual: Int) -> Finding? {
   recounted(:typing_slip(slip), day.counted - slip.typed + slip.meant)
 }
 
-// The repair drops whichever copy is smaller, so that the walker keeps the better figure.
+// Of each two copies, the repair drops the smaller, so that the walker keeps the better figure.
 fn copied_from_device(day: Day) -> Finding? {
+  var doubled = 0
   for entry in day.records {
     if not entry.is_typed() { continue }
     measured = measured_during(entry, day.records)
     smaller = min(measured, entry.steps)
-    if smaller > 0 and smaller * 4 >= max(measured, entry.steps) * 3 {
-      return recounted(:copied_from_device(smaller), day.counted - smaller)
-    }
+    if smaller * 4 >= max(measured, entry.steps) * 3 { doubled += smaller }
   }
 
-  none
+  if doubled == 0 { return none }
+  recounted(:copied_from_device(doubled), day.counted - doubled)
 }
 
 // This looks at the entry's times alone. The day's count may leave out the very walk that was
