@@ -161,3 +161,7 @@ test "whichever walks were typed in again, the repair counts what was walked" (
     }
   }
 }
+
+test "a huge count for the whole day isn't called a measured walk" {
+  expect found([walk(:watch, 0, 1439, 300_000)]) == recounted(:unexplained, 8000)
+}
