@@ -165,3 +165,16 @@ test "whichever walks were typed in again, the repair counts what was walked" (
 test "a huge count for the whole day isn't called a measured walk" {
   expect found([walk(:watch, 0, 1439, 300_000)]) == recounted(:unexplained, 8000)
 }
+
+type BigDay = Int where 35_000 <= it <= 200_000
+type EdgeHour = Int where 0 <= it <= 4
+
+test "times that take in the whole waking day explain no more than a total does" (
+  steps: BigDay,
+  hours_after_midnight: EdgeHour,
+  hours_before_midnight: EdgeHour,
+  usual: u16,
+) {
+  timed = walk(:watch, hours_after_midnight * 60, (24 - hours_before_midnight) * 60, steps)
+  expect found([timed], usual: usual) == found([total(:watch, steps)], usual: usual)
+}
