@@ -16,6 +16,9 @@ const big_upload_steps = 20_000
 // In steps a minute. A fast runner manages about 200.
 pub const max_human_pace = 250
 
+// A longer record is a device's summary of the day, and doesn't show when anything was walked.
+const longest_walk_minutes = 12 * 60
+
 // Devices often overlap by a minute or two. That's counted once without troubling the organizer.
 const overlap_worth_showing = 500
 
@@ -153,19 +156,17 @@ fn impossible_pace(day: Day) -> Finding? {
 
 fn high_count(day: Day, usual: Int) -> Finding? {
   if not is_high(day.counted, usual) { return none }
-  is_measured = counting.timed_steps(day.records) * 10 >= day.counted * 9
+  walks = counting.timed_parts(day.records)
+    .filter(part => part.record.times().minutes() <= longest_walk_minutes)
+  is_measured = walks.sum(part => part.steps()) * 10 >= day.counted * 9
   explanation: Explanation = if is_measured {
-    :long_walk(minutes_walked(day))
+    :long_walk(walks.sum(part => part.span.minutes()))
   } else {
     :unexplained
   }
 
   // Someone who claims a huge count every day has no usual day to fall back on.
   recounted(explanation, if is_high(usual, usual) { typical_steps } else { usual })
-}
-
-fn minutes_walked(day: Day) -> Int {
-  counting.timed_parts(day.records).sum(part => part.span.minutes())
 }
 
 fn overlap(day: Day) -> Finding? {

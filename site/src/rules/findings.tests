@@ -164,6 +164,7 @@ test "whichever walks were typed in again, the repair counts what was walked" (
 
 test "a huge count for the whole day isn't called a measured walk" {
   expect found([walk(:watch, 0, 1439, 300_000)]) == recounted(:unexplained, 8000)
+  expect found([walk(:watch, 360, 1080, 70_000)]) == recounted(:long_walk(720), 8000)
 }
 
 type BigDay = Int where 35_000 <= it <= 200_000
