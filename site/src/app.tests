@@ -38,3 +38,22 @@ test "clicking and typing at random breaks nothing" {
   set_time_limit(120s)
   open_office().run_random_steps(200)
 }
+
+test "a stray click beside a dialog loses nothing that she typed" {
+  set_time_limit(120s)
+  (screen, opener, field) = each(
+    ("Queue", choice("Ask the walker"), "Message"),
+    ("Queue", "Settings", "Name"),
+    ("Queue", "Import records", "Or paste cells"),
+    ("Records", "Add a record", "Their note"),
+  )
+
+  tab = open_office()
+  tab.click(screen)
+  tab.click(opener)
+  tab.type(field, "My own words")
+  tab.point_at(css("dialog"), -30.0, 3.0)
+  tab.pointer_down()
+  tab.pointer_up()
+  expect tab.value(field) == "My own words"
+}
