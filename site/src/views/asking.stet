@@ -20,7 +20,7 @@ pub view AskDialog(case: Case, on.close) {
     await on.close()
   }
 
-  <dialog.Dialog class="roomy" aria-label="Ask the walker" on.close={on.close()}>
+  <dialog.AlertDialog class="roomy" aria-label="Ask the walker" on.close={on.close()}>
     <form on.submit={copy_and_wait()}>
       <h2>"Ask {case.id.walker}"</h2>
       <label>"Message" <textarea rows="7" value={edit @message}></textarea></label>
@@ -44,7 +44,7 @@ pub view AskDialog(case: Case, on.close) {
         <button class="primary">"Copy and mark as asked"</button>
       </footer>
     </form>
-  </dialog.Dialog>
+  </dialog.AlertDialog>
 }
 
 pub view AnswerForm(case: Case) {

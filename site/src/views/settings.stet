@@ -30,7 +30,7 @@ pub view SettingsDialog(on.close) {
     await on.close()
   }
 
-  <dialog.Dialog class="roomy" aria-label="Challenge settings" on.close={on.close()}>
+  <dialog.AlertDialog class="roomy" aria-label="Challenge settings" on.close={on.close()}>
     <form on.submit={save()}>
       <h2>"The challenge"</h2>
       <label>"Name" <input value={edit @name}/></label>
@@ -59,7 +59,7 @@ pub view SettingsDialog(on.close) {
         <button class="primary" disabled={@is_incomplete}>"Save"</button>
       </footer>
     </form>
-  </dialog.Dialog>
+  </dialog.AlertDialog>
 }
 
 pub fn may_discard() -> Bool {
