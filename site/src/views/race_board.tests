@@ -1,4 +1,4 @@
-import test_tabs { css }
+import test_tabs { css, role, wait }
 import ../office { open_office }
 
 test "the race shows each team's steps per walker, its range and its chance" with test_tabs {
@@ -29,4 +29,17 @@ test "the race is still open if it takes two repairs to change the lead" with te
   expect tab.count(css(".stakes-decisive")) == 0
   expect tab.texts(css("h1")) == ["Green lead, for now"]
   expect tab.is_visible("6 days are in doubt, and 2 teams could still win on your verdicts.")
+}
+
+test "a team's range can be read from the keyboard" with test_tabs {
+  tab = open_office()
+  tab.focus("Import records")
+  var tips = List<Text>()
+  for _ in 0..4 {
+    tab.press("tab")
+    wait(1s)
+    tips.append(tab.texts(role(:tooltip)))
+  }
+
+  expect tips == ["From 30,001 to 57,001", "From 32,300 to 32,600", "From 15,500 to 21,800"]
 }

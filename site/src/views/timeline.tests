@@ -66,3 +66,17 @@ test "the clock widens for a walk at night" {
   expect tab.texts(css(".all-day")) == ["60,000 with no times"]
   expect tab.count(css(".once")) == 0
 }
+
+test "the times and counts can be read from the keyboard" {
+  tab = open_office()
+  open_case(tab, "One walk recorded twice")
+  tab.press_in("Times and counts", "enter")
+  expect tab.texts(css(".timeline dl > *")) == [
+    "Sent in",
+    "Watch, 08:00 to 09:00: 6,000 steps",
+    "Phone, 08:30 to 09:30: 6,600 steps",
+    "Merged",
+    "Watch, 08:00 to 08:30: 3,000 steps",
+    "Phone, 08:30 to 09:30: 6,600 steps",
+  ]
+}
