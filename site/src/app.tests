@@ -57,3 +57,18 @@ test "a stray click beside a dialog loses nothing that she typed" {
   tab.pointer_up()
   expect tab.value(field) == "My own words"
 }
+
+test "nothing is told only to a mouse" {
+  tab = open_office()
+  for screen in ["Standings", "Records", "Queue"] {
+    tab.click(screen)
+    expect tab.count(css("[data-tip]:not(button):not([tabindex='0']):not(.block)")) == 0
+  }
+
+  // A day can have hundreds of blocks, so they're listed in place of taking the focus.
+  for ticket in tab.texts(css(".ticket small")) {
+    tab.click(css(".ticket small", text: ticket))
+    tab.click("Times and counts")
+    expect tab.count(css(".timeline dd")) == tab.count(css(".block, .all-day"))
+  }
+}
