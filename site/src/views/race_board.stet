@@ -40,7 +40,7 @@ view Lane(team: Team, chance: Chance, axis: Scale) {
 
   <li class="chance-{chance.name}">
     <span class="team">{team.name}</span>
-    <span class="track" role="img" aria-label={range} data-tip={range}>
+    <span class="track" role="img" tabindex="0" aria-label={range} data-tip={range}>
       <span
         class="band"
         style.left="{axis.at(fewest)}%"

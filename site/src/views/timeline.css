@@ -85,6 +85,9 @@ figcaption {
   white-space: nowrap;
 }
 
+dl { display: block; max-height: 16rem; margin: 0; overflow-y: auto; font-size: 0.85rem }
+dd { margin: 0 }
+
 @media (max-width: 40rem) {
   .timeline { --names: 4.8rem }
   .name { font-size: 0.75rem }

@@ -40,7 +40,35 @@ pub view Timeline(records: [Record]) {
         <span style.left="{@axis.at(minute)}%">{clock_text(minute)}</span>
       }
     </div>
+    <Figures records={records} is_merged={not @shared.is_empty()}/>
   </figure>
+}
+
+// What the blocks' tooltips say, for someone with no mouse.
+view Figures(records: [Record], is_merged: Bool) {
+  var is_open = false
+
+  <button class="ghost small" aria-expanded={@is_open} on.click={@is_open = not @is_open}>
+    <Icon name={icons.list}/>"Times and counts"
+  </button>
+  if @is_open {
+    <dl>
+      <BlockList label="Sent in" blocks={lanes.lanes_of(records).flat_map(lane => lane.blocks)}/>
+      if is_merged {
+        <BlockList label="Merged" blocks={lanes.credited_blocks(records)}/>
+      }
+    </dl>
+  }
+}
+
+view BlockList(label: Str, blocks: [Block]) {
+  <dt class="caption">{label}</dt>
+  for at, block in blocks key at { <dd>{describe(block)}</dd> }
+}
+
+fn describe(block: Block) -> Text {
+  times = block.span.map(span => "{clock_text(span.from)} to {clock_text(span.to)}") else "no times"
+  "{block.source.label}, {times}: {block.steps.with_commas()} steps"
 }
 
 view SourceIcon(source: Source) {
@@ -63,8 +91,7 @@ view Track(blocks: [Block], shared: [Span], axis: Scale) {
     for at, block in blocks key at {
       steps = block.steps.with_commas()
       if block.span is some(span) {
-        label =
-          "{block.source.label}, {clock_text(span.from)} to {clock_text(span.to)}: {steps} steps"
+        label = describe(block)
         <span
           class="block source-{block.source.name}"
           role="img"
