@@ -51,6 +51,11 @@ pub fn apply(edit challenge: Challenge, change: Change) {
     else => challenge.records == old challenge.records
   }
 
+  // Only new entries can move a walker to another team.
+  claim if change is :decide(_) | :reopen(_, _) | :remove(_) | :set_details(_, _) {
+    every walker, team in challenge.team_of { (old challenge.team_of).get(walker) == team }
+  }
+
   // A record whose walker had no team would never be counted.
   claim if (if change is :start_over(fresh) { fresh } else { old challenge }).has_a_team_for_all() {
     challenge.has_a_team_for_all()

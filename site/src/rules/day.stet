@@ -68,6 +68,10 @@ pub fn Day.ceiling(self) -> Size? {
 // The steps that this day's records would earn under a ruling, on whichever days they land.
 pub fn Day.credit_if(self, ruling: Ruling?) -> Size {
   claim if not is_recount(ruling) { result == @counted }
+  claim if ruling is some(:repaired(:recount(steps))) | some(:agreed(steps)) {
+    min(steps, @counted) <= result <= steps
+  }
+
   claim if every record in @records { record.source != :hand } { result <= @counted }
   claim if ruling is some(:repaired(_)) and any record in @records { record.source != :hand } {
     result <= @counted
