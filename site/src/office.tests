@@ -29,16 +29,26 @@ const rows = """
   """
 
 pub fn open_office(more_rows: Str = "", last_day: Int = 6) -> BrowserTab {
+  open_challenge("{rows}\n{more_rows}", last_day)
+}
+
+// A challenge from March 2 that has just these rows.
+pub fn open_challenge(all_rows: Str, last_day: Int) -> BrowserTab {
   var office = Challenge {
     name: "Office",
     period: Period { first: march(2), last: march(last_day) },
   }
 
-  _ = merging.merge(edit office, sheet.read_sheet("{heading}\n{rows}\n{more_rows}").entries)
+  _ = merging.merge(edit office, sheet.read_sheet("{heading}\n{all_rows}").entries)
   tab = open_blank_tab()
   tab.store(:local, "challenge", json.encode(office))
   tab.visit("/")
   tab
+}
+
+// A row with no times for each day from March 2. `walker` has the team too, as in "Ana,Red".
+pub fn every_day(walker: Str, source: Str, steps: Int, last_day: Int) -> Text {
+  List.filled_by(last_day - 1, at => "{walker},{march(2 + at)},{source},,,{steps}\n").join("")
 }
 
 pub fn open_case(tab: BrowserTab, title: Str) { tab.click(css(".ticket strong", text: title)) }
