@@ -76,15 +76,29 @@ test "each verdict does what was promised, and leaves the other cases as they we
   }
 }
 
-// The bits of `taken` say which of the cases are repaired.
-fn leaders_with(take challenge: Challenge, cases: [Case], taken: Int) -> List<Text> {
+// The verdicts that give a case each of its figures, by the README's words: its claim, its repair
+// and its ordinary day. One that it lacks is its claim again.
+fn figures_of(case: Case) -> List<Ruling> {
+  (steps, usual) = (case.day.counted, case.usual else 8000)
+  is_high = steps >= 35_000 or (steps >= 20_000 and steps * 10 >= usual * 25)
+  [
+    :accepted,
+    if case.repair() is some(repair) { :repaired(repair) } else { :accepted },
+    if is_high {
+      :agreed(if usual >= 35_000 { 8000 } else { usual })
+    } else {
+      :accepted
+    },
+  ]
+}
+
+// The digits of `taken`, in base three, say which figure each of the cases takes.
+fn teams_with(take challenge: Challenge, cases: [Case], taken: Int) -> List<Team> {
   for at, case in cases {
-    if (taken >> at) & 1 == 1 and case.repair() is some(repair) {
-      challenge = decided(challenge, case, :repaired(repair))
-    }
+    challenge = decided(challenge, case, figures_of(case)[taken / 3.pow(at) % 3])
   }
 
-  race.leaders(review_of(challenge).teams).sorted()
+  review_of(challenge).teams
 }
 
 test "with every kind of odd day, the stakes agree with trying every set of verdicts" (seed: u32) {
@@ -92,13 +106,26 @@ test "with every kind of odd day, the stakes agree with trying every set of verd
   var cases = review_of(challenge).queue, rng = random.new(seed)
   rng.shuffle(edit cases)
   for case in cases[min(3, cases.size)..] { challenge = decided(challenge, case, :accepted) }
-  queue = review_of(challenge).queue
-  outcomes = List.filled_by(1 << queue.size, taken => leaders_with(challenge, queue, taken))
-  for at, case in queue {
-    expect (case.stakes == :decisive) == (outcomes[0] != outcomes[1 << at])
+  now = review_of(challenge)
+  endings = List.filled_by(3.pow(now.queue.size), taken => teams_with(challenge, now.queue, taken))
+  outcomes = endings.map(teams => race.leaders(teams).sorted())
+  for at, case in now.queue {
+    place = 3.pow(at)
+    expect (case.stakes == :decisive)
+      == (outcomes[0] != outcomes[place] or outcomes[0] != outcomes[2 * place])
     for taken, leaders in outcomes {
-      if case.stakes == :harmless { expect leaders == outcomes[taken ^ (1 << at)] }
+      as_claimed = taken - taken / place % 3 * place
+      if case.stakes == :harmless { expect leaders == outcomes[as_claimed] }
     }
+  }
+
+  for at, team in now.teams {
+    totals = endings
+      .flat_map(teams => teams.filter(ended => ended.name == team.name))
+      .map(ended => ended.steps)
+    expect totals.min() == team.fewest_steps() and totals.max() == team.most_steps()
+    expect (race.chance(now.teams, at) == :out) == outcomes.all(won => not won.has(team.name))
+    expect (race.chance(now.teams, at) == :sure) == outcomes.all(won => won == [team.name])
   }
 }
 
