@@ -35,14 +35,14 @@ pub type Explanation =
 pub data Finding { explanation: Explanation, repair: Repair? }
 
 // The median, which a few wild days can't drag upward.
-pub fn usual_steps(days: [Day]) -> Int? {
+pub fn usual_steps(days: [Day]) -> Size? {
   counts = days.map(one_days_steps).filter(steps => steps > 0).sorted()
   if counts.size < days_for_a_habit { return none }
   counts[(counts.size - 1) / 2]
 }
 
 // A big upload is taken at its daily average, or a weekly uploader's usual day would be a week.
-fn one_days_steps(day: Day) -> Int {
+fn one_days_steps(day: Day) -> Size {
   if day.counted >= big_upload_steps and has_lump(day) {
     day.counted / upload_days(day)
   } else {
@@ -69,6 +69,11 @@ pub fn examine(day: Day, usual: Int) -> Finding? {
 
 pub fn is_high(steps: Int, usual: Int) -> Bool {
   steps >= 35_000 or (steps >= 20_000 and steps * 2 >= usual * 5)
+}
+
+// Someone who claims a huge count every day has no usual day to fall back on.
+pub fn ordinary_steps(usual: Int) -> Int {
+  if is_high(usual, usual) { typical_steps } else { usual }
 }
 
 pub fn pace(record: Record) -> Int? { record.steps / (try record.span).minutes() }
@@ -165,8 +170,7 @@ fn high_count(day: Day, usual: Int) -> Finding? {
     :unexplained
   }
 
-  // Someone who claims a huge count every day has no usual day to fall back on.
-  recounted(explanation, if is_high(usual, usual) { typical_steps } else { usual })
+  recounted(explanation, ordinary_steps(usual))
 }
 
 fn overlap(day: Day) -> Finding? {

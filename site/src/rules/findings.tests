@@ -104,7 +104,7 @@ test "the usual day is a median that leaves silent days out" {
   expect usual_steps(days[..5]) is none
 }
 
-fn usual_of(records: [Record], silent_before: Size) -> Int? {
+fn usual_of(records: [Record], silent_before: Size) -> Size? {
   usual_steps(List.filled(3, Day(march(7), records, silent_before, none)))
 }
 

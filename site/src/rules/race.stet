@@ -1,12 +1,24 @@
 // Who is winning, who still could, and which open cases have a say in it.
 
-// `changes` has what each of the team's open cases would add or take away if it were repaired.
-pub data Team { key name: Text, walkers: Int, steps: Int, changes: List<Int> = [] }
+// What an open case would add to its team's steps if it were repaired, or if it came to an ordinary
+// day. It takes one of the two, or neither.
+pub data Swing { repaired: Int, ordinary: Int = 0 }
+
+pub fn Swing.lowest(self) -> Int { min(0, min(@repaired, @ordinary)) }
+
+pub fn Swing.highest(self) -> Int { max(0, max(@repaired, @ordinary)) }
+
+pub spec fn Swing.allows(self, change: Int) -> Bool {
+  change == 0 or change == @repaired or change == @ordinary
+}
+
+// There's a swing for each of the team's open cases.
+pub data Team { key name: Text, walkers: Int, steps: Int, swings: List<Swing> = [] }
   where walkers >= 1
 
-pub fn Team.fewest_steps(self) -> Int { @steps + @changes.sum(change => min(change, 0)) }
+pub fn Team.fewest_steps(self) -> Int { @steps + @swings.sum(swing => swing.lowest()) }
 
-pub fn Team.most_steps(self) -> Int { @steps + @changes.sum(change => max(change, 0)) }
+pub fn Team.most_steps(self) -> Int { @steps + @swings.sum(swing => swing.highest()) }
 
 // Teams are ranked by steps per walker, so that a small team has a chance. They're compared in
 // millionths, so that a lead of one step isn't rounded away.
@@ -103,55 +115,72 @@ fn always_beats(team: Team, other: Team) -> Bool {
   team.standing(team.fewest_steps()) > other.standing(other.most_steps())
 }
 
-// A case is `decisive` if its repair alone changes who leads, and `shared` if it moves the score of
-// a team whose chance is open. They're in the order of the queue.
+// A case is `decisive` if its repair alone or its ordinary day alone changes who leads, and
+// `shared` if either moves the score of a team whose chance is open. They're in the order of the
+// queue.
 pub type Stakes = decisive | shared | harmless
 
-pub fn stakes(teams: [Team], at: Size, change: Int) -> Stakes {
+pub fn stakes(teams: [Team], at: Size, swing: Swing) -> Stakes {
   require at < teams.size
 
-  // A case is marked decisive just when its repair alone changes who leads.
-  claim if teams[at].changes.has(change) {
+  // A case is marked decisive just when one of its figures alone changes who leads.
+  claim if teams[at].swings.has(swing) {
     (result == :decisive)
-      == (first_among(teams.size, teams, teams.map(team => team.steps))
-        != first_among(teams.size, teams, totals_after(teams, at, change)))
+      == (changes_the_lead(teams, at, swing.repaired)
+        or changes_the_lead(teams, at, swing.ordinary))
   } by {
-    if change != 0 and chance(teams, at) != :open { settled_teams_keep_the_lead(teams, at, change) }
+    if swing != Swing { repaired: 0 } and chance(teams, at) != :open {
+      settled_teams_keep_the_lead(teams, at, swing, swing.repaired)
+      settled_teams_keep_the_lead(teams, at, swing, swing.ordinary)
+    }
   }
 
-  if change == 0 or chance(teams, at) != :open { return :harmless }
-  if leaders_after(teams, at, change) != leaders(teams) { :decisive } else { :shared }
+  if (swing.repaired == 0 and swing.ordinary == 0) or chance(teams, at) != :open {
+    return :harmless
+  }
+
+  now = leaders(teams)
+  if leaders_after(teams, at, swing.repaired) != now { return :decisive }
+  if leaders_after(teams, at, swing.ordinary) != now { :decisive } else { :shared }
+}
+
+pub spec fn changes_the_lead(teams: [Team], at: Size, change: Int) -> Bool {
+  require at < teams.size
+
+  first_among(teams.size, teams, teams.map(team => team.steps))
+    != first_among(teams.size, teams, totals_after(teams, at, change))
 }
 
 pub spec fn is_possible(team: Team, total: Int) -> Bool {
   team.fewest_steps() <= total <= team.most_steps()
 }
 
-// However the other cases go, the verdict on a harmless one makes no team win or lose.
+// However the other cases go, no figure of a harmless one makes a team win or lose.
 pub proof fn harmless_cases_decide_nothing(
   teams: [Team],
   at: Size,
+  swing: Swing,
   change: Int,
   accepted: [Int],
-  repaired: [Int],
+  changed: [Int],
 ) {
-  require at < teams.size and accepted.size == teams.size and repaired.size == teams.size
+  require at < teams.size and accepted.size == teams.size and changed.size == teams.size
   require every i in 0..teams.size {
     is_possible(teams[i], accepted[i])
-      and is_possible(teams[i], repaired[i])
-      and repaired[i] == accepted[i] + (if i == at { change } else { 0 })
+      and is_possible(teams[i], changed[i])
+      and changed[i] == accepted[i] + (if i == at { change } else { 0 })
   }
 
-  require stakes(teams, at, change) == :harmless
-  claim every i in 0..teams.size { wins(teams, accepted, i) == wins(teams, repaired, i) }
+  require stakes(teams, at, swing) == :harmless and swing.allows(change)
+  claim every i in 0..teams.size { wins(teams, accepted, i) == wins(teams, changed, i) }
 
   prove every i in 0..teams.size {
-    stands_in_range(teams[i], accepted[i]) and stands_in_range(teams[i], repaired[i])
+    stands_in_range(teams[i], accepted[i]) and stands_in_range(teams[i], changed[i])
   } by {
     more_steps_stand_higher(teams[i], accepted[i])
 
     // Both outcomes lie in the same ranges, so a team that's sure or out is so in each of them.
-    more_steps_stand_higher(teams[i], repaired[i])
+    more_steps_stand_higher(teams[i], changed[i])
   }
 }
 
@@ -164,19 +193,18 @@ proof fn more_steps_stand_higher(team: Team, total: Int) {
   claim stands_in_range(team, total)
 }
 
-// Whichever repairs are taken, a team ends within its range.
-pub proof fn ranges_cover_every_outcome(changes: [Int], taken: [Int]) {
-  require taken.size == changes.size
-  require every i in 0..changes.size { taken[i] == 0 or taken[i] == changes[i] }
-  claim changes.sum(change => min(change, 0))
-    <= taken.sum()
-    <= changes.sum(change => max(change, 0))
+// Whichever figures its cases take, a team ends within its range.
+pub proof fn ranges_cover_every_outcome(swings: [Swing], taken: [Int]) {
+  require taken.size == swings.size
+  require every i in 0..swings.size { swings[i].allows(taken[i]) }
+  claim swings.sum(swing => swing.lowest()) <= taken.sum() <= swings.sum(swing => swing.highest())
 
-  if changes.size > 0 { ranges_cover_every_outcome(changes[1..], taken[1..]) }
+  if swings.size > 0 { ranges_cover_every_outcome(swings[1..], taken[1..]) }
 }
 
-proof fn settled_teams_keep_the_lead(teams: [Team], at: Size, change: Int) {
-  require at < teams.size and teams[at].changes.has(change) and chance(teams, at) != :open
+proof fn settled_teams_keep_the_lead(teams: [Team], at: Size, swing: Swing, change: Int) {
+  require at < teams.size and chance(teams, at) != :open
+  require teams[at].swings.has(swing) and swing.allows(change)
 
   spec now = teams.map(team => team.steps)
   spec after = totals_after(teams, at, change)

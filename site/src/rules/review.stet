@@ -4,7 +4,7 @@ import ./challenge { Challenge, Repair, Ruling, Verdict }
 import ./day { Day }
 import ./diary { Diary, diary_of }
 import ./findings { Finding }
-import ./race { Stakes, Team }
+import ./race { Stakes, Swing, Team }
 
 pub data DayKey { walker: Text, date: Date }
 
@@ -15,7 +15,7 @@ pub data Case {
   day: Day,
   // What this date scores, once late uploads have been spread.
   score: Int,
-  usual: Int?,
+  usual: Size?,
   finding: Finding?,
   stakes: Stakes = :harmless,
 }
@@ -26,6 +26,16 @@ pub fn Case.repair(self) -> Repair? { @finding?.repair }
 pub fn Case.change(self) -> Int {
   repair = @repair() else return 0
   @day.credit_if(:repaired(repair)) - @day.counted
+}
+
+// A high day is also weighed as if it were an ordinary one, as its walker may answer that it was.
+pub fn Case.ordinary_day(self) -> Int? {
+  usual = @usual else findings.typical_steps
+  if findings.is_high(@day.counted, usual) { findings.ordinary_steps(usual) } else { none }
+}
+
+pub fn Case.swing(self) -> Swing {
+  Swing { repaired: @change(), ordinary: (@ordinary_day() else @day.counted) - @day.counted }
 }
 
 pub fn Case.verdict(self, ruling: Ruling) -> Verdict {
@@ -125,7 +135,7 @@ fn cases_in(diary: Diary) -> List<Case> {
 fn ranked_teams(diaries: [Diary], open: [Case]) -> List<Team> {
   claim adds_up(result, diaries)
   claim every team in result {
-    team.changes == open.filter(case => case.team == team.name).map(case => case.change())
+    team.swings == open.filter(case => case.team == team.name).map(case => case.swing())
   }
 
   var teams = List<Team>()
@@ -135,7 +145,7 @@ fn ranked_teams(diaries: [Diary], open: [Case]) -> List<Team> {
       name,
       walkers: diaries.count(diary => diary.team == name),
       steps: diaries.sum(diary => if diary.team == name { diary.score() } else { 0 }),
-      changes: open.filter(case => case.team == name).map(case => case.change()),
+      swings: open.filter(case => case.team == name).map(case => case.swing()),
     })
   }
 
@@ -161,7 +171,7 @@ spec fn is_in_order(queue: [Case]) -> Bool {
 fn weighed(case: Case, teams: [Team]) -> Case {
   claim identical(result, Case { ..case, stakes: result.stakes })
 
-  Case { ..case, stakes: race.stakes(teams, place_of(teams, case.team), case.change()) }
+  Case { ..case, stakes: race.stakes(teams, place_of(teams, case.team), case.swing()) }
 }
 
 fn place_of(teams: [Team], name: Str) -> Size {
@@ -243,6 +253,7 @@ spec fn is_about(case: Case, day: Day, diary: Diary) -> Bool {
     and case.id.date == day.date
     and case.team == diary.team
     and case.day == day
+    and case.usual == findings.usual_steps(diary.days)
     and case.finding == finding_on(day, diary)
     and if day.counted >= 35_000 { case.finding is not none }
 }
@@ -252,11 +263,11 @@ spec fn is_about(case: Case, day: Day, diary: Diary) -> Bool {
 pub spec fn is_weighed(queue: [Case], teams: [Team]) -> Bool {
   every at, team in teams {
     is_permutation(
-      team.changes,
-      queue.filter(case => case.team == team.name).map(case => case.change()),
+      team.swings,
+      queue.filter(case => case.team == team.name).map(case => case.swing()),
     )
       and every case in queue {
-        if case.team == team.name { case.stakes == race.stakes(teams, at, case.change()) }
+        if case.team == team.name { case.stakes == race.stakes(teams, at, case.swing()) }
       }
   }
 }
@@ -287,7 +298,7 @@ proof fn weighing_is_by_team(open: [Case], teams: [Team], queue: [Case]) {
   require is_permutation(queue, open.map(case => weighed(case, teams)))
   require teams.all_distinct(team => team.name)
   require every team in teams {
-    team.changes == open.filter(case => case.team == team.name).map(case => case.change())
+    team.swings == open.filter(case => case.team == team.name).map(case => case.swing())
   }
 
   claim is_weighed(queue, teams)
@@ -295,26 +306,26 @@ proof fn weighing_is_by_team(open: [Case], teams: [Team], queue: [Case]) {
   spec all = open.map(case => weighed(case, teams))
   prove every team in teams {
     is_permutation(
-      team.changes,
-      queue.filter(case => case.team == team.name).map(case => case.change()),
+      team.swings,
+      queue.filter(case => case.team == team.name).map(case => case.swing()),
     )
   } by {
-    same_changes(open, all, team.name)
+    same_swings(open, all, team.name)
     permutation_map(
       queue.filter(case => case.team == team.name),
       all.filter(case => case.team == team.name),
-      case => case.change(),
+      case => case.swing(),
     )
   }
 }
 
-proof fn same_changes(before: [Case], after: [Case], name: Text) {
+proof fn same_swings(before: [Case], after: [Case], name: Text) {
   require before.size == after.size
   require every at, case in after { identical(case, Case { ..before[at], stakes: case.stakes }) }
-  claim before.filter(case => case.team == name).map(case => case.change())
-    == after.filter(case => case.team == name).map(case => case.change())
+  claim before.filter(case => case.team == name).map(case => case.swing())
+    == after.filter(case => case.team == name).map(case => case.swing())
 
   if before.size > 0 {
-    same_changes(before[..before.size - 1], after[..after.size - 1], name)
+    same_swings(before[..before.size - 1], after[..after.size - 1], name)
   }
 }

@@ -130,3 +130,19 @@ test "however a steady walker batches their days, the repairs give each day its 
 
   expect review_of(challenge).diaries[0].scores == List.filled(day, Int(daily))
 }
+
+fn swings(totals: [(Int, Steps)]) -> List<Swing> {
+  review_of(month_of(totals)).queue.map(case => case.swing())
+}
+
+test "a late upload is weighed as an ordinary day only if it's high" {
+  habit: List<(Int, Steps)> = [(1, 7000), (2, 7000), (3, 7000)]
+  expect swings(habit + [(6, 19_999)]) == [Swing { repaired: 0 }]
+  expect swings(habit + [(6, 20_000)]) == [Swing { repaired: 0, ordinary: -13_000 }]
+}
+
+test "an ordinary day is a typical walker's for someone who has no usual day, or a huge one" {
+  expect swings([(3, 24_000)]) == [Swing { repaired: 0, ordinary: -16_000 }]
+  expect swings([(1, 40_000), (2, 40_000), (3, 40_000), (5, 80_000)]).last()
+    == Swing { repaired: 0, ordinary: -72_000 }
+}

@@ -10,8 +10,8 @@ test "the sample opens on the sixty thousand, and has cases with all three stake
     "Hana Sato shared -7000",
     "Sam Okafor shared -6840",
     "Priya Nair shared -950",
+    "Tomás Vega shared 0",
     "Dev Kapoor harmless -50000",
-    "Tomás Vega harmless 0",
     "Ruth Adler harmless 0",
     "Felix Moreau harmless 0",
   ]

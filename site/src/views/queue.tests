@@ -6,12 +6,12 @@ with test_tabs
 test "the case that could change the winner is first, and is open" {
   tab = open_office()
   expect tab.texts(css(".stakes-decisive small")) == ["Ana · Wed, Mar 4"]
-  expect tab.texts(css(".stakes-harmless small")) == ["Di · Tue, Mar 3", "Bo · Thu, Mar 5"]
-  expect tab.texts(css(".stakes-shared small")) == ["Cy · Mon, Mar 2"]
+  expect tab.texts(css(".stakes-harmless small")) == ["Di · Tue, Mar 3"]
+  expect tab.texts(css(".stakes-shared small")) == ["Cy · Mon, Mar 2", "Bo · Thu, Mar 5"]
   expect tab.has_text(css(".stakes-decisive h2"), "Could change the winner")
   expect tab.has_text(css(".stakes-shared h2"), "May matter with other cases")
   expect tab.has_text(css(".stakes-harmless h2"), "Won't change the winner")
-  expect tab.texts(css(".change")) == ["−54,000", "−300", "+6,300", "±0"]
+  expect tab.texts(css(".change")) == ["−54,000", "−300", "±0", "+6,300"]
   expect tab.texts(css(".figures dd")) == ["60,000", "60,000"]
   expect tab.is_visible(
     "60,000 was typed by hand. With one zero fewer it's 6,000, next to their usual 6,000."

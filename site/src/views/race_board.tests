@@ -8,21 +8,25 @@ test "the race shows each team's steps per walker, its range and its chance" wit
   expect tab.texts(css(".teams .team")) == ["Red", "Blue", "Green"]
   expect tab.texts(css(".average")) == ["57,001", "32,600", "15,500"]
   expect tab.texts(css(".chance")) == ["Could win", "Could win", "Behind either way"]
-  expect tab.attribute(css("li:first-child .track"), "aria-label") == "From 30,001 to 57,001"
+
+  // Ana's repair would take 54,000 from Red, and an ordinary day for Bo 14,001.
+  expect tab.attribute(css("li:first-child .track"), "aria-label") == "From 23,000 to 57,001"
   expect tab.attribute(css("li:last-child .track"), "aria-label") == "From 15,500 to 21,800"
 
   // The axis runs from 13,839 to 58,662.
-  expect tab.attribute(css("li:first-child .band"), "style") == "left: 36.06%; width: 60.24%;"
+  expect tab.attribute(css("li:first-child .band"), "style") == "left: 20.44%; width: 75.86%;"
   expect tab.attribute(css("li:last-child .dot"), "style") == "left: 3.71%;"
 }
 
 test "the race is still open if it takes two repairs to change the lead" with test_tabs {
-  // Green has 60,000 to Red's 57,001, and each of these days may lose 2,000.
+  // Green has 60,000 to Red's 57,001, and each of the last two days may lose 2,000. Neither is
+  // high.
   tab = open_office("""
-    Di,Green,2026-03-05,phone,,,18000
+    Di,Green,2026-03-04,phone,,,5000
+    Di,Green,2026-03-05,phone,,,15750
     Di,Green,2026-03-05,hand,,,2000
     Di,Green,2026-03-05,hand,,,2000
-    Di,Green,2026-03-06,phone,,,18500
+    Di,Green,2026-03-06,phone,,,15750
     Di,Green,2026-03-06,hand,,,2000
     Di,Green,2026-03-06,hand,,,2000
     """)
@@ -41,5 +45,5 @@ test "a team's range can be read from the keyboard" with test_tabs {
     tips.append(tab.texts(role(:tooltip)))
   }
 
-  expect tips == ["From 30,001 to 57,001", "From 32,300 to 32,600", "From 15,500 to 21,800"]
+  expect tips == ["From 23,000 to 57,001", "From 32,300 to 32,600", "From 15,500 to 21,800"]
 }
