@@ -12,6 +12,7 @@
   --phone: light-dark(#5468c9, #8e9ef0);
   --hand: light-dark(#cb6a2e, #ec9a62);
   --doubt: light-dark(#e0a526, #e6b54a);
+  --upset: light-dark(#a4480f, var(--hand));
 }
 
 body { background: var(--paper) }

@@ -1,6 +1,6 @@
 // What the page says of a high day whose repair moves no total.
 import test_tabs { BrowserTab, css }
-import ./office { averages, choice, every_day, open_challenge }
+import ./office { averages, choice, every_day, open_challenge, open_office }
 
 with test_tabs
 
@@ -61,4 +61,35 @@ test "two such days may matter together" {
   expect leaders_range(tab) == "From 42,000 to 95,000"
   expect tab.texts(css(".stakes-shared small")) == ["Ana · Wed, Mar 11", "Al · Wed, Mar 11"]
   expect tab.texts(css("h1")) == ["Red lead, for now"]
+}
+
+fn upset(tab: BrowserTab) -> List<Text> { tab.texts(css(".account .upset")) }
+
+test "a case says who would lead at an ordinary day, until it's settled" {
+  said: List<Text> = [
+    "The lead rests on how big this day was. At an ordinary 7,000, Blue would lead.",
+  ]
+
+  tab = open_race(["Ana"], 9000)
+  expect upset(tab) == said
+  tab.click(choice("Ask the walker"))
+  tab.click("Just mark as asked")
+  expect upset(tab) == said
+  tab.click(choice("Take the repair"))
+  expect upset(tab).is_empty()
+}
+
+test "it says so of a tie too" {
+  tab = open_race(["Ana"], 4200)
+  expect tab.has_text(css(".account .upset"), "At an ordinary 7,000, Red and Blue would be tied.")
+}
+
+test "it says nothing if an ordinary day alone leaves the lead as it is" {
+  (reds, blue_a_day) = each((1, 4000), (2, 5000))
+  expect upset(open_race(["Ana", "Al"][..reds], blue_a_day)).is_empty()
+}
+
+test "it says nothing if the repair already shows what's at stake" {
+  tab = open_office()
+  expect tab.texts(css(".upset")) == ["Then Blue lead."]
 }

@@ -2,7 +2,8 @@
 import ./rules/challenge { Ruling }
 import ./rules/counting
 import ./rules/findings { Explanation }
-import ./rules/review { Case }
+import ./rules/race
+import ./rules/review { Case, Review }
 import ./rules/slips { Slip }
 import ./words
 
@@ -39,6 +40,15 @@ pub fn caveats(case: Case) -> List<Text> {
   }
 
   sentences
+}
+
+// Says why a case could change the winner, where its repair doesn't show that.
+pub fn ordinary_day_upset(case: Case, review: Review) -> Text? {
+  if case.stakes != :decisive { return none }
+  if review.leaders_if(case, :repaired(try case.repair())) != race.leaders(review.teams) { return none }
+  steps = try case.ordinary_day()
+  "The lead rests on how big this day was. At an ordinary {steps.with_commas()}, "
+    + "{words.would_lead(review.leaders_if(case, :agreed(steps)))}."
 }
 
 pub fn title(case: Case) -> Text {

@@ -34,5 +34,9 @@ pub fn lead(leaders: [Text]) -> Text {
   if leaders.size == 1 { "{leaders[0]} lead" } else { "{list(leaders)} are tied" }
 }
 
+pub fn would_lead(leaders: [Text]) -> Text {
+  if leaders.size == 1 { "{leaders[0]} would lead" } else { "{list(leaders)} would be tied" }
+}
+
 expect list(["Red", "Blue", "Green"]) == "Red, Blue and Green"
 expect lead(["Red", "Blue"]) == "Red and Blue are tied"

@@ -4,7 +4,8 @@ header { display: flex; flex-wrap: wrap; align-items: center; gap: 0.7rem }
 
 .account { margin-top: -0.4rem }
 .account > * { max-width: 52rem; margin: 0 }
-.account .explanation, .account .caveat { margin-top: 0.25rem; font-size: 1rem }
+.account :is(.explanation, .caveat, .upset) { margin-top: 0.25rem; font-size: 1rem }
+.account .upset { color: var(--upset); font-weight: 700 }
 .account .note { margin-top: 0.25rem; color: var(--muted-foreground); font-style: italic }
 
 .figures { display: flex; gap: 1.75rem; margin: 0 }

@@ -31,7 +31,7 @@
 
 .choice strong { font-size: 1rem }
 .choice small { color: var(--muted-foreground) }
-.choice .upset { color: light-dark(#a4480f, var(--hand)); font-weight: 700 }
+.choice .upset { color: var(--upset); font-weight: 700 }
 
 .advised {
   border-color: var(--primary-text);
