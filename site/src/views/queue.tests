@@ -1,5 +1,5 @@
-import test_tabs { css }
-import ../office { open_case, open_office }
+import test_tabs { BrowserTab, css }
+import ../office { averages, choice, open_case, open_challenge, open_office }
 
 with test_tabs
 
@@ -61,4 +61,31 @@ test "one explanation doesn't hide the rest of a day's story" {
     "Where devices overlap, 300 doubled steps are already left out.",
     "Even with the repair it's a very big day, so it's worth asking.",
   ]
+}
+
+// Ana's watch sends 49,000 every Sunday.
+fn open_sundays(times: Str) -> BrowserTab {
+  rows = ["08", "15", "22"].map(day => "Ana,Red,2026-03-{day},watch,{times},49000")
+  open_challenge(rows.join("\n"), 22)
+}
+
+test "a week that's timed as one whole day is a late upload" {
+  tab = open_sundays("00:00,23:59")
+  expect tab.texts(css(".ticket strong")) == List.filled(3, "7 days uploaded at once")
+  for _ in 0..3 {
+    expect tab.has_text(css(".explanation"), "about 7,000 a day, next to their usual 7,000.")
+    tab.click(choice("Take the repair"))
+    tab.press("j")
+  }
+
+  expect tab.is_visible("The queue is clear") and averages(tab) == ["147,000"]
+  for sunday in ["Mar 8", "Mar 22"] {
+    tab.click(css(".ticket small", text: "Ana · Sun, {sunday}"))
+    expect tab.count(css(".day[aria-label$=': 7,000']")) == 14
+  }
+}
+
+test "one that's timed as just twelve hours is a very long walk" {
+  tab = open_sundays("08:00,20:00")
+  expect tab.texts(css(".ticket strong")) == List.filled(3, "A very long walk")
 }
