@@ -179,3 +179,10 @@ test "times that take in the whole waking day explain no more than a total does"
   timed = walk(:watch, hours_after_midnight * 60, (24 - hours_before_midnight) * 60, steps)
   expect found([timed], usual: usual) == found([total(:watch, steps)], usual: usual)
 }
+
+test "a record is a lump from a minute over twelve hours" {
+  (twelve_hours, longer) = ([walk(:watch, 480, 1200, 49_000)], [walk(:watch, 480, 1201, 49_000)])
+  expect found(twelve_hours, silent_before: 6) == recounted(:long_walk(720), 8000)
+  expect found(longer, silent_before: 6)?.explanation == :late_upload(7)
+  expect usual_of(twelve_hours, 6) == 49_000 and usual_of(longer, 6) == 7000
+}

@@ -101,7 +101,11 @@ test "someone who walks three days a week isn't taken to upload late" {
 // Two days of this come to 20,000 or more, and one doesn't.
 type DailySteps = Int where 10_000 <= it < 20_000
 type UploadDays = Int where 1 <= it <= 7
-data Upload { days: UploadDays, source: Source, is_burst: Bool }
+type HalfDay = Int where 0 <= it < 720
+
+// An upload's times may be a moment's sync, or anything over twelve hours.
+type Timing = untimed | burst | long(from: HalfDay, spare: HalfDay)
+data Upload { days: UploadDays, source: Source, timing: Timing }
 
 test "however a steady walker batches their days, the repairs give each day its steps" (
   daily: DailySteps,
@@ -110,10 +114,10 @@ test "however a steady walker batches their days, the repairs give each day its 
   var challenge = week([]), day = 0
   for upload in uploads {
     day += upload.days
-    span: Span? = if upload.is_burst and upload.days > 1 {
-      Span { from: 600, to: 605 }
-    } else {
-      none
+    span: Span? = match upload.timing {
+      :burst if upload.days > 1 => Span { from: 600, to: 605 }
+      :long(from, spare) => Span { from, to: min(from + 721 + spare, 1440) }
+      else => none
     }
 
     challenge.records.push(Record {
