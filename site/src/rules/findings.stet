@@ -114,7 +114,10 @@ fn has_lump(day: Day) -> Bool {
   day.records.any(record => is_lump(record) and record.steps * 2 > day.counted)
 }
 
-fn is_lump(record: Record) -> Bool { record.span is none or is_too_fast(record) }
+fn is_lump(record: Record) -> Bool { is_summary(record) or is_too_fast(record) }
+
+// This includes a record with no times.
+fn is_summary(record: Record) -> Bool { record.times().minutes() > longest_walk_minutes }
 
 fn typing_slip(day: Day, usual: Int) -> Finding? {
   typed = try day.records.filter(record => record.is_typed()).map(record => record.steps).max()
@@ -161,8 +164,7 @@ fn impossible_pace(day: Day) -> Finding? {
 
 fn high_count(day: Day, usual: Int) -> Finding? {
   if not is_high(day.counted, usual) { return none }
-  walks = counting.timed_parts(day.records)
-    .filter(part => part.record.times().minutes() <= longest_walk_minutes)
+  walks = counting.timed_parts(day.records).filter(part => not is_summary(part.record))
   is_measured = walks.sum(part => part.steps()) * 10 >= day.counted * 9
   explanation: Explanation = if is_measured {
     :long_walk(walks.sum(part => part.span.minutes()))
