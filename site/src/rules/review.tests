@@ -150,3 +150,10 @@ test "an ordinary day is a typical walker's for someone who has no usual day, or
   expect swings([(1, 40_000), (2, 40_000), (3, 40_000), (5, 80_000)]).last()
     == Swing { repaired: 0, ordinary: -72_000 }
 }
+
+test "a day that was settled with its copy still in keeps that verdict" {
+  var challenge = week([total(:watch, 8000), total(:hand, 80_000)])
+  rule(edit challenge, "Ana", 1, :repaired(:recount(16_000)))
+  review = review_of(challenge)
+  expect review.queue.is_empty() and review.diaries[0].score() == 16_000
+}

@@ -1,5 +1,5 @@
-import test_tabs { css, open_tab }
-import ../office { averages, choice, open_case, open_office }
+import test_tabs { BrowserTab, css, open_tab }
+import ../office { averages, choice, every_day, open_case, open_challenge, open_office }
 
 with test_tabs
 
@@ -61,4 +61,42 @@ test "two tabs keep each other's verdicts" {
   expect averages(tab) == ["32,600", "30,001", "21,800"]
   expect averages(other) == averages(tab)
   expect tab.is_disabled("Undo")
+}
+
+// Ana's watch has 8,000 a day until March 6, and she types these counts on that day.
+fn open_typed_day(typed: [Int], watch: Int = 8000) -> BrowserTab {
+  rows = typed.map(steps => "Ana,Red,2026-03-06,hand,,,{steps}").join("\n")
+  open_challenge(
+    "{every_day("Ana,Red", "watch", 8000, 5)}Ana,Red,2026-03-06,watch,,,{watch}\n{rows}",
+    6,
+  )
+}
+
+test "a slip that hides a copy is mended along with it" {
+  tab = open_typed_day([80_000])
+  expect tab.texts(css(".figures dd")) == ["88,000", "88,000"]
+  expect tab.texts(css(".advised span")) == ["Count 8,000."]
+  expect tab.texts(css(".explanation")) == [
+    "80,000 was typed by hand. With one zero fewer it's 8,000, next to their usual 8,000. With "
+      + "that mended, a typed entry closely matches what a device measured over the same time. If "
+      + "it's the same walking, 8,000 steps are still in here twice, so the repair counts them once.",
+  ]
+
+  tab.click(choice("Take the repair"))
+  expect averages(tab) == ["40,000"]
+}
+
+test "a slip beside other walking is mended alone" {
+  tab = open_typed_day([80_000], watch: 2000)
+  expect tab.texts(css(".advised span")) == ["Count 10,000."]
+  expect tab.texts(css(".explanation"))
+    == ["80,000 was typed by hand. With one zero fewer it's 8,000, next to their usual 8,000."]
+}
+
+test "a repeated entry that hides a copy is mended along with it" {
+  tab = open_typed_day([7800, 7800])
+  expect tab.texts(css(".figures dd")) == ["23,600", "23,600"]
+  expect tab.texts(css(".advised span")) == ["Count it once, for 8,000."]
+  expect tab.has_text(css(".explanation"), "That adds 7,800 steps. With that mended, a typed entry")
+  expect tab.has_text(css(".explanation"), "7,800 steps are still in here twice")
 }
