@@ -186,3 +186,30 @@ test "a record is a lump from a minute over twelve hours" {
   expect found(longer, silent_before: 6)?.explanation == :late_upload(7)
   expect usual_of(twelve_hours, 6) == 49_000 and usual_of(longer, 6) == 7000
 }
+
+type DaySteps = Int where 4000 <= it <= 16_000
+type Mistake = extra_zero | sent_twice | sent_three_times
+
+test "however an entry was mistyped, its repair counts a copied walk once and any other in full" (
+  meant: DaySteps,
+  measured: DaySteps,
+  mistake: Mistake,
+  is_timed: Bool,
+) {
+  entry = if is_timed { walk(:hand, 480, 720, meant) } else { total(:hand, meant) }
+  var device: List<Record> = [Record { ..entry, source: :watch, steps: measured }]
+  if is_timed { device.push(walk(:watch, 900, 930, 2000)) }
+
+  typed: List<Record> = match mistake {
+    :extra_zero => [Record { ..entry, steps: meant * 10 }]
+    :sent_twice => [entry, entry]
+    :sent_three_times => [entry, entry, entry]
+  }
+
+  is_copy = meant * 4 >= measured * 3 and measured * 4 >= meant * 3
+  walked = (if is_copy { max(meant, measured) } else { meant + measured })
+    + if is_timed { 2000 } else { 0 }
+  for arrival in [device + typed, typed + device] {
+    expect found(arrival, usual: meant)?.repair == some(:recount(walked))
+  }
+}
