@@ -77,7 +77,10 @@ fn plain_title(case: Case) -> Text {
 }
 
 pub fn explanation(case: Case) -> Text {
-  if case.finding is some(finding) { return explain(finding.explanation, case) }
+  if case.finding is some(finding) {
+    return explain(finding.explanation, case) + explain_hidden_copy(finding.hidden_copy)
+  }
+
   if case.day.is_silent() and case.score > 0 {
     "This day has its share of a late upload that you spread."
   } else if case.day.is_silent() {
@@ -107,6 +110,12 @@ fn explain(likely: Explanation, case: Case) -> Text {
     :unexplained => "{counted} is a lot, {beside_usual(case)}. The records show neither a mistake "
       + "nor when all of it was walked, so only the walker can say."
   }
+}
+
+fn explain_hidden_copy(steps: Int) -> Text {
+  if steps == 0 { return "" }
+  " With that mended, a typed entry closely matches what a device measured over the same time. If "
+    + "it's the same walking, {steps.with_commas()} steps are still in here twice."
 }
 
 fn explain_slip(slip: Slip) -> Text {

@@ -32,7 +32,9 @@ pub type Explanation =
   | long_walk(minutes: Int)
   | unexplained
 
-pub data Finding { explanation: Explanation, repair: Repair? }
+// `hidden_copy` is the steps that would still be in the day twice, with the explained mistake
+// mended. The repair takes those out too.
+pub data Finding { explanation: Explanation, repair: Repair?, hidden_copy: Int = 0 }
 
 // The median, which a few wild days can't drag upward.
 pub fn usual_steps(days: [Day]) -> Size? {
@@ -86,17 +88,30 @@ fn recounted(explanation: Explanation, steps: Int) -> Finding {
   Finding { explanation, repair: :recount(steps) }
 }
 
+// A repair settles its day, so it can't leave a copy for later. `typed` is the day's entries as
+// they were meant.
+fn retyped(explanation: Explanation, day: Day, typed: [Record]) -> Finding {
+  hidden_copy = copied_steps(typed, day)
+  steps = device_steps(day) + counting.typed_steps(typed) - hidden_copy
+  Finding { explanation, repair: :recount(steps), hidden_copy }
+}
+
+fn typed_entries(day: Day) -> List<Record> { day.records.filter(record => record.is_typed()) }
+
+fn device_steps(day: Day) -> Int { day.counted - counting.typed_steps(day.records) }
+
 fn entered_twice(day: Day) -> Finding? {
-  typed = day.records.filter(record => record.is_typed())
-  var repeated = 0
-  for at, entry in typed {
-    if typed[..at].any(other => other.steps == entry.steps and other.span == entry.span) {
+  var once = List<Record>(), repeated = 0
+  for entry in typed_entries(day) {
+    if once.any(other => other.steps == entry.steps and other.span == entry.span) {
       repeated += entry.steps
+    } else {
+      once.push(entry)
     }
   }
 
   if repeated == 0 { return none }
-  recounted(:entered_twice(repeated), day.counted - repeated)
+  retyped(:entered_twice(repeated), day, once)
 }
 
 // Silence, and then one lump that's about the size of the missing days.
@@ -120,7 +135,9 @@ fn is_lump(record: Record) -> Bool { is_summary(record) or is_too_fast(record) }
 fn is_summary(record: Record) -> Bool { record.times().minutes() > longest_walk_minutes }
 
 fn typing_slip(day: Day, usual: Int) -> Finding? {
-  typed = try day.records.filter(record => record.is_typed()).map(record => record.steps).max()
+  var entries = typed_entries(day)
+  at = try entries.find(try entries.max_by(entry => entry.steps))
+  typed = entries[at].steps
 
   // A small entry that has times, or sits beside other records, is just a short walk.
   is_whole_day = day.records.size == 1 and day.records[0].span is none
@@ -132,28 +149,33 @@ fn typing_slip(day: Day, usual: Int) -> Finding? {
     return none
   }
 
-  recounted(:typing_slip(slip), day.counted - slip.typed + slip.meant)
+  entries[at].steps = slip.meant
+  retyped(:typing_slip(slip), day, entries)
 }
 
-// Of each two copies, the repair drops the smaller, so that the walker keeps the better figure.
 fn copied_from_device(day: Day) -> Finding? {
-  var doubled = 0
-  for entry in day.records {
-    if not entry.is_typed() { continue }
-    measured = measured_during(entry, day.records)
-    smaller = min(measured, entry.steps)
-    if smaller * 4 >= max(measured, entry.steps) * 3 { doubled += smaller }
-  }
-
+  doubled = copied_steps(typed_entries(day), day)
   if doubled == 0 { return none }
   recounted(:copied_from_device(doubled), day.counted - doubled)
 }
 
+// Of each two copies, a repair drops the smaller, so that the walker keeps the better figure.
+fn copied_steps(typed: [Record], day: Day) -> Int {
+  var doubled = 0
+  for entry in typed {
+    measured = measured_during(entry, day)
+    smaller = min(measured, entry.steps)
+    if smaller * 4 >= max(measured, entry.steps) * 3 { doubled += smaller }
+  }
+
+  doubled
+}
+
 // This looks at the entry's times alone. The day's count may leave out the very walk that was
 // copied, in favor of a longer record around it.
-fn measured_during(entry: Record, records: [Record]) -> Int {
-  span = entry.span else return counting.device_steps(records)
-  counting.timed_steps(records.filter_map(record => record.trimmed_to(span)))
+fn measured_during(entry: Record, day: Day) -> Int {
+  span = entry.span else return device_steps(day)
+  counting.timed_steps(day.records.filter_map(record => record.trimmed_to(span)))
 }
 
 fn impossible_pace(day: Day) -> Finding? {

@@ -79,7 +79,7 @@ test "a slip that hides a copy is mended along with it" {
   expect tab.texts(css(".explanation")) == [
     "80,000 was typed by hand. With one zero fewer it's 8,000, next to their usual 8,000. With "
       + "that mended, a typed entry closely matches what a device measured over the same time. If "
-      + "it's the same walking, 8,000 steps are still in here twice, so the repair counts them once.",
+      + "it's the same walking, 8,000 steps are still in here twice.",
   ]
 
   tab.click(choice("Take the repair"))
