@@ -142,3 +142,17 @@ test "an end at midnight is the end of the day, whatever the start and however i
       == [walk(:phone, from, minutes_a_day, 900)]
   }
 }
+
+test "a walk that two devices cut at 59 seconds earns once" {
+  by_minute = List.filled_by(5, at => "Ana,Red,2026-03-01,phone,08:0{at}:00,08:0{at}:59,100")
+  sheet = rows("Ana,Red,2026-03-01,watch,08:00:00,08:04:59,500\n{by_minute.join("\n")}")
+  expect counting.counted_steps(records(sheet)) == 500
+}
+
+test "rows that meet within a minute both count in full" {
+  sheet = rows("""
+    Ana,Red,2026-03-01,phone,09:00:10,09:10:20,1000
+    Ana,Red,2026-03-01,phone,09:10:20,09:20:30,1000
+    """)
+  expect counting.counted_steps(records(sheet)) == 2000
+}
