@@ -156,3 +156,28 @@ test "rows that meet within a minute both count in full" {
     """)
   expect counting.counted_steps(records(sheet)) == 2000
 }
+
+fn timed_row(start: Str, end: Str) -> Sheet { rows("Ana,Red,2026-03-01,phone,{start},{end},900") }
+
+test "an end at 59 seconds is the next minute, after any start that isn't later" {
+  last = each(0..minutes_a_day)
+  (end, next) = ("{record.clock_text(last)}:59", record.clock_text(last + 1))
+
+  // Five hours earlier may be the evening before.
+  for earlier in [0, 1, last, 300] {
+    start = record.clock_text((last - earlier).floor_mod(minutes_a_day))
+    expect timed_row("{start}:00", end) == timed_row(start, next)
+  }
+}
+
+test "any other seconds are dropped, and a start's always are" {
+  second = each(0..60)
+  expect records(timed_row("08:00:{second}", "08:59")) == [walk(:phone, 480, 539, 900)]
+  expect records(timed_row("08:00", "08:59:{second}"))
+    == [walk(:phone, 480, if second == 59 { 540 } else { 539 }, 900)]
+}
+
+test "59 seconds neither mends a row that ends before it starts, nor runs past 24:00" {
+  expect timed_row("08:05:00", "08:04:59").problems == ["Line 2: It ends before it starts."]
+  expect records(timed_row("23:00", "24:00:59")) == [walk(:phone, 1380, 1440, 900)]
+}
