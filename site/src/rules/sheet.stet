@@ -166,11 +166,14 @@ fn with_times(record: Record, start: Str, end: Str) -> List<Record> {
   }
 
   from = read_time(start) else fail is_not(start, "a time such as 17:30")
-  to = read_end(end) else fail is_not(end, "a time such as 17:30")
+  end_minute = read_end(end) else fail is_not(end, "a time such as 17:30")
   if from == minutes_a_day { fail is_not(start, "a time that a walk can start") }
 
+  // An end at 59 seconds includes its minute. The day has none after 24:00.
+  to = if is_last_second(end) and end_minute < minutes_a_day { end_minute + 1 } else { end_minute }
+
   // A record that starts and ends in the same minute gets that minute.
-  if from <= to {
+  if from <= end_minute {
     return [Record { ..record, span: Span { from, to: max(to, from + 1) } }]
   }
 
@@ -195,6 +198,8 @@ fn read_end(text: Str) -> Int? {
   minute = try read_time(text)
   if text.bytes.all(c => c is '0' | ':') { minutes_a_day } else { minute }
 }
+
+fn is_last_second(time: Str) -> Bool { time.split(':').list() is [_, _, "59"] }
 
 // Reads 7:05 or 07:05:30 as minutes since midnight. Seconds are dropped.
 fn read_time(text: Str) -> Int? {
