@@ -5,7 +5,7 @@ import ./record { Record }
 import ./sample { sample_challenge }
 import ./sheet { Entry }
 
-const no_team = "No team"
+pub const no_team = "No team"
 
 // What a merge did, to show before it's confirmed.
 pub data Report {
@@ -14,6 +14,7 @@ pub data Report {
   outside: Int = 0,
   moves: List<Text> = [],
   namesakes: List<Namesakes> = [],
+  newly_teamless: List<Text> = [],
 }
 
 // One name that the entries put on several teams. It may have moved, or be several people.
@@ -70,6 +71,7 @@ pub fn merge(edit challenge: Challenge, entries: [Entry]) -> Report {
     ..report,
     moves: moves(teams_before, challenge.team_of),
     namesakes: namesakes(named, challenge.team_of),
+    newly_teamless: newly_teamless(teams_before, challenge.team_of),
   }
 }
 
@@ -122,6 +124,15 @@ fn moves(before: Map<Text, Text>, after: Map<Text, Text>) -> List<Text> {
   }
 
   sentences
+}
+
+fn newly_teamless(before: Map<Text, Text>, after: Map<Text, Text>) -> List<Text> {
+  after.keys().filter(walker => is_teamless(after, walker) and not is_teamless(before, walker))
+}
+
+// A file may have spelled the team's name its own way.
+fn is_teamless(team_of: Map<Text, Text>, walker: Str) -> Bool {
+  team_of.get(walker) is some(team) and unicode.name_key(team) == unicode.name_key(no_team)
 }
 
 fn namesakes(named: Map<Text, Set<Text>>, team_of: Map<Text, Text>) -> List<Namesakes> {

@@ -44,7 +44,13 @@ test "names match whatever their case, and a move is reported" {
     entry("Cy", "", on_day(8, total(:hand, 4))),
   ])
 
-  expect report == Report { added: 4, outside: 1, moves: ["Ana moves from Red to Blue."] }
+  expect report == Report {
+    added: 4,
+    outside: 1,
+    moves: ["Ana moves from Red to Blue."],
+    newly_teamless: ["Cy"],
+  }
+
   expect challenge.team_of.map((walker, team) => "{walker} {team}")
     == ["Ana Blue", "Bo Red", "Cy No team"]
 }
@@ -63,4 +69,12 @@ test "a walker leaves with their last record" {
   expect challenge.records.size == 1 and challenge.team_of.has("Ana")
   remove(edit challenge, total(:hand, 1))
   expect challenge.team_of.size == 0
+}
+
+test "only those who end up on No team, and weren't on it, are reported" {
+  var challenge = week([total(:hand, 7000)])
+  challenge.team_of["Bo"] = each("No team", "NO TEAM")
+  rows: List<(Str, Str)> = [("Bo", ""), ("Cy", ""), ("Di", ""), ("Di", "Red"), ("Ana", "no team")]
+  entries = rows.map(((walker, team)) => entry(walker, team, total(:hand, 1)))
+  expect preview(challenge, entries).newly_teamless == ["Ana", "Cy"]
 }

@@ -104,6 +104,12 @@ view Preview(report: Report, problems: [Text]) {
       <li>"{report.outside} outside the challenge's dates, kept but not counted."</li>
     }
     for move in report.moves { <li>{move}</li> }
+    if not report.newly_teamless.is_empty() {
+      <li class="danger">
+        "{words.list(report.newly_teamless)} would be on “{merging.no_team}”, which races like any "
+        "other team."
+      </li>
+    }
     for name in report.namesakes {
       <li class="danger">
         "{name.walker} has rows for {words.list(name.teams)}, and they'll all count for "

@@ -1,5 +1,5 @@
 import test_tabs { css, open_tab, role }
-import ../office { averages, heading, open_office }
+import ../office { averages, heading, open_challenge, open_office }
 
 with test_tabs
 
@@ -143,7 +143,26 @@ test "the preview names every team that a walker's steps won't count for" {
       .filter(team => not team.is_empty())
       .map(team => team.replace("RED", "Red"))
     said = tab.texts(css(".preview li")).filter(line => line.starts_with(walker)).join(" ")
-    expect said.is_empty() == (Set.of(history).size < 2)
+    expect said.is_empty() == (Set.of(history).size == 1)
+    expect said.contains("No team") == history.is_empty()
     expect said.is_empty() or history.all(team => said.contains(team))
   }
+}
+
+test "the preview names a new walker who has no team, and not one who keeps theirs" {
+  tab = open_challenge("", 6)
+  tab.click("Import records")
+  tab.type(
+    "Or paste cells",
+    "{heading}\nAna,Red,2026-03-02,phone,,,7000\nCy,,2026-03-02,phone,,,9000",
+  )
+  expect tab.texts(css(".preview li"))
+    == ["2 new records.", "Cy would be on “No team”, which races like any other team."]
+  tab.click("Add them")
+  tab.click("Import records")
+  tab.type("Or paste cells", "{heading}\nAna,,2026-03-03,phone,,,1000")
+  expect tab.texts(css(".preview li")) == ["1 new record."]
+  tab.click("Add them")
+  expect tab.texts(css(".teams .team")) == ["No team", "Red"]
+    and averages(tab) == ["9,000", "8,000"]
 }
