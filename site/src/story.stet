@@ -45,7 +45,10 @@ pub fn caveats(case: Case) -> List<Text> {
 // Says why a case could change the winner, where its repair doesn't show that.
 pub fn ordinary_day_upset(case: Case, review: Review) -> Text? {
   if case.stakes != :decisive { return none }
-  if review.leaders_if(case, :repaired(try case.repair())) != race.leaders(review.teams) { return none }
+  if review.leaders_if(case, :repaired(try case.repair())) != race.leaders(review.teams) {
+    return none
+  }
+
   steps = try case.ordinary_day()
   "The lead rests on how big this day was. At an ordinary {steps.with_commas()}, "
     + "{words.would_lead(review.leaders_if(case, :agreed(steps)))}."

@@ -131,6 +131,8 @@ pub fn stakes(teams: [Team], at: Size, swing: Swing) -> Stakes {
   } by {
     if swing != Swing { repaired: 0 } and chance(teams, at) != :open {
       settled_teams_keep_the_lead(teams, at, swing, swing.repaired)
+
+      // The ordinary day lies in the team's range just as the repair does.
       settled_teams_keep_the_lead(teams, at, swing, swing.ordinary)
     }
   }

@@ -38,7 +38,9 @@ pub view CaseFile(case: Case) {
       <h2 id="case-title" tabindex="-1">{story.title(case)}</h2>
       <p class="explanation">{story.explanation(case)}</p>
       for caveat in story.caveats(case) { <p class="caveat">{caveat}</p> }
-      if story.ordinary_day_upset(case, desk.current) is some(upset) { <p class="upset">{upset}</p> }
+      if story.ordinary_day_upset(case, desk.current) is some(upset) {
+        <p class="upset">{upset}</p>
+      }
       for note in Set.of(case.day.records.map(record => record.note)) {
         if not note.is_empty() { <p class="note">"Their note: “{note}”"</p> }
       }
