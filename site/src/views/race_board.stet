@@ -27,7 +27,8 @@ pub view RaceBoard() {
         }
       </ol>
       <p class="key">
-        "Steps per walker. The dot is the score now, and the band is where repairs, or an ordinary day in place of a high one, could take it."
+        "Steps per walker. The dot is the score now, and the band is where repairs, or an ordinary "
+        "day in place of a high one, could take it."
       </p>
     </div>
   </section>
