@@ -160,13 +160,14 @@ test "rows that meet within a minute both count in full" {
 fn timed_row(start: Str, end: Str) -> Sheet { rows("Ana,Red,2026-03-01,phone,{start},{end},900") }
 
 test "an end at 59 seconds is the next minute, after any start that isn't later" {
-  last = each(0..minutes_a_day)
-  (end, next) = ("{record.clock_text(last)}:59", record.clock_text(last + 1))
+  for last in 0..minutes_a_day {
+    (end, next) = ("{record.clock_text(last)}:59", record.clock_text(last + 1))
 
-  // Five hours earlier may be the evening before.
-  for earlier in [0, 1, last, 300] {
-    start = record.clock_text((last - earlier).floor_mod(minutes_a_day))
-    expect timed_row("{start}:00", end) == timed_row(start, next)
+    // Five hours earlier may be the evening before.
+    for earlier in [0, 1, last, 300] {
+      start = record.clock_text((last - earlier).floor_mod(minutes_a_day))
+      expect timed_row("{start}:00", end) == timed_row(start, next)
+    }
   }
 }
 
