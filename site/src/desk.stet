@@ -1,10 +1,10 @@
 // The page's state: the saved challenge, what follows from it, and the case that's open.
 import storage
 import extra/undo
-import ./rules/challenge { Challenge, Period, Ruling }
+import ./rules/challenge { Challenge, DayKey, Period, Ruling }
 import ./rules/changes { Change }
 import ./rules/record { Record }
-import ./rules/review { Case, DayKey, review_of }
+import ./rules/review { Case, review_of }
 import ./rules/sample { sample_challenge }
 import ./rules/sheet { Entry }
 

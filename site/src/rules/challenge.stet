@@ -19,6 +19,9 @@ pub Repair is Json
 pub type Ruling = accepted | asked | repaired(Repair) | agreed(steps: DayCount)
 pub Ruling is Json
 
+pub data DayKey { walker: Text, date: Date }
+pub DayKey is Json
+
 // `evidence` is the day's records as the organizer saw them.
 pub data Verdict { walker: Text, date: Date, evidence: List<Record>, ruling: Ruling }
 pub Verdict is Json
@@ -55,6 +58,8 @@ pub data Challenge {
   team_of: Map<Text, Text> = Map(),
   records: List<Record> = [],
   verdicts: List<Verdict> = [],
+  // The days that the organizer has reopened, and hasn't decided since.
+  reopened: List<DayKey> = [],
   is_sample: Bool = false,
 }
 
@@ -65,18 +70,26 @@ pub spec fn Challenge.has_a_team_for_all(self) -> Bool {
 }
 
 // A verdict replaces any earlier one on its day. It never touches a record, so it can always be
-// taken back.
+// taken back. Asking the walker decides nothing yet, so a reopened day stays reopened.
 pub fn Challenge.decide(edit self, verdict: Verdict) {
-  claim identical(self, Challenge { ..old self, verdicts: @verdicts })
+  claim identical(self, Challenge { ..old self, verdicts: @verdicts, reopened: @reopened })
   claim @verdicts.filter(given => given.is_about(verdict.walker, verdict.date)) == [verdict]
 
-  @reopen(verdict.walker, verdict.date)
+  @verdicts.retain(given => not given.is_about(verdict.walker, verdict.date))
   @verdicts.push(verdict)
+  if verdict.ruling is not :asked {
+    @reopened.retain(id => id != DayKey { walker: verdict.walker, date: verdict.date })
+  }
 }
 
+// This also stops the wait for a walker's answer. That day wasn't settled, so it goes back to what
+// it was before she asked.
 pub fn Challenge.reopen(edit self, walker: Str, date: Date) {
-  claim identical(self, Challenge { ..old self, verdicts: @verdicts })
+  claim identical(self, Challenge { ..old self, verdicts: @verdicts, reopened: @reopened })
   claim @verdicts == (old @verdicts).filter(verdict => not verdict.is_about(walker, date))
 
+  id = DayKey { walker, date }
+  is_waiting = @verdicts.any(verdict => verdict.is_about(walker, date) and verdict.ruling is :asked)
+  if not is_waiting and not @reopened.has(id) { @reopened.push(id) }
   @verdicts.retain(verdict => not verdict.is_about(walker, date))
 }

@@ -71,6 +71,6 @@ pub fn apply(edit challenge: Challenge, change: Change) {
     }
     :remove(record) => merging.remove(edit challenge, record)
     :set_details(name, period) => (challenge.name, challenge.period) = (name, period)
-    :start_over(fresh) => challenge = Challenge { ..fresh, verdicts: [] }
+    :start_over(fresh) => challenge = Challenge { ..fresh, verdicts: [], reopened: [] }
   }
 }

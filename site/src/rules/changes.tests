@@ -1,5 +1,5 @@
 import ./diary { diary_of }
-import ./fixtures { rule, total, week }
+import ./fixtures { march, rule, total, week }
 
 fn score(challenge: Challenge) -> Int { diary_of(challenge, "Ana", "Red").score() }
 
@@ -30,4 +30,14 @@ test "a new challenge has no verdicts" {
   fresh = copy challenge
   apply(edit challenge, :start_over(fresh))
   expect score(challenge) == 60_000
+}
+
+test "a day is no longer reopened once its walker has left, or in a new challenge" {
+  var challenge = week([total(:hand, 60_000)])
+  apply(edit challenge, added(Record { ..total(:hand, 50_000), walker: "Bo" }))
+  for walker in ["Ana", "Bo"] { apply(edit challenge, :reopen(walker, march(1))) }
+  apply(edit challenge, :remove(total(:hand, 60_000)))
+  expect challenge.reopened.map(id => id.walker) == ["Bo"]
+  apply(edit challenge, :start_over(copy challenge))
+  expect challenge.reopened.is_empty()
 }

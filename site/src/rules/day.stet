@@ -13,6 +13,7 @@ pub type Day {
   pub readonly ruling: Ruling?,
   // There was a verdict, but the records have changed since.
   pub readonly has_lapsed: Bool,
+  pub readonly is_reopened: Bool,
 }
 
 pub fn Day.new(
@@ -20,13 +21,14 @@ pub fn Day.new(
   take records: List<Record>,
   silent_before: Size,
   verdict: Verdict?,
+  is_reopened: Bool = false,
 ) -> Day {
   claim result.date == date and result.records == records and result.silent_before == silent_before
   claim result.counted == counting.counted_steps(records)
   claim result.ruling is none
     or (verdict is some(given) and result.ruling == given.ruling and given.evidence == records)
   claim result.spread_days() <= silent_before + 1
-  claim result.follows(verdict)
+  claim result.follows(verdict) and result.is_reopened == is_reopened
 
   ruling = if verdict is some(given) and still_fits(given, records, silent_before) {
     some(given.ruling)
@@ -35,7 +37,8 @@ pub fn Day.new(
   }
 
   has_lapsed = verdict is not none and ruling is none
-  Day { date, counted: counting.counted_steps(records), records, silent_before, ruling, has_lapsed }
+  counted = counting.counted_steps(records)
+  Day { date, counted, records, silent_before, ruling, has_lapsed, is_reopened }
 }
 
 // A verdict applies unless the day's records have changed, or its spread has no room.

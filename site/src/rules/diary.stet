@@ -58,7 +58,8 @@ pub fn diary_of(challenge: Challenge, walker: Str, team: Str) -> Diary {
   }
 
   verdicts = challenge.verdicts.filter(verdict => verdict.walker == walker)
-  days = days_of(challenge.period.dates(), records_of(challenge, walker), verdicts)
+  reopened = challenge.reopened.filter(id => id.walker == walker).map(id => id.date)
+  days = days_of(challenge.period.dates(), records_of(challenge, walker), verdicts, reopened)
   Diary { walker, team, scores: daily_scores(days), days }
 }
 
@@ -123,7 +124,7 @@ fn on_date(records: [Record], date: Date) -> List<Record> {
   records.filter(record => record.date == date)
 }
 
-fn days_of(dates: [Date], records: [Record], verdicts: [Verdict]) -> List<Day> {
+fn days_of(dates: [Date], records: [Record], verdicts: [Verdict], reopened: [Date]) -> List<Day> {
   claim know_their_silences(result)
   claim result.size == dates.size
   claim every at, day in result { is_made_from(day, dates[at], records, verdicts) }
@@ -137,7 +138,7 @@ fn days_of(dates: [Date], records: [Record], verdicts: [Verdict]) -> List<Day> {
     invariant know_their_silences(days) and is_silence_before(days, days.size, silent_before)
 
     verdict = copy verdicts.first_where(given => given.date == date)
-    day = Day(date, on_date(records, date), silent_before, verdict)
+    day = Day(date, on_date(records, date), silent_before, verdict, is_reopened: reopened.has(date))
     silent_before = if day.is_silent() { silent_before + 1 } else { 0 }
     days.push(day)
   }

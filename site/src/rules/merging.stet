@@ -152,6 +152,7 @@ pub fn without_sample(take challenge: Challenge, entries: [Entry]) -> Challenge 
   staying = Set.of(challenge.records.map(record => record.walker))
   challenge.team_of.retain((walker, _) => staying.has(walker))
   challenge.verdicts.retain(verdict => staying.has(verdict.walker))
+  challenge.reopened.retain(id => staying.has(id.walker))
   if challenge.name == sample.name { challenge.name = "Our step challenge" }
   if challenge.period == sample.period {
     challenge.period =
@@ -184,6 +185,7 @@ pub fn remove(edit challenge: Challenge, record: Record) {
   if challenge.records.any(other => other.walker == record.walker) { return }
   challenge.team_of.retain((walker, _) => walker != record.walker)
   challenge.verdicts.retain(verdict => verdict.walker != record.walker)
+  challenge.reopened.retain(id => id.walker != record.walker)
 }
 
 // Just one copy of the record has gone, if there was one.

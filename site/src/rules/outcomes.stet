@@ -1,8 +1,8 @@
 // Proves what the groups "Could change the winner" and "Won't change the winner" promise of a real
 // queue, at every figure that its cases are weighed at.
-import ./challenge { Challenge }
+import ./challenge { Challenge, DayKey }
 import ./race { Team, wins }
-import ./review { Case, DayKey, review_of }
+import ./review { Case, review_of }
 
 // A case's figures are its claim, its repair and, on a high day, an ordinary day.
 spec fn is_a_figure(case: Case, steps: Int) -> Bool {

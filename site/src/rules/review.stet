@@ -1,12 +1,9 @@
 // Works out everything that the page shows from a challenge: diaries, teams and the queue.
-import time { Date }
-import ./challenge { Challenge, Repair, Ruling, Verdict }
+import ./challenge { Challenge, DayKey, Repair, Ruling, Verdict }
 import ./day { Day }
 import ./diary { Diary, diary_of }
 import ./findings { Finding }
 import ./race { Stakes, Swing, Team }
-
-pub data DayKey { walker: Text, date: Date }
 
 // Any day can be looked at as a case. Only the doubtful ones are queued.
 pub data Case {
@@ -44,7 +41,7 @@ pub fn Case.verdict(self, ruling: Ruling) -> Verdict {
 
 fn Case.is_open(self) -> Bool {
   if @day.ruling is some(ruling) { return ruling is :asked }
-  @finding is not none or (@day.has_lapsed and not @day.is_silent())
+  @finding is not none or ((@day.has_lapsed or @day.is_reopened) and not @day.is_silent())
 }
 
 pub data Review { diaries: List<Diary>, teams: List<Team>, queue: List<Case>, settled: List<Case> }
@@ -235,11 +232,12 @@ spec fn has_each_doubtful_day_once(queue: [Case], diaries: [Diary]) -> Bool {
     }
 }
 
-// Its walker has been asked, or it has no verdict and either looks odd or has outlived one.
+// Its walker has been asked, or it has no verdict and looks odd, has outlived one or was reopened.
 spec fn is_doubtful(day: Day, diary: Diary) -> Bool {
   day.ruling is some(:asked)
     or (day.ruling is none
-      and (finding_on(day, diary) is not none or (day.has_lapsed and not day.records.is_empty())))
+      and (finding_on(day, diary) is not none
+        or ((day.has_lapsed or day.is_reopened) and not day.records.is_empty())))
 }
 
 spec fn finding_on(day: Day, diary: Diary) -> Finding? {

@@ -36,6 +36,33 @@ test "an ordinary day can be looked at, and joins the queue if its walker is ask
   expect queued(challenge) == ["Ana harmless 0"]
 }
 
+test "a reopened day is queued until she decides it, even if nothing about it looks odd" {
+  var challenge = typed_by([("Ana", 9000)])
+  rule(edit challenge, "Ana", 1, :accepted)
+  challenge.reopen("Ana", march(1))
+  expect queued(challenge) == ["Ana harmless 0"]
+
+  // Asking and then not waiting decides nothing.
+  rule(edit challenge, "Ana", 1, :asked)
+  challenge.reopen("Ana", march(1))
+  expect queued(challenge) == ["Ana harmless 0"]
+  rule(edit challenge, "Ana", 1, :accepted)
+  expect queued(challenge).is_empty() and challenge.reopened.is_empty()
+}
+
+test "to stop waiting for an answer isn't to reopen the day" {
+  var challenge = typed_by([("Ana", 9000)])
+  rule(edit challenge, "Ana", 1, :asked)
+  challenge.reopen("Ana", march(1))
+  expect challenge == typed_by([("Ana", 9000)])
+}
+
+test "a reopened day that has lost its records isn't queued, since there's nothing to decide" {
+  var challenge = typed_by([("Ana", 9000)])
+  challenge.reopen("Ana", march(2))
+  expect queued(challenge).is_empty()
+}
+
 test "a walker takes part with any record within the dates, even one of no steps" {
   var challenge = typed_by([("Ana", 9000), ("Bo", 0), ("Cy", 9000)])
   challenge.records[2].date = march(8)

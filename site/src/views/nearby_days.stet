@@ -1,8 +1,9 @@
 // The walker's days around a case, with an outline of what the repair would make of them.
 import locale
 import ../desk
+import ../rules/challenge { DayKey }
 import ../rules/diary { Diary, shares }
-import ../rules/review { Case, DayKey }
+import ../rules/review { Case }
 import ../words
 import ./scale { Scale }
 

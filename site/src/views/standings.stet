@@ -3,9 +3,9 @@ import browser
 import icons { Icon }
 import extra/data_table { DataTable, column }
 import ../desk
+import ../rules/challenge { DayKey }
 import ../rules/diary { Diary }
 import ../rules/ledger { Line }
-import ../rules/review { DayKey }
 import ../words
 import ./case_file { focus_case }
 import ./scale { Scale }

@@ -6,6 +6,8 @@
   background: var(--sheet);
 }
 
+.reopened { margin: 0; color: var(--muted-foreground) }
+
 .choices {
   display: grid;
   grid-template-columns: repeat(auto-fit, minmax(11rem, 1fr));

@@ -12,6 +12,9 @@ import ./case_file { focus_case }
 pub view Verdicts(case: Case) {
   <footer class="verdicts">
     if case.day.ruling is some(ruling) { <Outcome case={case} ruling={ruling}/> }
+    if case.day.is_reopened and case.day.ruling is none {
+      <p class="reopened">"You reopened this day, so it waits for you."</p>
+    }
     if not case.day.is_settled() { <Choices case={case}/> }
   </footer>
 }

@@ -17,6 +17,7 @@ test "a repair does what its button says, lasts through a reload, and can be reo
   open_case(tab, "One zero too many")
   expect tab.texts(css(".figures dd")) == ["60,000", "6,000"]
   tab.click("Reopen")
+  expect tab.is_visible("You reopened this day, so it waits for you.")
   expect averages(tab) == ["57,001", "32,600", "15,500"]
 }
 
