@@ -4,10 +4,7 @@
 // with 15,500.
 import json
 import test_tabs { BrowserTab, css, open_blank_tab }
-import ./rules/challenge { Challenge, Period }
 import ./rules/fixtures { march }
-import ./rules/merging
-import ./rules/sheet
 
 pub const heading = "walker,team,date,source,start,end,steps"
 
@@ -34,14 +31,8 @@ pub fn open_office(more_rows: Str = "", last_day: Int = 6) -> BrowserTab {
 
 // A challenge from March 2 that has just these rows.
 pub fn open_challenge(all_rows: Str, last_day: Int) -> BrowserTab {
-  var office = Challenge {
-    name: "Office",
-    period: Period { first: march(2), last: march(last_day) },
-  }
-
-  _ = merging.merge(edit office, sheet.read_sheet("{heading}\n{all_rows}").entries)
   tab = open_blank_tab()
-  tab.store(:local, "challenge", json.encode(office))
+  tab.store(:local, "challenge", json.encode(fixtures.from_rows(all_rows, last_day)))
   tab.visit("/")
   tab
 }

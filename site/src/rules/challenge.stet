@@ -30,6 +30,25 @@ pub fn Verdict.is_about(self, walker: Str, date: Date) -> Bool {
   @walker == walker and @date == date
 }
 
+pub type Habit = two_devices | typed_copies
+pub Habit is Json
+
+// Whether a habit's days are accepted, or take their repairs.
+pub type Stance = accept | repair
+pub Stance is Json
+
+// One with no walker is for everyone, including those who join later.
+pub data StandingRuling { habit: Habit, walker: Text?, stance: Stance }
+pub StandingRuling is Json
+
+pub fn StandingRuling.is_for(self, walker: Str) -> Bool { @walker is none or @names(walker) }
+
+pub fn StandingRuling.names(self, walker: Str) -> Bool { @walker is some(own) and own == walker }
+
+pub fn StandingRuling.replaces(self, other: StandingRuling) -> Bool {
+  @habit == other.habit and @walker == other.walker
+}
+
 pub data Period { first: Date, last: Date }
   where 0 <= last.day_number() - first.day_number() < max_days
 
@@ -60,6 +79,7 @@ pub data Challenge {
   verdicts: List<Verdict> = [],
   // The days that the organizer has reopened, and hasn't decided since.
   reopened: List<DayKey> = [],
+  standing_rulings: List<StandingRuling> = [],
   is_sample: Bool = false,
 }
 

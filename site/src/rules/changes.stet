@@ -1,6 +1,7 @@
 // Everything that the organizer can do to the saved challenge, apart from Undo.
 import time { Date }
-import ./challenge { Challenge, Period, Verdict }
+import ./challenge { Challenge, DayKey, Period, StandingRuling, Verdict }
+import ./diary { diary_of }
 import ./merging
 import ./record { Record }
 import ./sample { sample_challenge }
@@ -9,6 +10,8 @@ import ./sheet { Entry }
 pub type Change =
   | decide(Verdict)
   | reopen(walker: Text, date: Date)
+  | give(StandingRuling)
+  | withdraw(StandingRuling)
   | add(List<Entry>)
   | replace_sample(List<Entry>)
   | remove(Record)
@@ -64,6 +67,8 @@ pub fn apply(edit challenge: Challenge, change: Change) {
   match change {
     :decide(verdict) => challenge.decide(verdict)
     :reopen(walker, date) => challenge.reopen(walker, date)
+    :give(given) => give(edit challenge, given)
+    :withdraw(given) => challenge.standing_rulings.retain(other => other != given)
     :add(entries) => _ = merging.merge(edit challenge, entries)
     :replace_sample(entries) => {
       challenge = merging.without_sample(challenge, entries)
@@ -71,6 +76,36 @@ pub fn apply(edit challenge: Challenge, change: Change) {
     }
     :remove(record) => merging.remove(edit challenge, record)
     :set_details(name, period) => (challenge.name, challenge.period) = (name, period)
-    :start_over(fresh) => challenge = Challenge { ..fresh, verdicts: [], reopened: [] }
+    :start_over(fresh) => challenge = Challenge {
+      ..fresh,
+      verdicts: [],
+      reopened: [],
+      standing_rulings: [],
+    }
   }
+}
+
+// A new ruling takes over the reopened days that it can settle, even if it says what the old one
+// did.
+fn give(edit challenge: Challenge, given: StandingRuling) {
+  if not challenge.standing_rulings.has(given) {
+    challenge.standing_rulings.retain(other => not given.replaces(other))
+    challenge.standing_rulings.push(given)
+  }
+
+  if challenge.reopened.is_empty() { return }
+  taken_over = days_settled_by(given, Challenge { ..challenge, reopened: [] })
+  challenge.reopened.retain(id => not taken_over.has(id))
+}
+
+fn days_settled_by(given: StandingRuling, challenge: Challenge) -> Set<DayKey> {
+  var ids = Set<DayKey>()
+  for walker, team in challenge.team_of {
+    if not given.is_for(walker) { continue }
+    for day in diary_of(challenge, walker, team).days {
+      if day.settled_by == given { ids.add(DayKey { walker, date: day.date }) }
+    }
+  }
+
+  ids
 }

@@ -1,6 +1,6 @@
 // One day of one walker, with the organizer's ruling on it.
 import time { Date }
-import ./challenge { Ruling, Verdict }
+import ./challenge { Ruling, StandingRuling, Verdict }
 import ./counting
 import ./record { Record }
 
@@ -14,6 +14,8 @@ pub type Day {
   // There was a verdict, but the records have changed since.
   pub readonly has_lapsed: Bool,
   pub readonly is_reopened: Bool,
+  // Where `ruling` came from, if it isn't the day's own verdict.
+  pub readonly settled_by: StandingRuling? = none,
 }
 
 pub fn Day.new(
@@ -39,6 +41,10 @@ pub fn Day.new(
   has_lapsed = verdict is not none and ruling is none
   counted = counting.counted_steps(records)
   Day { date, counted, records, silent_before, ruling, has_lapsed, is_reopened }
+}
+
+pub fn Day.settled(self, given: StandingRuling, ruling: Ruling) -> Day {
+  Day { ..self, ruling, settled_by: given }
 }
 
 // A verdict applies unless the day's records have changed, or its spread has no room.

@@ -3,6 +3,7 @@ import time { Date }
 import ./challenge { Challenge, Verdict }
 import ./counting
 import ./day { Day, is_recount }
+import ./habits
 import ./record { Record }
 
 pub data Diary { key walker: Text, team: Text, days: List<Day>, scores: List<Int> }
@@ -59,7 +60,8 @@ pub fn diary_of(challenge: Challenge, walker: Str, team: Str) -> Diary {
 
   verdicts = challenge.verdicts.filter(verdict => verdict.walker == walker)
   reopened = challenge.reopened.filter(id => id.walker == walker).map(id => id.date)
-  days = days_of(challenge.period.dates(), records_of(challenge, walker), verdicts, reopened)
+  by_hand = days_of(challenge.period.dates(), records_of(challenge, walker), verdicts, reopened)
+  days = habits.settle_all(by_hand, walker, challenge.standing_rulings)
   Diary { walker, team, scores: daily_scores(days), days }
 }
 

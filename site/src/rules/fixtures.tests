@@ -1,7 +1,9 @@
 // Short ways to write records in tests. They're all Ana's, on March 1, until they're moved.
 import time { Date }
 import ./challenge { Challenge, Period, Ruling, Verdict }
+import ./merging
 import ./record { Minute, Record, Source, Span, Steps }
+import ./sheet { Entry }
 
 pub fn march(day: Int) -> Date { Date.of(2026, 3, day) else panic("March has no such day") }
 
@@ -31,4 +33,39 @@ pub fn rule(edit challenge: Challenge, walker: Str, day: Int, ruling: Ruling) {
   date = march(day)
   evidence = challenge.records.filter(record => record.walker == walker and record.date == date)
   challenge.decide(Verdict { walker, date, evidence, ruling })
+}
+
+pub fn entries_in(rows: Str) -> List<Entry> {
+  sheet.read_sheet("walker,team,date,source,start,end,steps\n{rows}").entries
+}
+
+// A challenge from March 2 that has just these rows.
+pub fn from_rows(rows: Str, last_day: Int) -> Challenge {
+  var office = Challenge {
+    name: "Office",
+    period: Period { first: march(2), last: march(last_day) },
+  }
+
+  _ = merging.merge(edit office, entries_in(rows))
+  office
+}
+
+// This counts 10,125, and going by the watch makes it 7,500.
+pub fn anas_overlap(day: Int) -> Text {
+  """
+    Ana,Red,{march(day)},watch,08:00,09:00,3000
+    Ana,Red,{march(day)},watch,09:00,10:00,4500
+    Ana,Red,{march(day)},phone,08:30,09:45,7500
+    """
+}
+
+// Ana and Bo each carry two devices from March 2 to 6. His days count 9,000, and have no repair.
+pub fn two_device_week() -> Text {
+  [2, 3, 4, 5, 6]
+    .map(day => """
+      {anas_overlap(day)}
+      Bo,Blue,{march(day)},watch,,,9000
+      Bo,Blue,{march(day)},phone,,,8000
+      """)
+    .join("\n")
 }

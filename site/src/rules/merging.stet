@@ -153,6 +153,9 @@ pub fn without_sample(take challenge: Challenge, entries: [Entry]) -> Challenge 
   challenge.team_of.retain((walker, _) => staying.has(walker))
   challenge.verdicts.retain(verdict => staying.has(verdict.walker))
   challenge.reopened.retain(id => staying.has(id.walker))
+
+  // A ruling for everyone goes too, so that playing with the sample can't rule on real people.
+  challenge.standing_rulings.retain(given => given.walker is some(walker) and staying.has(walker))
   if challenge.name == sample.name { challenge.name = "Our step challenge" }
   if challenge.period == sample.period {
     challenge.period =
@@ -186,6 +189,7 @@ pub fn remove(edit challenge: Challenge, record: Record) {
   challenge.team_of.retain((walker, _) => walker != record.walker)
   challenge.verdicts.retain(verdict => verdict.walker != record.walker)
   challenge.reopened.retain(id => id.walker != record.walker)
+  challenge.standing_rulings.retain(given => not given.names(record.walker))
 }
 
 // Just one copy of the record has gone, if there was one.

@@ -44,7 +44,14 @@ fn Case.is_open(self) -> Bool {
   @finding is not none or ((@day.has_lapsed or @day.is_reopened) and not @day.is_silent())
 }
 
-pub data Review { diaries: List<Diary>, teams: List<Team>, queue: List<Case>, settled: List<Case> }
+pub data Review {
+  diaries: List<Diary>,
+  teams: List<Team>,
+  queue: List<Case>,
+  // The days that their own verdicts settle, and those that standing rulings do.
+  settled: List<Case>,
+  habitual: List<Case>,
+}
 
 pub fn review_of(challenge: Challenge) -> Review {
   claim has_each_walker_once(result.diaries, challenge)
@@ -75,7 +82,9 @@ pub fn review_of(challenge: Challenge) -> Review {
   prove has_each_doubtful_day_once(open, diaries)
   proof weighing_keeps_the_cases(open, teams, queue, diaries)
   proof weighing_is_by_team(open, teams, queue)
-  Review { diaries, teams, queue, settled: cases.filter(case => case.day.is_settled()) }
+  settled = cases.filter(case => case.day.is_settled() and case.day.settled_by is none)
+  habitual = cases.filter(case => case.day.settled_by is not none)
+  Review { diaries, teams, queue, settled, habitual }
 }
 
 // Someone whose records all lie outside the challenge's dates isn't taking part.
