@@ -1,7 +1,7 @@
 // The page's state: the saved challenge, what follows from it, and the case that's open.
 import storage
 import extra/undo
-import ./rules/challenge { Challenge, DayKey, Period, Ruling }
+import ./rules/challenge { Challenge, DayKey, Period, Ruling, StandingRuling }
 import ./rules/changes { Change }
 import ./rules/record { Record }
 import ./rules/review { Case, review_of }
@@ -61,6 +61,12 @@ pub fn decide(case: Case, ruling: Ruling) {
 pub fn reopen(id: DayKey) {
   show(id)
   save(:reopen(id.walker, id.date))
+}
+
+// The case that it's given from stays open, as after a verdict.
+pub fn give(from: DayKey, given: StandingRuling) {
+  show(from)
+  save(:give(given))
 }
 
 pub fn add(entries: [Entry]) { save(:add(entries)) }

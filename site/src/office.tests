@@ -47,3 +47,23 @@ pub fn open_case(tab: BrowserTab, title: Str) { tab.click(css(".ticket strong", 
 pub fn choice(label: Str) -> Text { css(".choice strong", text: label) }
 
 pub fn averages(tab: BrowserTab) -> List<Text> { tab.texts(css(".average")) }
+
+// `day` is as its ticket has it, as in "Ana · Mon, Mar 2".
+pub fn open_day(tab: BrowserTab, day: Str) { tab.click(css(".ticket small", text: day)) }
+
+// Fills in a standing ruling from the case that's open, and returns what the page says of it.
+pub fn draft_ruling(tab: BrowserTab, whom: Str, stance: Str) -> List<Text> {
+  tab.click("Rule on this habit")
+  tab.click(whom)
+  tab.click(stance)
+  tab.texts(css(".forecast li"))
+}
+
+pub fn give_ruling(tab: BrowserTab, whom: Str, stance: Str) {
+  _ = draft_ruling(tab, whom, stance)
+  tab.click("Give the ruling")
+}
+
+pub fn queued(tab: BrowserTab) -> List<Text> {
+  tab.texts(css(".queue section:not(.settled) .ticket small")).sorted()
+}

@@ -1,5 +1,5 @@
 // Puts a case into words. They describe the records, and never the walker's honesty.
-import ./rules/challenge { Ruling }
+import ./rules/challenge { Habit, Ruling, Stance, StandingRuling }
 import ./rules/counting
 import ./rules/findings { Explanation }
 import ./rules/race
@@ -154,6 +154,17 @@ pub fn describe_repair(case: Case) -> Text? {
 
 pub fn describe_ruling(case: Case, ruling: Ruling) -> Text {
   steps = case.day.credit().with_commas()
+  if case.day.settled_by is some(given) {
+    no_repair = if given.stance == :repair and ruling is :accepted {
+      "There's nothing to repair. "
+    } else {
+      ""
+    }
+
+    return "Settled by your standing ruling for {whom(given)}, "
+      + "“{stance_name(given.habit, given.stance)}”. {no_repair}The day counts {steps} steps."
+  }
+
   match ruling {
     :asked => "Waiting for an answer. The day keeps its {steps} steps meanwhile."
     :accepted => "You accepted the claim. The day counts {steps} steps."
@@ -162,3 +173,16 @@ pub fn describe_ruling(case: Case, ruling: Ruling) -> Text {
     :agreed(_) => "You entered the walker's answer. The day counts {steps} steps."
   }
 }
+
+pub table habit_name(habit: Habit) -> Str {
+  :two_devices  => "two devices"
+  :typed_copies => "typed copies"
+}
+
+pub table stance_name(habit: Habit, stance: Stance) -> Str {
+  _             | :accept => "Accept"
+  :two_devices  | :repair => "Go by the watch"
+  :typed_copies | :repair => "Count it once"
+}
+
+pub fn whom(given: StandingRuling) -> Text { given.walker else "everyone" }

@@ -15,6 +15,18 @@ pub fn signed(change: Int) -> Text {
   if change < 0 { "−{change.abs().with_commas()}" } else { "+{change.with_commas()}" }
 }
 
+// What something would do, as in "take off 500 steps".
+pub fn change_steps(change: Int) -> Text {
+  steps = "{change.abs().with_commas()} {if change.abs() == 1 { "step" } else { "steps" }}"
+  if change < 0 {
+    "take off {steps}"
+  } else if change > 0 {
+    "give back {steps}"
+  } else {
+    "change no score"
+  }
+}
+
 // As in 874, 6.4k or 60k, for a drawing with little room.
 pub fn thousands(steps: Int) -> Text {
   if steps < 1000 { return "{steps}" }

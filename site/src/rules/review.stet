@@ -1,8 +1,9 @@
 // Works out everything that the page shows from a challenge: diaries, teams and the queue.
-import ./challenge { Challenge, DayKey, Repair, Ruling, Verdict }
+import ./challenge { Challenge, DayKey, Habit, Repair, Ruling, Verdict }
 import ./day { Day }
 import ./diary { Diary, diary_of }
 import ./findings { Finding }
+import ./habits
 import ./race { Stakes, Swing, Team }
 
 // Any day can be looked at as a case. Only the doubtful ones are queued.
@@ -18,6 +19,8 @@ pub data Case {
 }
 
 pub fn Case.repair(self) -> Repair? { @finding?.repair }
+
+pub fn Case.habit(self) -> Habit? { habits.habit_of(try @finding?.explanation) }
 
 // What the suggested repair would add to the team's steps.
 pub fn Case.change(self) -> Int {

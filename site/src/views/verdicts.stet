@@ -8,6 +8,7 @@ import ../story
 import ../words
 import ./asking { AnswerForm, AskDialog }
 import ./case_file { focus_case }
+import ./ruling_form { HabitOffer }
 
 pub view Verdicts(case: Case) {
   <footer class="verdicts">
@@ -16,6 +17,7 @@ pub view Verdicts(case: Case) {
       <p class="reopened">"You reopened this day, so it waits for you."</p>
     }
     if not case.day.is_settled() { <Choices case={case}/> }
+    if case.habit() is some(habit) { <HabitOffer case={case} habit={habit}/> }
   </footer>
 }
 

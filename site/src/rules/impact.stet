@@ -1,0 +1,42 @@
+// What standing rulings do to the days and to the race, or what they would do.
+import ./challenge { Challenge, StandingRuling }
+import ./changes
+import ./race
+import ./review { Case, Review, review_of }
+
+pub fn days_under(given: StandingRuling, review: Review) -> List<Case> {
+  review.habitual.filter(case => case.day.settled_by == given)
+}
+
+// What these days' rulings add to their counts.
+pub fn change_on(cases: [Case]) -> Int { cases.sum(case => case.day.credit() - case.day.counted) }
+
+// The days that a standing ruling settles in `after`, and none did in `before`.
+pub fn newly_settled(before: Review, after: Review) -> List<Case> {
+  already = Set.of(before.habitual.map(case => case.id))
+  after.habitual.filter(case => not already.has(case.id))
+}
+
+// `change` is from the scores as they are now, so it allows for any ruling that this one displaces.
+pub data Forecast {
+  days: List<Case>,
+  // How many of those days a standing ruling settles already.
+  taken_over: Int,
+  change: Int,
+  leaders: List<Text>,
+  changes_nothing: Bool,
+}
+
+pub fn forecast(given: StandingRuling, challenge: Challenge, now: Review) -> Forecast {
+  var ruled = copy challenge
+  changes.apply(edit ruled, :give(given))
+  after = review_of(ruled)
+  days = days_under(given, after)
+  Forecast {
+    taken_over: days.size - newly_settled(now, after).size,
+    days,
+    change: change_on(after.habitual) - change_on(now.habitual),
+    leaders: race.leaders(after.teams),
+    changes_nothing: ruled == challenge,
+  }
+}
