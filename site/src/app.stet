@@ -12,6 +12,7 @@ import ./views/notices { NoRecords, Notices }
 import ./views/queue { QueueScreen }
 import ./views/race_board { RaceBoard }
 import ./views/records { RecordsScreen }
+import ./views/rulings { RulingList }
 import ./views/settings { SettingsDialog }
 import ./views/standings { StandingsScreen }
 import ./views/verdicts
@@ -55,6 +56,7 @@ view Page() {
           :standings => <StandingsScreen/>
           :records => <RecordsScreen/>
         }
+        if desk.screen == :queue { <RulingList/> }
       </tabs.Panel>
     </main>
     if @overlay is some(shown) {

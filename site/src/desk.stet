@@ -69,6 +69,8 @@ pub fn give(from: DayKey, given: StandingRuling) {
   save(:give(given))
 }
 
+pub fn withdraw(given: StandingRuling) { save(:withdraw(given)) }
+
 pub fn add(entries: [Entry]) { save(:add(entries)) }
 
 pub fn replace_sample(entries: [Entry]) {

@@ -15,6 +15,10 @@ pub fn signed(change: Int) -> Text {
   if change < 0 { "−{change.abs().with_commas()}" } else { "+{change.with_commas()}" }
 }
 
+pub fn change(steps: Int) -> Text {
+  if steps == 0 { "±0" } else { signed(steps) }
+}
+
 // What something would do, as in "take off 500 steps".
 pub fn change_steps(change: Int) -> Text {
   steps = "{change.abs().with_commas()} {if change.abs() == 1 { "step" } else { "steps" }}"

@@ -11,6 +11,14 @@ pub fn days_under(given: StandingRuling, review: Review) -> List<Case> {
 // What these days' rulings add to their counts.
 pub fn change_on(cases: [Case]) -> Int { cases.sum(case => case.day.credit() - case.day.counted) }
 
+// Who would lead if the days that standing rulings settle still had their counts.
+pub fn leaders_without_rulings(review: Review) -> List<Text> {
+  totals = review.teams.map(
+    team => team.steps - change_on(review.habitual.filter(case => case.team == team.name))
+  )
+  race.winners(review.teams, totals)
+}
+
 // The days that a standing ruling settles in `after`, and none did in `before`.
 pub fn newly_settled(before: Review, after: Review) -> List<Case> {
   already = Set.of(before.habitual.map(case => case.id))

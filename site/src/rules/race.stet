@@ -41,7 +41,7 @@ pub fn wins(teams: [Team], totals: [Int], at: Size) -> Bool {
   true
 }
 
-fn winners(teams: [Team], totals: [Int]) -> List<Text> {
+pub fn winners(teams: [Team], totals: [Int]) -> List<Text> {
   require totals.size == teams.size
   claim result == first_among(teams.size, teams, totals)
 

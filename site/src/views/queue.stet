@@ -57,11 +57,14 @@ view Group(label: Str, cases: [Case], ...section) {
   </section>
 }
 
-view Ticket(case: Case) {
+pub view Ticket(case: Case, on.open) {
   <button
     class="plain ticket"
     aria-current={desk.shown_case?.id == case.id}
-    on.click={desk.show(case.id)}
+    on.click={
+      desk.show(case.id)
+      on.open()
+    }
   >
     <strong>{story.title(case)}</strong>
     <span class="change">{change_text(case)}</span>
@@ -78,6 +81,7 @@ view Ticket(case: Case) {
 
 // What the verdict did to the team's steps, or else what the repair would do.
 fn change_text(case: Case) -> Text {
-  change = if case.day.is_settled() { case.day.credit() - case.day.counted } else { case.change() }
-  if change == 0 { "±0" } else { words.signed(change) }
+  words.change(
+    if case.day.is_settled() { case.day.credit() - case.day.counted } else { case.change() }
+  )
 }

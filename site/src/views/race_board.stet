@@ -1,5 +1,6 @@
 // Where each team stands, and how far its open cases could move it.
 import ../desk
+import ../rules/impact
 import ../rules/race { Chance, Team }
 import ../words
 import ./scale { Scale }
@@ -13,12 +14,16 @@ table chance_label(chance: Chance) -> Str {
 pub view RaceBoard() {
   live teams = desk.current.teams
   live axis = axis_for(@teams)
+  live without_rulings = impact.leaders_without_rulings(desk.current)
 
   <section class="race" aria-label="The race">
     <div class="summary">
       <p class="eyebrow">"{desk.challenge.name} · {words.period(desk.challenge.period)}"</p>
       <h1>{headline(@teams)}</h1>
       <p class="outlook">{outlook(@teams, desk.current.queue.size)}</p>
+      if @without_rulings != race.leaders(@teams) {
+        <p class="without">"{words.would_lead(@without_rulings)} without the standing rulings."</p>
+      }
     </div>
     <div>
       <ol class="teams">
