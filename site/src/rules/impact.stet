@@ -1,6 +1,6 @@
 // What standing rulings do to the days and to the race, or what they would do.
 import ./challenge { Challenge, StandingRuling }
-import ./changes
+import ./changes { Change }
 import ./race
 import ./review { Case, Review, review_of }
 
@@ -20,9 +20,18 @@ pub fn leaders_without_rulings(review: Review) -> List<Text> {
 }
 
 // The days that a standing ruling settles in `after`, and none did in `before`.
-pub fn newly_settled(before: Review, after: Review) -> List<Case> {
+fn newly_settled(before: Review, after: Review) -> List<Case> {
   already = Set.of(before.habitual.map(case => case.id))
   after.habitual.filter(case => not already.has(case.id))
+}
+
+// The same for an import that she hasn't confirmed. It's none if no ruling would stand after it.
+pub fn settled_by_import(change: Change, challenge: Challenge, now: Review) -> List<Case>? {
+  if challenge.standing_rulings.is_empty() { return none }
+  var imported = copy challenge
+  changes.apply(edit imported, change)
+  if imported.standing_rulings.is_empty() { return none }
+  newly_settled(now, review_of(imported))
 }
 
 // `change` is from the scores as they are now, so it allows for any ruling that this one displaces.

@@ -4,7 +4,9 @@ import uploads
 import widgets/dialog
 import widgets/toasts
 import ../desk
+import ../rules/impact
 import ../rules/merging { Report }
+import ../rules/review { Case }
 import ../rules/sheet
 import ../words
 
@@ -31,6 +33,12 @@ pub view ImportDialog(on.close) {
   }
 
   live report = merging.preview(@kept, @found.entries)
+  live settled = impact.settled_by_import(
+    if @is_replacing { :replace_sample(@found.entries) } else { :add(@found.entries) },
+    desk.challenge,
+    desk.current,
+  )
+
   live changes_nothing = @report.added == 0 and @report.moves.is_empty() and not @is_replacing
 
   action open(files: List<File>) {
@@ -75,7 +83,9 @@ pub view ImportDialog(on.close) {
         </label>
       }
       if not @file_problem.is_empty() { <p class="alert danger" role="alert">{@file_problem}</p> }
-      if not @text.is_blank() { <Preview report={@report} problems={@found.problems}/> }
+      if not @text.is_blank() {
+        <Preview report={@report} settled={@settled} problems={@found.problems}/>
+      }
       if desk.challenge.is_sample {
         <label>
           <input type="checkbox" checked={edit @replaces_sample}/>"Replace the sample challenge"
@@ -84,6 +94,9 @@ pub view ImportDialog(on.close) {
           <p class="muted">
             "This keeps the {@kept.records.size.with_noun("record", "records")} that you added."
           </p>
+        }
+        if @is_replacing and desk.challenge.standing_rulings.any(given => given.walker is none) {
+          <p class="muted">"What you ruled for everyone goes with the sample."</p>
         }
       }
       <footer>
@@ -94,7 +107,7 @@ pub view ImportDialog(on.close) {
   </dialog.AlertDialog>
 }
 
-view Preview(report: Report, problems: [Text]) {
+view Preview(report: Report, settled: List<Case>?, problems: [Text]) {
   <ul class="preview" aria-live="polite">
     <li><b>"{report.added.with_noun("new record", "new records")}."</b></li>
     if report.already_there > 0 {
@@ -103,6 +116,7 @@ view Preview(report: Report, problems: [Text]) {
     if report.outside > 0 {
       <li>"{report.outside} outside the challenge's dates, kept but not counted."</li>
     }
+    if settled is some(days) { <li>{describe_settled(days)}</li> }
     for move in report.moves { <li>{move}</li> }
     if not report.newly_teamless.is_empty() {
       <li class="danger">
@@ -123,4 +137,10 @@ view Preview(report: Report, problems: [Text]) {
       <li class="danger">"{problems.size - problems_shown} more left out."</li>
     }
   </ul>
+}
+
+fn describe_settled(days: [Case]) -> Text {
+  if days.is_empty() { return "The standing rulings would settle no more days." }
+  "The standing rulings would settle {days.size.with_noun("more day", "more days")}, and "
+    + "{words.change_steps(impact.change_on(days))} there."
 }

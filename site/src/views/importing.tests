@@ -1,5 +1,6 @@
 import test_tabs { css, open_tab, role }
-import ../office { averages, heading, open_challenge, open_office }
+import ../office { averages, give_ruling, heading, open_case, open_challenge, open_office, queued }
+import ../rules/fixtures { anas_overlap, two_device_week }
 
 with test_tabs
 
@@ -165,4 +166,61 @@ test "the preview names a new walker who has no team, and not one who keeps thei
   tab.click("Add them")
   expect tab.texts(css(".teams .team")) == ["No team", "Red"]
     and averages(tab) == ["9,000", "8,000"]
+}
+
+test "the preview says what the standing rulings would do to the new days" {
+  tab = open_challenge(two_device_week(), 7)
+  give_ruling(tab, "Everyone", "Go by the watch")
+  tab.click("Import records")
+  tab.type(
+    "Or paste cells",
+    """
+      {heading}
+      {anas_overlap(7)}
+      Bo,Blue,2026-03-07,watch,,,40000
+      Bo,Blue,2026-03-07,phone,,,39000
+      Cy,Blue,2026-03-07,watch,,,6000
+      Cy,Blue,2026-03-07,phone,,,5000
+      """,
+  )
+  expect tab.texts(css(".preview li")) == [
+    "7 new records.",
+    "The standing rulings would settle 2 more days, and take off 2,625 steps there.",
+  ]
+
+  tab.click("Add them")
+  expect queued(tab) == ["Bo · Sat, Mar 7"]
+  tab.click("Import records")
+  tab.type("Or paste cells", "{heading}\nAna,Red,2026-03-02,phone,18:00,18:20,2000")
+  expect tab.texts(css(".preview li"))[1] == "The standing rulings would settle no more days."
+  tab.click("Add them")
+  expect queued(tab) == ["Bo · Sat, Mar 7"]
+  expect tab.texts(css(".fold")) == ["12 days, −15,750 steps"]
+  tab.click("Standings")
+  for day in [
+    "Ana, Sat, Mar 7: 7,500",
+    "Cy, Sat, Mar 7: 6,000",
+    "Bo, Sat, Mar 7: 40,000",
+    "Ana, Mon, Mar 2: 9,500",
+  ] {
+    expect tab.is_visible(day)
+  }
+}
+
+test "a ruling for everyone that was tried on the sample doesn't reach real people" {
+  tab = open_tab("/")
+  open_case(tab, "One walk recorded twice")
+  give_ruling(tab, "Everyone", "Go by the watch")
+  tab.click("Import records")
+  tab.type("Or paste cells", "{heading}\n{two_device_week()}")
+  expect tab.texts(css(".preview li")) == ["25 new records."]
+  expect tab.is_visible("What you ruled for everyone goes with the sample.")
+
+  // If she keeps the sample, the ruling stays, and she's told what it would do.
+  tab.click("Replace the sample challenge")
+  expect tab.has_text(css(".preview"), "would settle 10 more days, and take off 13,125 steps")
+  tab.click("Replace the sample challenge")
+  tab.click("Add them")
+  expect tab.count(css(".rulings")) == 0 and queued(tab).size == 10
+  expect averages(tab) == ["50,625", "45,000"]
 }
