@@ -2,18 +2,21 @@
 // has saved and what it shows have to be what those rules give.
 import json
 import random { Rng }
-import test_tabs { BrowserTab, css, open_blank_tab }
-import ./office { averages, choice, heading }
-import ./rules/challenge { Challenge }
+import test_tabs { BrowserTab, css, in_row, open_blank_tab }
+import ./office { averages, choice, draft_ruling, heading }
+import ./rules/challenge { Challenge, Stance, StandingRuling }
 import ./rules/changes { Change }
 import ./rules/drawn
+import ./rules/impact
 import ./rules/record { Record, clock_text }
 import ./rules/review { Case, Review, review_of }
 import ./rules/sheet { Entry }
+import ./story
+import ./words
 
 with test_tabs
 
-type Step = accept | repair | ask | reopen | import_day | remove | undo | reload
+type Step = accept | repair | ask | reopen | give | withdraw | import_day | remove | undo | reload
 
 const weekdays: [Str; 5] = ["Sun", "Mon", "Tue", "Wed", "Thu"]
 
@@ -62,7 +65,7 @@ fn take_step(tab: BrowserTab, step: Step, challenge: Challenge, edit rng: Rng) -
       :decide(case.verdict(:asked))
     }
     :reopen => {
-      case = try open_one(tab, now.settled, edit rng)
+      case = try open_one(tab, now.settled + now.habitual, edit rng)
 
       // A key can't overrule a verdict.
       tab.press("a")
@@ -70,6 +73,29 @@ fn take_step(tab: BrowserTab, step: Step, challenge: Challenge, edit rng: Rng) -
       expect saved_in(tab) == challenge
       tab.click("Reopen")
       :reopen(case.id.walker, case.id.date)
+    }
+    :give => {
+      cases = now.queue + now.settled + now.habitual
+      case = try open_one(tab, cases.filter(any_case => any_case.habit() is not none), edit rng)
+      walker: Text? = if rng.below(2) == 0 { none } else { case.id.walker }
+      given = StandingRuling { habit: try case.habit(), walker, stance: Stance.all[rng.below(2)] }
+      whom = if walker is none { "Everyone" } else { "Just {case.id.walker}" }
+      said = draft_ruling(tab, whom, story.stance_name(given.habit, given.stance))
+      forecast = impact.forecast(given, challenge, now)
+      expect said[0].starts_with("It would settle {forecast.days.size} day")
+      expect said[0].ends_with("{words.change_steps(forecast.change)}.")
+      if forecast.changes_nothing {
+        tab.click("Cancel")
+        return none
+      }
+
+      tab.click("Give the ruling")
+      :give(given)
+    }
+    :withdraw => {
+      given = try challenge.standing_rulings.first()
+      tab.click("Withdraw the ruling on {story.habit_name(given.habit)} for {story.whom(given)}")
+      :withdraw(given)
     }
     :import_day => {
       kind = drawn.Kind.all[1 + rng.below(drawn.Kind.all.size - 1)]
@@ -84,7 +110,8 @@ fn take_step(tab: BrowserTab, step: Step, challenge: Challenge, edit rng: Rng) -
       record = challenge.records[rng.below(challenge.records.size)]
       if challenge.records.count(other => other == record) > 1 { return none }
       tab.click("Records")
-      tab.click("Remove {record.walker}'s {record.steps.with_commas()} steps on {record.date}")
+      button = "Remove {record.walker}'s {record.steps.with_commas()} steps on {record.date}"
+      tab.click(in_row(record.source.label, button))
       tab.click("Queue")
       :remove(record)
     }
@@ -99,7 +126,15 @@ fn saved_in(tab: BrowserTab) -> Challenge? {
 fn expect_to_show(tab: BrowserTab, review: Review) {
   expect tab.texts(css(".teams .team")) == review.teams.map(team => team.name)
   expect averages(tab) == review.teams.map(team => team.average(team.steps).with_commas())
-  expect tab.texts(css(".ticket small")) == (review.queue + review.settled).map(label)
+  expect tab.texts(css(".queue .ticket small")) == (review.queue + review.settled).map(label)
+
+  // The standing rulings' days are left unfolded, so that the next step can open one.
+  for nth in 1..=tab.count(css(".fold")) {
+    folded = css(".rulings li:nth-child({nth}) .fold[aria-expanded=false]:enabled")
+    if tab.count(folded) == 1 { tab.click(folded) }
+  }
+
+  expect tab.texts(css(".days .ticket small")).sorted() == review.habitual.map(label).sorted()
   for stakes in ["decisive", "shared", "harmless"] {
     expect tab.count(css(".stakes-{stakes} .ticket"))
       == review.queue.count(case => case.stakes.name == stakes)
@@ -123,7 +158,7 @@ test "the page saves and shows what the rules say, through a drawn session" {
   tab.store(:local, "challenge", json.encode(challenge))
   tab.visit("/")
 
-  var steps = Step.all[..] + Step.all + [Step.repair, :repair, :ask, :ask]
+  var steps = Step.all[..] + Step.all + [Step.repair, :repair, :ask, :ask, :give]
   rng.shuffle(edit steps)
   for step in steps {
     if take_step(tab, step, challenge, edit rng) is some(change) {

@@ -20,6 +20,9 @@ pub table Kind | counts: Int {
   typed_twice  | 14_000
   burst        | 10_000
   long_walk    | 36_000
+  two_totals   | 9000
+  big_copy     | 22_000
+  fast_copy    | 16_000
 }
 
 pub fn records_for(kind: Kind, walker: Str, day: Int) -> List<Record> {
@@ -35,6 +38,9 @@ pub fn records_for(kind: Kind, walker: Str, day: Int) -> List<Record> {
     :typed_twice => [total(:hand, 7000), total(:hand, 7000)]
     :burst => [walk(:watch, 0, 60, 6000), walk(:phone, 100, 110, 4000)]
     :long_walk => [walk(:watch, 480, 840, 36_000)]
+    :two_totals => [total(:watch, 9000), total(:phone, 8000)]
+    :big_copy => [total(:watch, 11_000), total(:hand, 11_000)]
+    :fast_copy => [walk(:phone, 600, 610, 8000), total(:hand, 8000)]
   }
 
   records.map(record => Record { ..on_day(day, record), walker })
