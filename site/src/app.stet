@@ -12,6 +12,7 @@ import ./views/notices { NoRecords, Notices }
 import ./views/queue { QueueScreen }
 import ./views/race_board { RaceBoard }
 import ./views/records { RecordsScreen }
+import ./views/ruling_form
 import ./views/rulings { RulingList }
 import ./views/settings { SettingsDialog }
 import ./views/standings { StandingsScreen }
@@ -27,6 +28,13 @@ claim before desk.save(change) {
 }
 
 claim never uses Case.verdict except [verdicts.Verdicts, keys.run]
+
+// In the same way, only its own dialog gives a standing ruling.
+claim before desk.save(change) {
+  if change is :give(given) { Case.standing_ruling returned given }
+}
+
+claim never uses Case.standing_ruling except [ruling_form.RulingDialog]
 
 // Starting over may lose anything, so no handler does it without her leave.
 claim before desk.save(change) {

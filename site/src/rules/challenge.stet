@@ -89,6 +89,11 @@ pub spec fn Challenge.has_a_team_for_all(self) -> Bool {
   every record in @records { @team_of.has(record.walker) }
 }
 
+// For each habit, there's one ruling at most for each walker, and one for everyone.
+pub spec fn Challenge.has_no_rival_rulings(self) -> Bool {
+  @standing_rulings.all_distinct(given => (given.habit, given.walker))
+}
+
 // A verdict replaces any earlier one on its day. It never touches a record, so it can always be
 // taken back. Asking the walker decides nothing yet, so a reopened day stays reopened.
 pub fn Challenge.decide(edit self, verdict: Verdict) {

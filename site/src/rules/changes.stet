@@ -41,6 +41,39 @@ pub fn apply(edit challenge: Challenge, change: Change) {
     }
   }
 
+  // The same goes for standing rulings, so importing never makes or alters one.
+  claim every given in challenge.standing_rulings {
+    (old challenge.standing_rulings).has(given) or (change is :give(new) and given == new)
+  }
+
+  claim if change is :give(given) { challenge.standing_rulings.has(given) }
+  claim if old challenge.has_no_rival_rulings() { challenge.has_no_rival_rulings() }
+
+  // A standing ruling is only lost if it's replaced or withdrawn, or goes with its walker or with
+  // the sample.
+  claim every given in old challenge.standing_rulings {
+    challenge.standing_rulings.has(given) or match change {
+      :give(new) => given.habit == new.habit and given.walker == new.walker
+      :withdraw(withdrawn) => given == withdrawn
+      :remove(record) => given.walker == record.walker and not challenge.team_of.has(record.walker)
+      :replace_sample(_) => every record in old challenge.records {
+        if given.walker == record.walker { sample_challenge().records.has(record) }
+      }
+      :start_over(_) => true
+      else => false
+    }
+  }
+
+  // Nothing that she ruled on the sample, or on an earlier challenge, reaches new people.
+  claim every given in challenge.standing_rulings {
+    match change {
+      :withdraw(withdrawn) => given != withdrawn
+      :replace_sample(_) => given.walker is not none
+      :start_over(_) => false
+      else => true
+    }
+  }
+
   // A record is only lost if it's the one that she removes, or came with the sample.
   claim match change {
     :add(_) => challenge.records.starts_with(old challenge.records)
@@ -55,7 +88,12 @@ pub fn apply(edit challenge: Challenge, change: Change) {
   }
 
   // Only new entries can move a walker to another team.
-  claim if change is :decide(_) | :reopen(_, _) | :remove(_) | :set_details(_, _) {
+  claim if change is :decide(_)
+      | :reopen(_, _)
+      | :give(_)
+      | :withdraw(_)
+      | :remove(_)
+      | :set_details(_, _) {
     every walker, team in challenge.team_of { (old challenge.team_of).get(walker) == team }
   }
 
@@ -88,6 +126,12 @@ pub fn apply(edit challenge: Challenge, change: Change) {
 // A new ruling takes over the reopened days that it can settle, even if it says what the old one
 // did.
 fn give(edit challenge: Challenge, given: StandingRuling) {
+  claim identical(challenge, Challenge {
+    ..old challenge,
+    standing_rulings: challenge.standing_rulings,
+    reopened: challenge.reopened,
+  })
+
   if not challenge.standing_rulings.has(given) {
     challenge.standing_rulings.retain(other => not given.replaces(other))
     challenge.standing_rulings.push(given)

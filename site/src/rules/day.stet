@@ -31,6 +31,7 @@ pub fn Day.new(
     or (verdict is some(given) and result.ruling == given.ruling and given.evidence == records)
   claim result.spread_days() <= silent_before + 1
   claim result.follows(verdict) and result.is_reopened == is_reopened
+  claim result.settled_by is none
 
   ruling = if verdict is some(given) and still_fits(given, records, silent_before) {
     some(given.ruling)

@@ -1,8 +1,9 @@
 // One walker's days from the first of the challenge to the last, and what each of them scores.
 import time { Date }
-import ./challenge { Challenge, Verdict }
+import ./challenge { Challenge, DayKey, Verdict }
 import ./counting
 import ./day { Day, is_recount }
+import ./findings
 import ./habits
 import ./record { Record }
 
@@ -31,20 +32,41 @@ pub fn diary_of(challenge: Challenge, walker: Str, team: Str) -> Diary {
   claim result.score() == result.days.sum(day => day.credit())
 
   // However high a day is, it earns all that it counted unless a verdict on that very day recounts
-  // it.
+  // it, or a standing ruling settles it.
   claim every day in result.days {
-    day.credit() == day.counted or any verdict in challenge.verdicts {
+    day.credit() == day.counted or day.settled_by is not none or any verdict in challenge.verdicts {
       verdict.walker == walker and verdict.date == day.date and is_recount(verdict.ruling)
     }
   }
 
+  // A standing ruling never settles a high day, a reopened one, or one with a verdict of its own.
+  claim every day in result.days {
+    if day.settled_by is some(given) {
+      challenge.standing_rulings.has(given)
+        and given.is_for(walker)
+        and day.is_settled()
+        and habits.is_plausible(day, findings.usual_steps(result.days) else 8000)
+        and not challenge.reopened.has(DayKey { walker, date: day.date })
+        and not any verdict in challenge.verdicts { verdict.is_about(walker, day.date) }
+    }
+  }
+
+  claim habits.are_settled_from(
+    result.days,
+    own_days(challenge, walker),
+    walker,
+    challenge.standing_rulings,
+  )
   claim lands_on_its_own_days(result.scores, result.days)
   claim lands_nowhere_else(result.scores, result.days)
 
   // A day's verdict applies for as long as its records are the same, and any spread has room.
   claim every at, day in result.days {
     is_silence_before(result.days, at, day.silent_before)
-      and day.follows(challenge.verdicts.first_where(verdict => verdict.is_about(walker, day.date)))
+      and (day.settled_by is not none
+        or day.follows(
+          challenge.verdicts.first_where(verdict => verdict.is_about(walker, day.date))
+        ))
   }
 
   // No steps are moved to another day without a verdict that spreads them.
@@ -58,11 +80,31 @@ pub fn diary_of(challenge: Challenge, walker: Str, team: Str) -> Diary {
     }
   }
 
-  verdicts = challenge.verdicts.filter(verdict => verdict.walker == walker)
-  reopened = challenge.reopened.filter(id => id.walker == walker).map(id => id.date)
-  by_hand = days_of(challenge.period.dates(), records_of(challenge, walker), verdicts, reopened)
-  days = habits.settle_all(by_hand, walker, challenge.standing_rulings)
+  days = habits.settle_all(own_days(challenge, walker), walker, challenge.standing_rulings)
   Diary { walker, team, scores: daily_scores(days), days }
+}
+
+// The days as their own records and verdicts leave them, before any standing ruling.
+fn own_days(challenge: Challenge, walker: Str) -> List<Day> {
+  claim know_their_silences(result)
+  claim result.size == challenge.period.dates().size
+  claim every at, day in result {
+    day.date == challenge.period.dates()[at]
+      and day.records == on_date(records_of(challenge, walker), day.date)
+      and day.counted == counting.counted_steps(day.records)
+      and day.follows(challenge.verdicts.first_where(verdict => verdict.is_about(walker, day.date)))
+      and day.is_reopened == challenge.reopened.has(DayKey { walker, date: day.date })
+      and day.settled_by is none
+  }
+
+  verdicts = challenge.verdicts.filter(verdict => verdict.walker == walker)
+  prove every date: Date {
+    verdicts.first_where(given => given.date == date)
+      == challenge.verdicts.first_where(verdict => verdict.is_about(walker, date))
+  }
+
+  reopened = challenge.reopened.filter(id => id.walker == walker).map(id => id.date)
+  days_of(challenge.period.dates(), records_of(challenge, walker), verdicts, reopened)
 }
 
 // A day's credit is shared between itself and the silent days that it's spread over, which get
@@ -129,14 +171,17 @@ fn on_date(records: [Record], date: Date) -> List<Record> {
 fn days_of(dates: [Date], records: [Record], verdicts: [Verdict], reopened: [Date]) -> List<Day> {
   claim know_their_silences(result)
   claim result.size == dates.size
-  claim every at, day in result { is_made_from(day, dates[at], records, verdicts) }
+  claim every at, day in result { is_made_from(day, dates[at], records, verdicts, reopened) }
 
   var days = List<Day>(), silent_before: Size = 0
   for at, date in dates {
     invariant days.size == at
 
     // Each day so far has just its own date's records and verdict.
-    invariant every done, day in days { is_made_from(day, dates[done], records, verdicts) }
+    invariant every done, day in days {
+      is_made_from(day, dates[done], records, verdicts, reopened)
+    }
+
     invariant know_their_silences(days) and is_silence_before(days, days.size, silent_before)
 
     verdict = copy verdicts.first_where(given => given.date == date)
@@ -148,11 +193,19 @@ fn days_of(dates: [Date], records: [Record], verdicts: [Verdict], reopened: [Dat
   days
 }
 
-spec fn is_made_from(day: Day, date: Date, records: [Record], verdicts: [Verdict]) -> Bool {
+spec fn is_made_from(
+  day: Day,
+  date: Date,
+  records: [Record],
+  verdicts: [Verdict],
+  reopened: [Date],
+) -> Bool {
   day.date == date
     and day.records == on_date(records, date)
     and day.counted == counting.counted_steps(day.records)
     and day.follows(verdicts.first_where(given => given.date == date))
+    and day.is_reopened == reopened.has(date)
+    and day.settled_by is none
 }
 
 // Puts each day's credit on the days where it belongs. Spreading never changes the total.

@@ -43,6 +43,19 @@ pub fn usual_steps(days: [Day]) -> Size? {
   counts[(counts.size - 1) / 2]
 }
 
+pub proof fn usual_is_by_records(days: [Day], others: [Day]) {
+  require days.size == others.size and usual_steps(others) returns _
+  require every at, day in days {
+    day.records == others[at].records
+      and day.counted == others[at].counted
+      and day.silent_before == others[at].silent_before
+  }
+
+  claim usual_steps(days) == usual_steps(others)
+
+  prove days.map(one_days_steps) == others.map(one_days_steps)
+}
+
 // A big upload is taken at its daily average, or a weekly uploader's usual day would be a week.
 fn one_days_steps(day: Day) -> Size {
   if day.counted >= big_upload_steps and has_lump(day) {
@@ -57,6 +70,8 @@ pub fn examine(day: Day, usual: Int) -> Finding? {
   claim if day.counted >= 35_000 or (day.counted >= 20_000 and day.counted * 2 >= usual * 5) {
     result is not none
   }
+
+  claim if result?.repair is some(:spread(_)) { result?.explanation is some(:late_upload(_)) }
 
   if entered_twice(day) is some(finding) { return finding }
   if late_upload(day, usual) is some(finding) { return finding }

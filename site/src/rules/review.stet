@@ -1,5 +1,5 @@
 // Works out everything that the page shows from a challenge: diaries, teams and the queue.
-import ./challenge { Challenge, DayKey, Habit, Repair, Ruling, Verdict }
+import ./challenge { Challenge, DayKey, Habit, Repair, Ruling, Stance, StandingRuling, Verdict }
 import ./day { Day }
 import ./diary { Diary, diary_of }
 import ./findings { Finding }
@@ -42,6 +42,15 @@ pub fn Case.verdict(self, ruling: Ruling) -> Verdict {
   Verdict { walker: @id.walker, date: @id.date, evidence: @day.records, ruling }
 }
 
+pub fn Case.standing_ruling(
+  self,
+  habit: Habit,
+  stance: Stance,
+  is_for_everyone: Bool,
+) -> StandingRuling {
+  StandingRuling { habit, walker: if is_for_everyone { none } else { @id.walker }, stance }
+}
+
 fn Case.is_open(self) -> Bool {
   if @day.ruling is some(ruling) { return ruling is :asked }
   @finding is not none or ((@day.has_lapsed or @day.is_reopened) and not @day.is_silent())
@@ -71,7 +80,7 @@ pub fn review_of(challenge: Challenge) -> Review {
   // Nobody wins on a huge day that the organizer was never shown.
   claim every diary in result.diaries {
     every day in diary.days {
-      if day.counted >= 35_000 and day.ruling is none {
+      if day.counted >= 35_000 and (day.ruling is none or day.settled_by is not none) {
         any case in result.queue { case.id.walker == diary.walker and case.id.date == day.date }
       }
     }
@@ -95,6 +104,10 @@ fn diaries_of(challenge: Challenge) -> List<Diary> {
   claim has_each_walker_once(result, challenge)
   claim every diary in result {
     any day in diary.days { not day.records.is_empty() }
+  }
+
+  claim every diary in result {
+    every day in diary.days { day.settled_by is none or day.counted < 35_000 }
   }
 
   all = challenge.team_of.map((walker, team) => diary_of(challenge, walker, team))

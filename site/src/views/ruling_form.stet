@@ -26,16 +26,11 @@ pub view HabitOffer(case: Case, habit: Habit) {
 pub view RulingDialog(case: Case, habit: Habit, on.close) {
   var is_for_everyone = false
   var stance = Stance.accept
-  live given = StandingRuling {
-    habit,
-    walker: if @is_for_everyone { none } else { case.id.walker },
-    stance: @stance,
-  }
-
+  live given = case.standing_ruling(habit, @stance, @is_for_everyone)
   live forecast = impact.forecast(@given, desk.challenge, desk.current)
 
   fn submit() {
-    desk.give(case.id, @given)
+    desk.give(case.id, case.standing_ruling(habit, @stance, @is_for_everyone))
     on.close()
   }
 
