@@ -45,6 +45,7 @@ pub fn diary_of(challenge: Challenge, walker: Str, team: Str) -> Diary {
       challenge.standing_rulings.has(given)
         and given.is_for(walker)
         and day.is_settled()
+        and not day.is_silent()
         and habits.is_plausible(day, findings.usual_steps(result.days) else 8000)
         and not challenge.reopened.has(DayKey { walker, date: day.date })
         and not any verdict in challenge.verdicts { verdict.is_about(walker, day.date) }
@@ -85,7 +86,7 @@ pub fn diary_of(challenge: Challenge, walker: Str, team: Str) -> Diary {
 }
 
 // The days as their own records and verdicts leave them, before any standing ruling.
-fn own_days(challenge: Challenge, walker: Str) -> List<Day> {
+pub fn own_days(challenge: Challenge, walker: Str) -> List<Day> {
   claim know_their_silences(result)
   claim result.size == challenge.period.dates().size
   claim every at, day in result {
@@ -109,7 +110,7 @@ fn own_days(challenge: Challenge, walker: Str) -> List<Day> {
 
 // A day's credit is shared between itself and the silent days that it's spread over, which get
 // nothing else. So a day that isn't spread scores its own credit.
-spec fn lands_on_its_own_days(scores: [Int], days: [Day]) -> Bool {
+pub spec fn lands_on_its_own_days(scores: [Int], days: [Day]) -> Bool {
   scores.size == days.size and every at, day in days {
     day.is_silent() or every on in at + 1 - day.spread_days()..=at {
       0 <= on
@@ -120,7 +121,7 @@ spec fn lands_on_its_own_days(scores: [Int], days: [Day]) -> Bool {
 }
 
 // A silent day that no spread reaches scores nothing.
-spec fn lands_nowhere_else(scores: [Int], days: [Day]) -> Bool {
+pub spec fn lands_nowhere_else(scores: [Int], days: [Day]) -> Bool {
   every on, day in days {
     if day.is_silent() and scores[on] != 0 {
       any at in on + 1..days.size {

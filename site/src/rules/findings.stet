@@ -72,6 +72,9 @@ pub fn examine(day: Day, usual: Int) -> Finding? {
   }
 
   claim if result?.repair is some(:spread(_)) { result?.explanation is some(:late_upload(_)) }
+  claim if result?.explanation is some(:overlap(_)) | some(:copied_from_device(_)) {
+    not day.is_silent()
+  }
 
   if entered_twice(day) is some(finding) { return finding }
   if late_upload(day, usual) is some(finding) { return finding }
