@@ -111,6 +111,9 @@ fn diaries_of(challenge: Challenge) -> List<Diary> {
   }
 
   all = challenge.team_of.map((walker, team) => diary_of(challenge, walker, team))
+
+  // The prover often runs out of time on this, unless it's a step of its own.
+  prove all.all_distinct(diary => diary.walker)
   prove every walker, _ in challenge.team_of {
     any diary in all { diary.walker == walker }
   }
