@@ -42,9 +42,7 @@ pub proof fn a_settled_day_scores_as_by_hand(
   without_rulings(challenge, unruled, walker, team)
   prove by_hand.verdicts.first_where(given => given.is_about(walker, verdict.date)) == verdict
   prove ruled.days[at].ruling == verdict.ruling and ruled.days[at].spread_days() == 1
-  prove decided.days[at].records == ruled.days[at].records and not ruled.days[at].is_silent()
   prove decided.days[at].ruling == verdict.ruling
-  prove decided.days[at].credit() == ruled.days[at].credit()
   scores_its_credit(ruled, at)
   scores_its_credit(decided, at)
 }

@@ -52,8 +52,6 @@ pub proof fn usual_is_by_records(days: [Day], others: [Day]) {
   }
 
   claim usual_steps(days) == usual_steps(others)
-
-  prove days.map(one_days_steps) == others.map(one_days_steps)
 }
 
 // A big upload is taken at its daily average, or a weekly uploader's usual day would be a week.
