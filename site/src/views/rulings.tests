@@ -1,5 +1,5 @@
-import test_tabs { BrowserTab, css }
-import ../office { averages, give_ruling, open_challenge, queued }
+import test_tabs { BrowserTab, css, open_tab }
+import ../office { averages, draft_ruling, give_ruling, open_challenge, open_day, queued }
 import ../rules/fixtures { two_device_week }
 
 with test_tabs
@@ -46,6 +46,19 @@ test "replacing a ruling is one step, and reopening a day takes it from the ruli
   tab.click("Reopen")
   tab.reload()
   expect listed(tab) == ["For Ana: Go by the watch", "On two devices", "4 days, −10,500 steps"]
+}
+
+test "two tabs keep each other's rulings, and an open preview follows the other tab" {
+  tab = open_week()
+  other = open_tab("/")
+  open_day(other, "Ana · Tue, Mar 3")
+  expect draft_ruling(other, "Everyone", "Go by the watch")[0]
+    == "It would settle 10 days, and take off 13,125 steps."
+  give_ruling(tab, "Just Ana", "Accept")
+  expect other.texts(css(".forecast li"))[0] == "It would settle 5 days, and change no score."
+  other.click("Give the ruling")
+  expect tab.texts(css(".terms strong")) == ["For everyone: Go by the watch", "For Ana: Accept"]
+  expect listed(other) == listed(tab) and tab.is_disabled("Undo")
 }
 
 test "the banner says who would lead without the rulings, if that's someone else" {
