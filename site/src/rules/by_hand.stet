@@ -19,6 +19,7 @@ pub proof fn a_settled_day_scores_as_by_hand(
 
   require identical(unruled, Challenge { ..challenge, standing_rulings: [] })
   require by_hand.period == challenge.period and by_hand.records == challenge.records
+  require by_hand.days_off == challenge.days_off
   require by_hand.verdicts.filter(given => given.is_about(walker, verdict.date)) == [verdict]
   require diary_of(challenge, walker, team) returns _ and diary_of(unruled, walker, team) returns _
   require diary_of(by_hand, walker, team) returns _

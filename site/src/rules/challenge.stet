@@ -74,6 +74,8 @@ pub fn Period.dates(self) -> List<Date> {
 pub data Challenge {
   name: Text,
   period: Period,
+  // The dates on which nobody scores, in order. Their records and verdicts are kept.
+  days_off: List<Date> = [],
   team_of: Map<Text, Text> = Map(),
   records: List<Record> = [],
   verdicts: List<Verdict> = [],
@@ -84,6 +86,10 @@ pub data Challenge {
 }
 
 pub Challenge is Json
+
+pub spec fn Challenge.counts(self, date: Date) -> Bool {
+  @period.dates().has(date) and not @days_off.has(date)
+}
 
 pub spec fn Challenge.has_a_team_for_all(self) -> Bool {
   every record in @records { @team_of.has(record.walker) }

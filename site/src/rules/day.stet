@@ -6,10 +6,15 @@ import ./record { Record }
 
 pub type Day {
   pub readonly date: Date,
+  pub readonly is_off: Bool = false,
+  // A day off has no records here, and `left_out` says how many were sent in for it.
   pub readonly records: List<Record>,
+  pub readonly left_out: Size = 0,
   pub readonly counted: Size,
   // How many days in a row, just before this one, have no records.
   pub readonly silent_before: Size,
+  // How many of those a spread could reach, since it stops at a day off.
+  pub readonly room_before: Size,
   pub readonly ruling: Ruling?,
   // There was a verdict, but the records have changed since.
   pub readonly has_lapsed: Bool,
@@ -22,18 +27,20 @@ pub fn Day.new(
   date: Date,
   take records: List<Record>,
   silent_before: Size,
+  room_before: Size,
   verdict: Verdict?,
   is_reopened: Bool = false,
 ) -> Day {
   claim result.date == date and result.records == records and result.silent_before == silent_before
+  claim result.room_before == room_before and not result.is_off and result.left_out == 0
   claim result.counted == counting.counted_steps(records)
   claim result.ruling is none
     or (verdict is some(given) and result.ruling == given.ruling and given.evidence == records)
-  claim result.spread_days() <= silent_before + 1
+  claim result.spread_days() <= room_before + 1
   claim result.follows(verdict) and result.is_reopened == is_reopened
   claim result.settled_by is none
 
-  ruling = if verdict is some(given) and still_fits(given, records, silent_before) {
+  ruling = if verdict is some(given) and still_fits(given, records, room_before) {
     some(given.ruling)
   } else {
     none
@@ -41,7 +48,11 @@ pub fn Day.new(
 
   has_lapsed = verdict is not none and ruling is none
   counted = counting.counted_steps(records)
-  Day { date, counted, records, silent_before, ruling, has_lapsed, is_reopened }
+  Day { date, counted, records, silent_before, room_before, ruling, has_lapsed, is_reopened }
+}
+
+pub fn Day.off(date: Date, left_out: Size, silent_before: Size, room_before: Size) -> Day {
+  Day { ..Day(date, [], silent_before, room_before, none), is_off: true, left_out }
 }
 
 pub fn Day.settled(self, given: StandingRuling, ruling: Ruling) -> Day {
@@ -51,19 +62,23 @@ pub fn Day.settled(self, given: StandingRuling, ruling: Ruling) -> Day {
 // A verdict applies unless the day's records have changed, or its spread has no room.
 pub spec fn Day.follows(self, verdict: Verdict?) -> Bool {
   given = verdict else return @ruling is none and not @has_lapsed
-  lacks_room = given.ruling is :repaired(:spread(days)) and days - 1 > @silent_before
+  lacks_room = given.ruling is :repaired(:spread(days)) and days - 1 > @room_before
   if given.evidence != @records or lacks_room { return @ruling is none and @has_lapsed }
   @ruling == given.ruling and not @has_lapsed
 }
 
 // A verdict is about what the organizer saw. A spread also lapses if one of its silent days gets
-// records of its own, since that day would otherwise be paid for twice.
-fn still_fits(verdict: Verdict, records: [Record], silent_before: Size) -> Bool {
-  if verdict.ruling is :repaired(:spread(days)) and days > silent_before + 1 { return false }
+// records of its own, since that day would otherwise be paid for twice, or if one is called off.
+fn still_fits(verdict: Verdict, records: [Record], room_before: Size) -> Bool {
+  if verdict.ruling is :repaired(:spread(days)) and days > room_before + 1 { return false }
   verdict.evidence == records
 }
 
 pub fn Day.is_silent(self) -> Bool { @records.is_empty() }
+
+pub fn Day.has_nothing_sent(self) -> Bool { @is_silent() and @left_out == 0 }
+
+pub fn Day.can_take_a_share(self) -> Bool { @is_silent() and not @is_off }
 
 // This has to be a pattern. In a page, Stet 56 takes `@ruling == some(:asked)` to be true of any
 // ruling.

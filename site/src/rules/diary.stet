@@ -19,12 +19,12 @@ pub fn diary_of(challenge: Challenge, walker: Str, team: Str) -> Diary {
   claim result.days.size == challenge.period.dates().size
   claim every at, day in result.days { day.date == challenge.period.dates()[at] }
   claim every day in result.days {
-    day.records == on_date(records_of(challenge, walker), day.date)
-      and day.counted == counting.counted_steps(day.records)
+    day.is_off == challenge.days_off.has(day.date)
+      and has_just(day, on_date(records_of(challenge, walker), day.date))
   }
 
   claim every record in challenge.records {
-    if record.walker == walker and challenge.period.dates().has(record.date) {
+    if record.walker == walker and challenge.counts(record.date) {
       any day in result.days { day.records.has(record) }
     }
   }
@@ -64,7 +64,9 @@ pub fn diary_of(challenge: Challenge, walker: Str, team: Str) -> Diary {
   // A day's verdict applies for as long as its records are the same, and any spread has room.
   claim every at, day in result.days {
     is_silence_before(result.days, at, day.silent_before)
+      and is_room_before(result.days, at, day.room_before)
       and (day.settled_by is not none
+        or day.is_off
         or day.follows(
           challenge.verdicts.first_where(verdict => verdict.is_about(walker, day.date))
         ))
@@ -91,11 +93,13 @@ pub fn own_days(challenge: Challenge, walker: Str) -> List<Day> {
   claim result.size == challenge.period.dates().size
   claim every at, day in result {
     day.date == challenge.period.dates()[at]
-      and day.records == on_date(records_of(challenge, walker), day.date)
-      and day.counted == counting.counted_steps(day.records)
-      and day.follows(challenge.verdicts.first_where(verdict => verdict.is_about(walker, day.date)))
-      and day.is_reopened == challenge.reopened.has(DayKey { walker, date: day.date })
-      and day.settled_by is none
+      and day.is_off == challenge.days_off.has(day.date)
+      and has_just(day, on_date(records_of(challenge, walker), day.date))
+      and is_ruled_by(
+        day,
+        challenge.verdicts.first_where(verdict => verdict.is_about(walker, day.date)),
+        challenge.reopened.has(DayKey { walker, date: day.date }),
+      )
   }
 
   verdicts = challenge.verdicts.filter(verdict => verdict.walker == walker)
@@ -105,7 +109,28 @@ pub fn own_days(challenge: Challenge, walker: Str) -> List<Day> {
   }
 
   reopened = challenge.reopened.filter(id => id.walker == walker).map(id => id.date)
-  days_of(challenge.period.dates(), records_of(challenge, walker), verdicts, reopened)
+  records = records_of(challenge, walker)
+  days_of(challenge.period.dates(), challenge.days_off, records, verdicts, reopened)
+}
+
+// A day counts just what was sent in for it, and a day off counts none of it.
+spec fn has_just(day: Day, sent: [Record]) -> Bool {
+  day.counted == counting.counted_steps(day.records)
+    and if day.is_off {
+      day.records.is_empty() and day.left_out == sent.size
+    } else {
+      day.records == sent and day.left_out == 0
+    }
+}
+
+// A day off sets its verdict aside, and doesn't wait for one.
+spec fn is_ruled_by(day: Day, verdict: Verdict?, is_reopened: Bool) -> Bool {
+  day.settled_by is none
+    and if day.is_off {
+      day.follows(none) and not day.is_reopened
+    } else {
+      day.follows(verdict) and day.is_reopened == is_reopened
+    }
 }
 
 // A day's credit is shared between itself and the silent days that it's spread over, which get
@@ -114,7 +139,7 @@ pub spec fn lands_on_its_own_days(scores: [Int], days: [Day]) -> Bool {
   scores.size == days.size and every at, day in days {
     day.is_silent() or every on in at + 1 - day.spread_days()..=at {
       0 <= on
-        and (on == at or days[on].is_silent())
+        and (on == at or days[on].can_take_a_share())
         and scores[on] == share_of(day.credit(), day.spread_days(), at - on)
     }
   }
@@ -136,11 +161,13 @@ spec fn share_of(total: Int, days: Int, back: Int) -> Int {
   total / days + if back < total % days { 1 } else { 0 }
 }
 
-// Each day knows just how long the silence before it was, and no spread reaches past that.
+// Each day knows just how long the silence before it was, and no spread reaches past that, or as
+// far as a day off.
 spec fn know_their_silences(days: [Day]) -> Bool {
   every at, day in days {
     is_silence_before(days, at, day.silent_before)
-      and day.spread_days() <= day.silent_before + 1
+      and is_room_before(days, at, day.room_before)
+      and day.spread_days() <= day.room_before + 1
       and if day.is_silent() { day.credit() == 0 }
   }
 }
@@ -148,8 +175,15 @@ spec fn know_their_silences(days: [Day]) -> Bool {
 spec fn is_silence_before(days: [Day], at: Int, length: Int) -> Bool {
   first = at - length
   0 <= first
-    and (first == 0 or not days[first - 1].is_silent())
-    and every on in first..at { days[on].is_silent() }
+    and (first == 0 or not days[first - 1].has_nothing_sent())
+    and every on in first..at { days[on].has_nothing_sent() }
+}
+
+spec fn is_room_before(days: [Day], at: Int, length: Int) -> Bool {
+  first = at - length
+  0 <= first
+    and (first == 0 or not days[first - 1].can_take_a_share())
+    and every on in first..at { days[on].can_take_a_share() }
 }
 
 fn records_of(challenge: Challenge, walker: Str) -> List<Record> {
@@ -169,25 +203,41 @@ fn on_date(records: [Record], date: Date) -> List<Record> {
   records.filter(record => record.date == date)
 }
 
-fn days_of(dates: [Date], records: [Record], verdicts: [Verdict], reopened: [Date]) -> List<Day> {
+fn days_of(
+  dates: [Date],
+  days_off: [Date],
+  records: [Record],
+  verdicts: [Verdict],
+  reopened: [Date],
+) -> List<Day> {
   claim know_their_silences(result)
   claim result.size == dates.size
-  claim every at, day in result { is_made_from(day, dates[at], records, verdicts, reopened) }
+  claim every at, day in result {
+    is_made_from(day, dates[at], days_off, records, verdicts, reopened)
+  }
 
-  var days = List<Day>(), silent_before: Size = 0
+  var days = List<Day>(), silent_before: Size = 0, room_before: Size = 0
   for at, date in dates {
     invariant days.size == at
 
     // Each day so far has just its own date's records and verdict.
     invariant every done, day in days {
-      is_made_from(day, dates[done], records, verdicts, reopened)
+      is_made_from(day, dates[done], days_off, records, verdicts, reopened)
     }
 
     invariant know_their_silences(days) and is_silence_before(days, days.size, silent_before)
+    invariant is_room_before(days, days.size, room_before)
 
+    sent = on_date(records, date)
     verdict = copy verdicts.first_where(given => given.date == date)
-    day = Day(date, on_date(records, date), silent_before, verdict, is_reopened: reopened.has(date))
-    silent_before = if day.is_silent() { silent_before + 1 } else { 0 }
+    day = if days_off.has(date) {
+      Day.off(date, sent.size, silent_before, room_before)
+    } else {
+      Day(date, sent, silent_before, room_before, verdict, is_reopened: reopened.has(date))
+    }
+
+    silent_before = if day.has_nothing_sent() { silent_before + 1 } else { 0 }
+    room_before = if day.can_take_a_share() { room_before + 1 } else { 0 }
     days.push(day)
   }
 
@@ -197,16 +247,15 @@ fn days_of(dates: [Date], records: [Record], verdicts: [Verdict], reopened: [Dat
 spec fn is_made_from(
   day: Day,
   date: Date,
+  days_off: [Date],
   records: [Record],
   verdicts: [Verdict],
   reopened: [Date],
 ) -> Bool {
   day.date == date
-    and day.records == on_date(records, date)
-    and day.counted == counting.counted_steps(day.records)
-    and day.follows(verdicts.first_where(given => given.date == date))
-    and day.is_reopened == reopened.has(date)
-    and day.settled_by is none
+    and day.is_off == days_off.has(date)
+    and has_just(day, on_date(records, date))
+    and is_ruled_by(day, verdicts.first_where(given => given.date == date), reopened.has(date))
 }
 
 // Puts each day's credit on the days where it belongs. Spreading never changes the total.

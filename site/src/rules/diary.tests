@@ -1,5 +1,5 @@
 import ./challenge { Ruling }
-import ./fixtures { march, on_day, rule, total, walk, week }
+import ./fixtures { march, on_day, rule, total, walk, week, with_days_off }
 
 fn scores(challenge: Challenge) -> List<Int> { diary_of(challenge, "Ana", "Red").scores }
 
@@ -67,4 +67,27 @@ test "a saved repair that's above the day's count doesn't bring doubled minutes 
   // The walker's own answer may still correct the typed steps upward.
   rule(edit challenge, "Ana", 1, :agreed(15_166))
   expect scores(challenge)[0] == 15_166
+}
+
+test "a day off scores nothing, whatever its verdict says" {
+  var challenge = week([total(:hand, 60_000), on_day(2, total(:hand, 7000))])
+  rule(edit challenge, "Ana", 1, each(Ruling.accepted, :asked, :agreed(70_000)))
+  expect scores(with_days_off(challenge, [1])) == [0, 7000, 0, 0, 0, 0, 0]
+}
+
+test "a spread lapses while one of its silent days is off, and its total is kept" {
+  var challenge = week([on_day(4, total(:phone, 30_002))])
+  rule(edit challenge, "Ana", 4, :repaired(:spread(3)))
+  marked = with_days_off(challenge, [each(2, 3)])
+  expect scores(marked) == [0, 0, 0, 30_002, 0, 0, 0]
+  expect diary_of(marked, "Ana", "Red").days[3].has_lapsed
+
+  // These lie just beyond it.
+  expect scores(with_days_off(challenge, [1, 5])) == [0, 10_000, 10_001, 10_001, 0, 0, 0]
+}
+
+test "an upload on a day off is left out, with its shares" {
+  var challenge = week([total(:phone, 500), on_day(4, total(:phone, 30_002))])
+  rule(edit challenge, "Ana", 4, :repaired(:spread(3)))
+  expect scores(with_days_off(challenge, [4])) == [500, 0, 0, 0, 0, 0, 0]
 }

@@ -130,12 +130,14 @@ fn entered_twice(day: Day) -> Finding? {
   retyped(:entered_twice(repeated), day, once)
 }
 
-// Silence, and then one lump that's about the size of the missing days.
+// Silence, and then one lump that's about the size of the missing days. Its spread stops at a day
+// off, so just after one it has no repair.
 fn late_upload(day: Day, usual: Int) -> Finding? {
   days = try SpreadDays.of(upload_days(day))
   is_several_days = day.counted * 10 >= usual * 17
   if not has_lump(day) or not is_several_days or day.counted / days > usual * 2 { return none }
-  Finding { explanation: :late_upload(days), repair: :spread(days) }
+  reach = SpreadDays.of(min(days, day.room_before + 1))
+  Finding { explanation: :late_upload(days), repair: reach.map(within => Repair.spread(within)) }
 }
 
 // The day itself, and the silent ones just before it that an upload could stand for.

@@ -69,3 +69,7 @@ pub fn two_device_week() -> Text {
       """)
     .join("\n")
 }
+
+pub fn with_days_off(challenge: Challenge, days: [Int]) -> Challenge {
+  Challenge { ..challenge, days_off: days.map(march) }
+}

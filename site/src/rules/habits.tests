@@ -2,7 +2,9 @@ import json
 import ./challenge { Challenge, Stance }
 import ./changes { apply }
 import ./diary { diary_of }
-import ./fixtures { anas_overlap, entries_in, from_rows, march, rule, two_device_week }
+import ./fixtures {
+  anas_overlap, entries_in, from_rows, march, rule, two_device_week, with_days_off,
+}
 import ./review { review_of }
 import ./sample { sample_challenge }
 
@@ -167,5 +169,20 @@ test "a challenge that was saved before standing rulings opens as it was" {
   saved = `{"name":"Office","period":{"first":"2026-03-02","last":"2026-03-02"},`
     + `"team_of":{"Bo":"Blue"},"records":[{"walker":"Bo","date":"2026-03-02","source":"watch",`
     + `"steps":9000,"note":""}],"verdicts":[],"is_sample":false}`
+  expect json.try_decode<Challenge>(saved) == from_rows("Bo,Blue,2026-03-02,watch,,,9000", 2)
+}
+
+test "a new ruling doesn't release a reopened day while it's off, as it wouldn't settle it then" {
+  var challenge = with_days_off(week_with([]), [4])
+  for day in [3, 4] { apply(edit challenge, :reopen("Ana", march(day))) }
+  apply(edit challenge, :give(devices(none, :repair)))
+  expect queued(challenge).is_empty() and queued(with_days_off(challenge, [])) == ["Ana 4"]
+}
+
+test "a challenge that was saved before days off opens as it was" {
+  saved = `{"name":"Office","period":{"first":"2026-03-02","last":"2026-03-02"},`
+    + `"team_of":{"Bo":"Blue"},"records":[{"walker":"Bo","date":"2026-03-02","source":"watch",`
+    + `"steps":9000,"note":""}],"verdicts":[],"reopened":[],"standing_rulings":[],`
+    + `"is_sample":false}`
   expect json.try_decode<Challenge>(saved) == from_rows("Bo,Blue,2026-03-02,watch,,,9000", 2)
 }

@@ -72,7 +72,7 @@ pub fn review_of(challenge: Challenge) -> Review {
   claim is_weighed(result.queue, result.teams)
   claim is_in_order(result.queue)
 
-  // No team's steps are divided among people who have no record within the challenge.
+  // No team's steps are divided among people who have no record on a day that counts.
   claim every diary in result.diaries {
     any day in diary.days { not day.records.is_empty() }
   }
@@ -99,7 +99,7 @@ pub fn review_of(challenge: Challenge) -> Review {
   Review { diaries, teams, queue, settled, habitual }
 }
 
-// Someone whose records all lie outside the challenge's dates isn't taking part.
+// Someone whose records all lie outside the challenge's dates, or on days off, isn't taking part.
 fn diaries_of(challenge: Challenge) -> List<Diary> {
   claim has_each_walker_once(result, challenge)
   claim every diary in result {
@@ -120,9 +120,7 @@ fn diaries_of(challenge: Challenge) -> List<Diary> {
 
   prove every diary in all {
     every record in challenge.records {
-      if record.walker == diary.walker and challenge.period.dates().has(record.date) {
-        diary.has_records()
-      }
+      if record.walker == diary.walker and challenge.counts(record.date) { diary.has_records() }
     }
   }
 
@@ -222,7 +220,7 @@ pub fn Review.leaders_if(self, case: Case, ruling: Ruling) -> List<Text> {
 spec fn has_each_walker_once(diaries: [Diary], challenge: Challenge) -> Bool {
   diaries.all_distinct(diary => diary.walker)
     and (every record in challenge.records {
-      if challenge.team_of.has(record.walker) and challenge.period.dates().has(record.date) {
+      if challenge.team_of.has(record.walker) and challenge.counts(record.date) {
         any diary in diaries { diary.walker == record.walker }
       }
     })

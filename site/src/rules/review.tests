@@ -1,4 +1,4 @@
-import ./fixtures { march, on_day, rule, total, week }
+import ./fixtures { march, on_day, rule, total, week, with_days_off }
 import ./record { Record, Source, Span, Steps }
 
 // Each walker is a team of one, who typed a single day.
@@ -183,4 +183,40 @@ test "a day that was settled with its copy still in keeps that verdict" {
   rule(edit challenge, "Ana", 1, :repaired(:recount(16_000)))
   review = review_of(challenge)
   expect review.queue.is_empty() and review.diaries[0].score() == 16_000
+}
+
+test "a day off is never queued, and someone with no other records isn't taking part" {
+  var challenge = typed_by([("Ana", 60_000), ("Bo", 9000), ("Cy", 9000), ("Di", 9000)])
+  for walker in ["Ana", "Bo", "Cy"] {
+    challenge.records.push(Record { ..on_day(2, total(:hand, 8000)), walker })
+  }
+
+  rule(edit challenge, "Bo", 1, :asked)
+  challenge.reopen("Cy", march(1))
+  expect queued(challenge).size == 3
+  review = review_of(with_days_off(challenge, [1]))
+  expect review.queue.is_empty() and review.settled.is_empty()
+  expect review.diaries.map(diary => diary.walker) == ["Ana", "Bo", "Cy"]
+}
+
+test "the usual day leaves out the days off" {
+  challenge = month_of([(2, 5000), (3, 6000), (4, 7000), (5, 12_000), (6, 13_000)])
+  (days_off, score, usual) = each((List<Int>(), 43_000, 7000), ([5, 6], 18_000, 6000))
+  review = review_of(with_days_off(challenge, days_off))
+  expect review.diaries[0].score() == score
+  expect review.case(DayKey { walker: "Ana", date: march(2) })?.usual == usual
+}
+
+test "an upload after a silent day off keeps its explanation, and its spread stops short" {
+  challenge = month_of([(7, 56_007), (14, 56_014), (21, 56_021), (28, 56_028)])
+  review = review_of(with_days_off(challenge, [3, 12, 20]))
+  cases = review.queue.sorted_by(case => case.id.date)
+  expect cases.all(case => case.usual == 8002 and case.finding?.explanation == :late_upload(7))
+  repairs: List<Repair?> = [:spread(4), :spread(2), none, :spread(7)]
+  expect cases.map(case => case.repair()) == repairs
+}
+
+test "a day off that has records doesn't make the next day look like a late upload" {
+  challenge = month_of([(1, 8000), (2, 8000), (3, 8000), (4, 8000), (5, 16_000)])
+  expect review_of(with_days_off(challenge, [4])).queue.is_empty()
 }
