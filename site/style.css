@@ -13,6 +13,7 @@
   --hand: light-dark(#cb6a2e, #ec9a62);
   --doubt: light-dark(#e0a526, #e6b54a);
   --upset: light-dark(#a4480f, var(--hand));
+  --day-off: repeating-linear-gradient(135deg, var(--rule) 0 1px, transparent 1px 5px);
 }
 
 body { background: var(--paper) }

@@ -1,5 +1,6 @@
 // The page's state: the saved challenge, what follows from it, and the case that's open.
 import storage
+import time { Date }
 import extra/undo
 import ./rules/challenge { Challenge, DayKey, Period, Ruling, StandingRuling }
 import ./rules/changes { Change }
@@ -85,7 +86,9 @@ pub fn start_over(fresh: Challenge) {
 
 pub fn remove(record: Record) { save(:remove(record)) }
 
-pub fn set_details(name: Str, period: Period) { save(:set_details(name, period)) }
+pub fn set_details(name: Str, period: Period, days_off: [Date]) {
+  save(:set_details(name, period, days_off))
+}
 
 fn save(change: Change) {
   before = Snapshot { challenge: @challenge, chosen: @chosen }

@@ -67,3 +67,21 @@ pub fn give_ruling(tab: BrowserTab, whom: Str, stance: Str) {
 pub fn queued(tab: BrowserTab) -> List<Text> {
   tab.texts(css(".queue section:not(.settled) .ticket small")).sorted()
 }
+
+// Ana has 15,000 on the 4th and 8,000 on each other day, and Bo has 9,000 on every day. So Red
+// leads, 47,000 to 45,000.
+pub fn open_stormy_week(anas_fourth: Str = "watch,,,15000") -> BrowserTab {
+  anas = every_day("Ana,Red", "watch", 8000, 6).replace("04,watch,,,8000", "04,{anas_fourth}")
+  open_challenge(anas + every_day("Bo,Blue", "watch", 9000, 6), 6)
+}
+
+// Marks or unmarks these days of March in Settings, and saves.
+pub fn toggle_days_off(tab: BrowserTab, days: [Int]) {
+  tab.click("Settings")
+  for day in days { tab.click(day_box(day)) }
+  tab.click("Save")
+}
+
+pub fn day_box(day: Int) -> Text { css(".calendar [aria-label$='Mar {day}']") }
+
+pub fn race(tab: BrowserTab) -> List<Text> { tab.texts(css(".teams .team, .average")) }

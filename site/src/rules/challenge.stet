@@ -71,6 +71,10 @@ pub fn Period.dates(self) -> List<Date> {
   @first.through(@last)
 }
 
+pub fn Period.has_a_day_besides(self, days_off: [Date]) -> Bool {
+  @dates().any(date => not days_off.has(date))
+}
+
 pub data Challenge {
   name: Text,
   period: Period,
@@ -98,6 +102,13 @@ pub spec fn Challenge.has_a_team_for_all(self) -> Bool {
 // For each habit, there's one ruling at most for each walker, and one for everyone.
 pub spec fn Challenge.has_no_rival_rulings(self) -> Bool {
   @standing_rulings.all_distinct(given => (given.habit, given.walker))
+}
+
+// Days off outside the dates are dropped. If no day would count, nothing changes.
+pub fn Challenge.set_details(edit self, name: Str, period: Period, days_off: [Date]) {
+  if not period.has_a_day_besides(days_off) { return }
+  (@name, @period) = (name, period)
+  @days_off = period.dates().filter(date => days_off.has(date))
 }
 
 // A verdict replaces any earlier one on its day. It never touches a record, so it can always be

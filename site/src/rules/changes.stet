@@ -15,7 +15,7 @@ pub type Change =
   | add(List<Entry>)
   | replace_sample(List<Entry>)
   | remove(Record)
-  | set_details(name: Text, period: Period)
+  | set_details(name: Text, period: Period, days_off: List<Date>)
   | start_over(fresh: Challenge)
 
 pub fn apply(edit challenge: Challenge, change: Change) {
@@ -93,7 +93,7 @@ pub fn apply(edit challenge: Challenge, change: Change) {
       | :give(_)
       | :withdraw(_)
       | :remove(_)
-      | :set_details(_, _) {
+      | :set_details(_, _, _) {
     every walker, team in challenge.team_of { (old challenge.team_of).get(walker) == team }
   }
 
@@ -113,9 +113,10 @@ pub fn apply(edit challenge: Challenge, change: Change) {
       _ = merging.merge(edit challenge, entries)
     }
     :remove(record) => merging.remove(edit challenge, record)
-    :set_details(name, period) => (challenge.name, challenge.period) = (name, period)
+    :set_details(name, period, days_off) => challenge.set_details(name, period, days_off)
     :start_over(fresh) => challenge = Challenge {
       ..fresh,
+      days_off: [],
       verdicts: [],
       reopened: [],
       standing_rulings: [],

@@ -1,5 +1,5 @@
 import ./diary { diary_of }
-import ./fixtures { march, rule, total, week }
+import ./fixtures { march, rule, total, week, with_days_off }
 
 fn score(challenge: Challenge) -> Int { diary_of(challenge, "Ana", "Red").score() }
 
@@ -40,4 +40,31 @@ test "a day is no longer reopened once its walker has left, or in a new challeng
   expect challenge.reopened.map(id => id.walker) == ["Bo"]
   apply(edit challenge, :start_over(copy challenge))
   expect challenge.reopened.is_empty()
+}
+
+test "settings that leave no day to count save nothing, not even the name" {
+  var challenge = week([total(:hand, 7000)])
+  apply(edit challenge, :set_details("Renamed", challenge.period, challenge.period.dates()))
+  expect challenge == week([total(:hand, 7000)])
+}
+
+test "days off are saved once each and in order, and starting over clears them" {
+  var challenge = week([])
+  apply(edit challenge, :set_details("Test", challenge.period, [5, 9, 2, 5].map(march)))
+  expect challenge == with_days_off(week([]), [2, 5])
+  apply(edit challenge, :start_over(copy challenge))
+  expect challenge == week([])
+}
+
+test "taking out the sample keeps the days off only if she set her own dates" {
+  (last_day, kept) = each((15, List<Int>()), (20, [4]))
+  var challenge = sample_challenge()
+  period = Period { first: march(2), last: march(last_day) }
+  apply(edit challenge, :set_details("Ours", period, [march(4)]))
+  apply(edit challenge, :replace_sample([2, 15].map(day => Entry {
+    record: Record { ..total(:hand, 1), date: march(day) },
+    team: "",
+  })))
+
+  expect challenge.period == period and challenge.days_off == kept.map(march)
 }

@@ -158,6 +158,7 @@ pub fn without_sample(take challenge: Challenge, entries: [Entry]) -> Challenge 
   challenge.standing_rulings.retain(given => given.walker is some(walker) and staying.has(walker))
   if challenge.name == sample.name { challenge.name = "Our step challenge" }
   if challenge.period == sample.period {
+    challenge.days_off.clear()
     challenge.period =
       busiest_period(challenge.records + entries.map(entry => entry.record)) else sample.period
   }

@@ -1,5 +1,9 @@
 import test_tabs { css, open_tab }
-import ../office { averages, open_office }
+import ../office {
+  averages, choice, day_box, give_ruling, open_challenge, open_office, open_stormy_week, queued,
+  race, toggle_days_off,
+}
+import ../rules/fixtures { two_device_week }
 
 with test_tabs
 
@@ -60,4 +64,88 @@ test "a damaged save is reported" {
   tab.store(:local, "challenge", "[")
   tab.reload()
   expect tab.is_visible("The challenge that was saved in this browser couldn't be read.")
+}
+
+test "calling a day off is one step of Undo, and survives a reload" {
+  tab = open_stormy_week()
+  toggle_days_off(tab, [4])
+  expect race(tab) == ["Blue", "36,000", "Red", "32,000"]
+  tab.click("Records")
+  expect tab.count(css("tbody tr")) == 10
+  tab.click("Undo")
+  expect race(tab) == ["Red", "47,000", "Blue", "45,000"] and tab.is_disabled("Undo")
+  toggle_days_off(tab, [4])
+  tab.reload()
+  expect race(tab) == ["Blue", "36,000", "Red", "32,000"]
+  tab.click("Settings")
+  expect [2, 3, 4, 5, 6].filter(day => tab.is_checked(day_box(day))) == [4]
+
+  // Unticking it and ticking it again is no change.
+  tab.click("Cancel")
+  toggle_days_off(tab, [4, 4])
+  expect tab.is_disabled("Undo")
+}
+
+test "unmarking a day brings back its case, or its verdict" {
+  tab = open_stormy_week("hand,,,80000")
+  expect tab.texts(css(".ticket strong")) == ["One zero too many"] and averages(tab)[0] == "112,000"
+  toggle_days_off(tab, [4])
+  expect tab.is_visible("The queue is clear") and race(tab)[2..] == ["Red", "32,000"]
+  toggle_days_off(tab, [4])
+  expect queued(tab) == ["Ana · Wed, Mar 4"]
+  tab.click(choice("Take the repair"))
+  expect race(tab)[2..] == ["Red", "40,000"]
+  toggle_days_off(tab, [4])
+  tab.click("Standings")
+  expect tab.texts(css("tbody tr:last-child td:nth-last-child(-n+4)"))
+    == ["32,000", "–", "–", "32,000"]
+  toggle_days_off(tab, [4])
+  tab.click("Queue")
+  expect race(tab)[2..] == ["Red", "40,000"] and queued(tab).is_empty()
+}
+
+test "at least one day must count, and a day off outside new dates is dropped" {
+  refusal = "At least one day must count, so they can't all be off."
+  tab = open_stormy_week()
+  tab.click("Settings")
+  for day in 2..=6 { tab.click(day_box(day)) }
+  expect tab.is_visible(refusal) and tab.is_disabled("Save")
+  tab.click("Cancel")
+  expect averages(tab) == ["47,000", "45,000"] and tab.is_disabled("Undo")
+  toggle_days_off(tab, [6])
+  expect race(tab) == ["Red", "39,000", "Blue", "36,000"]
+
+  // Dates that leave only a day off are refused too.
+  tab.click("Settings")
+  tab.type("First day", "2026-03-06")
+  expect tab.is_visible(refusal) and tab.is_disabled("Save")
+  tab.click("Cancel")
+  for last in ["2026-03-05", "2026-03-06"] {
+    tab.click("Settings")
+    tab.type("Last day", last)
+    tab.click("Save")
+  }
+
+  expect race(tab) == ["Red", "47,000", "Blue", "45,000"]
+}
+
+test "a day off is left out of a standing ruling's figures" {
+  tab = open_challenge(two_device_week(), 6)
+  give_ruling(tab, "Everyone", "Go by the watch")
+  expect tab.texts(css(".fold")) == ["10 days, −13,125 steps"]
+  toggle_days_off(tab, [4])
+  expect tab.texts(css(".fold")) == ["8 days, −10,500 steps"]
+  expect race(tab) == ["Blue", "36,000", "Red", "30,000"]
+}
+
+test "a day that's called off in one tab keeps a verdict that the other gives meanwhile" {
+  tab = open_stormy_week("hand,,,80000")
+  other = open_tab("/")
+  tab.click("Settings")
+  tab.click(day_box(4))
+  other.click(choice("Take the repair"))
+  tab.click("Save")
+  expect averages(other) == ["36,000", "32,000"] and other.is_disabled("Undo")
+  toggle_days_off(other, [4])
+  expect averages(tab) == ["45,000", "40,000"]
 }
