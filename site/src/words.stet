@@ -11,6 +11,20 @@ pub fn weekday(date: Date) -> Text { locale.date(date, :weekday) }
 
 pub fn period(dates: Period) -> Text { "{locale.date(dates.first)} to {locale.date(dates.last)}" }
 
+// The dates are in order. Three or more in a row are given as a range, to keep a phone's banner
+// short.
+pub fn days_off(dates: [Date]) -> Text {
+  var parts = List<Text>(), from = 0
+  for to, date in dates {
+    if dates.get(to + 1) is some(next) and next.day_number() == date.day_number() + 1 { continue }
+    run = dates[from..=to].map(off => locale.date(off, :month_and_day))
+    parts.append(if run.size < 3 { run } else { ["{run[0]} to {run[run.size - 1]}"] })
+    from = to + 1
+  }
+
+  "{list(parts)} {if dates.size == 1 { "is a day off" } else { "are days off" }}."
+}
+
 pub fn signed(change: Int) -> Text {
   if change < 0 { "−{change.abs().with_commas()}" } else { "+{change.with_commas()}" }
 }

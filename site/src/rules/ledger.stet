@@ -24,7 +24,7 @@ pub fn line_of(diary: Diary) -> Line {
   }
 }
 
-// A row for each walker, with their line of the ledger and then each day's score.
+// A row for each walker, with their line of the ledger and then each day's score, or "off".
 pub fn results_csv(diaries: [Diary], dates: [Date]) -> Text {
   var writer = csv.Writer.for_people(',')
   headings: List<Text> = ["walker", "team", "sent in", "overlaps", "verdicts", "score"]
@@ -33,8 +33,12 @@ pub fn results_csv(diaries: [Diary], dates: [Date]) -> Text {
     line = line_of(diary)
     writer.write_cell(line.walker)
     writer.write_cell(line.team)
-    for steps in [line.sent_in, line.overlaps, line.verdicts, line.score] + diary.scores {
+    for steps in [line.sent_in, line.overlaps, line.verdicts, line.score] {
       writer.write_cell("{steps}")
+    }
+
+    for at, day in diary.days {
+      writer.write_cell(if day.is_off { "off" } else { "{diary.scores[at]}" })
     }
 
     writer.end_row()

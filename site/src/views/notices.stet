@@ -1,6 +1,7 @@
 // What the organizer should know before she trusts the figures.
 import icons { Icon }
 import ../desk
+import ../words
 
 pub view Notices() {
   live outside = desk.challenge.records.count(record => not desk.challenge.period.has(record.date))
@@ -29,6 +30,11 @@ pub view NoRecords(on.start) {
     <p>
       "Bring in what the phones, watches and walkers reported, and the odd days will line up here."
     </p>
+    if not desk.challenge.days_off.is_empty() {
+      <p class="days-off">
+        "{words.days_off(desk.challenge.days_off)} Records on a day off are kept, but not counted."
+      </p>
+    }
     <button class="primary" on.click={on.start()}>"Import the first records"</button>
   </div>
 }

@@ -21,6 +21,9 @@ pub view RaceBoard() {
       <p class="eyebrow">"{desk.challenge.name} · {words.period(desk.challenge.period)}"</p>
       <h1>{headline(@teams)}</h1>
       <p class="outlook">{outlook(@teams, desk.current.queue.size)}</p>
+      if not desk.challenge.days_off.is_empty() {
+        <p class="days-off">{words.days_off(desk.challenge.days_off)}</p>
+      }
       if @without_rulings != race.leaders(@teams) {
         <p class="without">"{words.would_lead(@without_rulings)} without the standing rulings."</p>
       }

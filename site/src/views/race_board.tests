@@ -1,5 +1,5 @@
 import test_tabs { css, role, wait }
-import ../office { open_office }
+import ../office { open_challenge, open_office, toggle_days_off }
 
 test "the race shows each team's steps per walker, its range and its chance" with test_tabs {
   tab = open_office()
@@ -46,4 +46,22 @@ test "a team's range can be read from the keyboard" with test_tabs {
   }
 
   expect tips == ["From 23,000 to 57,001", "From 32,300 to 32,600", "From 15,500 to 21,800"]
+}
+
+test "the banner names the days off, and gives a run of three or more by its ends" with test_tabs {
+  tab = open_office(last_day: 15)
+  expect tab.count(css(".days-off")) == 0
+  toggle_days_off(tab, [4])
+  expect tab.texts(css(".race .days-off")) == ["Mar 4 is a day off."]
+  toggle_days_off(tab, [15, 13, 14, 7, 8])
+  expect tab.texts(css(".race .days-off"))
+    == ["Mar 4, Mar 7, Mar 8 and Mar 13 to Mar 15 are days off."]
+}
+
+test "the days off are named even when they leave no race" with test_tabs {
+  tab = open_challenge("Ana,Red,2026-03-04,watch,,,8000", 6)
+  toggle_days_off(tab, [4])
+  expect tab.is_visible("Office has no steps yet")
+  expect tab.texts(css(".days-off"))
+    == ["Mar 4 is a day off. Records on a day off are kept, but not counted."]
 }

@@ -24,6 +24,8 @@
 .doubtful { --ink: var(--doubt) }
 .ruled { --ink: var(--watch) }
 .strip .doubtful, .strip .ruled { background: color-mix(in srgb, var(--ink) 18%, transparent) }
+.strip .off { align-items: center; justify-content: center; background: var(--day-off) }
+.strip small { color: var(--foreground); font-size: 0.65rem; line-height: 1; writing-mode: vertical-rl }
 
 .key { margin-inline-start: 0.75rem; white-space: nowrap }
 
@@ -36,3 +38,5 @@
   border-radius: 2px;
   background: var(--ink);
 }
+
+.key.off::before { background: var(--day-off); box-shadow: inset 0 0 0 1px var(--muted-foreground) }

@@ -33,6 +33,7 @@ pub view StandingsScreen() {
       <p class="muted">
         "Click any day to look into it. " <span class="key doubtful">"In doubt"</span>
         <span class="key ruled">"Settled"</span>
+        if not desk.challenge.days_off.is_empty() { <span class="key off">"Day off"</span> }
       </p>
     </div>
     <DataTable table={@table} label="Walkers">
@@ -68,11 +69,13 @@ view DayStrip(diary: Diary) {
 
   <div class="strip">
     for at, day in diary.days key day.date {
-      label = "{diary.walker}, {words.short_date(day.date)}: {diary.scores[at].with_commas()}"
+      score = if day.is_off { "off" } else { diary.scores[at].with_commas() }
+      label = "{diary.walker}, {words.short_date(day.date)}: {score}"
       <button
         class="plain"
         class.doubtful={@doubtful.has(day.date)}
         class.ruled={day.is_settled()}
+        class.off={day.is_off}
         aria-label={label}
         data-tip={label}
         on.click={
@@ -80,7 +83,11 @@ view DayStrip(diary: Diary) {
           focus_case()
         }
       >
-        <span style.height="{bar_scale.at(min(diary.scores[at], bar_scale.high))}%"></span>
+        if day.is_off {
+          <small>"off"</small>
+        } else {
+          <span style.height="{bar_scale.at(min(diary.scores[at], bar_scale.high))}%"></span>
+        }
       </button>
     }
   </div>
