@@ -10,7 +10,7 @@ import ./words
 pub type Advice = accept | repair | ask
 
 pub fn advice(case: Case) -> Advice? {
-  if stays_high(case) { return :ask }
+  if stays_high(case) or stands_for_a_day_off(case) { return :ask }
   match try case.finding?.explanation {
     :overlap(_) | :long_walk(_) => :accept
     :typing_slip(slip) if slip.kind == :missing_digit => :ask
@@ -23,6 +23,11 @@ pub fn advice(case: Case) -> Advice? {
 fn stays_high(case: Case) -> Bool {
   case.repair() is some(:recount(steps))
     and findings.is_high(steps, case.usual else findings.typical_steps)
+}
+
+// No spread can take a day off's steps out of an upload, so only the walker can say what they were.
+fn stands_for_a_day_off(case: Case) -> Bool {
+  case.finding?.explanation is some(:late_upload(days)) and days > case.day.room_before + 1
 }
 
 // What the organizer should know beyond the likely explanation.
@@ -39,13 +44,18 @@ pub fn caveats(case: Case) -> List<Text> {
     sentences.push("Even with the repair it's a very big day, so it's worth asking.")
   }
 
+  if stands_for_a_day_off(case) {
+    sentences.push("It may hold steps from a day off, which a spread can't reach or take out.")
+  }
+
   sentences
 }
 
 // Says why a case could change the winner, where its repair doesn't show that.
 pub fn ordinary_day_upset(case: Case, review: Review) -> Text? {
   if case.stakes != :decisive { return none }
-  if review.leaders_if(case, :repaired(try case.repair())) != race.leaders(review.teams) {
+  if case.repair() is some(repair)
+      and review.leaders_if(case, :repaired(repair)) != race.leaders(review.teams) {
     return none
   }
 
@@ -75,6 +85,7 @@ pub fn title(case: Case) -> Text {
 }
 
 fn plain_title(case: Case) -> Text {
+  if case.day.is_off { return "A day off" }
   if case.day.is_silent() { return "No records" }
   if case.day.has_lapsed { "Changed since your verdict" } else { "An ordinary day" }
 }
@@ -84,7 +95,12 @@ pub fn explanation(case: Case) -> Text {
     return explain(finding.explanation, case) + explain_hidden_copy(finding.hidden_copy)
   }
 
-  if case.day.is_silent() and case.score > 0 {
+  if case.day.left_out > 0 {
+    "Nobody scores on this day. Its {case.day.left_out.with_noun("record is", "records are")} kept under Records, "
+      + "and will count again if you unmark the day in Settings."
+  } else if case.day.is_off {
+    "Nobody scores on this day, and nothing was sent in for it."
+  } else if case.day.is_silent() and case.score > 0 {
     "This day has its share of a late upload that you spread."
   } else if case.day.is_silent() {
     "Nothing was sent in for this day."

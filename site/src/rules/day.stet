@@ -18,6 +18,8 @@ pub type Day {
   pub readonly ruling: Ruling?,
   // There was a verdict, but the records have changed since.
   pub readonly has_lapsed: Bool,
+  // It has lapsed only because its spread would reach a day off.
+  pub readonly lapsed_for_a_day_off: Bool,
   pub readonly is_reopened: Bool,
   // Where `ruling` came from, if it isn't the day's own verdict.
   pub readonly settled_by: StandingRuling? = none,
@@ -47,8 +49,20 @@ pub fn Day.new(
   }
 
   has_lapsed = verdict is not none and ruling is none
+  lapsed_for_a_day_off =
+    has_lapsed and verdict is some(given) and still_fits(given, records, silent_before)
   counted = counting.counted_steps(records)
-  Day { date, counted, records, silent_before, room_before, ruling, has_lapsed, is_reopened }
+  Day {
+    date,
+    counted,
+    records,
+    silent_before,
+    room_before,
+    ruling,
+    has_lapsed,
+    lapsed_for_a_day_off,
+    is_reopened,
+  }
 }
 
 pub fn Day.off(date: Date, left_out: Size, silent_before: Size, room_before: Size) -> Day {

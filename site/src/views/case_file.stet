@@ -28,7 +28,11 @@ pub view CaseFile(case: Case) {
         <div><dt class="caption">"Counts now"</dt><dd>{case.score.with_commas()}</dd></div>
       </dl>
     </header>
-    if case.day.has_lapsed and not case.day.is_silent() {
+    if case.day.lapsed_for_a_day_off {
+      <p class="alert warning">
+        "A day that you spread this over is now off, so your verdict no longer applies."
+      </p>
+    } else if case.day.has_lapsed and not case.day.is_silent() {
       <p class="alert warning">
         "The records have changed since your verdict, so it no longer applies."
       </p>

@@ -15,6 +15,7 @@ figcaption .caption { margin-right: auto }
 }
 
 .day { position: relative; flex: 1; min-width: 0; height: 100%; padding: 0; text-align: center }
+.day.off { background: var(--day-off) }
 .day > span { position: absolute; inset-inline: 0 }
 
 .bar, .outline { bottom: 0; border-radius: 4px 4px 0 0 }
@@ -49,5 +50,5 @@ figcaption .caption { margin-right: auto }
 }
 
 @media (max-width: 40rem) {
-  .day:not([aria-current="true"]) .count { display: none }
+  .day:not([aria-current="true"], .off) .count { display: none }
 }

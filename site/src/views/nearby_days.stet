@@ -32,6 +32,7 @@ pub view NearbyDays(case: Case, diary: Diary) {
         <Column
           id={id}
           score={diary.scores[at]}
+          is_off={diary.days[at].is_off}
           repaired={repaired.get(at)}
           axis={axis}
           aria-current={at == here}
@@ -42,16 +43,23 @@ pub view NearbyDays(case: Case, diary: Diary) {
   </figure>
 }
 
-view Column(id: DayKey, score: Int, repaired: Int?, axis: Scale, ...button) {
+view Column(id: DayKey, score: Int, is_off: Bool, repaired: Int?, axis: Scale, ...button) {
   after = if repaired is some(steps) { ", or {steps.with_commas()} with the repair" } else { "" }
-  label = "{words.short_date(id.date)}: {score.with_commas()}{after}"
-  <button class="plain day" aria-label={label} data-tip={label} on.click={desk.show(id)} ...>
+  label = "{words.short_date(id.date)}: {if is_off { "off" } else { score.with_commas() }}{after}"
+  <button
+    class="plain day"
+    class.off={is_off}
+    aria-label={label}
+    data-tip={label}
+    on.click={desk.show(id)}
+    ...
+  >
     <span class="bar" style.height="{axis.at(score)}%"></span>
     if repaired is some(steps) {
       <span class="outline" style.height="{axis.at(steps)}%"></span>
     }
     <span class="count" style.bottom="{axis.at(max(score, repaired else 0))}%">
-      {words.thousands(score)}
+      if is_off { "off" } else { {words.thousands(score)} }
       if repaired is some(steps) { <span class="wide-only">"→{words.thousands(steps)}"</span> }
     </span>
     <span class="date">

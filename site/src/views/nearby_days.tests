@@ -1,5 +1,5 @@
 import test_tabs { css }
-import ../office { open_case, open_office }
+import ../office { open_case, open_office, toggle_days_off }
 
 with test_tabs
 
@@ -15,4 +15,23 @@ test "the days around a late upload preview its spread, and each opens its own d
   expect tab.is_visible("Thu, Mar 5: 21,001, or 7,001 with the repair")
   tab.click("Tue, Mar 3: 0, or 7,000 with the repair")
   expect tab.is_visible("Nothing was sent in for this day.")
+}
+
+test "a spread's preview stops at a day off, which opens as one" {
+  tab = open_office()
+  toggle_days_off(tab, [2, 3])
+  open_case(tab, "3 days uploaded at once")
+  expect tab.texts(css(".nearby .count")) == ["off", "off", "0→11k", "21k→11k", "8.0k"]
+  expect tab.is_visible("Spread all 21,001 over 2 days.")
+  tab.click("Tue, Mar 3: off")
+  expect tab.is_visible("Nobody scores on this day, and nothing was sent in for it.")
+  tab.click("Mon, Mar 2: off")
+  expect tab.texts(css("#case-title")) == ["A day off"] and tab.count(css(".verdicts")) == 0
+  expect tab.has_text(css(".explanation"), "Its 1 record is kept under Records")
+  expect tab.texts(css(".figures dd")) == ["0", "0"]
+
+  // No key gives it a verdict.
+  saved = tab.stored(:local, "challenge")
+  tab.press("a")
+  expect tab.stored(:local, "challenge") == saved
 }
