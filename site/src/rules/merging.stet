@@ -12,6 +12,7 @@ pub data Report {
   added: Int = 0,
   already_there: Int = 0,
   outside: Int = 0,
+  on_days_off: Int = 0,
   moves: List<Text> = [],
   namesakes: List<Namesakes> = [],
   newly_teamless: List<Text> = [],
@@ -64,6 +65,7 @@ pub fn merge(edit challenge: Challenge, entries: [Entry]) -> Report {
 
     report.added += 1
     if not challenge.period.has(record.date) { report.outside += 1 }
+    if challenge.days_off.has(record.date) { report.on_days_off += 1 }
     challenge.records.push(record)
   }
 

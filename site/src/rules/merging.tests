@@ -1,5 +1,5 @@
 import time { Date }
-import ./fixtures { march, on_day, total, walk, week }
+import ./fixtures { march, on_day, total, walk, week, with_days_off }
 
 fn entry(walker: Str, team: Str, record: Record) -> Entry {
   Entry { record: Record { ..record, walker }, team }
@@ -77,4 +77,11 @@ test "only those who end up on No team, and weren't on it, are reported" {
   rows: List<(Str, Str)> = [("Bo", ""), ("Cy", ""), ("Di", ""), ("Di", "Red"), ("Ana", "no team")]
   entries = rows.map(((walker, team)) => entry(walker, team, total(:hand, 1)))
   expect preview(challenge, entries).newly_teamless == ["Ana", "Cy"]
+}
+
+test "only new records are reported to fall on days off" {
+  challenge = with_days_off(week([total(:hand, 7000)]), [1, 2])
+  entries = [1, 2, 3, 8].map(day => entry("Ana", "Red", on_day(day, total(:hand, 7000))))
+  expect preview(challenge, entries)
+    == Report { added: 3, already_there: 1, outside: 1, on_days_off: 1 }
 }

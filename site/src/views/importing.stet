@@ -98,6 +98,9 @@ pub view ImportDialog(on.close) {
         if @is_replacing and desk.challenge.standing_rulings.any(given => given.walker is none) {
           <p class="muted">"What you ruled for everyone goes with the sample."</p>
         }
+        if @kept.days_off != desk.challenge.days_off {
+          <p class="muted">"The days off go with the sample's dates."</p>
+        }
       }
       <footer>
         <button type="button" class="ghost" on.click={on.close()}>"Cancel"</button>
@@ -115,6 +118,12 @@ view Preview(report: Report, settled: List<Case>?, problems: [Text]) {
     }
     if report.outside > 0 {
       <li>"{report.outside} outside the challenge's dates, kept but not counted."</li>
+    }
+    if report.on_days_off > 0 {
+      <li>
+        "{report.on_days_off.with_noun("new record falls", "new records fall")} on a day off, kept "
+        "but not counted."
+      </li>
     }
     if settled is some(days) { <li>{describe_settled(days)}</li> }
     for move in report.moves { <li>{move}</li> }

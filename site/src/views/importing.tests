@@ -1,5 +1,8 @@
 import test_tabs { css, open_tab, role }
-import ../office { averages, give_ruling, heading, open_case, open_challenge, open_office, queued }
+import ../office {
+  averages, give_ruling, heading, open_case, open_challenge, open_office, open_stormy_week, queued,
+  race, toggle_days_off,
+}
 import ../rules/fixtures { anas_overlap, two_device_week }
 
 with test_tabs
@@ -223,4 +226,33 @@ test "a ruling for everyone that was tried on the sample doesn't reach real peop
   tab.click("Add them")
   expect tab.count(css(".rulings")) == 0 and queued(tab).size == 10
   expect averages(tab) == ["50,625", "45,000"]
+}
+
+test "someone whose only record is on a day off joins their team once it's unmarked" {
+  tab = open_stormy_week()
+  toggle_days_off(tab, [4])
+  tab.click("Import records")
+  tab.type("Or paste cells", "{heading}\nCy,Blue,2026-03-04,watch,,,3000")
+  expect tab.texts(css(".preview li"))
+    == ["1 new record.", "1 new record falls on a day off, kept but not counted."]
+  tab.click("Add them")
+  expect race(tab) == ["Blue", "36,000", "Red", "32,000"]
+  toggle_days_off(tab, [4])
+  expect race(tab) == ["Red", "47,000", "Blue", "24,000"]
+}
+
+test "the preview counts no record on a day off that goes with the sample" {
+  tab = open_tab("/")
+  toggle_days_off(tab, [4, 5])
+  tab.click("Import records")
+  tab.type("Or paste cells", "{heading}\n{two_device_week()}")
+  expect tab.texts(css(".preview li")) == ["25 new records."]
+  expect tab.is_visible("The days off go with the sample's dates.")
+  tab.click("Replace the sample challenge")
+  expect tab.texts(css(".preview li"))
+    == ["25 new records.", "10 new records fall on a day off, kept but not counted."]
+  expect not tab.is_visible("The days off go with the sample's dates.")
+  tab.click("Replace the sample challenge")
+  tab.click("Add them")
+  expect tab.count(css(".days-off")) == 0 and averages(tab) == ["50,625", "45,000"]
 }

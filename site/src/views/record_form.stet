@@ -81,5 +81,6 @@ fn add_row(row: Row) {
   }
 
   desk.add(entries)
-  toasts.show("Saved. {report.moves.join(" ")}", kind: :success)
+  uncounted = if report.on_days_off > 0 { "Steps on a day off aren't counted. " } else { "" }
+  toasts.show("Saved. {uncounted}{report.moves.join(" ")}", kind: :success)
 }

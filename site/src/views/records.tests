@@ -1,5 +1,5 @@
 import test_tabs { BrowserTab, css }
-import ../office { averages, choice, open_office }
+import ../office { averages, choice, open_office, toggle_days_off }
 
 with test_tabs
 
@@ -71,4 +71,14 @@ test "a second press removes nothing more, on any row, even beside its own copy"
     expect tab.texts(css("tbody tr")) == rows[..at] + rows[at + 1..]
     tab.click("Undo")
   }
+}
+
+test "a record can be added on a day off, and she's told that it isn't counted" {
+  tab = open_office()
+  toggle_days_off(tab, [6])
+  tab.click("Records")
+  tab.click("Add a record")
+  fill_in(tab, "Cy", "2026-03-06", "500")
+  expect tab.has_text(css(".toast"), "Saved. Steps on a day off aren't counted.")
+  expect tab.count(css("tbody tr")) == 15 and averages(tab)[1] == "32,600"
 }
