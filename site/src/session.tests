@@ -3,10 +3,11 @@
 import json
 import random { Rng }
 import test_tabs { BrowserTab, css, in_row, open_blank_tab }
-import ./office { averages, choice, draft_ruling, heading }
+import ./office { averages, choice, draft_ruling, heading, toggle_days_off }
 import ./rules/challenge { Challenge, Stance, StandingRuling }
 import ./rules/changes { Change }
 import ./rules/drawn
+import ./rules/fixtures { march }
 import ./rules/impact
 import ./rules/record { Record, clock_text }
 import ./rules/review { Case, Review, review_of }
@@ -16,7 +17,18 @@ import ./words
 
 with test_tabs
 
-type Step = accept | repair | ask | reopen | give | withdraw | import_day | remove | undo | reload
+type Step =
+  | accept
+  | repair
+  | ask
+  | reopen
+  | give
+  | withdraw
+  | import_day
+  | remove
+  | day_off
+  | undo
+  | reload
 
 const weekdays: [Str; 5] = ["Sun", "Mon", "Tue", "Wed", "Thu"]
 
@@ -114,6 +126,13 @@ fn take_step(tab: BrowserTab, step: Step, challenge: Challenge, edit rng: Rng) -
       tab.click(in_row(record.source.label, button))
       tab.click("Queue")
       :remove(record)
+    }
+    :day_off => {
+      day = 1 + rng.below(drawn.last_day)
+      toggle_days_off(tab, [day])
+      days_off = challenge.period.dates()
+        .filter(date => challenge.days_off.has(date) != (date == march(day)))
+      :set_details(challenge.name, challenge.period, days_off)
     }
     :undo | :reload => none
   }

@@ -3,6 +3,7 @@
 import random { Rng }
 import ./challenge { DayKey, Habit, Ruling, Stance }
 import ./drawn { Kind, challenge_of, last_day, records_for, walkers }
+import ./fixtures { march }
 import ./sheet { Entry }
 
 // "" stands for everyone. `challenge` has her records and her own verdicts.
@@ -77,7 +78,7 @@ fn one_of<T: Copy>(items: [T], edit rng: Rng) -> T? {
 }
 
 fn draw_change(challenge: Challenge, now: Review, edit rng: Rng) -> Change? {
-  match rng.below(9) {
+  match rng.below(10) {
     0..=2 => {
       case = try one_of(now.queue + now.settled + now.habitual, edit rng)
       walker: Text? = if rng.below(2) == 0 { none } else { case.id.walker }
@@ -106,6 +107,10 @@ fn draw_change(challenge: Challenge, now: Review, edit rng: Rng) -> Change? {
         records_for(try one_of(kinds, edit rng), walkers[rng.below(3)], 1 + rng.below(last_day))
       :add(records.map(record => Entry { record, team: "" }))
     }
+    8 => {
+      days_off = List.filled_by(rng.below(3), _ => march(1 + rng.below(last_day)))
+      :set_details(challenge.name, challenge.period, days_off)
+    }
     else => :remove(try one_of(challenge.records, edit rng))
   }
 }
@@ -121,7 +126,7 @@ test "standing rulings do just what their verdicts would by hand, and what the p
   var model = Model { challenge }
   var now = review_of(challenge)
   var followed_before = Map<DayKey, StandingRuling>()
-  for _ in 0..12 {
+  for _ in 0..14 {
     change = draw_change(challenge, now, edit rng) else continue
     model.apply(change)
     (expected, followed) = model.by_hand()

@@ -2,8 +2,9 @@
 // the next. They also run as JavaScript.
 import random
 import ./challenge { Ruling }
+import ./changes
 import ./drawn { Kind, challenge_of, kinds_from, last_day, walkers }
-import ./fixtures { total }
+import ./fixtures { march, total }
 import ./record { Record }
 
 fn decided(take challenge: Challenge, case: Case, ruling: Ruling) -> Challenge {
@@ -73,6 +74,63 @@ test "each verdict does what was promised, and leaves the other cases as they we
     expect repairs(after.settled)
       == repairs(before.settled + if ruling is :asked { [] } else { [case] })
     before = after
+  }
+}
+
+// By the README's words, a day off has no steps and no verdict, and no spread stands over it.
+fn plain_scores_besides(
+  days_off: [Int],
+  take kinds: List<Kind>,
+  take rulings: List<Ruling?>,
+) -> List<Int> {
+  for off in days_off {
+    kinds[off - 1] = :silent
+    for day in off..=last_day {
+      reach = if rulings[day - 1] is some(:repaired(:spread(days))) { Int(days) } else { 1 }
+      if day - reach < off { rulings[day - 1] = none }
+    }
+  }
+
+  plain_scores(kinds, rulings)
+}
+
+fn set_days_off(edit challenge: Challenge, days: [Int]) {
+  changes.apply(edit challenge, :set_details("Test", copy challenge.period, days.map(march)))
+}
+
+test "as days are called off between verdicts, each score is the plain one, and nothing is lost" (
+  seed: u32,
+) {
+  kinds = kinds_from(seed)
+  var challenge = challenge_of(kinds), rng = random.new(seed)
+  var given: List<List<Ruling?>> = List.filled(3, List.filled(last_day, none))
+  var days_off = List<Int>()
+  for _ in 0..4 {
+    for case in review_of(challenge).queue {
+      rulings = rulings_for(case)
+      ruling = rulings[rng.below(rulings.size)]
+      challenge = decided(challenge, case, ruling)
+      given[walkers.find(case.id.walker) else panic("it's a walker's")][case.id.date.day - 1] =
+        ruling
+    }
+
+    // Every repair that was offered had room.
+    expect review_of(challenge).queue.all(case => case.day.ruling is some(:asked))
+
+    (before, off_before) = (copy challenge, copy days_off)
+    days_off = List.filled_by(rng.below(4), _ => 1 + rng.below(last_day))
+    set_days_off(edit challenge, days_off)
+    review = review_of(challenge)
+    counting = [1, 2, 3, 4, 5].filter(day => not days_off.has(day))
+    taking_part = [0, 1, 2].filter(who => counting.any(day => kinds[who][day - 1] != :silent))
+    expect review.diaries.map(diary => diary.scores)
+      == taking_part.map(who => plain_scores_besides(days_off, kinds[who], given[who]))
+    expect review.teams.sum(team => team.walkers) == taking_part.size
+    expect (review.queue + review.settled).all(case => counting.has(Int(case.id.date.day)))
+
+    var unmarked = copy challenge
+    set_days_off(edit unmarked, off_before)
+    expect unmarked == before
   }
 }
 
