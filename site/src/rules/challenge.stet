@@ -99,6 +99,12 @@ pub spec fn Challenge.has_a_team_for_all(self) -> Bool {
   every record in @records { @team_of.has(record.walker) }
 }
 
+// The days off lie within the dates, once each and in order, and leave a day that counts.
+pub spec fn Challenge.has_sound_days_off(self) -> Bool {
+  @days_off == @period.dates().filter(date => @days_off.has(date))
+    and any date in @period.dates() { not @days_off.has(date) }
+}
+
 // For each habit, there's one ruling at most for each walker, and one for everyone.
 pub spec fn Challenge.has_no_rival_rulings(self) -> Bool {
   @standing_rulings.all_distinct(given => (given.habit, given.walker))
@@ -106,6 +112,8 @@ pub spec fn Challenge.has_no_rival_rulings(self) -> Bool {
 
 // Days off outside the dates are dropped. If no day would count, nothing changes.
 pub fn Challenge.set_details(edit self, name: Str, period: Period, days_off: [Date]) {
+  claim if old @has_sound_days_off() { @has_sound_days_off() }
+
   if not period.has_a_day_besides(days_off) { return }
   (@name, @period) = (name, period)
   @days_off = period.dates().filter(date => days_off.has(date))

@@ -102,6 +102,39 @@ pub fn apply(edit challenge: Challenge, change: Change) {
     challenge.has_a_team_for_all()
   }
 
+  // Settings changes nothing else, and nothing at all if no day would count.
+  claim if change is :set_details(name, period, days_off) {
+    if any date in period.dates() { not days_off.has(date) } {
+      identical(challenge, Challenge {
+        ..old challenge,
+        name,
+        period,
+        days_off: challenge.days_off,
+      })
+        and every date: Date {
+          challenge.days_off.has(date) == (days_off.has(date) and period.dates().has(date))
+        }
+    } else {
+      identical(challenge, old challenge)
+    }
+  }
+
+  // Only Settings marks a day off.
+  claim match change {
+    :set_details(_, _, _) => true
+    :start_over(_) => challenge.days_off.is_empty()
+    :replace_sample(_) => if sample_challenge() returns sample {
+      if old challenge.period == sample.period {
+        challenge.days_off.is_empty()
+      } else {
+        challenge.days_off == old challenge.days_off
+      }
+    }
+    else => challenge.days_off == old challenge.days_off
+  }
+
+  claim if old challenge.has_sound_days_off() { challenge.has_sound_days_off() }
+
   match change {
     :decide(verdict) => challenge.decide(verdict)
     :reopen(walker, date) => challenge.reopen(walker, date)
@@ -122,6 +155,19 @@ pub fn apply(edit challenge: Challenge, change: Change) {
       standing_rulings: [],
     }
   }
+}
+
+// Whatever days she marks, putting them back leaves the challenge exactly as it was. Every score is
+// worked out from that alone.
+pub proof fn unmarking_loses_nothing(challenge: Challenge, marked: List<Date>) {
+  require challenge.has_sound_days_off()
+  claim identical(after_marking(after_marking(challenge, marked), challenge.days_off), challenge)
+}
+
+spec fn after_marking(challenge: Challenge, days_off: List<Date>) -> Challenge {
+  var changed = challenge
+  apply(edit changed, :set_details(challenge.name, challenge.period, days_off))
+  changed
 }
 
 // A new ruling takes over the reopened days that it can settle, even if it says what the old one

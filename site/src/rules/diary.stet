@@ -31,6 +31,18 @@ pub fn diary_of(challenge: Challenge, walker: Str, team: Str) -> Diary {
 
   claim result.score() == result.days.sum(day => day.credit())
 
+  // Nobody scores a step on a day off, or on another day for what they sent in on one.
+  claim every at, day in result.days {
+    if challenge.days_off.has(day.date) {
+      result.scores[at] == 0 and day.credit() == 0 and day.ruling is none and day.settled_by is none
+    }
+  }
+
+  // With no days off, a spread has all of the silence before it.
+  claim if challenge.days_off.is_empty() {
+    every day in result.days { day.room_before == day.silent_before }
+  }
+
   // However high a day is, it earns all that it counted unless a verdict on that very day recounts
   // it, or a standing ruling settles it.
   claim every day in result.days {
@@ -117,7 +129,7 @@ pub fn own_days(challenge: Challenge, walker: Str) -> List<Day> {
 spec fn has_just(day: Day, sent: [Record]) -> Bool {
   day.counted == counting.counted_steps(day.records)
     and if day.is_off {
-      day.records.is_empty() and day.left_out == sent.size
+      day.records.is_empty() and day.counted == 0 and day.left_out == sent.size
     } else {
       day.records == sent and day.left_out == 0
     }

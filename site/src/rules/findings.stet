@@ -69,7 +69,9 @@ pub fn examine(day: Day, usual: Int) -> Finding? {
     result is not none
   }
 
+  claim if day.is_silent() and day.counted == 0 { result is none }
   claim if result?.repair is some(:spread(_)) { result?.explanation is some(:late_upload(_)) }
+  claim if result?.repair is some(:spread(days)) { days <= day.room_before + 1 }
   claim if result?.explanation is some(:overlap(_)) | some(:copied_from_device(_)) {
     not day.is_silent()
   }

@@ -77,6 +77,10 @@ pub fn review_of(challenge: Challenge) -> Review {
     any day in diary.days { not day.records.is_empty() }
   }
 
+  // No day off is queued, listed as settled, or among a standing ruling's days.
+  claim has_no_day_off(result.queue, challenge)
+  claim has_no_day_off(result.settled, challenge) and has_no_day_off(result.habitual, challenge)
+
   // Nobody wins on a huge day that the organizer was never shown.
   claim every diary in result.diaries {
     every day in diary.days {
@@ -88,6 +92,7 @@ pub fn review_of(challenge: Challenge) -> Review {
 
   diaries = diaries_of(challenge)
   cases = all_cases(diaries)
+  proof days_off_need_no_verdict(cases, diaries, challenge)
   open = cases.filter(case => case.is_open())
   teams = ranked_teams(diaries, open)
   queue = queue_of(open, teams)
@@ -109,6 +114,8 @@ fn diaries_of(challenge: Challenge) -> List<Diary> {
   claim every diary in result {
     every day in diary.days { day.settled_by is none or day.counted < 35_000 }
   }
+
+  claim every diary in result { has_blank_days_off(diary, challenge) }
 
   all = challenge.team_of.map((walker, team) => diary_of(challenge, walker, team))
 
@@ -230,6 +237,18 @@ spec fn has_each_walker_once(diaries: [Diary], challenge: Challenge) -> Bool {
     }
 }
 
+spec fn has_no_day_off(cases: [Case], challenge: Challenge) -> Bool {
+  every case in cases { not challenge.days_off.has(case.id.date) }
+}
+
+spec fn has_blank_days_off(diary: Diary, challenge: Challenge) -> Bool {
+  every day in diary.days {
+    if challenge.days_off.has(day.date) {
+      day.records.is_empty() and day.counted == 0 and day.ruling is none and day.settled_by is none
+    }
+  }
+}
+
 // Each team is there once, with just its own walkers and their scores.
 spec fn adds_up(teams: [Team], diaries: [Diary]) -> Bool {
   teams.all_distinct(team => team.name)
@@ -308,6 +327,16 @@ spec fn has_each_day_once(cases: [Case], diaries: [Diary]) -> Bool {
         any day in diary.days { is_about(case, day, diary) }
       }
     }
+}
+
+proof fn days_off_need_no_verdict(cases: [Case], diaries: [Diary], challenge: Challenge) {
+  require has_each_day_once(cases, diaries)
+  require every diary in diaries { has_blank_days_off(diary, challenge) }
+  claim every case in cases {
+    if challenge.days_off.has(case.id.date) {
+      not case.is_open() and not case.day.is_settled() and case.day.settled_by is none
+    }
+  }
 }
 
 proof fn weighing_keeps_the_cases(open: [Case], teams: [Team], queue: [Case], diaries: [Diary]) {
