@@ -66,6 +66,7 @@ pub fn Period.dates(self) -> List<Date> {
     result.has(date) == (@first.day_number() <= date.day_number() <= @last.day_number())
   }
 
+  claim result.size >= 1
   claim every at, date in result { date.day_number() == @first.day_number() + at }
 
   @first.through(@last)

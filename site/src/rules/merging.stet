@@ -147,6 +147,7 @@ fn namesakes(named: Map<Text, Set<Text>>, team_of: Map<Text, Text>) -> List<Name
 // added or changed stays.
 pub fn without_sample(take challenge: Challenge, entries: [Entry]) -> Challenge {
   claim if old challenge.has_a_team_for_all() { result.has_a_team_for_all() }
+  claim if old challenge.has_sound_days_off() { result.has_sound_days_off() }
 
   sample = sample_challenge()
   made_up = Set.of(sample.records)

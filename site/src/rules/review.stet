@@ -92,7 +92,6 @@ pub fn review_of(challenge: Challenge) -> Review {
 
   diaries = diaries_of(challenge)
   cases = all_cases(diaries)
-  proof days_off_need_no_verdict(cases, diaries, challenge)
   open = cases.filter(case => case.is_open())
   teams = ranked_teams(diaries, open)
   queue = queue_of(open, teams)
@@ -327,16 +326,6 @@ spec fn has_each_day_once(cases: [Case], diaries: [Diary]) -> Bool {
         any day in diary.days { is_about(case, day, diary) }
       }
     }
-}
-
-proof fn days_off_need_no_verdict(cases: [Case], diaries: [Diary], challenge: Challenge) {
-  require has_each_day_once(cases, diaries)
-  require every diary in diaries { has_blank_days_off(diary, challenge) }
-  claim every case in cases {
-    if challenge.days_off.has(case.id.date) {
-      not case.is_open() and not case.day.is_settled() and case.day.settled_by is none
-    }
-  }
 }
 
 proof fn weighing_keeps_the_cases(open: [Case], teams: [Team], queue: [Case], diaries: [Diary]) {
