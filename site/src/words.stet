@@ -13,7 +13,7 @@ pub fn period(dates: Period) -> Text { "{locale.date(dates.first)} to {locale.da
 
 // The dates are in order. Three or more in a row are given as a range, to keep a phone's banner
 // short.
-pub fn days_off(dates: [Date]) -> Text {
+pub fn date_runs(dates: [Date]) -> List<Text> {
   var parts = List<Text>(), from = 0
   for to, date in dates {
     if dates.get(to + 1) is some(next) and next.day_number() == date.day_number() + 1 { continue }
@@ -22,7 +22,7 @@ pub fn days_off(dates: [Date]) -> Text {
     from = to + 1
   }
 
-  "{list(parts)} {if dates.size == 1 { "is a day off" } else { "are days off" }}."
+  parts
 }
 
 pub fn signed(change: Int) -> Text {

@@ -23,6 +23,20 @@ pub view Notices() {
   }
 }
 
+// No date is cut in two at the end of a line.
+pub view DaysOffLine() {
+  dates = desk.challenge.days_off
+
+  if dates.is_empty() { return }
+  <p class="days-off">
+    if dates.size == 1 { "Day off, not counted: " } else { "Days off, not counted: " }
+    for at, run in words.date_runs(dates) key at {
+      if at > 0 { ", " }
+      <b style.white-space="nowrap">{run}</b>
+    }
+  </p>
+}
+
 pub view NoRecords(on.start) {
   <div class="sheet blank">
     <Icon name={icons.footprints}/>
@@ -30,11 +44,7 @@ pub view NoRecords(on.start) {
     <p>
       "Bring in what the phones, watches and walkers reported, and the odd days will line up here."
     </p>
-    if not desk.challenge.days_off.is_empty() {
-      <p class="days-off">
-        "{words.days_off(desk.challenge.days_off)} Records on a day off are kept, but not counted."
-      </p>
-    }
+    <DaysOffLine/>
     <button class="primary" on.click={on.start()}>"Import the first records"</button>
   </div>
 }

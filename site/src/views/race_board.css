@@ -12,7 +12,7 @@
 h1 { margin: 0.15rem 0 0.3rem; font-size: 1.9rem; line-height: 1.15 }
 .eyebrow, .key, .chance { color: #aecbc0; font-size: 0.78rem }
 .key { margin-top: 0.4rem }
-.outlook, .days-off { color: #d9e6df }
+.outlook { color: #d9e6df }
 .without { color: #f3c35b }
 
 .teams {

@@ -3,6 +3,7 @@ import ../desk
 import ../rules/impact
 import ../rules/race { Chance, Team }
 import ../words
+import ./notices { DaysOffLine }
 import ./scale { Scale }
 
 table chance_label(chance: Chance) -> Str {
@@ -21,9 +22,7 @@ pub view RaceBoard() {
       <p class="eyebrow">"{desk.challenge.name} · {words.period(desk.challenge.period)}"</p>
       <h1>{headline(@teams)}</h1>
       <p class="outlook">{outlook(@teams, desk.current.queue.size)}</p>
-      if not desk.challenge.days_off.is_empty() {
-        <p class="days-off">{words.days_off(desk.challenge.days_off)}</p>
-      }
+      <DaysOffLine/>
       if @without_rulings != race.leaders(@teams) {
         <p class="without">"{words.would_lead(@without_rulings)} without the standing rulings."</p>
       }

@@ -52,16 +52,15 @@ test "the banner names the days off, and gives a run of three or more by its end
   tab = open_office(last_day: 15)
   expect tab.count(css(".days-off")) == 0
   toggle_days_off(tab, [4])
-  expect tab.texts(css(".race .days-off")) == ["Mar 4 is a day off."]
+  expect tab.texts(css(".race .days-off")) == ["Day off, not counted: Mar 4"]
   toggle_days_off(tab, [15, 13, 14, 7, 8])
   expect tab.texts(css(".race .days-off"))
-    == ["Mar 4, Mar 7, Mar 8 and Mar 13 to Mar 15 are days off."]
+    == ["Days off, not counted: Mar 4, Mar 7, Mar 8, Mar 13 to Mar 15"]
 }
 
 test "the days off are named even when they leave no race" with test_tabs {
   tab = open_challenge("Ana,Red,2026-03-04,watch,,,8000", 6)
   toggle_days_off(tab, [4])
   expect tab.is_visible("Office has no steps yet")
-  expect tab.texts(css(".days-off"))
-    == ["Mar 4 is a day off. Records on a day off are kept, but not counted."]
+  expect tab.texts(css(".days-off")) == ["Day off, not counted: Mar 4"]
 }
