@@ -96,8 +96,8 @@ pub fn explanation(case: Case) -> Text {
   }
 
   if case.day.left_out > 0 {
-    "Nobody scores on this day. Its {case.day.left_out.with_noun("record is", "records are")} kept under Records, "
-      + "and will count again if you unmark the day in Settings."
+    "Nobody scores on this day. Its {case.day.left_out.with_noun("record is", "records are")} kept "
+      + "under Records, and will count again if you unmark the day in Settings."
   } else if case.day.is_off {
     "Nobody scores on this day, and nothing was sent in for it."
   } else if case.day.is_silent() and case.score > 0 {

@@ -25,7 +25,13 @@
 .ruled { --ink: var(--watch) }
 .strip .doubtful, .strip .ruled { background: color-mix(in srgb, var(--ink) 18%, transparent) }
 .strip .off { align-items: center; justify-content: center; background: var(--day-off) }
-.strip small { color: var(--foreground); font-size: 0.65rem; line-height: 1; writing-mode: vertical-rl }
+
+.strip small {
+  color: var(--foreground);
+  font-size: 0.65rem;
+  line-height: 1;
+  writing-mode: vertical-rl;
+}
 
 .key { margin-inline-start: 0.75rem; white-space: nowrap }
 
