@@ -1,0 +1,67 @@
+// What the page does with a late upload that's dated on a day off.
+import csv
+import test_tabs { BrowserTab, css }
+import ./office { choice, every_day, open_challenge, queued, race, toggle_days_off }
+
+with test_tabs
+
+// Ana sends nothing over the weekend, and then this on Monday the 9th.
+fn open_fortnight(monday: Int = 24_000) -> BrowserTab {
+  anas = every_day("Ana,Red", "phone", 8000, 6)
+    + "Ana,Red,2026-03-09,phone,,,{monday}\nAna,Red,2026-03-10,phone,,,8000\n"
+  open_challenge(anas + every_day("Bo,Blue", "watch", 7000, 10), 10)
+}
+
+fn decisive(tab: BrowserTab) -> List<Text> { tab.texts(css(".stakes-decisive .ticket small")) }
+
+fn results(tab: BrowserTab) -> List<Text> {
+  tab.click("Standings")
+  tab.click("Download results")
+  csv.rows(tab.downloads()[0].body.utf8_lossy(), ',')[1..].map(cells => cells.join(","))
+}
+
+test "a spread keeps its weekend when its own day is called off" {
+  tab = open_fortnight()
+  tab.click(choice("Take the repair"))
+  toggle_days_off(tab, [9])
+  expect race(tab) == ["Red", "64,000", "Blue", "56,000"] and queued(tab).is_empty()
+  expect results(tab)[0]
+    == "Ana,Red,48000,0,16000,64000,8000,8000,8000,8000,8000,8000,8000,off,8000"
+  toggle_days_off(tab, [9])
+  expect race(tab) == ["Red", "72,000", "Blue", "63,000"]
+  expect tab.is_visible("Ana, Sat, Mar 7: 8,000") and tab.is_visible("Ana, Mon, Mar 9: 8,000")
+}
+
+test "an upload on a day off is queued, and only its spread makes it score" {
+  tab = open_fortnight()
+  toggle_days_off(tab, [9])
+  expect tab.texts(css("h1")) == ["Blue lead, for now"]
+  expect race(tab) == ["Blue", "56,000", "Red", "48,000"]
+  expect decisive(tab) == ["Ana · Mon, Mar 9"]
+  tab.click(choice("Take the repair"))
+  expect race(tab) == ["Red", "64,000", "Blue", "56,000"] and queued(tab).is_empty()
+  tab.click("Undo")
+  tab.press("a")
+  expect race(tab) == ["Blue", "56,000", "Red", "48,000"] and queued(tab).is_empty()
+}
+
+test "an ordinary day off isn't queued, even after a silent weekend" {
+  tab = open_fortnight(monday: 8000)
+  toggle_days_off(tab, [9])
+  expect tab.is_visible("The queue is clear")
+}
+
+test "someone whose only record is an upload on a day off is in the race" {
+  tab = open_challenge(
+    "Ana,Red,2026-03-08,phone,,,56000\n" + every_day("Bo,Blue", "watch", 7000, 8),
+    8,
+  )
+  toggle_days_off(tab, [7, 8])
+  expect race(tab) == ["Blue", "35,000", "Red", "0"] and decisive(tab) == ["Ana · Sun, Mar 8"]
+  tab.click(choice("Accept the claim"))
+  expect race(tab) == ["Blue", "35,000", "Red", "0"] and queued(tab).is_empty()
+  tab.click("Undo")
+  tab.press("r")
+  expect race(tab) == ["Red", "40,000", "Blue", "35,000"]
+  expect results(tab)[0] == "Ana,Red,0,0,40000,40000,8000,8000,8000,8000,8000,off,off"
+}
