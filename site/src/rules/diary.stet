@@ -169,7 +169,7 @@ pub spec fn lands_nowhere_else(scores: [Int], days: [Day]) -> Bool {
 }
 
 // An even share of a total, for the day that's `back` days before the last.
-spec fn share_of(total: Int, days: Int, back: Int) -> Int {
+pub spec fn share_of(total: Int, days: Int, back: Int) -> Int {
   total / days + if back < total % days { 1 } else { 0 }
 }
 

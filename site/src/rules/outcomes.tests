@@ -3,7 +3,9 @@
 import random
 import ./challenge { Ruling }
 import ./changes
+import ./diary { diary_of }
 import ./drawn { Kind, challenge_of, kinds_from, last_day, walkers }
+import ./findings
 import ./fixtures { march, total }
 import ./record { Record }
 
@@ -77,21 +79,34 @@ test "each verdict does what was promised, and leaves the other cases as they we
   }
 }
 
-// By the README's words, a day off has no steps and no verdict, and no spread stands over it.
-fn plain_scores_besides(
-  days_off: [Int],
-  take kinds: List<Kind>,
-  take rulings: List<Ruling?>,
-) -> List<Int> {
-  for off in days_off {
-    kinds[off - 1] = :silent
-    for day in off..=last_day {
-      reach = if rulings[day - 1] is some(:repaired(:spread(days))) { Int(days) } else { 1 }
-      if day - reach < off { rulings[day - 1] = none }
+// By the README's words, a spread from a day that counts lapses if it reaches a day off. Any other
+// is worked out as if no day were off, and then nobody scores on one.
+fn plain_scores_besides(days_off: [Int], kinds: [Kind], take rulings: List<Ruling?>) -> List<Int> {
+  for day in 1..=last_day {
+    if not days_off.has(day) and days_off.any(off => day - reach(rulings[day - 1]) < off < day) {
+      rulings[day - 1] = none
     }
   }
 
-  plain_scores(kinds, rulings)
+  var scores = plain_scores(kinds, rulings)
+  for off in days_off { scores[off - 1] = 0 }
+  scores
+}
+
+fn reach(ruling: Ruling?) -> Int {
+  if ruling is some(:repaired(:spread(days))) { days } else { 1 }
+}
+
+// The days off that would be explained as late uploads if they counted, and that stand for a day
+// that does.
+fn late_days_off(challenge: Challenge, walker: Str, days_off: [Int]) -> List<Int> {
+  usual = findings.usual_steps(diary_of(challenge, walker, "").days) else 8000
+  unmarked = diary_of(Challenge { ..challenge, days_off: [] }, walker, "").days
+  [1, 2, 3, 4, 5].filter(day => {
+    days_off.has(day)
+      and findings.examine(unmarked[day - 1], usual)?.explanation is some(:late_upload(days))
+      and List.filled_by(days, back => day - back).any(earlier => not days_off.has(earlier))
+  })
 }
 
 fn set_days_off(edit challenge: Challenge, days: [Int]) {
@@ -122,11 +137,34 @@ test "as days are called off between verdicts, each score is the plain one, and 
     set_days_off(edit challenge, days_off)
     review = review_of(challenge)
     counting = [1, 2, 3, 4, 5].filter(day => not days_off.has(day))
-    taking_part = [0, 1, 2].filter(who => counting.any(day => kinds[who][day - 1] != :silent))
-    expect review.diaries.map(diary => diary.scores)
-      == taking_part.map(who => plain_scores_besides(days_off, kinds[who], given[who]))
+    scores = List.filled_by(3, who => plain_scores_besides(days_off, kinds[who], given[who]))
+    late = walkers.map(walker => late_days_off(challenge, walker, days_off))
+    taking_part = [0, 1, 2].filter(who => {
+      counting.any(day => kinds[who][day - 1] != :silent)
+        or scores[who].sum() > 0
+        or not late[who].is_empty()
+    })
+
+    expect review.diaries.map(diary => diary.scores) == taking_part.map(who => scores[who])
     expect review.teams.sum(team => team.walkers) == taking_part.size
-    expect (review.queue + review.settled).all(case => counting.has(Int(case.id.date.day)))
+    for who, walker in walkers {
+      for off in days_off {
+        (id, ruling) = (DayKey { walker, date: march(off) }, given[who][off - 1])
+        is_waiting = ruling is none | some(:asked)
+        gives_a_share = counting.any(day => off - reach(ruling) < day < off)
+        expect review.queue.any(case => case.id == id) == (late[who].has(off) and is_waiting)
+        expect review.settled.any(case => case.id == id)
+          == (gives_a_share or (late[who].has(off) and not is_waiting))
+      }
+    }
+
+    // A day off is weighed at nothing, and at what its spread would really give.
+    for case in review.queue.filter(open => open.day.is_off) {
+      spread = decided(challenge, case, :repaired(case.repair() else panic("it has no spread")))
+      gained =
+        review_of(spread).teams.sum(team => team.steps) - review.teams.sum(team => team.steps)
+      expect gained > 0 and case.swing() == race.Swing { repaired: gained }
+    }
 
     var unmarked = copy challenge
     set_days_off(edit unmarked, off_before)

@@ -1,0 +1,41 @@
+// Proves what a spread is worth, from just the saved records, verdicts and days off.
+import time { Date }
+import ./challenge { Challenge, SpreadDays, Verdict }
+import ./counting
+import ./diary { diary_of, share_of }
+import ./record { Record }
+
+// Each day of a spread scores the share that it would with no days off, unless it's off itself.
+pub proof fn every_share_is_scored(
+  challenge: Challenge,
+  verdict: Verdict,
+  days: SpreadDays,
+  team: Text,
+  at: Size,
+) {
+  spec (walker, dates) = (verdict.walker, challenge.period.dates())
+
+  require diary_of(challenge, walker, team) returns _
+  require days - 1 <= at < dates.size and dates[at] == verdict.date
+  require challenge.verdicts.first_where(given => given.is_about(walker, dates[at])) == verdict
+  require verdict.ruling == :repaired(:spread(days))
+
+  // It hasn't lapsed. Only an upload on a day that counts lapses for a day off.
+  require verdict.evidence == sent_on(challenge, walker, dates[at]) and verdict.evidence.size > 0
+  require every on in at + 1 - days..at {
+    sent_on(challenge, walker, dates[on]).is_empty()
+      and (challenge.days_off.has(dates[at]) or not challenge.days_off.has(dates[on]))
+  }
+
+  claim every on in at + 1 - days..=at {
+    diary_of(challenge, walker, team).scores[on] == if challenge.days_off.has(dates[on]) {
+      0
+    } else {
+      share_of(counting.counted_steps(verdict.evidence), days, at - on)
+    }
+  }
+}
+
+spec fn sent_on(challenge: Challenge, walker: Str, date: Date) -> [Record] {
+  challenge.records.filter(record => record.walker == walker).filter(record => record.date == date)
+}
