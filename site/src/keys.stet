@@ -27,7 +27,7 @@ pub fn run(shortcut: Shortcut) {
     :undo => desk.undo_last()
     :accept | :repair => {
       case = copy (desk.shown_case else return)
-      if case.day.is_settled() or case.day.is_silent() { return }
+      if case.day.is_settled() or not case.can_be_decided() { return }
       desk.decide(
         case,
         if shortcut == :accept { :accepted } else { :repaired(case.repair() else return) },

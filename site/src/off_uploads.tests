@@ -65,3 +65,48 @@ test "someone whose only record is an upload on a day off is in the race" {
   expect race(tab) == ["Red", "40,000", "Blue", "35,000"]
   expect results(tab)[0] == "Ana,Red,0,0,40000,40000,8000,8000,8000,8000,8000,off,off"
 }
+
+test "the case shows the upload, and what each choice would score" {
+  tab = open_fortnight()
+  toggle_days_off(tab, [7, 9])
+  expect tab.texts(css("#case-title")) == ["A weekend uploaded at once"]
+  expect tab.texts(css(".figures dd")) == ["24,000", "0"] and tab.count(css(".timeline")) == 1
+  expect tab.has_text(css(".explanation"), "24,000 steps did. Over 3 days that's about 8,000 a day")
+  expect tab.texts(css(".caveat"))
+    == ["It came in on a day off, so only a spread's shares for the days that count can score."]
+  expect tab.texts(css(".nearby .count"))[5..] == ["off", "0→8.0k", "off", "8.0k"]
+  expect tab.texts(css(".choice:first-child span")) == ["Count none of it, as the day is off."]
+  expect tab.texts(css(".advised span")) == ["Spread it over 3 days. Those that count get 8,000."]
+  expect tab.texts(css(".upset")) == ["Then Red lead."]
+  tab.click(choice("Take the repair"))
+  expect tab.is_visible("You took the repair. Of its 3 days, those that count get 8,000 steps.")
+  expect tab.texts(css(".settled .change")) == ["+8,000"]
+  tab.click("Reopen")
+  expect race(tab) == ["Blue", "49,000", "Red", "48,000"] and decisive(tab) == ["Ana · Mon, Mar 9"]
+}
+
+test "it waits while its walker is asked, and their answer scores nothing" {
+  tab = open_fortnight()
+  toggle_days_off(tab, [9])
+  tab.click(choice("Ask the walker"))
+  tab.click("Just mark as asked")
+  expect decisive(tab) == ["Ana · Mon, Mar 9"]
+  expect tab.is_visible("On a day off it scores nothing. Only the spread does.")
+  tab.type("Their count for the day", "7500")
+  tab.click("Use it")
+  expect race(tab) == ["Blue", "56,000", "Red", "48,000"] and queued(tab).is_empty()
+  tab.click("Standings")
+  expect tab.name_of(css(".strip .ruled")) == "Ana, Mon, Mar 9: off"
+}
+
+test "an upload whose days are all off is set aside, with any verdict" {
+  tab = open_fortnight()
+  if each(false, true) { tab.click(choice("Take the repair")) }
+  toggle_days_off(tab, [7, 8, 9])
+  expect race(tab) == ["Red", "48,000", "Blue", "42,000"] and tab.count(css(".ticket")) == 0
+  tab.click("Standings")
+  expect tab.count(css(".strip .ruled")) == 0
+  tab.click("Ana, Mon, Mar 9: off")
+  expect tab.texts(css("#case-title")) == ["A day off"]
+  expect tab.count(css(".verdicts, .caveat")) == 0
+}

@@ -33,7 +33,8 @@ fn stands_for_a_day_off(case: Case) -> Bool {
 // What the organizer should know beyond the likely explanation.
 pub fn caveats(case: Case) -> List<Text> {
   var sentences = List<Text>()
-  doubled = counting.claimed_steps(case.day.records) - case.day.counted
+  if case.is_set_aside() { return sentences }
+  doubled = counting.claimed_steps(case.day.sent()) - case.day.sent_count()
   if doubled > 0 and case.finding?.explanation is not some(:overlap(_)) {
     sentences.push(
       "Where devices overlap, {doubled.with_commas()} doubled steps are already left out."
@@ -46,6 +47,12 @@ pub fn caveats(case: Case) -> List<Text> {
 
   if stands_for_a_day_off(case) {
     sentences.push("It may hold steps from a day off, which a spread can't reach or take out.")
+  }
+
+  if case.day.is_off {
+    sentences.push(
+      "It came in on a day off, so only a spread's shares for the days that count can score."
+    )
   }
 
   sentences
@@ -95,8 +102,9 @@ pub fn explanation(case: Case) -> Text {
     return explain(finding.explanation, case) + explain_hidden_copy(finding.hidden_copy)
   }
 
-  if case.day.left_out > 0 {
-    "Nobody scores on this day. Its {case.day.left_out.with_noun("record is", "records are")} kept "
+  left_out = case.day.left_out.size
+  if left_out > 0 {
+    "Nobody scores on this day. Its {left_out.with_noun("record is", "records are")} kept "
       + "under Records, and will count again if you unmark the day in Settings."
   } else if case.day.is_off {
     "Nobody scores on this day, and nothing was sent in for it."
@@ -110,11 +118,11 @@ pub fn explanation(case: Case) -> Text {
 }
 
 fn explain(likely: Explanation, case: Case) -> Text {
-  counted = case.day.counted.with_commas()
+  counted = case.day.sent_count().with_commas()
   match likely {
     :late_upload(days) => "Nothing arrived for {case.day.silent_before.with_noun("day", "days")}, "
       + "and then {counted} steps did. Over {days} days that's about "
-      + "{(case.day.counted / days).with_commas()} a day, {beside_usual(case)}."
+      + "{(case.day.sent_count() / days).with_commas()} a day, {beside_usual(case)}."
     :typing_slip(slip) => "{explain_slip(slip)}, {beside_usual(case)}."
     :entered_twice(steps) => "The very same count was typed in more than once, as happens when a "
       + "form seems not to have gone through. That adds {steps.with_commas()} steps."
@@ -152,9 +160,16 @@ fn beside_usual(case: Case) -> Text {
   "next to their usual {usual.with_commas()}"
 }
 
+pub fn describe_claim(case: Case) -> Text {
+  if case.day.is_off { return "Count none of it, as the day is off." }
+  "Count {case.day.counted.with_commas()}."
+}
+
 pub fn describe_repair(case: Case) -> Text? {
   finding = try case.finding
   steps = match try finding.repair {
+    :spread(days) if case.day.is_off =>
+      return "Spread it over {days} days. " + "Those that count get {case.change().with_commas()}."
     :spread(days) => return "Spread all {case.day.counted.with_commas()} over {days} days."
     :recount(steps) => steps.with_commas()
   }
@@ -185,6 +200,8 @@ pub fn describe_ruling(case: Case, ruling: Ruling) -> Text {
     :asked => "Waiting for an answer. The day keeps its {steps} steps meanwhile."
     :accepted => "You accepted the claim. The day counts {steps} steps."
     :repaired(:recount(_)) => "You took the repair. The day counts {steps} steps."
+    :repaired(:spread(days)) if case.day.is_off =>
+      "You took the repair. Of its {days} days, those that count get {steps} steps."
     :repaired(:spread(days)) => "You took the repair. All {steps} steps count, over {days} days."
     :agreed(_) => "You entered the walker's answer. The day counts {steps} steps."
   }

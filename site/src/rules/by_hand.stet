@@ -44,6 +44,10 @@ pub proof fn a_settled_day_scores_as_by_hand(
   prove by_hand.verdicts.first_where(given => given.is_about(walker, verdict.date)) == verdict
   prove ruled.days[at].ruling == verdict.ruling and ruled.days[at].spread_days() == 1
   prove decided.days[at].ruling == verdict.ruling
+  prove not ruled.days[at].is_off and not decided.days[at].is_off
+  prove ruled.days[at].records == decided.days[at].records
+  prove ruled.days[at].counted == decided.days[at].counted
+  prove ruled.days[at].credit() == decided.days[at].credit()
   scores_its_credit(ruled, at)
   scores_its_credit(decided, at)
 }
@@ -90,6 +94,8 @@ proof fn lands_alike(one: Diary, other: Diary, at: Size) {
     day == other.days[on]
       or (on != at
         and day.records == other.days[on].records
+        and day.left_out == other.days[on].left_out
+        and day.is_off == other.days[on].is_off
         and day.spread_days() == 1
         and other.days[on].spread_days() == 1)
   }

@@ -2,7 +2,7 @@
 import time { Date }
 import ./challenge { Challenge, DayKey, Verdict }
 import ./counting
-import ./day { Day, is_recount }
+import ./day { Day, is_recount, share_of }
 import ./findings
 import ./habits
 import ./record { Record }
@@ -10,8 +10,6 @@ import ./record { Record }
 pub data Diary { key walker: Text, team: Text, days: List<Day>, scores: List<Int> }
 
 pub fn Diary.score(self) -> Int { @scores.sum() }
-
-pub fn Diary.has_records(self) -> Bool { @days.any(day => not day.is_silent()) }
 
 pub fn diary_of(challenge: Challenge, walker: Str, team: Str) -> Diary {
   claim result.walker == walker and result.team == team
@@ -31,10 +29,12 @@ pub fn diary_of(challenge: Challenge, walker: Str, team: Str) -> Diary {
 
   claim result.score() == result.days.sum(day => day.credit())
 
-  // Nobody scores a step on a day off, or on another day for what they sent in on one.
+  // Nobody scores a step on a day off. What they sent in on one only scores elsewhere by a spread.
   claim every at, day in result.days {
     if challenge.days_off.has(day.date) {
-      result.scores[at] == 0 and day.credit() == 0 and day.ruling is none and day.settled_by is none
+      result.scores[at] == 0
+        and (day.credit() == 0 or day.ruling is some(:repaired(:spread(_))))
+        and day.settled_by is none
     }
   }
 
@@ -46,9 +46,12 @@ pub fn diary_of(challenge: Challenge, walker: Str, team: Str) -> Diary {
   // However high a day is, it earns all that it counted unless a verdict on that very day recounts
   // it, or a standing ruling settles it.
   claim every day in result.days {
-    day.credit() == day.counted or day.settled_by is not none or any verdict in challenge.verdicts {
-      verdict.walker == walker and verdict.date == day.date and is_recount(verdict.ruling)
-    }
+    day.is_off
+      or day.credit() == day.counted
+      or day.settled_by is not none
+      or any verdict in challenge.verdicts {
+        verdict.walker == walker and verdict.date == day.date and is_recount(verdict.ruling)
+      }
   }
 
   // A standing ruling never settles a high day, a reopened one, or one with a verdict of its own.
@@ -76,9 +79,8 @@ pub fn diary_of(challenge: Challenge, walker: Str, team: Str) -> Diary {
   // A day's verdict applies for as long as its records are the same, and any spread has room.
   claim every at, day in result.days {
     is_silence_before(result.days, at, day.silent_before)
-      and is_room_before(result.days, at, day.room_before)
+      and knows_its_room(result.days, at, day)
       and (day.settled_by is not none
-        or day.is_off
         or day.follows(
           challenge.verdicts.first_where(verdict => verdict.is_about(walker, day.date))
         ))
@@ -89,7 +91,7 @@ pub fn diary_of(challenge: Challenge, walker: Str, team: Str) -> Diary {
     day.spread_days() == 1 or any verdict in challenge.verdicts {
       verdict.walker == walker
         and verdict.date == day.date
-        and verdict.evidence == day.records
+        and verdict.evidence == day.sent()
         and verdict.ruling is :repaired(:spread(days))
         and days == day.spread_days()
     }
@@ -129,30 +131,31 @@ pub fn own_days(challenge: Challenge, walker: Str) -> List<Day> {
 spec fn has_just(day: Day, sent: [Record]) -> Bool {
   day.counted == counting.counted_steps(day.records)
     and if day.is_off {
-      day.records.is_empty() and day.counted == 0 and day.left_out == sent.size
+      day.records.is_empty()
+        and day.counted == 0
+        and day.left_out == sent
+        and day.left_out_count == counting.counted_steps(day.left_out)
     } else {
-      day.records == sent and day.left_out == 0
+      day.records == sent and day.left_out.is_empty()
     }
 }
 
-// A day off sets its verdict aside, and doesn't wait for one.
 spec fn is_ruled_by(day: Day, verdict: Verdict?, is_reopened: Bool) -> Bool {
-  day.settled_by is none
-    and if day.is_off {
-      day.follows(none) and not day.is_reopened
-    } else {
-      day.follows(verdict) and day.is_reopened == is_reopened
-    }
+  day.settled_by is none and day.follows(verdict) and day.is_reopened == is_reopened
 }
 
 // A day's credit is shared between itself and the silent days that it's spread over, which get
-// nothing else. So a day that isn't spread scores its own credit.
+// nothing else. So a day that isn't spread scores its own credit. A day off shares out all that was
+// sent in for it, and only its shares can fall on days off, where they score nothing.
 pub spec fn lands_on_its_own_days(scores: [Int], days: [Day]) -> Bool {
   scores.size == days.size and every at, day in days {
-    day.is_silent() or every on in at + 1 - day.spread_days()..=at {
+    total = if day.is_off { day.left_out_count } else { day.credit() }
+    day.has_nothing_sent() or every on in at + 1 - day.spread_days()..=at {
       0 <= on
-        and (on == at or days[on].can_take_a_share())
-        and scores[on] == share_of(day.credit(), day.spread_days(), at - on)
+        and (on == at or days[on].has_nothing_sent())
+        and (day.is_off or not days[on].is_off)
+        and scores[on]
+          == if days[on].is_off { 0 } else { share_of(total, day.spread_days(), at - on) }
     }
   }
 }
@@ -160,28 +163,29 @@ pub spec fn lands_on_its_own_days(scores: [Int], days: [Day]) -> Bool {
 // A silent day that no spread reaches scores nothing.
 pub spec fn lands_nowhere_else(scores: [Int], days: [Day]) -> Bool {
   every on, day in days {
-    if day.is_silent() and scores[on] != 0 {
+    if day.has_nothing_sent() and scores[on] != 0 {
       any at in on + 1..days.size {
-        not days[at].is_silent() and at - days[at].spread_days() < on
+        not days[at].has_nothing_sent() and at - days[at].spread_days() < on
       }
     }
   }
 }
 
-// An even share of a total, for the day that's `back` days before the last.
-pub spec fn share_of(total: Int, days: Int, back: Int) -> Int {
-  total / days + if back < total % days { 1 } else { 0 }
-}
-
-// Each day knows just how long the silence before it was, and no spread reaches past that, or as
-// far as a day off.
+// Each day knows just how long the silence before it was, and no spread reaches past its room.
 spec fn know_their_silences(days: [Day]) -> Bool {
   every at, day in days {
     is_silence_before(days, at, day.silent_before)
-      and is_room_before(days, at, day.room_before)
+      and knows_its_room(days, at, day)
       and day.spread_days() <= day.room_before + 1
-      and if day.is_silent() { day.credit() == 0 }
+      and if day.has_nothing_sent() { day.credit() == 0 and day.sent_count() == 0 }
   }
+}
+
+// A spread stops at a day off. One from a day off doesn't, so it has to know which they are.
+spec fn knows_its_room(days: [Day], at: Int, day: Day) -> Bool {
+  if not day.is_off { return is_room_before(days, at, day.room_before) }
+  day.room_before == day.silent_before
+    and every on in at - day.silent_before..at { day.off_before.has(at - on) == days[on].is_off }
 }
 
 spec fn is_silence_before(days: [Day], at: Int, length: Int) -> Bool {
@@ -198,7 +202,7 @@ spec fn is_room_before(days: [Day], at: Int, length: Int) -> Bool {
     and every on in first..at { days[on].can_take_a_share() }
 }
 
-fn records_of(challenge: Challenge, walker: Str) -> List<Record> {
+pub fn records_of(challenge: Challenge, walker: Str) -> List<Record> {
   claim every record: Record {
     result.count_of(record)
       == if record.walker == walker { challenge.records.count_of(record) } else { 0 }
@@ -207,7 +211,7 @@ fn records_of(challenge: Challenge, walker: Str) -> List<Record> {
   challenge.records.filter(record => record.walker == walker)
 }
 
-fn on_date(records: [Record], date: Date) -> List<Record> {
+pub fn on_date(records: [Record], date: Date) -> List<Record> {
   claim every record: Record {
     result.count_of(record) == if record.date == date { records.count_of(record) } else { 0 }
   }
@@ -242,10 +246,12 @@ fn days_of(
 
     sent = on_date(records, date)
     verdict = copy verdicts.first_where(given => given.date == date)
+    is_reopened = reopened.has(date)
     day = if days_off.has(date) {
-      Day.off(date, sent.size, silent_before, room_before)
+      Day(date, sent, silent_before, silent_before, verdict, is_reopened: is_reopened)
+        .called_off(days_back_that_are_off(days, silent_before))
     } else {
-      Day(date, sent, silent_before, room_before, verdict, is_reopened: reopened.has(date))
+      Day(date, sent, silent_before, room_before, verdict, is_reopened: is_reopened)
     }
 
     silent_before = if day.has_nothing_sent() { silent_before + 1 } else { 0 }
@@ -254,6 +260,19 @@ fn days_of(
   }
 
   days
+}
+
+// Of the last `count` days. The very last is one day back.
+fn days_back_that_are_off(days: [Day], count: Size) -> List<Int> {
+  require count <= days.size
+  claim every on in days.size - count..days.size { result.has(days.size - on) == days[on].is_off }
+
+  var found = List<Int>()
+  for back in 1..=count {
+    if days[days.size - back].is_off { found.push(back) }
+  }
+
+  found
 }
 
 spec fn is_made_from(
@@ -282,8 +301,10 @@ fn daily_scores(days: [Day]) -> List<Int> {
     invariant lands_on_its_own_days(scores, days[..at])
     invariant lands_nowhere_else(scores, days[..at])
 
+    var earned: List<Int> = [day.credit()]
+    if day.ruling is some(:repaired(:spread(over))) { earned = day.shares_if(over) }
     scores.push(0)
-    add_to_end(edit scores, shares(day.credit(), day.spread_days()))
+    add_to_end(edit scores, earned)
   }
 
   scores
@@ -300,16 +321,4 @@ fn add_to_end(edit scores: List<Int>, amounts: [Int]) {
 
   start = scores.size - amounts.size
   for at, amount in amounts { scores[start + at] += amount }
-}
-
-// Splits a total as evenly as whole steps allow. The last days get the odd steps.
-pub fn shares(total: Size, days: Int) -> List<Int> {
-  require days >= 1
-  claim result.size == days
-  claim result.sum() == total
-  claim every share in result { total / days <= share <= total / days + 1 }
-  claim every at, share in result { share == share_of(total, days, days - 1 - at) }
-
-  odd_steps = total % days
-  List.filled(days - odd_steps, total / days) + List.filled(odd_steps, total / days + 1)
 }

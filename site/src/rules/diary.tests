@@ -86,8 +86,14 @@ test "a spread lapses while one of its silent days is off, and its total is kept
   expect scores(with_days_off(challenge, [1, 5])) == [0, 10_000, 10_001, 10_001, 0, 0, 0]
 }
 
-test "an upload on a day off is left out, with its shares" {
+test "a spread from a day off keeps its shares on the days that count" {
   var challenge = week([total(:phone, 500), on_day(4, total(:phone, 30_002))])
   rule(edit challenge, "Ana", 4, :repaired(:spread(3)))
-  expect scores(with_days_off(challenge, [4])) == [500, 0, 0, 0, 0, 0, 0]
+  expect scores(with_days_off(challenge, [4])) == [500, 10_000, 10_001, 0, 0, 0, 0]
+  expect scores(with_days_off(challenge, [3, 4])) == [500, 10_000, 0, 0, 0, 0, 0]
+  expect scores(with_days_off(challenge, [2, 4])) == [500, 0, 10_001, 0, 0, 0, 0]
+
+  // It still lapses if one of its days gets a record, even a day that's off.
+  challenge.records.push(on_day(2, total(:watch, 9000)))
+  expect scores(with_days_off(challenge, [2, 4])) == [500, 0, 0, 0, 0, 0, 0]
 }

@@ -56,7 +56,7 @@ pub proof fn usual_is_by_records(days: [Day], others: [Day]) {
 
 // A big upload is taken at its daily average, or a weekly uploader's usual day would be a week.
 fn one_days_steps(day: Day) -> Size {
-  if day.counted >= big_upload_steps and has_lump(day) {
+  if day.counted >= big_upload_steps and has_lump(day.records, day.counted) {
     day.counted / upload_days(day)
   } else {
     day.counted
@@ -69,13 +69,22 @@ pub fn examine(day: Day, usual: Int) -> Finding? {
     result is not none
   }
 
-  claim if day.is_silent() and day.counted == 0 { result is none }
+  claim if day.is_silent() and not day.is_off { result is none }
+
+  // A day off is only ever a late upload, whose spread gives something to a day that counts.
+  claim if day.is_off and result is some(finding) {
+    finding.explanation is :late_upload(_)
+      and finding.repair is some(repair)
+      and day.credit_if(:repaired(repair)) > 0
+  }
+
   claim if result?.repair is some(:spread(_)) { result?.explanation is some(:late_upload(_)) }
   claim if result?.repair is some(:spread(days)) { days <= day.room_before + 1 }
   claim if result?.explanation is some(:overlap(_)) | some(:copied_from_device(_)) {
     not day.is_silent()
   }
 
+  if day.is_off { return upload_on_a_day_off(day, usual) }
   if entered_twice(day) is some(finding) { return finding }
   if late_upload(day, usual) is some(finding) { return finding }
   if typing_slip(day, usual) is some(finding) { return finding }
@@ -132,21 +141,31 @@ fn entered_twice(day: Day) -> Finding? {
   retyped(:entered_twice(repeated), day, once)
 }
 
-// Silence, and then one lump that's about the size of the missing days. Its spread stops at a day
-// off, so just after one it has no repair.
+// Silence, and then one lump that's about the size of the missing days. On a day that counts, its
+// spread stops at a day off, so just after one it has no repair.
 fn late_upload(day: Day, usual: Int) -> Finding? {
   days = try SpreadDays.of(upload_days(day))
-  is_several_days = day.counted * 10 >= usual * 17
-  if not has_lump(day) or not is_several_days or day.counted / days > usual * 2 { return none }
+  steps = day.sent_count()
+  is_several_days = steps * 10 >= usual * 17
+  if not has_lump(day.sent(), steps) or not is_several_days or steps / days > usual * 2 {
+    return none
+  }
+
   reach = SpreadDays.of(min(days, day.room_before + 1))
   Finding { explanation: :late_upload(days), repair: reach.map(within => Repair.spread(within)) }
+}
+
+// Nothing else about a day off could change a score.
+fn upload_on_a_day_off(day: Day, usual: Int) -> Finding? {
+  finding = try late_upload(day, usual)
+  if day.credit_if(:repaired(try finding.repair)) > 0 { finding } else { none }
 }
 
 // The day itself, and the silent ones just before it that an upload could stand for.
 fn upload_days(day: Day) -> Int { min(day.silent_before + 1, max_spread_days) }
 
-fn has_lump(day: Day) -> Bool {
-  day.records.any(record => is_lump(record) and record.steps * 2 > day.counted)
+fn has_lump(records: [Record], counted: Int) -> Bool {
+  records.any(record => is_lump(record) and record.steps * 2 > counted)
 }
 
 fn is_lump(record: Record) -> Bool { is_summary(record) or is_too_fast(record) }

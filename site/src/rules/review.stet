@@ -39,7 +39,7 @@ pub fn Case.swing(self) -> Swing {
 }
 
 pub fn Case.verdict(self, ruling: Ruling) -> Verdict {
-  Verdict { walker: @id.walker, date: @id.date, evidence: @day.records, ruling }
+  Verdict { walker: @id.walker, date: @id.date, evidence: @day.sent(), ruling }
 }
 
 pub fn Case.standing_ruling(
@@ -51,7 +51,14 @@ pub fn Case.standing_ruling(
   StandingRuling { habit, walker: if is_for_everyone { none } else { @id.walker }, stance }
 }
 
+// A day off and its verdict are set aside, unless it's an upload with a share for a day that
+// counts.
+pub fn Case.is_set_aside(self) -> Bool { @day.is_off and @finding is none and @day.credit() == 0 }
+
+pub fn Case.can_be_decided(self) -> Bool { not @day.has_nothing_sent() and not @is_set_aside() }
+
 fn Case.is_open(self) -> Bool {
+  if @is_set_aside() { return false }
   if @day.ruling is some(ruling) { return ruling is :asked }
   @finding is not none or ((@day.has_lapsed or @day.is_reopened) and not @day.is_silent())
 }
@@ -72,14 +79,14 @@ pub fn review_of(challenge: Challenge) -> Review {
   claim is_weighed(result.queue, result.teams)
   claim is_in_order(result.queue)
 
-  // No team's steps are divided among people who have no record on a day that counts.
-  claim every diary in result.diaries {
-    any day in diary.days { not day.records.is_empty() }
-  }
+  // No team's steps are divided among people who have nothing for a day that counts.
+  claim every diary in result.diaries { has_something_to_count(diary) }
 
-  // No day off is queued, listed as settled, or among a standing ruling's days.
-  claim has_no_day_off(result.queue, challenge)
-  claim has_no_day_off(result.settled, challenge) and has_no_day_off(result.habitual, challenge)
+  // No day off is among a standing ruling's days, and only an upload is queued or listed as
+  // settled.
+  claim every case in result.habitual { not challenge.days_off.has(case.id.date) }
+  claim has_no_other_day_off(result.queue, challenge)
+  claim has_no_other_day_off(result.settled, challenge)
 
   // Nobody wins on a huge day that the organizer was never shown.
   claim every diary in result.diaries {
@@ -98,18 +105,16 @@ pub fn review_of(challenge: Challenge) -> Review {
   prove has_each_doubtful_day_once(open, diaries)
   proof weighing_keeps_the_cases(open, teams, queue, diaries)
   proof weighing_is_by_team(open, teams, queue)
-  settled = cases.filter(case => case.day.is_settled() and case.day.settled_by is none)
+  settled = cases.filter(
+    case => case.day.is_settled() and case.day.settled_by is none and not case.is_set_aside()
+  )
   habitual = cases.filter(case => case.day.settled_by is not none)
   Review { diaries, teams, queue, settled, habitual }
 }
 
-// Someone whose records all lie outside the challenge's dates, or on days off, isn't taking part.
 fn diaries_of(challenge: Challenge) -> List<Diary> {
   claim has_each_walker_once(result, challenge)
-  claim every diary in result {
-    any day in diary.days { not day.records.is_empty() }
-  }
-
+  claim every diary in result { has_something_to_count(diary) }
   claim every diary in result {
     every day in diary.days { day.settled_by is none or day.counted < 35_000 }
   }
@@ -126,11 +131,20 @@ fn diaries_of(challenge: Challenge) -> List<Diary> {
 
   prove every diary in all {
     every record in challenge.records {
-      if record.walker == diary.walker and challenge.counts(record.date) { diary.has_records() }
+      if record.walker == diary.walker and challenge.counts(record.date) { takes_part(diary) }
     }
   }
 
-  all.filter(diary => diary.has_records())
+  all.filter(takes_part)
+}
+
+// It takes a record on a day that counts, or an upload on a day off that has a share for one.
+fn takes_part(diary: Diary) -> Bool {
+  claim result == has_something_to_count(diary)
+
+  if diary.days.any(day => not day.is_silent()) { return true }
+  usual = findings.usual_steps(diary.days) else findings.typical_steps
+  diary.days.any(day => day.credit() > 0 or findings.examine(day, usual) is not none)
 }
 
 fn all_cases(diaries: [Diary]) -> List<Case> {
@@ -230,21 +244,40 @@ spec fn has_each_walker_once(diaries: [Diary], challenge: Challenge) -> Bool {
         any diary in diaries { diary.walker == record.walker }
       }
     })
+    and (every walker, team in challenge.team_of {
+      if diary_of(challenge, walker, team) returns own and has_something_to_count(own) {
+        any diary in diaries { diary.walker == walker }
+      }
+    })
     and every diary in diaries {
       challenge.team_of.get(diary.walker) == diary.team
         and diary == diary_of(challenge, diary.walker, diary.team)
     }
 }
 
-spec fn has_no_day_off(cases: [Case], challenge: Challenge) -> Bool {
-  every case in cases { not challenge.days_off.has(case.id.date) }
+spec fn has_something_to_count(diary: Diary) -> Bool {
+  any day in diary.days {
+    not day.records.is_empty() or (day.is_off and has_a_share(day, finding_on(day, diary)))
+  }
+}
+
+// It's a late upload whose spread gives something to a day that counts, or would.
+spec fn has_a_share(day: Day, finding: Finding?) -> Bool {
+  (day.ruling is some(:repaired(:spread(_))) and day.credit() > 0)
+    or (finding?.explanation is some(:late_upload(_))
+      and finding?.repair is some(repair)
+      and day.credit_if(:repaired(repair)) > 0)
+}
+
+spec fn has_no_other_day_off(cases: [Case], challenge: Challenge) -> Bool {
+  every case in cases {
+    if challenge.days_off.has(case.id.date) { has_a_share(case.day, case.finding) }
+  }
 }
 
 spec fn has_blank_days_off(diary: Diary, challenge: Challenge) -> Bool {
   every day in diary.days {
-    if challenge.days_off.has(day.date) {
-      day.records.is_empty() and day.counted == 0 and day.ruling is none and day.settled_by is none
-    }
+    if challenge.days_off.has(day.date) { day.is_off and day.settled_by is none }
   }
 }
 
@@ -277,8 +310,9 @@ spec fn has_each_doubtful_day_once(queue: [Case], diaries: [Diary]) -> Bool {
 }
 
 // Its walker has been asked, or it has no verdict and looks odd, has outlived one or was reopened.
+// A day off has to look like a late upload too.
 spec fn is_doubtful(day: Day, diary: Diary) -> Bool {
-  day.ruling is some(:asked)
+  (day.ruling is some(:asked) and (not day.is_off or finding_on(day, diary) is not none))
     or (day.ruling is none
       and (finding_on(day, diary) is not none
         or ((day.has_lapsed or day.is_reopened) and not day.records.is_empty())))
@@ -309,7 +343,10 @@ pub spec fn is_weighed(queue: [Case], teams: [Team]) -> Bool {
       queue.filter(case => case.team == team.name).map(case => case.swing()),
     )
       and every case in queue {
-        if case.team == team.name { case.stakes == race.stakes(teams, at, case.swing()) }
+        if case.team == team.name {
+          race.stakes(teams, at, case.swing()) returns _
+            and case.stakes == race.stakes(teams, at, case.swing())
+        }
       }
   }
 }

@@ -1,9 +1,8 @@
 // Proves what a spread is worth, from just the saved records, verdicts and days off.
-import time { Date }
 import ./challenge { Challenge, SpreadDays, Verdict }
 import ./counting
-import ./diary { diary_of, share_of }
-import ./record { Record }
+import ./day { share_of }
+import ./diary { diary_of, on_date, records_of }
 
 // Each day of a spread scores the share that it would with no days off, unless it's off itself.
 pub proof fn every_share_is_scored(
@@ -21,21 +20,43 @@ pub proof fn every_share_is_scored(
   require verdict.ruling == :repaired(:spread(days))
 
   // It hasn't lapsed. Only an upload on a day that counts lapses for a day off.
-  require verdict.evidence == sent_on(challenge, walker, dates[at]) and verdict.evidence.size > 0
+  require verdict.evidence == on_date(records_of(challenge, walker), dates[at])
+    and verdict.evidence.size > 0
   require every on in at + 1 - days..at {
-    sent_on(challenge, walker, dates[on]).is_empty()
+    on_date(records_of(challenge, walker), dates[on]).is_empty()
       and (challenge.days_off.has(dates[at]) or not challenge.days_off.has(dates[on]))
   }
 
   claim every on in at + 1 - days..=at {
-    diary_of(challenge, walker, team).scores[on] == if challenge.days_off.has(dates[on]) {
-      0
-    } else {
-      share_of(counting.counted_steps(verdict.evidence), days, at - on)
-    }
+    diary_of(challenge, walker, team).scores[on]
+      == if challenge.days_off.has(dates[on]) {
+        0
+      } else {
+        share_of(counting.counted_steps(verdict.evidence), days, at - on)
+      }
   }
-}
 
-spec fn sent_on(challenge: Challenge, walker: Str, date: Date) -> [Record] {
-  challenge.records.filter(record => record.walker == walker).filter(record => record.date == date)
+  spec (diary, day) =
+    (diary_of(challenge, walker, team), diary_of(challenge, walker, team).days[at])
+  prove day.sent() == verdict.evidence
+  prove every on in at + 1 - days..at {
+    diary.days[on].sent() == on_date(records_of(challenge, walker), dates[on])
+  }
+
+  prove every on in at + 1 - days..at { diary.days[on].has_nothing_sent() }
+  prove day.silent_before >= days - 1
+  prove day.is_off or every on in at + 1 - days..at { diary.days[on].can_take_a_share() }
+  prove day.room_before >= days - 1
+  prove day.ruling == verdict.ruling
+  prove day.sent_count() == counting.counted_steps(verdict.evidence)
+  prove day.spread_days() == days and not day.has_nothing_sent()
+  prove day.is_off or day.credit() == day.sent_count()
+  prove every on in at + 1 - days..=at {
+    diary.days[on].is_off == challenge.days_off.has(dates[on])
+  }
+
+  prove every on in at + 1 - days..=at {
+    diary.scores[on]
+      == if diary.days[on].is_off { 0 } else { share_of(day.sent_count(), days, at - on) }
+  }
 }

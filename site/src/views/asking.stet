@@ -72,6 +72,9 @@ pub view AnswerForm(case: Case) {
       <input inputmode="numeric" value={edit @typed} on.input={@problem = ""}/>
     </label>
     <button>"Use it"</button>
+    if case.day.is_off {
+      <small>"On a day off it scores nothing. Only the spread does."</small>
+    }
     if not @problem.is_empty() { <small class="danger" role="alert">{@problem}</small> }
   </form>
 }

@@ -13,6 +13,8 @@ import ./verdicts { Verdicts }
 pub fn focus_case() { Window.focus("case-title") }
 
 pub view CaseFile(case: Case) {
+  records = if case.can_be_decided() { case.day.sent() } else { [] }
+
   <article class="sheet">
     <header>
       <avatar.Avatar name={case.id.walker}/>
@@ -23,7 +25,7 @@ pub view CaseFile(case: Case) {
       <dl class="figures">
         <div>
           <dt class="caption">"Sent in"</dt>
-          <dd>{counting.claimed_steps(case.day.records).with_commas()}</dd>
+          <dd>{counting.claimed_steps(records).with_commas()}</dd>
         </div>
         <div><dt class="caption">"Counts now"</dt><dd>{case.score.with_commas()}</dd></div>
       </dl>
@@ -32,7 +34,7 @@ pub view CaseFile(case: Case) {
       <p class="alert warning">
         "A day that you spread this over is now off, so your verdict no longer applies."
       </p>
-    } else if case.day.has_lapsed and not case.day.is_silent() {
+    } else if case.day.has_lapsed and case.can_be_decided() {
       <p class="alert warning">
         "The records have changed since your verdict, so it no longer applies."
       </p>
@@ -45,12 +47,12 @@ pub view CaseFile(case: Case) {
       if story.ordinary_day_upset(case, desk.current) is some(upset) {
         <p class="upset">{upset}</p>
       }
-      for note in Set.of(case.day.records.map(record => record.note)) {
+      for note in Set.of(records.map(record => record.note)) {
         if not note.is_empty() { <p class="note">"Their note: “{note}”"</p> }
       }
     </div>
-    if not case.day.is_silent() { <Timeline records={case.day.records}/> }
+    if case.can_be_decided() { <Timeline records={records}/> }
     if desk.current.diary(case.id.walker) is some(diary) { <NearbyDays case={case} diary={diary}/> }
-    if not case.day.is_silent() { <Verdicts case={case}/> }
+    if case.can_be_decided() { <Verdicts case={case}/> }
   </article>
 }

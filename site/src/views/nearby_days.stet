@@ -2,7 +2,7 @@
 import locale
 import ../desk
 import ../rules/challenge { DayKey }
-import ../rules/diary { Diary, shares }
+import ../rules/diary { Diary }
 import ../rules/review { Case }
 import ../words
 import ./scale { Scale }
@@ -74,8 +74,8 @@ fn repaired_scores(case: Case, here: Int) -> Map<Int, Int> {
   if case.day.is_settled() { return scores }
   match case.repair() else return scores {
     :recount(steps) => scores[here] = steps
-    :spread(days) => for at, share in shares(case.day.counted, days) {
-      scores[here + 1 - days + at] = share
+    :spread(days) => for at, share in case.day.shares_if(days) {
+      if not case.day.reaches_a_day_off(days - 1 - at) { scores[here + 1 - days + at] = share }
     }
   }
 

@@ -23,8 +23,8 @@
 
 .doubtful { --ink: var(--doubt) }
 .ruled { --ink: var(--watch) }
-.strip .doubtful, .strip .ruled { background: color-mix(in srgb, var(--ink) 18%, transparent) }
 .strip .off { align-items: center; justify-content: center; background: var(--day-off) }
+.strip .doubtful, .strip .ruled { background: color-mix(in srgb, var(--ink) 18%, transparent) }
 
 .strip small {
   color: var(--foreground);

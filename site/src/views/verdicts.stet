@@ -32,7 +32,7 @@ view Choices(case: Case) {
       is_advised={advice is some(:accept)}
       on.choose={desk.decide(case, :accepted)}
     >
-      <span>"Count {case.day.counted.with_commas()}."</span>
+      <span>{story.describe_claim(case)}</span>
       <Effect case={case} ruling={:accepted}/>
     </Choice>
     if case.repair() is some(repair) and story.describe_repair(case) is some(description) {
