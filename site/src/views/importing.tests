@@ -1,4 +1,4 @@
-import test_tabs { css, open_tab, role }
+import test_tabs { BrowserTab, css, open_tab, role }
 import ../office {
   averages, give_ruling, heading, open_case, open_challenge, open_office, open_stormy_week, queued,
   race, toggle_days_off,
@@ -255,4 +255,44 @@ test "the preview counts no record on a day off that goes with the sample" {
   tab.click("Replace the sample challenge")
   tab.click("Add them")
   expect tab.count(css(".days-off")) == 0 and averages(tab) == ["50,625", "45,000"]
+}
+
+// Ana types 9,000 a day with these notes, and Bo's watch has 8,000.
+fn noted_cells(notes: [Str; 3], separator: Str) -> Text {
+  anas = List.filled_by(3, at => "Ana|Red|2026-03-0{2 + at}|hand|9000|{notes[at]}")
+  bos = List.filled_by(3, at => "Bo|Blue|2026-03-0{2 + at}|watch|8000|")
+  "walker|team|date|source|steps|note\n{(anas + bos).join("\n")}".replace("|", separator)
+}
+
+fn preview_of(tab: BrowserTab, cells: Str) -> List<Text> {
+  tab.click("Import records")
+  tab.type("Or paste cells", cells)
+  tab.texts(css(".preview li"))
+}
+
+test "ditto marks and quotes within a note are plain text" {
+  notes: [Str; 3] =
+    each(["Pedometer", `"`, `"`], ["Pedometer", `"`, ""], [`the "long" way`, "", ""])
+  tab = open_challenge("", 4)
+  expect preview_of(tab, noted_cells(notes, each("\t", ","))) == ["6 new records."]
+  tab.click("Add them")
+  expect race(tab) == ["Red", "27,000", "Blue", "24,000"]
+  tab.click("Records")
+  expect tab.texts(css("td.wrap")).filter(note => note.has('"')).join(" ")
+    == notes.filter(note => note.has('"')).join(" ")
+}
+
+test "the preview names the lines of a row that runs over several" {
+  tab = open_challenge("", 4)
+  expect preview_of(tab, noted_cells(["\"Pedometer,\nand a walk\"", "", ""], each("\t", ",")))
+    == ["6 new records.", "Lines 2 to 3 were read as one row."]
+}
+
+test "a quote that stops the whole import says so" {
+  tab = open_challenge("", 4)
+  expect preview_of(tab, noted_cells(["", `"Long" way`, ""], ",")) == [
+    "0 new records.",
+    "Left out. Line 3: there's text after a cell's closing quote. Until that's mended, every row is "
+      + "left out.",
+  ]
 }
