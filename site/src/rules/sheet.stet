@@ -21,7 +21,10 @@ pub data Row {
 // `team` is blank if the row didn't name one.
 pub data Entry { record: Record, team: Text }
 pub data Unreadable { reason: Text }
-pub data Sheet { entries: List<Entry> = [], problems: List<Text> = [] }
+pub data Lines { key first: Int, last: Int }
+
+// `long_rows` are the rows that run over several lines, where a stray quote may have joined them.
+pub data Sheet { entries: List<Entry> = [], problems: List<Text> = [], long_rows: List<Lines> = [] }
 
 const known_columns: List<Text> = [
   "walker", "team", "date", "source", "start", "end", "steps", "note",

@@ -182,3 +182,110 @@ test "59 seconds neither mends a row that ends before it starts, nor runs past 2
   expect timed_row("08:05:00", "08:04:59").problems == ["Line 2: It ends before it starts."]
   expect records(timed_row("23:00", "24:00:59")) == [walk(:phone, 1380, 1440, 900)]
 }
+
+table Separator | mark: Str {
+  comma         | ","
+  tab           | "\t"
+  semicolon     | ";"
+}
+
+table LineEnd | mark: Str {
+  unix        | "\n"
+  windows     | "\r\n"
+  old_mac     | "\r"
+}
+
+type NoteColumn = Int where 0 <= it <= 5
+data Layout { separator: Separator, line_end: LineEnd, note_column: NoteColumn }
+
+// A row's count is the line that it starts on, so each record says which row it came from.
+fn Layout.cells(self, line: Int, note: Str) -> List<Text> {
+  var cells: List<Text> = if line == 1 {
+    ["walker", "team", "date", "source", "steps"]
+  } else {
+    ["Ana", "Red", "2026-03-01", "hand", "{line}"]
+  }
+
+  cells.insert(@note_column, note)
+  cells
+}
+
+fn Layout.text(self, lines: [List<Text>]) -> Text {
+  lines.map(cells => cells.join(@separator.mark)).join(@line_end.mark)
+}
+
+type Piece = word | space | quote | separator | line_end
+type Pieces = List<Piece> where it.size <= 4
+type Note = blank | ditto | spaced_ditto | inches | with_quotes | quoted(Pieces)
+
+// What the note says, and how it's written.
+fn Layout.spell(self, note: Note) -> (Text, Text) {
+  plain: Text = match note {
+    :blank => ""
+    :ditto => `"`
+    :spaced_ditto => ` " `
+    :inches => `snow 12"`
+    :with_quotes => `the "long" way`
+    :quoted(pieces) => pieces
+      .map(piece => match piece {
+        :word => "park"
+        :space => " "
+        :quote => `"`
+        :separator => @separator.mark
+        :line_end => @line_end.mark
+      })
+      .join("")
+  }
+
+  (plain.trim(), if note is :quoted(_) { `"` + plain.replace(`"`, `""`) + `"` } else { plain })
+}
+
+test "whatever its neighbors' notes, each row is read with its own" (
+  layout: Layout,
+  notes: [Note; 5],
+) {
+  var lines: List<List<Text>> = [layout.cells(1, "note")], expected = Sheet {}, line = 2
+  for note in notes {
+    (meant, written) = layout.spell(note)
+    lines.push(layout.cells(line, written))
+    record = Record { ..total(:hand, line), note: meant }
+    expected.entries.push(Entry { record, team: "Red" })
+    breaks = if note is :quoted(pieces) { pieces.count(piece => piece == :line_end) } else { 0 }
+    if breaks > 0 {
+      expected.long_rows.push(Lines { first: line, last: line + breaks })
+    }
+
+    line += breaks + 1
+  }
+
+  expect read_sheet(layout.text(lines)) == expected
+}
+
+type Stray = alone | before | after
+type Place = Int where 0 <= it <= 5
+
+test "wherever quotes stray, each row is either read or named" (
+  layout: Layout,
+  strays: [(Place, Place, Stray); 2],
+  in_one_column: Bool,
+) {
+  var lines = List.filled_by(7, at => layout.cells(at + 1, "note"))
+  for (row, column, stray) in strays {
+    edit cell = lines[row + 1][if in_one_column { strays[0].1 } else { column }]
+    cell = match stray {
+      :alone => `"`
+      :before => `"` + cell
+      :after => cell + `"`
+    }
+  }
+
+  sheet = read_sheet(layout.text(lines))
+  for line in 2..=7 {
+    expect records(sheet).any(record => record.steps == line)
+      or sheet.long_rows.any(joined => joined.first <= line <= joined.last)
+      or sheet.problems.any(
+        problem => problem.starts_with("Line {line}:")
+          or problem.ends_with("every row is left out.")
+      )
+  }
+}
