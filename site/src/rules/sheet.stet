@@ -4,6 +4,7 @@ import csv
 import time { Date }
 import unicode
 import ../words
+import ./notes
 import ./record { Record, Source, Span, Steps, minutes_a_day }
 
 // One row as it was written, in a file or in the form.
@@ -39,33 +40,64 @@ pub fn read_sheet(text: Str) -> Sheet {
   var sheet = Sheet {}
   if text.is_blank() { return sheet }
   read_rows(text, edit sheet) catch e {
-    return Sheet { problems: ["Line {e.line}: {e.kind.message()}."] }
+    return Sheet {
+      problems: ["Line {e.line}: {e.kind.message()}. Until that's mended, every row is left out."],
+    }
   }
 
   sheet
 }
 
 fn read_rows(text: Str, edit sheet: Sheet) {
-  separator = csv.guess_separator(text)
-  repaired = csv.repair(text, separator)
-  var reader = csv.reader(repaired, separator)
-  if not reader.next() { return }
-  columns = reader.row.map(heading => column_name(heading))
+  separator = separator_of(text)
+  headings = first_row(text, separator) else return
+  columns = headings.map(heading => column_name(heading))
   if required_columns.first_where(name => not columns.has(name)) is some(missing) {
     sheet.problems.push("The first line has to name the columns, and “{missing}” is missing.")
     return
   }
 
-  sheet.problems.append(unread_columns(reader.row))
+  sheet.problems.append(unread_columns(headings))
+  repaired = csv.repair(notes.quote_notes(text, separator, columns), separator)
+  var reader = csv.reader(repaired, separator), is_heading = true, uncounted_lines = 0
   while reader.next() {
-    if reader.row.all(cell => cell.is_blank()) { continue }
+    (line_feeds, lone_returns) = line_breaks_in(reader.row)
+    first = reader.line + uncounted_lines
+    last = first + line_feeds + lone_returns
+    uncounted_lines += lone_returns
+    if last > first { sheet.long_rows.push(Lines { first, last }) }
+    if replace(edit is_heading, false) or reader.row.all(cell => cell.is_blank()) { continue }
     entries = read_row(row_from(columns, reader.row)) catch e {
-      sheet.problems.push("Line {reader.line}: {e.reason}")
+      sheet.problems.push("Line {first}: {e.reason}")
       continue
     }
 
     sheet.entries.append(entries)
   }
+}
+
+// Ditto marks can mislead a guess from the rows, so the headings have the last word.
+fn separator_of(text: Str) -> csv.Separator {
+  candidates: List<csv.Separator> = [csv.guess_separator(text), '\t', ';', ',', '|']
+  for separator in candidates {
+    headings = first_row(text, separator) catch _ { continue }
+    columns = (headings else []).map(heading => column_name(heading))
+    if required_columns.all(name => columns.has(name)) { return separator }
+  }
+
+  candidates[0]
+}
+
+fn first_row(text: Str, separator: csv.Separator) -> List<Text>? {
+  repaired = csv.repair(text, separator)
+  var reader = csv.reader(repaired, separator)
+  if reader.next() { reader.row } else { none }
+}
+
+// An old Mac ends its lines with lone returns, which the reader doesn't count within quotes.
+fn line_breaks_in(row: [Text]) -> (Int, Int) {
+  text = row.join(",").replace("\r\n", "\n")
+  (text.bytes.count(c => c == '\n'), text.bytes.count(c => c == '\r'))
 }
 
 fn column_name(heading: Str) -> Text {

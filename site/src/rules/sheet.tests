@@ -203,11 +203,16 @@ fn Layout.cells(self, line: Int, note: Str) -> List<Text> {
   var cells: List<Text> = if line == 1 {
     ["walker", "team", "date", "source", "steps"]
   } else {
-    ["Ana", "Red", "2026-03-01", "hand", "{line}"]
+    ["Ana", @team(), "2026-03-01", "hand", "{line}"]
   }
 
   cells.insert(@note_column, note)
   cells
+}
+
+// A comma on every row could be taken for the separator.
+fn Layout.team(self) -> Text {
+  if @separator == :comma { "Red" } else { "Red, upstairs" }
 }
 
 fn Layout.text(self, lines: [List<Text>]) -> Text {
@@ -249,7 +254,7 @@ test "whatever its neighbors' notes, each row is read with its own" (
     (meant, written) = layout.spell(note)
     lines.push(layout.cells(line, written))
     record = Record { ..total(:hand, line), note: meant }
-    expected.entries.push(Entry { record, team: "Red" })
+    expected.entries.push(Entry { record, team: layout.team() })
     breaks = if note is :quoted(pieces) { pieces.count(piece => piece == :line_end) } else { 0 }
     if breaks > 0 {
       expected.long_rows.push(Lines { first: line, last: line + breaks })
@@ -288,4 +293,21 @@ test "wherever quotes stray, each row is either read or named" (
           or problem.ends_with("every row is left out.")
       )
   }
+}
+
+fn noted(first: Str, next_row: Str) -> Sheet {
+  read_sheet("\u{feff}walker,date,source,steps,note\nAna,2026-03-01,hand,1,{first}\n{next_row}")
+}
+
+test "a row that can't be read is named, even between ditto marks" {
+  sheet = noted(`"`, each(`Ana,3 March,hand,2,"`, `Ana,2026-03-01,hand,2,wet, "very"`))
+  expect records(sheet) == [Record { ..total(:hand, 1), note: `"` }]
+  expect sheet.problems is [problem] and problem.starts_with("Line 3:")
+}
+
+test "a quoted note that starts with a line break is read whole, however many commas it has" {
+  sheet = noted(`"`, `park, shop, school, gym, pool, home"`)
+  expect records(sheet)
+    == [Record { ..total(:hand, 1), note: "park, shop, school, gym, pool, home" }]
+  expect sheet.long_rows == [Lines { first: 2, last: 3 }]
 }

@@ -7,7 +7,7 @@ import ../desk
 import ../rules/impact
 import ../rules/merging { Report }
 import ../rules/review { Case }
-import ../rules/sheet
+import ../rules/sheet { Lines }
 import ../words
 
 const example = """
@@ -84,7 +84,12 @@ pub view ImportDialog(on.close) {
       }
       if not @file_problem.is_empty() { <p class="alert danger" role="alert">{@file_problem}</p> }
       if not @text.is_blank() {
-        <Preview report={@report} settled={@settled} problems={@found.problems}/>
+        <Preview
+          report={@report}
+          settled={@settled}
+          problems={@found.problems}
+          long_rows={@found.long_rows}
+        />
       }
       if desk.challenge.is_sample {
         <label>
@@ -110,7 +115,7 @@ pub view ImportDialog(on.close) {
   </dialog.AlertDialog>
 }
 
-view Preview(report: Report, settled: List<Case>?, problems: [Text]) {
+view Preview(report: Report, settled: List<Case>?, problems: [Text], long_rows: [Lines]) {
   <ul class="preview" aria-live="polite">
     <li><b>"{report.added.with_noun("new record", "new records")}."</b></li>
     if report.already_there > 0 {
@@ -138,6 +143,9 @@ view Preview(report: Report, settled: List<Case>?, problems: [Text]) {
         "{name.walker} has rows for {words.list(name.teams)}, and they'll all count for "
         "{name.counts_for}. If that's more than one person, give them different names."
       </li>
+    }
+    for lines in long_rows {
+      <li class="danger">"Lines {lines.first} to {lines.last} were read as one row."</li>
     }
     for problem in problems[..min(problems.size, problems_shown)] {
       <li class="danger">"Left out. {problem}"</li>
