@@ -1,7 +1,7 @@
 import test_tabs { BrowserTab, css, open_tab, role }
 import ../office {
-  averages, give_ruling, heading, open_case, open_challenge, open_office, open_stormy_week, queued,
-  race, toggle_days_off,
+  averages, every_day, give_ruling, heading, open_case, open_challenge, open_office,
+  open_stormy_week, queued, race, toggle_days_off,
 }
 import ../rules/fixtures { anas_overlap, two_device_week }
 
@@ -295,4 +295,24 @@ test "a quote that stops the whole import says so" {
     "Left out. Line 3: there's text after a cell's closing quote. Until that's mended, every row is "
       + "left out.",
   ]
+}
+
+test "the preview warns that a corrected row will count beside the old one" {
+  rows = every_day("Ana,Red", "hand", 8000, 6) + every_day("Bo,Blue", "watch", 9000, 6)
+  tab = open_challenge(rows, 6)
+  expect preview_of(tab, "{heading}\n{rows}Ana,Red,2026-03-06,hand,,,8100")
+    == ["1 new record.", "10 already here, and not added again."]
+  tab.click("Cancel")
+  expect preview_of(tab, "{heading}\n{rows.replace("06,hand,,,8000", "06,hand,,,8100")}") == [
+    "1 new record.",
+    "9 already here, and not added again.",
+    "Ana's typed 8,100 on Fri, Mar 6 may be a correction of the saved 8,000, which this file lacks. "
+      + "Both will count unless you remove the old one under Records.",
+  ]
+
+  tab.click("Add them")
+  expect race(tab) == ["Red", "48,100", "Blue", "45,000"]
+  tab.click("Records")
+  tab.click("Remove Ana's 8,000 steps on 2026-03-06")
+  expect race(tab) == ["Blue", "45,000", "Red", "40,100"]
 }
