@@ -1,7 +1,8 @@
 // Adds records to a challenge, and takes them out.
+import time { Date }
 import unicode
 import ./challenge { Challenge, Period }
-import ./record { Record }
+import ./record { Record, Span, Steps }
 import ./sample { sample_challenge }
 import ./sheet { Entry }
 
@@ -16,7 +17,14 @@ pub data Report {
   moves: List<Text> = [],
   namesakes: List<Namesakes> = [],
   newly_teamless: List<Text> = [],
+  corrections: List<Correction> = [],
 }
+
+// Whose walking a record is about, and when.
+pub data Slot { walker: Text, date: Date, span: Span? }
+
+// The counts of new typed rows, and of saved typed records in the same slot that the entries lack.
+pub data Correction { key slot: Slot, new: List<Steps> = [], saved: List<Steps> = [] }
 
 // One name that the entries put on several teams. It may have moved, or be several people.
 pub data Namesakes { key walker: Text, teams: List<Text>, counts_for: Text }

@@ -1,5 +1,6 @@
 import time { Date }
 import ./fixtures { march, on_day, total, walk, week, with_days_off }
+import ./record { Source }
 
 fn entry(walker: Str, team: Str, record: Record) -> Entry {
   Entry { record: Record { ..record, walker }, team }
@@ -84,4 +85,67 @@ test "only new records are reported to fall on days off" {
   entries = [1, 2, 3, 8].map(day => entry("Ana", "Red", on_day(day, total(:hand, 7000))))
   expect preview(challenge, entries)
     == Report { added: 3, already_there: 1, outside: 1, on_days_off: 1 }
+}
+
+// There are so few of each that drawn rows often meet.
+type Few = Int where 0 <= it <= 2
+data Drawn { is_bos: Bool, is_later: Bool, is_typed: Bool, times: Few, steps: Few }
+type Fate = kept | dropped | recounted(steps: Few) | rewritten(Drawn)
+
+fn Drawn.record(self) -> Record {
+  source: Source = if @is_typed { :hand } else { :watch }
+  record = if @times == 0 { total(source, @steps) } else { walk(source, 0, @times, @steps) }
+  Record {
+    ..on_day(if @is_later { 2 } else { 1 }, record),
+    walker: if @is_bos { "Bo" } else { "Ana" },
+  }
+}
+
+// Those of `these` that are left once each of `those` has been paired off with an equal one.
+fn besides(take these: List<Record>, those: [Record]) -> List<Record> {
+  for record in those {
+    if these.find(record) is some(at) { _ = these.remove(at) }
+  }
+
+  these
+}
+
+fn typed_in(slot: Slot, records: [Record]) -> List<Steps> {
+  records
+    .filter(record => record.source == :hand and record.walker == slot.walker)
+    .filter(record => record.date == slot.date and record.span == slot.span)
+    .map(record => record.steps)
+    .sorted()
+}
+
+test "however a sheet is edited, each new typed row that may replace a saved one is warned of" (
+  rows: [(Drawn, Fate); 5],
+  more: [Drawn; 2],
+) {
+  saved = rows.map(row => row.0.record())
+  var file = more.map(row => row.record())
+  for (row, fate) in rows {
+    match fate {
+      :kept => file.push(row.record())
+      :dropped => {}
+      :recounted(steps) => file.push(Record { ..row.record(), steps })
+      :rewritten(other) => file.push(other.record())
+    }
+  }
+
+  // Neither a note nor the spelling of a name makes a row another walk.
+  var challenge = week(saved.map(record => Record { ..record, note: "Park" }))
+  challenge.team_of["Bo"] = "Blue"
+  entries = file.map(record => entry(record.walker.upper_ascii(), "", record))
+  warned = preview(challenge, entries).corrections
+  for record in file {
+    slot = Slot { walker: record.walker, date: record.date, span: record.span }
+    (new, lacking) = (typed_in(slot, besides(file, saved)), typed_in(slot, besides(saved, file)))
+    expect warned
+        .filter(correction => correction.slot == slot)
+        .map(correction => (correction.new.sorted(), correction.saved.sorted()))
+      == if new.is_empty() or lacking.is_empty() { [] } else { [(new, lacking)] }
+  }
+
+  expect warned.all(correction => not typed_in(correction.slot, file).is_empty())
 }
