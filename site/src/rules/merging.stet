@@ -82,7 +82,31 @@ pub fn merge(edit challenge: Challenge, entries: [Entry]) -> Report {
     moves: moves(teams_before, challenge.team_of),
     namesakes: namesakes(named, challenge.team_of),
     newly_teamless: newly_teamless(teams_before, challenge.team_of),
+    corrections: corrections(challenge.records[challenge.records.size - report.added..], unmatched),
   }
+}
+
+// Typed steps are added up, so a corrected row counts beside the record that it was meant to
+// replace. `lacking` says how many copies of each saved record no entry matched.
+fn corrections(added: [Record], lacking: Map<Record, Int>) -> List<Correction> {
+  var found = Map<Slot, Correction>()
+  for record in added {
+    if not record.is_typed() { continue }
+    slot = slot_of(record)
+    found.get_or_insert(slot, Correction { slot }).new.push(record.steps)
+  }
+
+  for record, copies in lacking {
+    if record.is_typed() and edit found.get(slot_of(record)) is some(correction) {
+      correction.saved.grow_by(copies, record.steps)
+    }
+  }
+
+  found.values().filter(correction => not correction.saved.is_empty())
+}
+
+fn slot_of(record: Record) -> Slot {
+  Slot { walker: record.walker, date: record.date, span: record.span }
 }
 
 spec fn is_same_walking(a: Record, b: Record) -> Bool {

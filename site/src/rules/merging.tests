@@ -50,6 +50,13 @@ test "names match whatever their case, and a move is reported" {
     outside: 1,
     moves: ["Ana moves from Red to Blue."],
     newly_teamless: ["Cy"],
+    corrections: [
+      Correction {
+        slot: Slot { walker: "Ana", date: march(1), span: none },
+        new: [2],
+        saved: [7000],
+      },
+    ],
   }
 
   expect challenge.team_of.map((walker, team) => "{walker} {team}")

@@ -5,7 +5,8 @@ import widgets/dialog
 import widgets/toasts
 import ../desk
 import ../rules/impact
-import ../rules/merging { Report }
+import ../rules/merging { Correction, Report }
+import ../rules/record { Steps, clock_text }
 import ../rules/review { Case }
 import ../rules/sheet { Lines }
 import ../words
@@ -121,6 +122,9 @@ view Preview(report: Report, settled: List<Case>?, problems: [Text], long_rows: 
     if report.already_there > 0 {
       <li>"{report.already_there} already here, and not added again."</li>
     }
+    for correction in report.corrections {
+      <li class="danger">{describe_correction(correction)}</li>
+    }
     if report.outside > 0 {
       <li>"{report.outside} outside the challenge's dates, kept but not counted."</li>
     }
@@ -155,6 +159,17 @@ view Preview(report: Report, settled: List<Case>?, problems: [Text], long_rows: 
     }
   </ul>
 }
+
+fn describe_correction(correction: Correction) -> Text {
+  slot = correction.slot
+  times = slot.span.map(span => " from {clock_text(span.from)} to {clock_text(span.to)}") else ""
+  all = if correction.new.size + correction.saved.size == 2 { "Both" } else { "All of them" }
+  "{slot.walker}'s typed {counts(correction.new)} on {words.short_date(slot.date)}{times} may be a "
+    + "correction of the saved {counts(correction.saved)}, which this file lacks. {all} will count "
+    + "unless you remove the old {if correction.saved.size == 1 { "one" } else { "ones" }} under Records."
+}
+
+fn counts(all: [Steps]) -> Text { words.list(all.map(steps => steps.with_commas())) }
 
 fn describe_settled(days: [Case]) -> Text {
   if days.is_empty() { return "The standing rulings would settle no more days." }

@@ -316,3 +316,14 @@ test "the preview warns that a corrected row will count beside the old one" {
   tab.click("Remove Ana's 8,000 steps on 2026-03-06")
   expect race(tab) == ["Blue", "45,000", "Red", "40,100"]
 }
+
+test "the warning gives a walk's times, and every count that it has" {
+  walk = "Ana,Red,2026-03-02,hand,08:00,09:00"
+  tab = open_challenge("{walk},4000\n{walk},500", 6)
+  expect preview_of(tab, "{heading}\n{walk},4100\nAna,Red,2026-03-02,hand,,,700") == [
+    "2 new records.",
+    "Ana's typed 4,100 on Mon, Mar 2 from 08:00 to 09:00 may be a correction of the saved 4,000 and "
+      + "500, which this file lacks. All of them will count unless you remove the old ones under "
+      + "Records.",
+  ]
+}
