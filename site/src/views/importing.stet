@@ -148,14 +148,14 @@ view Preview(report: Report, settled: List<Case>?, problems: [Text], long_rows: 
         "{name.counts_for}. If that's more than one person, give them different names."
       </li>
     }
-    for lines in long_rows {
-      <li class="danger">"Lines {lines.first} to {lines.last} were read as one row."</li>
-    }
     for problem in problems[..min(problems.size, problems_shown)] {
       <li class="danger">"Left out. {problem}"</li>
     }
     if problems.size > problems_shown {
       <li class="danger">"{problems.size - problems_shown} more left out."</li>
+    }
+    for lines in long_rows {
+      <li class="danger">"Lines {lines.first} to {lines.last} were read as one row."</li>
     }
   </ul>
 }
