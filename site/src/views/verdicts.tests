@@ -1,5 +1,7 @@
 import test_tabs { BrowserTab, css, open_tab }
-import ../office { averages, choice, every_day, open_case, open_challenge, open_office }
+import ../office {
+  averages, choice, every_day, open_case, open_challenge, open_office, queued, race,
+}
 
 with test_tabs
 
@@ -100,4 +102,30 @@ test "a repeated entry that hides a copy is mended along with it" {
   expect tab.texts(css(".advised span")) == ["Count it once, for 8,000."]
   expect tab.has_text(css(".explanation"), "That adds 7,800 steps. With that mended, a typed entry")
   expect tab.has_text(css(".explanation"), "7,800 steps are still in here twice")
+}
+
+// Ana's watch has 8,000 a day until March 5, and she has these on the 6th. Each is a row from its
+// source on.
+fn open_sixth(anas: [Str], bo_a_day: Int) -> BrowserTab {
+  open_challenge(
+    every_day("Ana,Red", "watch", 8000, 5)
+      + anas.map(row => "Ana,Red,2026-03-06,{row}\n").join("")
+      + every_day("Bo,Blue", "watch", bo_a_day, 6),
+    6,
+  )
+}
+
+fn decisive(tab: BrowserTab) -> List<Text> { tab.texts(css(".stakes-decisive .ticket strong")) }
+
+test "a typed copy of a watch's total is queued, if its times run for over twelve hours" {
+  times = each("00:00,23:59", "00:00,00:00", "07:00,21:00")
+  tab = open_sixth(["watch,,,8000", "hand,{times},8000"], 9000)
+  expect decisive(tab) == ["Typed in, but already counted"]
+  tab.click(choice("Take the repair"))
+  expect race(tab) == ["Blue", "45,000", "Red", "40,000"]
+}
+
+test "one of twelve hours is taken for other walking" {
+  tab = open_sixth(["watch,,,8000", "hand,07:00,19:00,8000"], 9000)
+  expect queued(tab).is_empty() and race(tab) == ["Red", "48,000", "Blue", "45,000"]
 }
