@@ -1,4 +1,5 @@
 import ./fixtures { march, total, walk }
+import ./record { Span }
 
 fn found(records: [Record], silent_before: Size = 0, usual: Int = 8000) -> Finding? {
   examine(Day(march(7), records, silent_before, silent_before, none), usual)
@@ -212,5 +213,41 @@ test "however an entry was mistyped, its repair counts a copied walk once and an
     + if is_timed { 2000 } else { 0 }
   for arrival in [device + typed, typed + device] {
     expect found(arrival, usual: meant)?.repair == some(:recount(walked))
+  }
+}
+
+type Hour = Int where 0 <= it <= 23
+type DeviceDay = one_total | one_summary | two_walks
+
+test "a typed entry is a copy of what was measured in its times, or in the day if it's a long one" (
+  typed: DaySteps,
+  measured: DaySteps,
+  device_day: DeviceDay,
+  hours: (Hour, Hour),
+  is_sent_twice: Bool,
+) {
+  (from, to) = (min(hours.0, hours.1) * 60, max(hours.0, hours.1) * 60 + 60)
+  device: List<Record> = match device_day {
+    :one_total => [total(:watch, measured)]
+    :one_summary => [walk(:watch, 0, 1440, measured)]
+    :two_walks => [
+      walk(:watch, 360, 420, measured / 2),
+      walk(:phone, 1260, 1320, measured - measured / 2),
+    ]
+  }
+
+  entry = walk(:hand, from, to, typed)
+  if is_too_fast(entry) { return }
+  within = device.sum(record => record.steps_during(Span { from, to }))
+  originals: List<Int> = if to - from > 720 { [within, measured] } else { [within] }
+  doubled = originals
+      .first_where(steps => steps * 4 >= typed * 3 and typed * 4 >= steps * 3)
+      .map(steps => min(steps, typed))
+    else 0
+  finding = found(device + List.filled(if is_sent_twice { 2 } else { 1 }, entry), usual: 16_000)
+  if doubled == 0 and not is_sent_twice {
+    expect finding is none
+  } else {
+    expect finding?.repair == some(:recount(measured + typed - doubled))
   }
 }
