@@ -3,7 +3,7 @@
 import ./challenge { Repair, SpreadDays, max_spread_days }
 import ./counting
 import ./day { Day }
-import ./record { Record }
+import ./record { Record, Span }
 import ./slips { Slip }
 
 // It stands in for a walker's usual day until they have enough days of their own.
@@ -198,22 +198,30 @@ fn copied_from_device(day: Day) -> Finding? {
   recounted(:copied_from_device(doubled), day.counted - doubled)
 }
 
-// Of each two copies, a repair drops the smaller, so that the walker keeps the better figure.
+// An entry that's too long to be one walk may be a copy of the whole day, as one with no times is.
 fn copied_steps(typed: [Record], day: Day) -> Int {
   var doubled = 0
   for entry in typed {
-    measured = measured_during(entry, day)
-    smaller = min(measured, entry.steps)
-    if smaller * 4 >= max(measured, entry.steps) * 3 { doubled += smaller }
+    within = entry.span.map(span => in_both(entry.steps, measured_during(span, day))) else 0
+    doubled += if within == 0 and is_summary(entry) {
+      in_both(entry.steps, device_steps(day))
+    } else {
+      within
+    }
   }
 
   doubled
 }
 
+// Of each two copies, a repair drops the smaller, so that the walker keeps the better figure.
+fn in_both(typed: Int, measured: Int) -> Int {
+  smaller = min(typed, measured)
+  if smaller * 4 >= max(typed, measured) * 3 { smaller } else { 0 }
+}
+
 // This looks at the entry's times alone. The day's count may leave out the very walk that was
 // copied, in favor of a longer record around it.
-fn measured_during(entry: Record, day: Day) -> Int {
-  span = entry.span else return device_steps(day)
+fn measured_during(span: Span, day: Day) -> Int {
   counting.timed_steps(day.records.filter_map(record => record.trimmed_to(span)))
 }
 

@@ -1,5 +1,4 @@
 import ./fixtures { march, total, walk }
-import ./record { Span }
 
 fn found(records: [Record], silent_before: Size = 0, usual: Int = 8000) -> Finding? {
   examine(Day(march(7), records, silent_before, silent_before, none), usual)

@@ -13,7 +13,8 @@ pub fn quote_notes(file: Str, separator: Separator, columns: [Text]) -> Text {
   while from < text.size {
     // Any extra cells may be the rest of the last one.
     is_note = columns[min(column, columns.size - 1)] == "note"
-    is_quoted = text[from] == '"' and not (is_note and is_ditto(text, from, separator, columns.size))
+    is_quoted =
+      text[from] == '"' and not (is_note and is_ditto(text, from, separator, columns.size))
     last_mark = if is_quoted { closing_mark(text, from) else text.size } else { from }
     to = cell_end(text, last_mark, separator)
     cell = text[from..to]
@@ -31,8 +32,8 @@ pub fn quote_notes(file: Str, separator: Separator, columns: [Text]) -> Text {
   mended.utf8() else panic("it was only cut at ASCII marks")
 }
 
-// A mark that stands alone may also open a quoted note that starts with a line break or a separator.
-// It's taken for that if the note closes properly, and has no row inside it.
+// A mark that stands alone may also open a quoted note that starts with a line break or a
+// separator. It's taken for that if the note closes properly, and has no row inside it.
 fn is_ditto(text: [u8], mark: Size, separator: Separator, column_count: Int) -> Bool {
   if not text[mark + 1..cell_end(text, mark, separator)].trim().is_empty() { return false }
   closing = closing_mark(text, mark) else return true
@@ -43,7 +44,10 @@ fn is_ditto(text: [u8], mark: Size, separator: Separator, column_count: Int) -> 
 // From one row's note to the next there's a line break and all of a row's other cells. Prose could
 // have as many commas, but is unlikely to have a bare date too, or to end where a note would start.
 fn holds_a_row(inside: [u8], separator: Separator, column_count: Int) -> Bool {
-  if not inside.any(is_line_break) or inside.count(c => c == separator) < column_count - 1 { return false }
+  if not inside.any(is_line_break) or inside.count(c => c == separator) < column_count - 1 {
+    return false
+  }
+
   cells = inside.map(c => if is_line_break(c) { u8(separator) } else { c }).utf8_lossy()
   cells.bytes.last() == u8(separator)
     or cells.split(separator).list().any(cell => Date.parse(cell.trim()) is not none)
