@@ -129,3 +129,37 @@ test "one of twelve hours is taken for other walking" {
   tab = open_sixth(["watch,,,8000", "hand,07:00,19:00,8000"], 9000)
   expect queued(tab).is_empty() and race(tab) == ["Red", "48,000", "Blue", "45,000"]
 }
+
+const burst_day: [Str; 2] = ["watch,08:00,08:40,4000", "phone,17:00,17:10,9000"]
+
+fn repair_offered(tab: BrowserTab) -> List<Text> { tab.texts(css(".choice:nth-child(2) span")) }
+
+test "a typed copy doesn't hide a burst, and one repair mends both" {
+  tab = open_sixth(burst_day[..] + ["hand,08:00,08:40,4000"], 8000)
+  expect decisive(tab) == ["Faster than feet can go"]
+  expect tab.has_text(css(".explanation"), "900 steps a minute")
+  expect tab.has_text(css(".explanation"), "4,000 steps are still in here twice")
+  expect tab.texts(css(".advised strong")) == ["Ask the walker"]
+  expect repair_offered(tab) == ["Leave out the burst and mend the typing, for 4,000."]
+  tab.click(choice("Take the repair"))
+  expect race(tab) == ["Blue", "40,000", "Red", "36,000"]
+}
+
+test "nor does an entry that was sent twice" {
+  tab = open_sixth(burst_day[..] + ["hand,,,500", "hand,,,500"], 8000)
+  expect tab.has_text(css(".explanation"), "900 steps a minute")
+  expect tab.has_text(css(".explanation"), "typed in more than once")
+  expect repair_offered(tab) == ["Leave out the burst and mend the typing, for 4,500."]
+}
+
+test "nor does a burst hide a copy of the total that it outweighs" {
+  tab = open_sixth(["watch,,,8000", "hand,,,8000", "phone,17:00,17:10,20000"], 9000)
+  expect repair_offered(tab) == ["Leave out the burst and mend the typing, for 8,000."]
+  tab.click(choice("Take the repair"))
+  expect race(tab) == ["Blue", "45,000", "Red", "40,000"]
+}
+
+test "a typed slip at an impossible pace is still just a slip" {
+  tab = open_sixth(["hand,08:00,09:00,80000"], 9000)
+  expect decisive(tab) == ["One zero too many"] and repair_offered(tab) == ["Count 8,000."]
+}
