@@ -71,6 +71,16 @@ pub fn examine(day: Day, usual: Int) -> Finding? {
 
   claim if day.is_silent() and not day.is_off { result is none }
 
+  // Only a late upload excuses a device's impossible pace. Otherwise the fastest one is named.
+  claim every record in day.records {
+    if record.source != :hand and record.span is some(span) {
+      a_minute = record.steps / (span.to - span.from)
+      a_minute <= 250
+        or result?.explanation is some(:late_upload(_))
+        or (result?.explanation is some(:impossible_pace(named)) and named >= a_minute)
+    }
+  }
+
   // A day off is only ever a late upload, whose spread gives something to a day that counts.
   claim if day.is_off and result is some(finding) {
     finding.explanation is :late_upload(_)

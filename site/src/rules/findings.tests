@@ -1,4 +1,5 @@
 import ./fixtures { march, total, walk }
+import ./record { Source }
 
 fn found(records: [Record], silent_before: Size = 0, usual: Int = 8000) -> Finding? {
   examine(Day(march(7), records, silent_before, silent_before, none), usual)
@@ -248,5 +249,40 @@ test "a typed entry is a copy of what was measured in its times, or in the day i
     expect finding is none
   } else {
     expect finding?.repair == some(:recount(measured + typed - doubled))
+  }
+}
+
+type BurstPace = Int where 251 <= it <= 3000
+type TimesSent = Int where 0 <= it <= 3
+data Burst { hour: Hour, pace: BurstPace, is_watch: Bool }
+type Bursts = List<Burst> where 1 <= it.size <= 2
+
+test "whatever was mistyped beside a burst, its pace is named and the repair counts what was walked" (
+  bursts: Bursts,
+  meant: DaySteps,
+  measured: DaySteps,
+  has_extra_zero: Bool,
+  times_sent: TimesSent,
+  is_timed: Bool,
+) {
+  entry = if is_timed { walk(:hand, 480, 720, meant) } else { total(:hand, meant) }
+  var records: List<Record> = [Record { ..entry, source: :watch, steps: measured }]
+  records.grow_by(times_sent, Record {
+    ..entry,
+    steps: if has_extra_zero { meant * 10 } else { meant },
+  })
+
+  for burst in bursts {
+    source: Source = if burst.is_watch { :watch } else { :phone }
+    records.push(walk(source, burst.hour * 60, burst.hour * 60 + 10, burst.pace * 10))
+  }
+
+  typed = if times_sent > 0 { meant } else { 0 }
+  is_copy = typed * 4 >= measured * 3 and measured * 4 >= typed * 3
+  walked = if is_copy { max(typed, measured) } else { typed + measured }
+  for arrival in [records, records.reversed()] {
+    finding = found(arrival, usual: meant)
+    expect finding?.explanation == :impossible_pace(bursts.map(burst => burst.pace).max() else 0)
+    expect finding?.repair == some(:recount(walked))
   }
 }
