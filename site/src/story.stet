@@ -99,7 +99,9 @@ fn plain_title(case: Case) -> Text {
 
 pub fn explanation(case: Case) -> Text {
   if case.finding is some(finding) {
-    return explain(finding.explanation, case) + explain_hidden_copy(finding.hidden_copy)
+    return explain(finding.explanation, case)
+      + explain_other_paces(finding.other_paces)
+      + finding.other_mistakes.map(mistake => " {explain_other(mistake, case)}").join("")
   }
 
   left_out = case.day.left_out.size
@@ -139,9 +141,15 @@ fn explain(likely: Explanation, case: Case) -> Text {
   }
 }
 
-fn explain_hidden_copy(steps: Int) -> Text {
-  if steps == 0 { return "" }
-  " With that mended, a typed entry closely matches what a device measured over the same time. If "
+fn explain_other_paces(paces: [Int]) -> Text {
+  if paces.is_empty() { return "" }
+  " {paces.size.with_noun("more record is", "more records are")} too fast as well, at "
+    + "{words.list(Set.of(paces).keys().map(pace => pace.with_commas()))} a minute."
+}
+
+fn explain_other(mistake: Explanation, case: Case) -> Text {
+  :copied_from_device(steps) = mistake else return explain(mistake, case)
+  "With that mended, a typed entry closely matches what a device measured over the same time. If "
     + "it's the same walking, {steps.with_commas()} steps are still in here twice."
 }
 
@@ -178,7 +186,8 @@ pub fn describe_repair(case: Case) -> Text? {
     :typing_slip(_) | :late_upload(_) => "Count {steps}."
     :entered_twice(_) | :copied_from_device(_) => "Count it once, for {steps}."
     :overlap(_) => "Go by the watch, for {steps}."
-    :impossible_pace(_) => "Leave out the burst, for {steps}."
+    :impossible_pace(_) if finding.other_mistakes.is_empty() => "Leave out the burst, for {steps}."
+    :impossible_pace(_) => "Leave out the burst and mend the typing, for {steps}."
     :long_walk(_) | :unexplained => "Count an ordinary day, {steps}."
   }
 }

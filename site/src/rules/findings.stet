@@ -32,9 +32,14 @@ pub type Explanation =
   | long_walk(minutes: Int)
   | unexplained
 
-// `hidden_copy` is the steps that would still be in the day twice, with the explained mistake
-// mended. The repair takes those out too.
-pub data Finding { explanation: Explanation, repair: Repair?, hidden_copy: Int = 0 }
+pub data Finding {
+  explanation: Explanation,
+  repair: Repair?,
+  // The paces of any other records that the repair leaves out along with a device's burst.
+  other_paces: List<Int> = [],
+  // The typing mistakes that lie behind the explained one. The repair mends those too.
+  other_mistakes: List<Explanation> = [],
+}
 
 // The median, which a few wild days can't drag upward.
 pub fn usual_steps(days: [Day]) -> Size? {
@@ -95,11 +100,13 @@ pub fn examine(day: Day, usual: Int) -> Finding? {
   }
 
   if day.is_off { return upload_on_a_day_off(day, usual) }
-  if entered_twice(day) is some(finding) { return finding }
-  if late_upload(day, usual) is some(finding) { return finding }
+  (once, repeated) = without_repeats(typed_entries(day))
+  if repeated == 0 and late_upload(day, usual) is some(finding) { return finding }
+  if device_burst(day, once, repeated, usual) is some(finding) { return finding }
+  if repeated > 0 { return retyped(:entered_twice(repeated), day, once) }
   if typing_slip(day, usual) is some(finding) { return finding }
   if copied_from_device(day) is some(finding) { return finding }
-  if impossible_pace(day) is some(finding) { return finding }
+  if typed_too_fast(day) is some(finding) { return finding }
 
   // An overlap doesn't explain a day that's still high once each minute counts once.
   if high_count(day, usual) is some(finding) { return finding }
@@ -128,18 +135,27 @@ fn recounted(explanation: Explanation, steps: Int) -> Finding {
 // A repair settles its day, so it can't leave a copy for later. `typed` is the day's entries as
 // they were meant.
 fn retyped(explanation: Explanation, day: Day, typed: [Record]) -> Finding {
-  hidden_copy = copied_steps(typed, day)
-  steps = device_steps(day) + counting.typed_steps(typed) - hidden_copy
-  Finding { explanation, repair: :recount(steps), hidden_copy }
+  mended(explanation, typed, day.records, device_steps(day))
+}
+
+// `measured` is what the devices among `records` count.
+fn mended(explanation: Explanation, typed: [Record], records: [Record], measured: Int) -> Finding {
+  doubled = copied_steps(typed, records, measured)
+  Finding {
+    explanation,
+    repair: :recount(measured + counting.typed_steps(typed) - doubled),
+    other_mistakes: if doubled > 0 { [:copied_from_device(doubled)] } else { [] },
+  }
 }
 
 fn typed_entries(day: Day) -> List<Record> { day.records.filter(record => record.is_typed()) }
 
 fn device_steps(day: Day) -> Int { day.counted - counting.typed_steps(day.records) }
 
-fn entered_twice(day: Day) -> Finding? {
+// Returns each entry once, and the steps that its repeats added.
+fn without_repeats(typed: [Record]) -> (List<Record>, Int) {
   var once = List<Record>(), repeated = 0
-  for entry in typed_entries(day) {
+  for entry in typed {
     if once.any(other => other.steps == entry.steps and other.span == entry.span) {
       repeated += entry.steps
     } else {
@@ -147,8 +163,46 @@ fn entered_twice(day: Day) -> Finding? {
     }
   }
 
-  if repeated == 0 { return none }
-  retyped(:entered_twice(repeated), day, once)
+  (once, repeated)
+}
+
+// The one repair leaves out whatever is too fast, and mends all the typing in what's left. A slip
+// is mended first, since it can make an entry look too fast.
+fn device_burst(day: Day, take typed: List<Record>, repeated: Int, usual: Int) -> Finding? {
+  devices = day.records.filter(record => not record.is_typed())
+  fastest = try fastest_pace(devices)
+  var mistakes = List<Explanation>()
+  if repeated > 0 { mistakes.push(:entered_twice(repeated)) }
+  for edit entry in typed {
+    if is_high(entry.steps, usual) and slips.too_long(entry.steps, usual) is some(slip) {
+      mistakes.push(:typing_slip(slip))
+      entry.steps = slip.meant
+    }
+  }
+
+  possible = without_bursts(devices)
+  finding = mended(
+    :impossible_pace(fastest),
+    without_bursts(typed),
+    possible,
+    counting.device_steps(possible),
+  )
+  Finding {
+    ..finding,
+    other_paces: burst_paces(devices)[1..] + burst_paces(typed),
+    other_mistakes: mistakes + finding.other_mistakes,
+  }
+}
+
+fn fastest_pace(records: [Record]) -> Int? { burst_paces(records).first() }
+
+// The fastest comes first.
+fn burst_paces(records: [Record]) -> List<Int> {
+  records.filter(is_too_fast).filter_map(pace).sorted_by(steps => -steps)
+}
+
+fn without_bursts(records: [Record]) -> List<Record> {
+  records.filter(record => not is_too_fast(record))
 }
 
 // Silence, and then one lump that's about the size of the missing days. On a day that counts, its
@@ -203,18 +257,20 @@ fn typing_slip(day: Day, usual: Int) -> Finding? {
 }
 
 fn copied_from_device(day: Day) -> Finding? {
-  doubled = copied_steps(typed_entries(day), day)
+  doubled = copied_steps(typed_entries(day), day.records, device_steps(day))
   if doubled == 0 { return none }
   recounted(:copied_from_device(doubled), day.counted - doubled)
 }
 
 // An entry that's too long to be one walk may be a copy of the whole day, as one with no times is.
-fn copied_steps(typed: [Record], day: Day) -> Int {
+fn copied_steps(typed: [Record], records: [Record], measured: Int) -> Int {
+  claim 0 <= result <= typed.sum(entry => Int(entry.steps))
+
   var doubled = 0
   for entry in typed {
-    within = entry.span.map(span => in_both(entry.steps, measured_during(span, day))) else 0
+    within = entry.span.map(span => in_both(entry.steps, measured_during(span, records))) else 0
     doubled += if within == 0 and is_summary(entry) {
-      in_both(entry.steps, device_steps(day))
+      in_both(entry.steps, measured)
     } else {
       within
     }
@@ -231,13 +287,13 @@ fn in_both(typed: Int, measured: Int) -> Int {
 
 // This looks at the entry's times alone. The day's count may leave out the very walk that was
 // copied, in favor of a longer record around it.
-fn measured_during(span: Span, day: Day) -> Int {
-  counting.timed_steps(day.records.filter_map(record => record.trimmed_to(span)))
+fn measured_during(span: Span, records: [Record]) -> Int {
+  counting.timed_steps(records.filter_map(record => record.trimmed_to(span)))
 }
 
-fn impossible_pace(day: Day) -> Finding? {
-  fastest = try day.records.filter(is_too_fast).filter_map(pace).max()
-  possible = day.records.filter(record => not is_too_fast(record))
+fn typed_too_fast(day: Day) -> Finding? {
+  fastest = try fastest_pace(day.records)
+  possible = without_bursts(day.records)
   recounted(:impossible_pace(fastest), min(day.counted, counting.counted_steps(possible)))
 }
 

@@ -286,3 +286,15 @@ test "whatever was mistyped beside a burst, its pace is named and the repair cou
     expect finding?.repair == some(:recount(walked))
   }
 }
+
+test "a small entry beside a burst is a short walk, and not a slip" {
+  expect found([walk(:phone, 0, 10, 9000), total(:hand, 812)])
+    == recounted(:impossible_pace(900), 812)
+}
+
+test "a burst after silence is a late upload, unless an entry was sent twice" {
+  (burst, entry) = (walk(:phone, 480, 490, 24_000), total(:hand, 500))
+  expect found([burst, entry], silent_before: 2)?.explanation == :late_upload(3)
+  expect found([burst, entry, entry], silent_before: 2)
+    == Finding { ..recounted(:impossible_pace(2400), 500), other_mistakes: [:entered_twice(500)] }
+}

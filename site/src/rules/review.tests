@@ -1,4 +1,4 @@
-import ./fixtures { march, on_day, rule, total, week, with_days_off }
+import ./fixtures { march, on_day, rule, total, walk, week, with_days_off }
 import ./record { Record, Source, Span, Steps }
 
 // Each walker is a team of one, who typed a single day.
@@ -185,7 +185,16 @@ test "a day that was settled with its copy still in keeps that verdict" {
   expect review.queue.is_empty() and review.diaries[0].score() == 16_000
 }
 
-test "a day off is never queued, and someone with no other records isn't taking part" {
+test "a day that was settled with its burst still in keeps that verdict" {
+  var challenge = week([
+    walk(:watch, 480, 520, 4000), walk(:phone, 1020, 1030, 9000), walk(:hand, 480, 520, 4000),
+  ])
+  rule(edit challenge, "Ana", 1, :repaired(:recount(13_000)))
+  review = review_of(challenge)
+  expect review.queue.is_empty() and review.diaries[0].score() == 13_000
+}
+
+test "an ordinary day off is never queued, and someone with no other records isn't taking part" {
   var challenge = typed_by([("Ana", 60_000), ("Bo", 9000), ("Cy", 9000), ("Di", 9000)])
   for walker in ["Ana", "Bo", "Cy"] {
     challenge.records.push(Record { ..on_day(2, total(:hand, 8000)), walker })

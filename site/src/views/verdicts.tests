@@ -163,3 +163,20 @@ test "a typed slip at an impossible pace is still just a slip" {
   tab = open_sixth(["hand,08:00,09:00,80000"], 9000)
   expect decisive(tab) == ["One zero too many"] and repair_offered(tab) == ["Count 8,000."]
 }
+
+test "every burst and every typing mistake is named" {
+  slip = "hand,,,80000"
+  tab = open_sixth(
+    burst_day[..] + ["watch,20:00,20:10,3000", "hand,12:00,12:01,2000", slip, slip],
+    8000,
+  )
+  expect tab.texts(css(".explanation")) == [
+    "One record runs at 900 steps a minute, where a fast runner manages about 200. A bumpy ride can "
+      + "do that, and so can a wrong end time. 2 more records are too fast as well, at 300 and 2,000 "
+      + "a minute. The very same count was typed in more than once, as happens when a form seems not "
+      + "to have gone through. That adds 80,000 steps. 80,000 was typed by hand. With one zero fewer "
+      + "it's 8,000, next to their usual 8,000.",
+  ]
+
+  expect repair_offered(tab) == ["Leave out the burst and mend the typing, for 12,000."]
+}
