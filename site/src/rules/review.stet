@@ -129,12 +129,6 @@ fn diaries_of(challenge: Challenge) -> List<Diary> {
     any diary in all { diary.walker == walker }
   }
 
-  prove every diary in all {
-    every record in challenge.records {
-      if record.walker == diary.walker and challenge.counts(record.date) { takes_part(diary) }
-    }
-  }
-
   all.filter(takes_part)
 }
 

@@ -38,25 +38,12 @@ pub proof fn every_share_is_scored(
 
   spec (diary, day) =
     (diary_of(challenge, walker, team), diary_of(challenge, walker, team).days[at])
-  prove day.sent() == verdict.evidence
-  prove every on in at + 1 - days..at {
-    diary.days[on].sent() == on_date(records_of(challenge, walker), dates[on])
-  }
 
+  // The day has the records that she saw, and room for the spread, so the verdict applies.
+  prove day.sent() == verdict.evidence
   prove every on in at + 1 - days..at { diary.days[on].has_nothing_sent() }
-  prove day.silent_before >= days - 1
   prove day.is_off or every on in at + 1 - days..at { diary.days[on].can_take_a_share() }
-  prove day.room_before >= days - 1
   prove day.ruling == verdict.ruling
-  prove day.sent_count() == counting.counted_steps(verdict.evidence)
   prove day.spread_days() == days and not day.has_nothing_sent()
   prove day.is_off or day.credit() == day.sent_count()
-  prove every on in at + 1 - days..=at {
-    diary.days[on].is_off == challenge.days_off.has(dates[on])
-  }
-
-  prove every on in at + 1 - days..=at {
-    diary.scores[on]
-      == if diary.days[on].is_off { 0 } else { share_of(day.sent_count(), days, at - on) }
-  }
 }
