@@ -177,7 +177,7 @@ pub fn describe_repair(case: Case) -> Text? {
   finding = try case.finding
   steps = match try finding.repair {
     :spread(days) if case.day.is_off =>
-      return "Spread it over {days} days. " + "Those that count get {case.change().with_commas()}."
+      return "Spread it over {days} days. Those that count get {case.change().with_commas()}."
     :spread(days) => return "Spread all {case.day.counted.with_commas()} over {days} days."
     :recount(steps) => steps.with_commas()
   }

@@ -170,7 +170,8 @@ fn without_repeats(typed: [Record]) -> (List<Record>, Int) {
 // is mended first, since it can make an entry look too fast.
 fn device_burst(day: Day, take typed: List<Record>, repeated: Int, usual: Int) -> Finding? {
   devices = day.records.filter(record => not record.is_typed())
-  fastest = try fastest_pace(devices)
+  paces = burst_paces(devices)
+  fastest = try paces.first()
   var mistakes = List<Explanation>()
   if repeated > 0 { mistakes.push(:entered_twice(repeated)) }
   for edit entry in typed {
@@ -189,12 +190,10 @@ fn device_burst(day: Day, take typed: List<Record>, repeated: Int, usual: Int) -
   )
   Finding {
     ..finding,
-    other_paces: burst_paces(devices)[1..] + burst_paces(typed),
+    other_paces: paces[1..] + burst_paces(typed),
     other_mistakes: mistakes + finding.other_mistakes,
   }
 }
-
-fn fastest_pace(records: [Record]) -> Int? { burst_paces(records).first() }
 
 // The fastest comes first.
 fn burst_paces(records: [Record]) -> List<Int> {
@@ -292,7 +291,7 @@ fn measured_during(span: Span, records: [Record]) -> Int {
 }
 
 fn typed_too_fast(day: Day) -> Finding? {
-  fastest = try fastest_pace(day.records)
+  fastest = try burst_paces(day.records).max()
   possible = without_bursts(day.records)
   recounted(:impossible_pace(fastest), min(day.counted, counting.counted_steps(possible)))
 }

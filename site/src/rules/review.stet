@@ -51,8 +51,7 @@ pub fn Case.standing_ruling(
   StandingRuling { habit, walker: if is_for_everyone { none } else { @id.walker }, stance }
 }
 
-// A day off and its verdict are set aside, unless it's an upload with a share for a day that
-// counts.
+// A day off and its verdict are set aside, unless it has a share for a day that counts.
 pub fn Case.is_set_aside(self) -> Bool { @day.is_off and @finding is none and @day.credit() == 0 }
 
 pub fn Case.can_be_decided(self) -> Bool { not @day.has_nothing_sent() and not @is_set_aside() }
@@ -82,8 +81,7 @@ pub fn review_of(challenge: Challenge) -> Review {
   // No team's steps are divided among people who have nothing for a day that counts.
   claim every diary in result.diaries { has_something_to_count(diary) }
 
-  // No day off is among a standing ruling's days, and only an upload is queued or listed as
-  // settled.
+  // No day off is among a standing ruling's days, and only a late upload is queued or settled.
   claim every case in result.habitual { not challenge.days_off.has(case.id.date) }
   claim has_no_other_day_off(result.queue, challenge)
   claim has_no_other_day_off(result.settled, challenge)
