@@ -1,7 +1,7 @@
 // What the page does with a late upload that's dated on a day off.
 import csv
 import test_tabs { BrowserTab, css }
-import ./office { choice, every_day, open_challenge, queued, race, toggle_days_off }
+import ./office { choice, every_day, import_rows, open_challenge, queued, race, toggle_days_off }
 
 with test_tabs
 
@@ -109,4 +109,30 @@ test "an upload whose days are all off is set aside, with any verdict" {
   tab.click("Ana, Mon, Mar 9: off")
   expect tab.texts(css("#case-title")) == ["A day off"]
   expect tab.count(css(".verdicts, .caveat")) == 0
+}
+
+test "an upload on a day off counts its devices' overlap once, and its odd steps go last" {
+  tab = open_fortnight(monday: 24_002)
+  import_rows(tab, "Ana,Red,2026-03-09,watch,,,21000")
+  toggle_days_off(tab, [9])
+  expect tab.texts(css(".figures dd")) == ["45,002", "0"]
+  expect tab.texts(css(".caveat"))[0]
+    == "Where devices overlap, 21,000 doubled steps are already left out."
+  expect tab.texts(css(".advised span")) == ["Spread it over 3 days. Those that count get 16,001."]
+  tab.click(choice("Take the repair"))
+  expect results(tab)[0]
+    == "Ana,Red,48000,0,16001,64001,8000,8000,8000,8000,8000,8000,8001,off,8000"
+}
+
+test "a spread from a day off lapses when one of its days gets a record, and is offered again" {
+  tab = open_fortnight()
+  toggle_days_off(tab, [9])
+  tab.click(choice("Take the repair"))
+  import_rows(tab, "Ana,Red,2026-03-07,phone,,,5000")
+  expect race(tab) == ["Blue", "56,000", "Red", "53,000"]
+  expect decisive(tab) == ["Ana · Mon, Mar 9"]
+  expect tab.texts(css("#case-title")) == ["2 days uploaded at once"]
+  expect tab.is_visible("The records have changed since your verdict, so it no longer applies.")
+  tab.click(choice("Take the repair"))
+  expect tab.is_visible("Sun, Mar 8: 12,000") and race(tab) == ["Red", "65,000", "Blue", "56,000"]
 }

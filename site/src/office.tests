@@ -42,6 +42,12 @@ pub fn every_day(walker: Str, source: Str, steps: Int, last_day: Int) -> Text {
   List.filled_by(last_day - 1, at => "{walker},{march(2 + at)},{source},,,{steps}\n").join("")
 }
 
+pub fn import_rows(tab: BrowserTab, new_rows: Str) {
+  tab.click("Import records")
+  tab.type("Or paste cells", "{heading}\n{new_rows}")
+  tab.click("Add them")
+}
+
 pub fn open_case(tab: BrowserTab, title: Str) { tab.click(css(".ticket strong", text: title)) }
 
 pub fn choice(label: Str) -> Text { css(".choice strong", text: label) }

@@ -1,6 +1,7 @@
 import test_tabs { css }
 import ../office {
-  averages, choice, every_day, open_case, open_challenge, open_office, queued, toggle_days_off,
+  averages, choice, every_day, import_rows, open_case, open_challenge, open_office, queued, race,
+  toggle_days_off,
 }
 
 with test_tabs
@@ -32,4 +33,19 @@ test "an upload that has no repair still says why it could change the winner" {
   toggle_days_off(tab, [3, 4])
   expect tab.texts(css(".upset"))
     == ["The lead rests on how big this day was. At an ordinary 8,000, Blue would lead."]
+}
+
+test "a day that's corrected after its repair is queued as changed, with nothing to repair" {
+  anas = every_day("Ana,Red", "hand", 8000, 5) + "Ana,Red,2026-03-06,hand,,,88412\n"
+  tab = open_challenge(anas + every_day("Bo,Blue", "watch", 9000, 6), 6)
+  expect tab.texts(css("#case-title")) == ["A key pressed twice"]
+  expect tab.texts(css(".advised span")) == ["Count 8,412."]
+  tab.click(choice("Take the repair"))
+  tab.click("Records")
+  tab.click("Remove Ana's 88,412 steps on 2026-03-06")
+  import_rows(tab, "Ana,Red,2026-03-06,hand,,,8412")
+  tab.click("Queue")
+  expect tab.texts(css(".stakes-harmless .ticket strong")) == ["Changed since your verdict"]
+  expect tab.texts(css(".choice strong")) == ["Accept the claim", "Ask the walker"]
+  expect race(tab) == ["Blue", "45,000", "Red", "40,412"]
 }

@@ -327,3 +327,14 @@ test "the warning gives a walk's times, and every count that it has" {
       + "Records.",
   ]
 }
+
+test "the preview names twenty rows that it leaves out, and counts the rest" {
+  rows = "Ana,Red,2026-03-02,hand,,,lots\n".repeat(23) + "Bo,Blue,2026-03-02,watch,,,9000"
+  tab = open_tab("/")
+  tab.add_file("ours.csv", "text/csv", "{heading}\n{rows}".bytes)
+  tab.click("Import records")
+  tab.drop_files(css(".drop-zone"), ["ours.csv"])
+  named =
+    List.filled_by(20, at => "Left out. Line {at + 2}: “lots” isn't a count from 0 to 9,999,999.")
+  expect tab.texts(css(".preview li")) == ["1 new record."] + named + ["3 more left out."]
+}

@@ -1,6 +1,6 @@
 import test_tabs { BrowserTab, css, open_tab }
 import ../office {
-  averages, choice, every_day, open_case, open_challenge, open_office, queued, race,
+  averages, choice, every_day, import_rows, open_case, open_challenge, open_office, queued, race,
 }
 
 with test_tabs
@@ -179,4 +179,48 @@ test "every burst and every typing mistake is named" {
   ]
 
   expect repair_offered(tab) == ["Leave out the burst and mend the typing, for 12,000."]
+}
+
+test "a typed entry at an impossible pace is named, and its repair leaves it out" {
+  tab = open_sixth(["watch,,,8000", "hand,08:00,08:10,6000"], 9000)
+  expect tab.texts(css("#case-title")) == ["Faster than feet can go"]
+  expect tab.has_text(css(".explanation"), "600 steps a minute")
+  expect tab.texts(css(".advised strong")) == ["Ask the walker"]
+  expect repair_offered(tab) == ["Leave out the burst, for 8,000."]
+  expect race(tab) == ["Red", "46,000", "Blue", "45,000"]
+  tab.click(choice("Take the repair"))
+  expect race(tab) == ["Blue", "45,000", "Red", "40,000"]
+}
+
+const phone_burst = "Ana,Red,2026-03-06,phone,17:00,17:10,4000"
+
+test "a copy's repair keeps a typed entry that's too fast, unless a device has a burst too" {
+  tab = open_sixth(["watch,,,8000", "hand,08:00,08:10,3000", "hand,,,8000"], 9000)
+  expect tab.texts(css("#case-title")) == ["Typed in, but already counted"]
+  expect repair_offered(tab) == ["Count it once, for 11,000."]
+
+  import_rows(tab, phone_burst)
+  expect tab.texts(css("#case-title")) == ["Faster than feet can go"]
+  for said in ["400 steps a minute", "at 300 a minute", "8,000 steps are still in here twice"] {
+    expect tab.has_text(css(".explanation"), said)
+  }
+
+  expect repair_offered(tab) == ["Leave out the burst and mend the typing, for 8,000."]
+}
+
+test "only the largest of two slips is mended, unless a device has a burst too" {
+  tab = open_sixth(["watch,,,8000", "hand,,,88412", "hand,,,70000"], 9000)
+  expect tab.texts(css("#case-title")) == ["A key pressed twice"]
+  expect repair_offered(tab) == ["Count 78,412."]
+  expect tab.texts(css(".caveat"))
+    == ["Even with the repair it's a very big day, so it's worth asking."]
+  expect tab.texts(css(".advised strong")) == ["Ask the walker"]
+
+  import_rows(tab, phone_burst)
+  expect tab.texts(css("#case-title")) == ["Faster than feet can go"]
+  for said in ["88,412 was typed by hand", "70,000 was typed by hand"] {
+    expect tab.has_text(css(".explanation"), said)
+  }
+
+  expect repair_offered(tab) == ["Leave out the burst and mend the typing, for 8,412."]
 }
