@@ -9,7 +9,7 @@ pub fn draft(case: Case) -> Text {
   [
     "Hi {first_name},",
     "I'm tidying up the step challenge, and have a quick question about {date}. {question(case)}",
-    "The day counts as {case.day.counted.with_commas()} steps in the meantime. Thanks!",
+    "The day counts as {case.day.counted().with_commas()} steps in the meantime. Thanks!",
   ].join("\n\n")
 }
 

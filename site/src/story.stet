@@ -27,14 +27,14 @@ fn stays_high(case: Case) -> Bool {
 
 // No spread can take a day off's steps out of an upload, so only the walker can say what they were.
 fn stands_for_a_day_off(case: Case) -> Bool {
-  case.finding?.explanation is some(:late_upload(days)) and days > case.day.room_before + 1
+  case.finding?.explanation is some(:late_upload(days)) and days > case.day.room_before() + 1
 }
 
 // What the organizer should know beyond the likely explanation.
 pub fn caveats(case: Case) -> List<Text> {
   var sentences = List<Text>()
   if case.is_set_aside() { return sentences }
-  doubled = counting.claimed_steps(case.day.sent()) - case.day.sent_count()
+  doubled = counting.claimed_steps(case.day.records) - case.day.merged
   if doubled > 0 and case.finding?.explanation is not some(:overlap(_)) {
     sentences.push(
       "Where devices overlap, {doubled.with_commas()} doubled steps are already left out."
@@ -104,10 +104,9 @@ pub fn explanation(case: Case) -> Text {
       + finding.other_mistakes.map(mistake => " {explain_other(mistake, case)}").join("")
   }
 
-  left_out = case.day.left_out.size
-  if left_out > 0 {
-    "Nobody scores on this day. Its {left_out.with_noun("record is", "records are")} kept "
-      + "under Records, and will count again if you unmark the day in Settings."
+  if case.day.is_off and not case.day.is_silent() {
+    "Nobody scores on this day. Its {case.day.records.size.with_noun("record is", "records are")} "
+      + "kept under Records, and will count again if you unmark the day in Settings."
   } else if case.day.is_off {
     "Nobody scores on this day, and nothing was sent in for it."
   } else if case.day.is_silent() and case.score > 0 {
@@ -120,11 +119,11 @@ pub fn explanation(case: Case) -> Text {
 }
 
 fn explain(likely: Explanation, case: Case) -> Text {
-  counted = case.day.sent_count().with_commas()
+  counted = case.day.merged.with_commas()
   match likely {
-    :late_upload(days) => "Nothing arrived for {case.day.silent_before.with_noun("day", "days")}, "
+    :late_upload(days) => "Nothing arrived for {case.day.silence.days.with_noun("day", "days")}, "
       + "and then {counted} steps did. Over {days} days that's about "
-      + "{(case.day.sent_count() / days).with_commas()} a day, {beside_usual(case)}."
+      + "{(case.day.merged / days).with_commas()} a day, {beside_usual(case)}."
     :typing_slip(slip) => "{explain_slip(slip)}, {beside_usual(case)}."
     :entered_twice(steps) => "The very same count was typed in more than once, as happens when a "
       + "form seems not to have gone through. That adds {steps.with_commas()} steps."
@@ -170,7 +169,7 @@ fn beside_usual(case: Case) -> Text {
 
 pub fn describe_claim(case: Case) -> Text {
   if case.day.is_off { return "Count none of it, as the day is off." }
-  "Count {case.day.counted.with_commas()}."
+  "Count {case.day.counted().with_commas()}."
 }
 
 pub fn describe_repair(case: Case) -> Text? {
@@ -178,7 +177,7 @@ pub fn describe_repair(case: Case) -> Text? {
   steps = match try finding.repair {
     :spread(days) if case.day.is_off =>
       return "Spread it over {days} days. Those that count get {case.change().with_commas()}."
-    :spread(days) => return "Spread all {case.day.counted.with_commas()} over {days} days."
+    :spread(days) => return "Spread all {case.day.counted().with_commas()} over {days} days."
     :recount(steps) => steps.with_commas()
   }
 

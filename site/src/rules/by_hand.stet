@@ -46,7 +46,7 @@ pub proof fn a_settled_day_scores_as_by_hand(
   prove decided.days[at].ruling == verdict.ruling
   prove not ruled.days[at].is_off and not decided.days[at].is_off
   prove ruled.days[at].records == decided.days[at].records
-  prove ruled.days[at].counted == decided.days[at].counted
+  prove ruled.days[at].counted() == decided.days[at].counted()
   prove ruled.days[at].credit() == decided.days[at].credit()
   scores_its_credit(ruled, at)
   scores_its_credit(decided, at)
@@ -80,7 +80,8 @@ proof fn without_rulings(challenge: Challenge, unruled: Challenge, walker: Text,
 
 proof fn scores_its_credit(diary: Diary, at: Size) {
   require lands_on_its_own_days(diary.scores, diary.days) and at < diary.days.size
-  require not diary.days[at].is_silent() and diary.days[at].spread_days() == 1
+  require not diary.days[at].is_off and not diary.days[at].is_silent()
+  require diary.days[at].spread_days() == 1
   claim diary.scores[at] == diary.days[at].credit()
 }
 
@@ -94,7 +95,6 @@ proof fn lands_alike(one: Diary, other: Diary, at: Size) {
     day == other.days[on]
       or (on != at
         and day.records == other.days[on].records
-        and day.left_out == other.days[on].left_out
         and day.is_off == other.days[on].is_off
         and day.spread_days() == 1
         and other.days[on].spread_days() == 1)

@@ -4,21 +4,36 @@ import ./challenge { Ruling, SpreadDays, StandingRuling, Verdict }
 import ./counting
 import ./record { Record }
 
+// The days in a row, just before some day, on which a walker sent nothing in.
+pub type Silence {
+  pub readonly days: Size,
+  // How many days back each of them that's a day off lies.
+  pub readonly days_off: List<Int> = [],
+}
+  claim every back in @days_off { 1 <= back <= @days }
+
+pub fn Silence.new(days: Size = 0) -> Silence { Silence { days } }
+
+pub fn Silence.a_day_longer(self, is_off: Bool) -> Silence {
+  earlier = @days_off.map(back => back + 1)
+  Silence { days: @days + 1, days_off: if is_off { earlier + [1] } else { earlier } }
+}
+
+// How many of these days a spread could reach. From a day that counts it stops at a day off, so
+// that it keeps its whole total. From a day off it's worked out as if no day were off.
+fn Silence.room(self, from_a_day_off: Bool) -> Size {
+  if from_a_day_off { return @days }
+  @days_off.min().map(nearest => nearest - 1) else @days
+}
+
+// A day off keeps its records and its verdict like any other day. It just doesn't count them.
 pub type Day {
   pub readonly date: Date,
-  pub readonly is_off: Bool = false,
-  // A day off has no records here, and counts nothing.
+  pub readonly is_off: Bool,
   pub readonly records: List<Record>,
-  pub readonly counted: Size,
-  // What was sent in for a day off, and what that would have counted.
-  pub readonly left_out: List<Record> = [],
-  pub readonly left_out_count: Size = 0,
-  // How many days in a row, just before this one, have no records.
-  pub readonly silent_before: Size,
-  // How many of those a spread could reach. It stops at a day off, unless its own day is one.
-  pub readonly room_before: Size,
-  // On a day off, how many days back each of those that's off too lies.
-  pub readonly off_before: List<Int> = [],
+  // What the records come to once their overlaps are merged, even on a day off.
+  pub readonly merged: Size,
+  pub readonly silence: Silence,
   pub readonly ruling: Ruling?,
   // There was a verdict, but the records have changed since.
   pub readonly has_lapsed: Bool,
@@ -28,27 +43,26 @@ pub type Day {
   // Where `ruling` came from, if it isn't the day's own verdict.
   pub readonly settled_by: StandingRuling? = none,
 }
-  claim if @is_off { @records.is_empty() } else { @left_out.is_empty() }
-  claim if @records.is_empty() { @counted == 0 }
+  claim if @records.is_empty() { @merged == 0 }
 
 pub fn Day.new(
   date: Date,
   take records: List<Record>,
-  silent_before: Size,
-  room_before: Size,
-  verdict: Verdict?,
+  take silence: Silence = Silence(),
+  verdict: Verdict? = none,
+  is_off: Bool = false,
   is_reopened: Bool = false,
 ) -> Day {
-  claim result.date == date and result.records == records and result.silent_before == silent_before
-  claim result.room_before == room_before and not result.is_off and result.left_out.is_empty()
-  claim result.counted == counting.counted_steps(records)
+  claim result.date == date and result.records == records and result.silence == silence
+  claim result.is_off == is_off
+  claim result.merged == counting.counted_steps(records)
   claim result.ruling is none
     or (verdict is some(given) and result.ruling == given.ruling and given.evidence == records)
-  claim result.spread_days() <= room_before + 1
+  claim result.spread_days() <= result.room_before() + 1
   claim result.follows(verdict) and result.is_reopened == is_reopened
   claim result.settled_by is none
 
-  ruling = if verdict is some(given) and still_fits(given, records, room_before) {
+  ruling = if verdict is some(given) and still_fits(given, records, silence.room(is_off)) {
     some(given.ruling)
   } else {
     none
@@ -56,14 +70,14 @@ pub fn Day.new(
 
   has_lapsed = verdict is not none and ruling is none
   lapsed_for_a_day_off =
-    has_lapsed and verdict is some(given) and still_fits(given, records, silent_before)
-  counted = counting.counted_steps(records)
+    has_lapsed and verdict is some(given) and still_fits(given, records, silence.days)
+  merged = counting.counted_steps(records)
   Day {
     date,
-    counted,
+    is_off,
     records,
-    silent_before,
-    room_before,
+    merged,
+    silence,
     ruling,
     has_lapsed,
     lapsed_for_a_day_off,
@@ -71,27 +85,13 @@ pub fn Day.new(
   }
 }
 
-// It keeps its verdict, since a spread still scores on the days that count.
-pub fn Day.called_off(self, take off_before: List<Int>) -> Day {
-  Day {
-    ..self,
-    is_off: true,
-    records: [],
-    counted: 0,
-    left_out: @records,
-    left_out_count: @counted,
-    off_before,
-  }
+// What the day counts before any verdict.
+pub fn Day.counted(self) -> Size {
+  if @is_off { 0 } else { @merged }
 }
 
-// The day's records and their count, whether or not it's off.
-pub fn Day.sent(self) -> [Record] {
-  if @is_off { @left_out } else { @records }
-}
-
-pub fn Day.sent_count(self) -> Size {
-  if @is_off { @left_out_count } else { @counted }
-}
+// How many of the silent days before this one a spread from it could reach.
+pub fn Day.room_before(self) -> Size { @silence.room(@is_off) }
 
 pub fn Day.settled(self, given: StandingRuling, ruling: Ruling) -> Day {
   Day { ..self, ruling, settled_by: given }
@@ -100,8 +100,8 @@ pub fn Day.settled(self, given: StandingRuling, ruling: Ruling) -> Day {
 // A verdict applies unless the day's records have changed, or its spread has no room.
 pub spec fn Day.follows(self, verdict: Verdict?) -> Bool {
   given = verdict else return @ruling is none and not @has_lapsed
-  lacks_room = given.ruling is :repaired(:spread(days)) and days - 1 > @room_before
-  if given.evidence != @sent() or lacks_room { return @ruling is none and @has_lapsed }
+  lacks_room = given.ruling is :repaired(:spread(days)) and days - 1 > @room_before()
+  if given.evidence != @records or lacks_room { return @ruling is none and @has_lapsed }
   @ruling == given.ruling and not @has_lapsed
 }
 
@@ -114,10 +114,6 @@ fn still_fits(verdict: Verdict, records: [Record], room_before: Size) -> Bool {
 
 pub fn Day.is_silent(self) -> Bool { @records.is_empty() }
 
-pub fn Day.has_nothing_sent(self) -> Bool { @is_silent() and @left_out.is_empty() }
-
-pub fn Day.can_take_a_share(self) -> Bool { @is_silent() and not @is_off }
-
 // This has to be a pattern. In a page, Stet 56 takes `@ruling == some(:asked)` to be true of any
 // ruling.
 pub fn Day.is_settled(self) -> Bool { @ruling is some(ruling) and ruling is not :asked }
@@ -125,19 +121,19 @@ pub fn Day.is_settled(self) -> Bool { @ruling is some(ruling) and ruling is not 
 // Only a typed entry can have been too low. A day of device records can't be ruled above its
 // once-a-minute count, which would bring the doubled minutes back.
 pub fn Day.ceiling(self) -> Size? {
-  if @sent().any(record => record.is_typed()) { none } else { @sent_count() }
+  if @records.any(record => record.is_typed()) { none } else { @merged }
 }
 
 // The steps that this day's records would earn under a ruling, on whichever days they land.
 pub fn Day.credit_if(self, ruling: Ruling?) -> Size {
-  claim if not @is_off and not is_recount(ruling) { result == @counted }
+  claim if not @is_off and not is_recount(ruling) { result == @merged }
   claim if not @is_off and ruling is some(:repaired(:recount(steps))) | some(:agreed(steps)) {
-    min(steps, @counted) <= result <= steps
+    min(steps, @merged) <= result <= steps
   }
 
-  claim if every record in @sent() { record.source != :hand } { result <= @sent_count() }
-  claim if ruling is some(:repaired(_)) and any record in @sent() { record.source != :hand } {
-    result <= @sent_count()
+  claim if every record in @records { record.source != :hand } { result <= @merged }
+  claim if ruling is some(:repaired(_)) and any record in @records { record.source != :hand } {
+    result <= @merged
   }
 
   // Only its spread makes a day off earn anything.
@@ -150,9 +146,9 @@ pub fn Day.credit_if(self, ruling: Ruling?) -> Size {
   match ruling {
     // A saved figure may hold doubled steps. The only repair that adds any is a missing digit.
     some(:repaired(:recount(steps))) if @records.any(record => not record.is_typed()) =>
-      min(steps, @counted)
+      min(steps, @merged)
     some(:repaired(:recount(steps))) | some(:agreed(steps)) => min(steps, @ceiling() else steps)
-    some(:repaired(:spread(_))) | some(:accepted) | some(:asked) | none => @counted
+    some(:repaired(:spread(_))) | some(:accepted) | some(:asked) | none => @merged
   }
 }
 
@@ -174,13 +170,13 @@ pub fn Day.shares_if(self, days: SpreadDays) -> List<Int> {
   claim result.size == days
   claim every at, share in result {
     back = days - 1 - at
-    share == if @reaches_a_day_off(back) { 0 } else { share_of(@sent_count(), days, back) }
+    share == if @reaches_a_day_off(back) { 0 } else { share_of(@merged, days, back) }
   }
 
-  claim 0 <= result.sum() <= @sent_count()
-  claim if not @is_off { result.sum() == @counted }
+  claim 0 <= result.sum() <= @merged
+  claim if not @is_off { result.sum() == @merged }
 
-  var kept = shares(@sent_count(), days)
+  var kept = shares(@merged, days)
   for at in 0..days {
     if @reaches_a_day_off(days - 1 - at) { kept[at] = 0 }
   }
@@ -190,7 +186,7 @@ pub fn Day.shares_if(self, days: SpreadDays) -> List<Int> {
 
 // Only a spread from a day off can, starting with its own day.
 pub fn Day.reaches_a_day_off(self, back: Int) -> Bool {
-  @is_off and (back == 0 or @off_before.has(back))
+  @is_off and (back == 0 or @silence.days_off.has(back))
 }
 
 // Splits a total as evenly as whole steps allow. The last days get the odd steps.

@@ -2,7 +2,8 @@ import ./fixtures { march, total }
 
 fn ruled(ruling: Ruling) -> Day {
   records = [total(:hand, 60_000)]
-  Day(march(7), records, 2, 2, Verdict { walker: "Ana", date: march(7), evidence: records, ruling })
+  verdict = Verdict { walker: "Ana", date: march(7), evidence: records, ruling }
+  Day(march(7), records, silence: Silence(days: 2), verdict: verdict)
 }
 
 fn outcome(ruling: Ruling) -> (Bool, Int, Int) {

@@ -2,7 +2,7 @@
 import time { Date }
 import ./challenge { Challenge, DayKey, Verdict }
 import ./counting
-import ./day { Day, is_recount, share_of }
+import ./day { Day, Silence, is_recount, share_of }
 import ./findings
 import ./habits
 import ./record { Record }
@@ -23,7 +23,7 @@ pub fn diary_of(challenge: Challenge, walker: Str, team: Str) -> Diary {
 
   claim every record in challenge.records {
     if record.walker == walker and challenge.counts(record.date) {
-      any day in result.days { day.records.has(record) }
+      any day in result.days { not day.is_off and day.records.has(record) }
     }
   }
 
@@ -40,14 +40,14 @@ pub fn diary_of(challenge: Challenge, walker: Str, team: Str) -> Diary {
 
   // With no days off, a spread has all of the silence before it.
   claim if challenge.days_off.is_empty() {
-    every day in result.days { day.room_before == day.silent_before }
+    every day in result.days { day.room_before() == day.silence.days }
   }
 
   // However high a day is, it earns all that it counted unless a verdict on that very day recounts
   // it, or a standing ruling settles it.
   claim every day in result.days {
     day.is_off
-      or day.credit() == day.counted
+      or day.credit() == day.counted()
       or day.settled_by is not none
       or any verdict in challenge.verdicts {
         verdict.walker == walker and verdict.date == day.date and is_recount(verdict.ruling)
@@ -60,6 +60,7 @@ pub fn diary_of(challenge: Challenge, walker: Str, team: Str) -> Diary {
       challenge.standing_rulings.has(given)
         and given.is_for(walker)
         and day.is_settled()
+        and not day.is_off
         and not day.is_silent()
         and habits.is_plausible(day, findings.usual_steps(result.days) else 8000)
         and not challenge.reopened.has(DayKey { walker, date: day.date })
@@ -78,7 +79,7 @@ pub fn diary_of(challenge: Challenge, walker: Str, team: Str) -> Diary {
 
   // A day's verdict applies for as long as its records are the same, and any spread has room.
   claim every at, day in result.days {
-    is_silence_before(result.days, at, day.silent_before)
+    is_silence_before(result.days, at, day.silence.days)
       and knows_its_room(result.days, at, day)
       and (day.settled_by is not none
         or day.follows(
@@ -91,7 +92,7 @@ pub fn diary_of(challenge: Challenge, walker: Str, team: Str) -> Diary {
     day.spread_days() == 1 or any verdict in challenge.verdicts {
       verdict.walker == walker
         and verdict.date == day.date
-        and verdict.evidence == day.sent()
+        and verdict.evidence == day.records
         and verdict.ruling is :repaired(:spread(days))
         and days == day.spread_days()
     }
@@ -127,17 +128,11 @@ pub fn own_days(challenge: Challenge, walker: Str) -> List<Day> {
   days_of(challenge.period.dates(), challenge.days_off, records, verdicts, reopened)
 }
 
-// A day counts just what was sent in for it, and a day off counts none of it.
+// A day has just what was sent in for it, and counts all of that unless it's off.
 spec fn has_just(day: Day, sent: [Record]) -> Bool {
-  day.counted == counting.counted_steps(day.records)
-    and if day.is_off {
-      day.records.is_empty()
-        and day.counted == 0
-        and day.left_out == sent
-        and day.left_out_count == counting.counted_steps(day.left_out)
-    } else {
-      day.records == sent and day.left_out.is_empty()
-    }
+  day.records == sent
+    and day.merged == counting.counted_steps(day.records)
+    and day.counted() == if day.is_off { 0 } else { day.merged }
 }
 
 spec fn is_ruled_by(day: Day, verdict: Verdict?, is_reopened: Bool) -> Bool {
@@ -149,10 +144,10 @@ spec fn is_ruled_by(day: Day, verdict: Verdict?, is_reopened: Bool) -> Bool {
 // sent in for it, and only its shares can fall on days off, where they score nothing.
 pub spec fn lands_on_its_own_days(scores: [Int], days: [Day]) -> Bool {
   scores.size == days.size and every at, day in days {
-    total = if day.is_off { day.left_out_count } else { day.credit() }
-    day.has_nothing_sent() or every on in at + 1 - day.spread_days()..=at {
+    total = if day.is_off { day.merged } else { day.credit() }
+    day.is_silent() or every on in at + 1 - day.spread_days()..=at {
       0 <= on
-        and (on == at or days[on].has_nothing_sent())
+        and (on == at or days[on].is_silent())
         and (day.is_off or not days[on].is_off)
         and scores[on]
           == if days[on].is_off { 0 } else { share_of(total, day.spread_days(), at - on) }
@@ -163,9 +158,9 @@ pub spec fn lands_on_its_own_days(scores: [Int], days: [Day]) -> Bool {
 // A silent day that no spread reaches scores nothing.
 pub spec fn lands_nowhere_else(scores: [Int], days: [Day]) -> Bool {
   every on, day in days {
-    if day.has_nothing_sent() and scores[on] != 0 {
+    if day.is_silent() and scores[on] != 0 {
       any at in on + 1..days.size {
-        not days[at].has_nothing_sent() and at - days[at].spread_days() < on
+        not days[at].is_silent() and at - days[at].spread_days() < on
       }
     }
   }
@@ -174,33 +169,38 @@ pub spec fn lands_nowhere_else(scores: [Int], days: [Day]) -> Bool {
 // Each day knows just how long the silence before it was, and no spread reaches past its room.
 spec fn know_their_silences(days: [Day]) -> Bool {
   every at, day in days {
-    is_silence_before(days, at, day.silent_before)
+    is_silence_before(days, at, day.silence.days)
       and knows_its_room(days, at, day)
-      and day.spread_days() <= day.room_before + 1
-      and if day.has_nothing_sent() { day.credit() == 0 and day.sent_count() == 0 }
+      and day.spread_days() <= day.room_before() + 1
+      and if day.is_silent() { day.credit() == 0 and day.merged == 0 }
   }
 }
 
 // A spread stops at a day off. One from a day off doesn't, so it has to know which they are.
 spec fn knows_its_room(days: [Day], at: Int, day: Day) -> Bool {
-  if not day.is_off { return is_room_before(days, at, day.room_before) }
-  day.room_before == day.silent_before
-    and every on in at - day.silent_before..at { day.off_before.has(at - on) == days[on].is_off }
+  if not day.is_off { return is_room_before(days, at, day.room_before()) }
+  day.room_before() == day.silence.days and has_its_days_off(day.silence, days, at)
+}
+
+spec fn has_its_days_off(silence: Silence, days: [Day], at: Int) -> Bool {
+  every on in at - silence.days..at { silence.days_off.has(at - on) == days[on].is_off }
 }
 
 spec fn is_silence_before(days: [Day], at: Int, length: Int) -> Bool {
   first = at - length
   0 <= first
-    and (first == 0 or not days[first - 1].has_nothing_sent())
-    and every on in first..at { days[on].has_nothing_sent() }
+    and (first == 0 or not days[first - 1].is_silent())
+    and every on in first..at { days[on].is_silent() }
 }
 
 spec fn is_room_before(days: [Day], at: Int, length: Int) -> Bool {
   first = at - length
   0 <= first
-    and (first == 0 or not days[first - 1].can_take_a_share())
-    and every on in first..at { days[on].can_take_a_share() }
+    and (first == 0 or not can_take_a_share(days[first - 1]))
+    and every on in first..at { can_take_a_share(days[on]) }
 }
+
+spec fn can_take_a_share(day: Day) -> Bool { day.is_silent() and not day.is_off }
 
 pub fn records_of(challenge: Challenge, walker: Str) -> List<Record> {
   claim every record: Record {
@@ -232,7 +232,7 @@ fn days_of(
     is_made_from(day, dates[at], days_off, records, verdicts, reopened)
   }
 
-  var days = List<Day>(), silent_before: Size = 0, room_before: Size = 0
+  var days = List<Day>(), silence = Silence()
   for at, date in dates {
     invariant days.size == at
 
@@ -241,38 +241,23 @@ fn days_of(
       is_made_from(day, dates[done], days_off, records, verdicts, reopened)
     }
 
-    invariant know_their_silences(days) and is_silence_before(days, days.size, silent_before)
-    invariant is_room_before(days, days.size, room_before)
+    invariant know_their_silences(days) and is_silence_before(days, days.size, silence.days)
+    invariant has_its_days_off(silence, days, days.size)
 
-    sent = on_date(records, date)
-    verdict = copy verdicts.first_where(given => given.date == date)
-    is_reopened = reopened.has(date)
-    day = if days_off.has(date) {
-      Day(date, sent, silent_before, silent_before, verdict, is_reopened: is_reopened)
-        .called_off(days_back_that_are_off(days, silent_before))
-    } else {
-      Day(date, sent, silent_before, room_before, verdict, is_reopened: is_reopened)
-    }
+    day = Day(
+      date,
+      on_date(records, date),
+      silence: silence,
+      verdict: copy verdicts.first_where(given => given.date == date),
+      is_off: days_off.has(date),
+      is_reopened: reopened.has(date),
+    )
 
-    silent_before = if day.has_nothing_sent() { silent_before + 1 } else { 0 }
-    room_before = if day.can_take_a_share() { room_before + 1 } else { 0 }
+    silence = if day.is_silent() { silence.a_day_longer(day.is_off) } else { Silence() }
     days.push(day)
   }
 
   days
-}
-
-// Of the last `count` days. The very last is one day back.
-fn days_back_that_are_off(days: [Day], count: Size) -> List<Int> {
-  require count <= days.size
-  claim every on in days.size - count..days.size { result.has(days.size - on) == days[on].is_off }
-
-  var found = List<Int>()
-  for back in 1..=count {
-    if days[days.size - back].is_off { found.push(back) }
-  }
-
-  found
 }
 
 spec fn is_made_from(

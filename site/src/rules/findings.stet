@@ -52,8 +52,8 @@ pub proof fn usual_is_by_records(days: [Day], others: [Day]) {
   require days.size == others.size and usual_steps(others) returns _
   require every at, day in days {
     day.records == others[at].records
-      and day.counted == others[at].counted
-      and day.silent_before == others[at].silent_before
+      and day.counted() == others[at].counted()
+      and day.silence == others[at].silence
   }
 
   claim usual_steps(days) == usual_steps(others)
@@ -61,24 +61,24 @@ pub proof fn usual_is_by_records(days: [Day], others: [Day]) {
 
 // A big upload is taken at its daily average, or a weekly uploader's usual day would be a week.
 fn one_days_steps(day: Day) -> Size {
-  if day.counted >= big_upload_steps and has_lump(day.records, day.counted) {
-    day.counted / upload_days(day)
+  if day.counted() >= big_upload_steps and has_lump(day.records, day.counted()) {
+    day.counted() / upload_days(day)
   } else {
-    day.counted
+    day.counted()
   }
 }
 
 // Returns the first explanation that fits, or none for an ordinary day.
 pub fn examine(day: Day, usual: Int) -> Finding? {
-  claim if day.counted >= 35_000 or (day.counted >= 20_000 and day.counted * 2 >= usual * 5) {
+  claim if day.counted() >= 35_000 or (day.counted() >= 20_000 and day.counted() * 2 >= usual * 5) {
     result is not none
   }
 
-  claim if day.is_silent() and not day.is_off { result is none }
+  claim if day.is_silent() { result is none }
 
   // Only a late upload excuses a device's impossible pace. Otherwise the fastest one is named.
   claim every record in day.records {
-    if record.source != :hand and record.span is some(span) {
+    if not day.is_off and record.source != :hand and record.span is some(span) {
       a_minute = record.steps / (span.to - span.from)
       a_minute <= 250
         or result?.explanation is some(:late_upload(_))
@@ -94,9 +94,9 @@ pub fn examine(day: Day, usual: Int) -> Finding? {
   }
 
   claim if result?.repair is some(:spread(_)) { result?.explanation is some(:late_upload(_)) }
-  claim if result?.repair is some(:spread(days)) { days <= day.room_before + 1 }
+  claim if result?.repair is some(:spread(days)) { days <= day.room_before() + 1 }
   claim if result?.explanation is some(:overlap(_)) | some(:copied_from_device(_)) {
-    not day.is_silent()
+    not day.is_off and not day.is_silent()
   }
 
   if day.is_off { return upload_on_a_day_off(day, usual) }
@@ -150,7 +150,7 @@ fn mended(explanation: Explanation, typed: [Record], records: [Record], measured
 
 fn typed_entries(day: Day) -> List<Record> { day.records.filter(record => record.is_typed()) }
 
-fn device_steps(day: Day) -> Int { day.counted - counting.typed_steps(day.records) }
+fn device_steps(day: Day) -> Int { day.counted() - counting.typed_steps(day.records) }
 
 // Returns each entry once, and the steps that its repeats added.
 fn without_repeats(typed: [Record]) -> (List<Record>, Int) {
@@ -208,13 +208,13 @@ fn without_bursts(records: [Record]) -> List<Record> {
 // spread stops at a day off, so just after one it has no repair.
 fn late_upload(day: Day, usual: Int) -> Finding? {
   days = try SpreadDays.of(upload_days(day))
-  steps = day.sent_count()
+  steps = day.merged
   is_several_days = steps * 10 >= usual * 17
-  if not has_lump(day.sent(), steps) or not is_several_days or steps / days > usual * 2 {
+  if not has_lump(day.records, steps) or not is_several_days or steps / days > usual * 2 {
     return none
   }
 
-  reach = SpreadDays.of(min(days, day.room_before + 1))
+  reach = SpreadDays.of(min(days, day.room_before() + 1))
   Finding { explanation: :late_upload(days), repair: reach.map(within => Repair.spread(within)) }
 }
 
@@ -225,7 +225,7 @@ fn upload_on_a_day_off(day: Day, usual: Int) -> Finding? {
 }
 
 // The day itself, and the silent ones just before it that an upload could stand for.
-fn upload_days(day: Day) -> Int { min(day.silent_before + 1, max_spread_days) }
+fn upload_days(day: Day) -> Int { min(day.silence.days + 1, max_spread_days) }
 
 fn has_lump(records: [Record], counted: Int) -> Bool {
   records.any(record => is_lump(record) and record.steps * 2 > counted)
@@ -258,7 +258,7 @@ fn typing_slip(day: Day, usual: Int) -> Finding? {
 fn copied_from_device(day: Day) -> Finding? {
   doubled = copied_steps(typed_entries(day), day.records, device_steps(day))
   if doubled == 0 { return none }
-  recounted(:copied_from_device(doubled), day.counted - doubled)
+  recounted(:copied_from_device(doubled), day.counted() - doubled)
 }
 
 // An entry that's too long to be one walk may be a copy of the whole day, as one with no times is.
@@ -293,13 +293,13 @@ fn measured_during(span: Span, records: [Record]) -> Int {
 fn typed_too_fast(day: Day) -> Finding? {
   fastest = try burst_paces(day.records).max()
   possible = without_bursts(day.records)
-  recounted(:impossible_pace(fastest), min(day.counted, counting.counted_steps(possible)))
+  recounted(:impossible_pace(fastest), min(day.counted(), counting.counted_steps(possible)))
 }
 
 fn high_count(day: Day, usual: Int) -> Finding? {
-  if not is_high(day.counted, usual) { return none }
+  if not is_high(day.counted(), usual) { return none }
   walks = counting.timed_parts(day.records).filter(part => not is_summary(part.record))
-  is_measured = walks.sum(part => part.steps()) * 10 >= day.counted * 9
+  is_measured = walks.sum(part => part.steps()) * 10 >= day.counted() * 9
   explanation: Explanation = if is_measured {
     :long_walk(walks.sum(part => part.span.minutes()))
   } else {
@@ -310,10 +310,10 @@ fn high_count(day: Day, usual: Int) -> Finding? {
 }
 
 fn overlap(day: Day) -> Finding? {
-  doubled = counting.claimed_steps(day.records) - day.counted
+  doubled = counting.claimed_steps(day.records) - day.counted()
   if doubled < overlap_worth_showing { return none }
   by_watch = counting.steps_by_watch(day.records)
-  if by_watch >= day.counted {
+  if by_watch >= day.counted() {
     return Finding { explanation: :overlap(doubled), repair: none }
   }
 

@@ -1,8 +1,9 @@
+import ./day { Silence }
 import ./fixtures { march, total, walk }
 import ./record { Source }
 
 fn found(records: [Record], silent_before: Size = 0, usual: Int = 8000) -> Finding? {
-  examine(Day(march(7), records, silent_before, silent_before, none), usual)
+  examine(Day(march(7), records, silence: Silence(days: silent_before)), usual)
 }
 
 test "ordinary days raise no doubt" {
@@ -100,14 +101,13 @@ test "a huge count is shown even if it's claimed every day" {
 }
 
 test "the usual day is a median that leaves silent days out" {
-  days =
-    [0, 0, 0, 5000, 90_000, 7000].map(steps => Day(march(1), [total(:hand, steps)], 0, 0, none))
+  days = [0, 0, 0, 5000, 90_000, 7000].map(steps => Day(march(1), [total(:hand, steps)]))
   expect usual_steps(days) == 7000
   expect usual_steps(days[..5]) is none
 }
 
 fn usual_of(records: [Record], silent_before: Size) -> Size? {
-  usual_steps(List.filled(3, Day(march(7), records, silent_before, silent_before, none)))
+  usual_steps(List.filled(3, Day(march(7), records, silence: Silence(days: silent_before))))
 }
 
 test "a big upload is taken at its daily average, over a week at most and rounded down" {
@@ -126,7 +126,7 @@ test "any other day is taken as it counts" {
 }
 
 test "a suggested repair does just what it says" (records: List<Record>, silent: u8, usual: u16) {
-  day = Day(march(7), records, silent, silent, none)
+  day = Day(march(7), records, silence: Silence(days: silent))
   match examine(day, usual)?.repair {
     some(:recount(steps)) => expect day.credit_if(:repaired(:recount(steps))) == steps
     some(:spread(days)) => expect days <= Int(silent) + 1

@@ -40,7 +40,7 @@ fn is_passed_over(day: Day, usual: Int) -> Bool {
   day.ruling is not none
     or day.has_lapsed
     or day.is_reopened
-    or findings.is_high(day.counted, usual)
+    or findings.is_high(day.counted(), usual)
     or day.records.any(findings.is_too_fast)
 }
 
@@ -118,8 +118,8 @@ spec fn is_due(
 
 // The day isn't high, and has no record at an impossible pace.
 pub spec fn is_plausible(day: Day, usual: Int) -> Bool {
-  day.counted < 35_000
-    and (day.counted < 20_000 or day.counted * 2 < usual * 5)
+  day.counted() < 35_000
+    and (day.counted() < 20_000 or day.counted() * 2 < usual * 5)
     and every record in day.records {
       if record.span is some(span) { record.steps / (span.to - span.from) <= 250 }
     }

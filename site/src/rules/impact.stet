@@ -9,7 +9,7 @@ pub fn days_under(given: StandingRuling, review: Review) -> List<Case> {
 }
 
 // What these days' rulings add to their counts.
-pub fn change_on(cases: [Case]) -> Int { cases.sum(case => case.day.credit() - case.day.counted) }
+pub fn change_on(cases: [Case]) -> Int { cases.sum(case => case.day.credit() - case.day.counted()) }
 
 // Who would lead if the days that standing rulings settle still had their counts.
 pub fn leaders_without_rulings(review: Review) -> List<Text> {

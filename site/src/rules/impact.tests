@@ -19,7 +19,7 @@ fn plain_habit(case: Case) -> Habit? {
 
 // The standing ruling that the README's words give a queued case, reopened or not.
 fn Model.ruling_on(self, case: Case) -> StandingRuling? {
-  (steps, usual) = (case.day.counted, case.usual else 8000)
+  (steps, usual) = (case.day.counted(), case.usual else 8000)
   if steps >= 35_000 or (steps >= 20_000 and steps * 10 >= usual * 25) { return none }
   for record in case.day.records {
     if record.span is some(span) and record.steps >= 251 * (span.to - span.from) { return none }

@@ -6,7 +6,7 @@ import ./review { Case, review_of }
 
 // A case's figures are its claim, its repair and, on a high day, an ordinary day.
 spec fn is_a_figure(case: Case, steps: Int) -> Bool {
-  (counted, usual) = (case.day.counted, case.usual else 8000)
+  (counted, usual) = (case.day.counted(), case.usual else 8000)
   is_high = counted >= 35_000 or (counted >= 20_000 and counted * 2 >= usual * 5)
   steps == counted
     or (case.repair() is some(repair) and steps == case.day.credit_if(:repaired(repair)))
@@ -21,28 +21,28 @@ pub proof fn a_decisive_case_changes_the_lead_alone(challenge: Challenge, case: 
   require queue.has(case) and at < teams.size and teams[at].name == case.team
 
   claim (case.stakes == :decisive) == any steps: Int {
-    is_a_figure(case, steps) and race.changes_the_lead(teams, at, steps - case.day.counted)
+    is_a_figure(case, steps) and race.changes_the_lead(teams, at, steps - case.day.counted())
   }
 
   spec swing = case.swing()
   prove teams[at].swings.has(swing) and case.stakes == race.stakes(teams, at, swing)
   prove every steps: Int {
-    is_a_figure(case, steps) == swing.allows(steps - case.day.counted)
+    is_a_figure(case, steps) == swing.allows(steps - case.day.counted())
   }
 
-  prove is_a_figure(case, case.day.counted + swing.repaired)
-  prove is_a_figure(case, case.day.counted + swing.ordinary)
+  prove is_a_figure(case, case.day.counted() + swing.repaired)
+  prove is_a_figure(case, case.day.counted() + swing.ordinary)
   prove not race.changes_the_lead(teams, at, 0)
 }
 
 // An outcome gives some of the cases a figure, and the rest keep their claims.
 spec fn change_in(outcome: Map<DayKey, Int>, case: Case) -> Int {
-  if outcome.get(case.id) is some(steps) { steps - case.day.counted } else { 0 }
+  if outcome.get(case.id) is some(steps) { steps - case.day.counted() } else { 0 }
 }
 
 spec fn is_outcome(outcome: Map<DayKey, Int>, queue: [Case]) -> Bool {
   every case in queue {
-    is_a_figure(case, case.day.counted + change_in(outcome, case))
+    is_a_figure(case, case.day.counted() + change_in(outcome, case))
   }
 }
 

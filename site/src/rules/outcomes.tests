@@ -175,7 +175,7 @@ test "as days are called off between verdicts, each score is the plain one, and 
 // The verdicts that give a case each of its figures, by the README's words: its claim, its repair
 // and its ordinary day. One that it lacks is its claim again.
 fn figures_of(case: Case) -> List<Ruling> {
-  (steps, usual) = (case.day.counted, case.usual else 8000)
+  (steps, usual) = (case.day.counted(), case.usual else 8000)
   is_high = steps >= 35_000 or (steps >= 20_000 and steps * 10 >= usual * 25)
   [
     :accepted,

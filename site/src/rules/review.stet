@@ -25,21 +25,21 @@ pub fn Case.habit(self) -> Habit? { habits.habit_of(try @finding?.explanation) }
 // What the suggested repair would add to the team's steps.
 pub fn Case.change(self) -> Int {
   repair = @repair() else return 0
-  @day.credit_if(:repaired(repair)) - @day.counted
+  @day.credit_if(:repaired(repair)) - @day.counted()
 }
 
 // A high day is also weighed as if it were an ordinary one, as its walker may answer that it was.
 pub fn Case.ordinary_day(self) -> Int? {
   usual = @usual else findings.typical_steps
-  if findings.is_high(@day.counted, usual) { findings.ordinary_steps(usual) } else { none }
+  if findings.is_high(@day.counted(), usual) { findings.ordinary_steps(usual) } else { none }
 }
 
 pub fn Case.swing(self) -> Swing {
-  Swing { repaired: @change(), ordinary: (@ordinary_day() else @day.counted) - @day.counted }
+  Swing { repaired: @change(), ordinary: (@ordinary_day() else @day.counted()) - @day.counted() }
 }
 
 pub fn Case.verdict(self, ruling: Ruling) -> Verdict {
-  Verdict { walker: @id.walker, date: @id.date, evidence: @day.sent(), ruling }
+  Verdict { walker: @id.walker, date: @id.date, evidence: @day.records, ruling }
 }
 
 pub fn Case.standing_ruling(
@@ -51,10 +51,16 @@ pub fn Case.standing_ruling(
   StandingRuling { habit, walker: if is_for_everyone { none } else { @id.walker }, stance }
 }
 
-// A day off and its verdict are set aside, unless it has a share for a day that counts.
-pub fn Case.is_set_aside(self) -> Bool { @day.is_off and @finding is none and @day.credit() == 0 }
+// Whether a day off has a share for a day that counts, by the spread that it was given or the one
+// that it's offered. No other ruling earns it anything, and it gets no other finding.
+fn has_a_share_to_give(day_off: Day, finding: Finding?) -> Bool {
+  day_off.credit() > 0 or finding is not none
+}
 
-pub fn Case.can_be_decided(self) -> Bool { not @day.has_nothing_sent() and not @is_set_aside() }
+// Any other day off is set aside, with its verdict.
+pub fn Case.is_set_aside(self) -> Bool { @day.is_off and not has_a_share_to_give(@day, @finding) }
+
+pub fn Case.can_be_decided(self) -> Bool { not @day.is_silent() and not @is_set_aside() }
 
 fn Case.is_open(self) -> Bool {
   if @is_set_aside() { return false }
@@ -89,7 +95,7 @@ pub fn review_of(challenge: Challenge) -> Review {
   // Nobody wins on a huge day that the organizer was never shown.
   claim every diary in result.diaries {
     every day in diary.days {
-      if day.counted >= 35_000 and (day.ruling is none or day.settled_by is not none) {
+      if day.counted() >= 35_000 and (day.ruling is none or day.settled_by is not none) {
         any case in result.queue { case.id.walker == diary.walker and case.id.date == day.date }
       }
     }
@@ -114,7 +120,7 @@ fn diaries_of(challenge: Challenge) -> List<Diary> {
   claim has_each_walker_once(result, challenge)
   claim every diary in result { has_something_to_count(diary) }
   claim every diary in result {
-    every day in diary.days { day.settled_by is none or day.counted < 35_000 }
+    every day in diary.days { day.settled_by is none or day.counted() < 35_000 }
   }
 
   claim every diary in result { has_blank_days_off(diary, challenge) }
@@ -134,9 +140,9 @@ fn diaries_of(challenge: Challenge) -> List<Diary> {
 fn takes_part(diary: Diary) -> Bool {
   claim result == has_something_to_count(diary)
 
-  if diary.days.any(day => not day.is_silent()) { return true }
+  if diary.days.any(day => not day.is_off and not day.is_silent()) { return true }
   usual = findings.usual_steps(diary.days) else findings.typical_steps
-  diary.days.any(day => day.credit() > 0 or findings.examine(day, usual) is not none)
+  diary.days.any(day => day.is_off and has_a_share_to_give(day, findings.examine(day, usual)))
 }
 
 fn all_cases(diaries: [Diary]) -> List<Case> {
@@ -249,7 +255,7 @@ spec fn has_each_walker_once(diaries: [Diary], challenge: Challenge) -> Bool {
 
 spec fn has_something_to_count(diary: Diary) -> Bool {
   any day in diary.days {
-    not day.records.is_empty() or (day.is_off and has_a_share(day, finding_on(day, diary)))
+    if day.is_off { has_a_share(day, finding_on(day, diary)) } else { not day.records.is_empty() }
   }
 }
 
@@ -307,7 +313,7 @@ spec fn is_doubtful(day: Day, diary: Diary) -> Bool {
   (day.ruling is some(:asked) and (not day.is_off or finding_on(day, diary) is not none))
     or (day.ruling is none
       and (finding_on(day, diary) is not none
-        or ((day.has_lapsed or day.is_reopened) and not day.records.is_empty())))
+        or ((day.has_lapsed or day.is_reopened) and not day.is_off and not day.records.is_empty())))
 }
 
 spec fn finding_on(day: Day, diary: Diary) -> Finding? {
@@ -323,7 +329,7 @@ spec fn is_about(case: Case, day: Day, diary: Diary) -> Bool {
     and case.day == day
     and case.usual == findings.usual_steps(diary.days)
     and case.finding == finding_on(day, diary)
-    and if day.counted >= 35_000 { case.finding is not none }
+    and if day.counted() >= 35_000 { case.finding is not none }
 }
 
 // A team's range comes from just its own cases in the queue, and each case's stakes from those

@@ -30,7 +30,7 @@ test "the queue is put in order again after each verdict" {
 
 test "an ordinary day can be looked at, and joins the queue if its walker is asked" {
   var challenge = typed_by([("Ana", 9000)])
-  expect review_of(challenge).case(DayKey { walker: "Ana", date: march(1) })?.day.counted == 9000
+  expect review_of(challenge).case(DayKey { walker: "Ana", date: march(1) })?.day.counted() == 9000
   expect queued(challenge).is_empty()
   rule(edit challenge, "Ana", 1, :asked)
   expect queued(challenge) == ["Ana harmless 0"]

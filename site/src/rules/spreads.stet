@@ -40,10 +40,10 @@ pub proof fn every_share_is_scored(
     (diary_of(challenge, walker, team), diary_of(challenge, walker, team).days[at])
 
   // The day has the records that she saw, and room for the spread, so the verdict applies.
-  prove day.sent() == verdict.evidence
-  prove every on in at + 1 - days..at { diary.days[on].has_nothing_sent() }
-  prove day.is_off or every on in at + 1 - days..at { diary.days[on].can_take_a_share() }
+  prove day.records == verdict.evidence
+  prove every on in at + 1 - days..at { diary.days[on].is_silent() }
+  prove day.is_off or every on in at + 1 - days..at { not diary.days[on].is_off }
   prove day.ruling == verdict.ruling
-  prove day.spread_days() == days and not day.has_nothing_sent()
-  prove day.is_off or day.credit() == day.sent_count()
+  prove day.spread_days() == days and not day.is_silent()
+  prove day.is_off or day.credit() == day.merged
 }

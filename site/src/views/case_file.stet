@@ -13,7 +13,7 @@ import ./verdicts { Verdicts }
 pub fn focus_case() { Window.focus("case-title") }
 
 pub view CaseFile(case: Case) {
-  records = if case.can_be_decided() { case.day.sent() } else { [] }
+  records = if case.can_be_decided() { case.day.records[..] } else { [] }
 
   <article class="sheet">
     <header>

@@ -82,6 +82,6 @@ pub view Ticket(case: Case, on.open) {
 // What the verdict did to the team's steps, or else what the repair would do.
 fn change_text(case: Case) -> Text {
   words.change(
-    if case.day.is_settled() { case.day.credit() - case.day.counted } else { case.change() }
+    if case.day.is_settled() { case.day.credit() - case.day.counted() } else { case.change() }
   )
 }
