@@ -3,7 +3,8 @@
 import ./challenge { Repair, SpreadDays, max_spread_days }
 import ./counting
 import ./day { Day }
-import ./record { Record, Span }
+import ./mending { Mending }
+import ./record { Record }
 import ./slips { Slip }
 
 // It stands in for a walker's usual day until they have enough days of their own.
@@ -68,7 +69,7 @@ fn one_days_steps(day: Day) -> Size {
   }
 }
 
-// Returns the first explanation that fits, or none for an ordinary day.
+// Returns none for an ordinary day.
 pub fn examine(day: Day, usual: Int) -> Finding? {
   claim if day.counted() >= 35_000 or (day.counted() >= 20_000 and day.counted() * 2 >= usual * 5) {
     result is not none
@@ -100,13 +101,21 @@ pub fn examine(day: Day, usual: Int) -> Finding? {
   }
 
   if day.is_off { return upload_on_a_day_off(day, usual) }
-  (once, repeated) = without_repeats(typed_entries(day))
-  if repeated == 0 and late_upload(day, usual) is some(finding) { return finding }
-  if device_burst(day, once, repeated, usual) is some(finding) { return finding }
-  if repeated > 0 { return retyped(:entered_twice(repeated), day, once) }
-  if typing_slip(day, usual) is some(finding) { return finding }
-  if copied_from_device(day) is some(finding) { return finding }
-  if typed_too_fast(day) is some(finding) { return finding }
+
+  // The first explanation that fits gives the day its one repair, so the order matters.
+  var mending = Mending(day)
+  has_repeats = mending.drop_repeats()
+
+  // An upload's lump can look like a burst, a slip or a high day, so it's looked for first. But a
+  // spread keeps every step, and would settle the day with a repeated entry still in it.
+  if not has_repeats and late_upload(day, usual) is some(finding) { return finding }
+
+  // The repair of a typing mistake would settle the day with a device's burst still in it.
+  if device_burst(edit mending, usual) is some(finding) { return finding }
+  if typing_mistake(edit mending, has_repeats, usual) is some(finding) { return finding }
+
+  // A typed entry's pace comes after those, since it's often too fast only because of a slip.
+  if typed_burst(edit mending) is some(finding) { return finding }
 
   // An overlap doesn't explain a day that's still high once each minute counts once.
   if high_count(day, usual) is some(finding) { return finding }
@@ -128,80 +137,8 @@ pub fn is_too_fast(record: Record) -> Bool {
   pace(record) is some(steps) and steps > max_human_pace
 }
 
-fn recounted(explanation: Explanation, steps: Int) -> Finding {
+fn with_recount(explanation: Explanation, steps: Int) -> Finding {
   Finding { explanation, repair: :recount(steps) }
-}
-
-// A repair settles its day, so it can't leave a copy for later. `typed` is the day's entries as
-// they were meant.
-fn retyped(explanation: Explanation, day: Day, typed: [Record]) -> Finding {
-  mended(explanation, typed, day.records, device_steps(day))
-}
-
-// `measured` is what the devices among `records` count.
-fn mended(explanation: Explanation, typed: [Record], records: [Record], measured: Int) -> Finding {
-  doubled = copied_steps(typed, records, measured)
-  Finding {
-    explanation,
-    repair: :recount(measured + counting.typed_steps(typed) - doubled),
-    other_mistakes: if doubled > 0 { [:copied_from_device(doubled)] } else { [] },
-  }
-}
-
-fn typed_entries(day: Day) -> List<Record> { day.records.filter(record => record.is_typed()) }
-
-fn device_steps(day: Day) -> Int { day.counted() - counting.typed_steps(day.records) }
-
-// Returns each entry once, and the steps that its repeats added.
-fn without_repeats(typed: [Record]) -> (List<Record>, Int) {
-  var once = List<Record>(), repeated = 0
-  for entry in typed {
-    if once.any(other => other.steps == entry.steps and other.span == entry.span) {
-      repeated += entry.steps
-    } else {
-      once.push(entry)
-    }
-  }
-
-  (once, repeated)
-}
-
-// The one repair leaves out whatever is too fast, and mends all the typing in what's left. A slip
-// is mended first, since it can make an entry look too fast.
-fn device_burst(day: Day, take typed: List<Record>, repeated: Int, usual: Int) -> Finding? {
-  devices = day.records.filter(record => not record.is_typed())
-  paces = burst_paces(devices)
-  fastest = try paces.first()
-  var mistakes = List<Explanation>()
-  if repeated > 0 { mistakes.push(:entered_twice(repeated)) }
-  for edit entry in typed {
-    if is_high(entry.steps, usual) and slips.too_long(entry.steps, usual) is some(slip) {
-      mistakes.push(:typing_slip(slip))
-      entry.steps = slip.meant
-    }
-  }
-
-  possible = without_bursts(devices)
-  finding = mended(
-    :impossible_pace(fastest),
-    without_bursts(typed),
-    possible,
-    counting.device_steps(possible),
-  )
-  Finding {
-    ..finding,
-    other_paces: paces[1..] + burst_paces(typed),
-    other_mistakes: mistakes + finding.other_mistakes,
-  }
-}
-
-// The fastest comes first.
-fn burst_paces(records: [Record]) -> List<Int> {
-  records.filter(is_too_fast).filter_map(pace).sorted_by(steps => -steps)
-}
-
-fn without_bursts(records: [Record]) -> List<Record> {
-  records.filter(record => not is_too_fast(record))
 }
 
 // Silence, and then one lump that's about the size of the missing days. On a day that counts, its
@@ -234,66 +171,51 @@ fn has_lump(records: [Record], counted: Int) -> Bool {
 fn is_lump(record: Record) -> Bool { is_summary(record) or is_too_fast(record) }
 
 // This includes a record with no times.
-fn is_summary(record: Record) -> Bool { record.times().minutes() > longest_walk_minutes }
+pub fn is_summary(record: Record) -> Bool { record.times().minutes() > longest_walk_minutes }
 
-fn typing_slip(day: Day, usual: Int) -> Finding? {
-  var entries = typed_entries(day)
-  at = try entries.find(try entries.max_by(entry => entry.steps))
-  typed = entries[at].steps
+// The next three repairs differ on purpose. Each leaves `mending` as it was if it doesn't apply.
+//
+//                    repeats    slips                       typed bursts    copies
+//   device_burst     dropped    every high entry            dropped         counted once
+//   typing_mistake   dropped    the largest entry, if no    kept            counted once
+//                               entry was repeated
+//   typed_burst      none       none found                  dropped         none found
 
-  // A small entry that has times, or sits beside other records, is just a short walk.
-  is_whole_day = day.records.size == 1 and day.records[0].span is none
-  slip = if is_high(typed, usual) {
-    try slips.too_long(typed, usual)
-  } else if is_whole_day {
-    try slips.too_short(typed, usual)
-  } else {
-    return none
+// This is the one repair that mends everything, and its case names all of it. The slips come before
+// the typed paces, since a slip can make an entry look too fast.
+fn device_burst(edit mending: Mending, usual: Int) -> Finding? {
+  paces = burst_paces(mending.devices)
+  fastest = try paces.first()
+  mending.mend_every_high_entry(usual)
+  other_paces = paces[1..] + burst_paces(mending.typed)
+  mending.drop_bursts()
+  mending.count_copies_once()
+  Finding {
+    ..with_recount(:impossible_pace(fastest), mending.steps()),
+    other_paces,
+    other_mistakes: mending.mistakes,
   }
-
-  entries[at].steps = slip.meant
-  retyped(:typing_slip(slip), day, entries)
 }
 
-fn copied_from_device(day: Day) -> Finding? {
-  doubled = copied_steps(typed_entries(day), day.records, device_steps(day))
-  if doubled == 0 { return none }
-  recounted(:copied_from_device(doubled), day.counted() - doubled)
+// This mends the repeats or else one slip, since a repeat is plain to see and a slip is a guess.
+// Either may hide a copy, which can't be left for later once the repair has settled the day.
+fn typing_mistake(edit mending: Mending, has_repeats: Bool, usual: Int) -> Finding? {
+  if not has_repeats { mending.mend_the_largest_entry(usual) }
+  mending.count_copies_once()
+  first = try mending.mistakes.first()
+  Finding { ..with_recount(first, mending.steps()), other_mistakes: mending.mistakes[1..] }
 }
 
-// An entry that's too long to be one walk may be a copy of the whole day, as one with no times is.
-fn copied_steps(typed: [Record], records: [Record], measured: Int) -> Int {
-  claim 0 <= result <= typed.sum(entry => Int(entry.steps))
-
-  var doubled = 0
-  for entry in typed {
-    within = entry.span.map(span => in_both(entry.steps, measured_during(span, records))) else 0
-    doubled += if within == 0 and is_summary(entry) {
-      in_both(entry.steps, measured)
-    } else {
-      within
-    }
-  }
-
-  doubled
+// This leaves out every entry that's too fast, but names only the fastest.
+fn typed_burst(edit mending: Mending) -> Finding? {
+  fastest = try burst_paces(mending.typed).first()
+  mending.drop_bursts()
+  with_recount(:impossible_pace(fastest), mending.steps())
 }
 
-// Of each two copies, a repair drops the smaller, so that the walker keeps the better figure.
-fn in_both(typed: Int, measured: Int) -> Int {
-  smaller = min(typed, measured)
-  if smaller * 4 >= max(typed, measured) * 3 { smaller } else { 0 }
-}
-
-// This looks at the entry's times alone. The day's count may leave out the very walk that was
-// copied, in favor of a longer record around it.
-fn measured_during(span: Span, records: [Record]) -> Int {
-  counting.timed_steps(records.filter_map(record => record.trimmed_to(span)))
-}
-
-fn typed_too_fast(day: Day) -> Finding? {
-  fastest = try burst_paces(day.records).max()
-  possible = without_bursts(day.records)
-  recounted(:impossible_pace(fastest), min(day.counted(), counting.counted_steps(possible)))
+// The fastest comes first.
+fn burst_paces(records: [Record]) -> List<Int> {
+  records.filter(is_too_fast).filter_map(pace).sorted_by(steps => -steps)
 }
 
 fn high_count(day: Day, usual: Int) -> Finding? {
@@ -306,7 +228,7 @@ fn high_count(day: Day, usual: Int) -> Finding? {
     :unexplained
   }
 
-  recounted(explanation, ordinary_steps(usual))
+  with_recount(explanation, ordinary_steps(usual))
 }
 
 fn overlap(day: Day) -> Finding? {
@@ -317,5 +239,5 @@ fn overlap(day: Day) -> Finding? {
     return Finding { explanation: :overlap(doubled), repair: none }
   }
 
-  recounted(:overlap(doubled), by_watch)
+  with_recount(:overlap(doubled), by_watch)
 }

@@ -1,6 +1,6 @@
 import ./day { Silence }
 import ./fixtures { march, total, walk }
-import ./record { Source }
+import ./record { Source, Span }
 
 fn found(records: [Record], silent_before: Size = 0, usual: Int = 8000) -> Finding? {
   examine(Day(march(7), records, silence: Silence(days: silent_before)), usual)
@@ -36,14 +36,14 @@ test "a lump after silence is a late upload" {
 }
 
 test "silence doesn't excuse any lump, or turn a measured walk into one" {
-  expect found([total(:phone, 90_001)], silent_before: 1) == recounted(:unexplained, 8000)
+  expect found([total(:phone, 90_001)], silent_before: 1) == with_recount(:unexplained, 8000)
   expect found([walk(:watch, 480, 720, 25_000)], silent_before: 2)
-    == recounted(:long_walk(240), 8000)
+    == with_recount(:long_walk(240), 8000)
 }
 
 test "a slip's repair changes only the typed entry" {
   slip = Slip { kind: :extra_zero, typed: 60_000, meant: 6000 }
-  expect found([total(:hand, 60_000), total(:phone, 700)]) == recounted(:typing_slip(slip), 6700)
+  expect found([total(:hand, 60_000), total(:phone, 700)]) == with_recount(:typing_slip(slip), 6700)
 }
 
 test "a slip can be in the walker's favor to repair" {
@@ -52,37 +52,37 @@ test "a slip can be in the walker's favor to repair" {
 
 test "a form sent three times counts once" {
   entry = total(:hand, 7000)
-  expect found([entry, entry, entry]) == recounted(:entered_twice(14_000), 7000)
+  expect found([entry, entry, entry]) == with_recount(:entered_twice(14_000), 7000)
 }
 
 test "a typed copy of a device's count keeps the better figure" {
   expect found([total(:hand, 9000), total(:watch, 8800)])
-    == recounted(:copied_from_device(8800), 9000)
+    == with_recount(:copied_from_device(8800), 9000)
   expect found([walk(:hand, 0, 30, 2900), walk(:watch, 0, 90, 9000)])
-    == recounted(:copied_from_device(2900), 9000)
+    == with_recount(:copied_from_device(2900), 9000)
 }
 
 test "a typed copy of a walk is noticed, whichever record of that walk counts" {
   phone = walk(:phone, 490, 520, 3000)
   expect found([walk(:watch, 0, 1439, 8000), phone, walk(:hand, 490, 520, 3000)])
-    == recounted(:copied_from_device(3000), 8000)
+    == with_recount(:copied_from_device(3000), 8000)
   expect found([walk(:watch, 480, 540, 3000), phone, walk(:hand, 480, 540, 3000)])
-    == recounted(:copied_from_device(3000), 3000)
+    == with_recount(:copied_from_device(3000), 3000)
 }
 
 test "a long walk lasts as long as the records that count" {
   walks = [walk(:watch, 480, 600, 12_000), walk(:watch, 660, 780, 13_000)]
-  expect found(walks + [walk(:phone, 0, 1439, 20_000)]) == recounted(:long_walk(240), 8000)
+  expect found(walks + [walk(:phone, 0, 1439, 20_000)]) == with_recount(:long_walk(240), 8000)
 }
 
 test "an impossible burst can be left out" {
   expect found([walk(:watch, 0, 60, 6000), walk(:phone, 100, 110, 4000)])
-    == recounted(:impossible_pace(400), 6000)
+    == with_recount(:impossible_pace(400), 6000)
 }
 
 test "an overlap offers the watch's count, if that differs" {
   expect found([walk(:watch, 0, 60, 6000), walk(:phone, 0, 60, 6600)])
-    == recounted(:overlap(6000), 6000)
+    == with_recount(:overlap(6000), 6000)
   expect found([walk(:watch, 0, 60, 6600), walk(:phone, 0, 60, 6000)])
     == Finding { explanation: :overlap(6000), repair: none }
 }
@@ -97,7 +97,7 @@ test "an overlap doesn't hide a huge total" {
 }
 
 test "a huge count is shown even if it's claimed every day" {
-  expect found([total(:phone, 60_000)], usual: 60_000) == recounted(:unexplained, 8000)
+  expect found([total(:phone, 60_000)], usual: 60_000) == with_recount(:unexplained, 8000)
 }
 
 test "the usual day is a median that leaves silent days out" {
@@ -137,7 +137,7 @@ test "a suggested repair does just what it says" (records: List<Record>, silent:
 test "two walks that were both typed in again are both counted once" {
   walks = [walk(:watch, 480, 540, 4000), walk(:watch, 1080, 1140, 5000)]
   expect found(walks + walks.map(measured => Record { ..measured, source: :hand }))
-    == recounted(:copied_from_device(9000), 9000)
+    == with_recount(:copied_from_device(9000), 9000)
 }
 
 type WalkSteps = Int where 1 <= it <= 4000
@@ -159,14 +159,14 @@ test "whichever walks were typed in again, the repair counts what was walked" (
     if doubled == 0 {
       expect found(arrival) is none
     } else {
-      expect found(arrival) == recounted(:copied_from_device(doubled), walked)
+      expect found(arrival) == with_recount(:copied_from_device(doubled), walked)
     }
   }
 }
 
 test "a huge count for the whole day isn't called a measured walk" {
-  expect found([walk(:watch, 0, 1439, 300_000)]) == recounted(:unexplained, 8000)
-  expect found([walk(:watch, 360, 1080, 70_000)]) == recounted(:long_walk(720), 8000)
+  expect found([walk(:watch, 0, 1439, 300_000)]) == with_recount(:unexplained, 8000)
+  expect found([walk(:watch, 360, 1080, 70_000)]) == with_recount(:long_walk(720), 8000)
 }
 
 type BigDay = Int where 35_000 <= it <= 200_000
@@ -184,7 +184,7 @@ test "times that take in the whole waking day explain no more than a total does"
 
 test "a record is a lump from a minute over twelve hours" {
   (twelve_hours, longer) = ([walk(:watch, 480, 1200, 49_000)], [walk(:watch, 480, 1201, 49_000)])
-  expect found(twelve_hours, silent_before: 6) == recounted(:long_walk(720), 8000)
+  expect found(twelve_hours, silent_before: 6) == with_recount(:long_walk(720), 8000)
   expect found(longer, silent_before: 6)?.explanation == :late_upload(7)
   expect usual_of(twelve_hours, 6) == 49_000 and usual_of(longer, 6) == 7000
 }
@@ -289,12 +289,14 @@ test "whatever was mistyped beside a burst, its pace is named and the repair cou
 
 test "a small entry beside a burst is a short walk, and not a slip" {
   expect found([walk(:phone, 0, 10, 9000), total(:hand, 812)])
-    == recounted(:impossible_pace(900), 812)
+    == with_recount(:impossible_pace(900), 812)
 }
 
 test "a burst after silence is a late upload, unless an entry was sent twice" {
   (burst, entry) = (walk(:phone, 480, 490, 24_000), total(:hand, 500))
   expect found([burst, entry], silent_before: 2)?.explanation == :late_upload(3)
-  expect found([burst, entry, entry], silent_before: 2)
-    == Finding { ..recounted(:impossible_pace(2400), 500), other_mistakes: [:entered_twice(500)] }
+  expect found([burst, entry, entry], silent_before: 2) == Finding {
+    ..with_recount(:impossible_pace(2400), 500),
+    other_mistakes: [:entered_twice(500)],
+  }
 }
