@@ -22,7 +22,7 @@ pub fn advice(case: Case) -> Advice? {
 // A day can have a second thing wrong with it, behind the one that its repair mends.
 fn stays_high(case: Case) -> Bool {
   case.repair() is some(:recount(steps))
-    and findings.is_high(steps, case.usual else findings.typical_steps)
+    and findings.is_high(steps, findings.usual_or_typical(case.usual))
 }
 
 // No spread can take a day off's steps out of an upload, so only the walker can say what they were.

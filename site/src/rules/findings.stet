@@ -49,6 +49,9 @@ pub fn usual_steps(days: [Day]) -> Size? {
   counts[(counts.size - 1) / 2]
 }
 
+// What a walker's days are judged against.
+pub fn usual_or_typical(usual: Size?) -> Size { usual else typical_steps }
+
 pub proof fn usual_is_by_records(days: [Day], others: [Day]) {
   require days.size == others.size and usual_steps(others) returns _
   require every at, day in days {

@@ -20,7 +20,7 @@ pub fn settle_all(take days: List<Day>, walker: Str, rulings: [StandingRuling]) 
   }
 
   if not rulings.any(given => given.is_for(walker)) { return days }
-  usual = findings.usual_steps(days) else findings.typical_steps
+  usual = findings.usual_or_typical(findings.usual_steps(days))
   days.map(day => settle(day, usual, walker, rulings))
 }
 

@@ -30,7 +30,7 @@ pub fn Case.change(self) -> Int {
 
 // A high day is also weighed as if it were an ordinary one, as its walker may answer that it was.
 pub fn Case.ordinary_day(self) -> Int? {
-  usual = @usual else findings.typical_steps
+  usual = findings.usual_or_typical(@usual)
   if findings.is_high(@day.counted(), usual) { findings.ordinary_steps(usual) } else { none }
 }
 
@@ -141,7 +141,7 @@ fn takes_part(diary: Diary) -> Bool {
   claim result == has_something_to_count(diary)
 
   if diary.days.any(day => not day.is_off and not day.is_silent()) { return true }
-  usual = findings.usual_steps(diary.days) else findings.typical_steps
+  usual = findings.usual_or_typical(findings.usual_steps(diary.days))
   diary.days.any(day => day.is_off and has_a_share_to_give(day, findings.examine(day, usual)))
 }
 
@@ -166,7 +166,7 @@ fn cases_in(diary: Diary) -> List<Case> {
   var cases = List<Case>()
   for at, day in diary.days {
     id = DayKey { walker: diary.walker, date: day.date }
-    finding = findings.examine(day, usual else findings.typical_steps)
+    finding = findings.examine(day, findings.usual_or_typical(usual))
     cases.push(Case { id, team: diary.team, day, score: diary.scores[at], usual, finding })
   }
 
