@@ -1,7 +1,8 @@
 // What the page does with a late upload that's dated on a day off.
-import csv
 import test_tabs { BrowserTab, css }
-import ./office { choice, every_day, import_rows, open_challenge, queued, race, toggle_days_off }
+import ./office {
+  choice, downloaded_results, every_day, import_rows, open_challenge, queued, race, toggle_days_off,
+}
 
 with test_tabs
 
@@ -14,18 +15,12 @@ fn open_fortnight(monday: Int = 24_000) -> BrowserTab {
 
 fn decisive(tab: BrowserTab) -> List<Text> { tab.texts(css(".stakes-decisive .ticket small")) }
 
-fn results(tab: BrowserTab) -> List<Text> {
-  tab.click("Standings")
-  tab.click("Download results")
-  csv.rows(tab.downloads()[0].body.utf8_lossy(), ',')[1..].map(cells => cells.join(","))
-}
-
 test "a spread keeps its weekend when its own day is called off" {
   tab = open_fortnight()
   tab.click(choice("Take the repair"))
   toggle_days_off(tab, [9])
   expect race(tab) == ["Red", "64,000", "Blue", "56,000"] and queued(tab).is_empty()
-  expect results(tab)[0]
+  expect downloaded_results(tab)[1]
     == "Ana,Red,48000,0,16000,64000,8000,8000,8000,8000,8000,8000,8000,off,8000"
   toggle_days_off(tab, [9])
   expect race(tab) == ["Red", "72,000", "Blue", "63,000"]
@@ -63,7 +58,7 @@ test "someone whose only record is an upload on a day off is in the race" {
   tab.click("Undo")
   tab.press("r")
   expect race(tab) == ["Red", "40,000", "Blue", "35,000"]
-  expect results(tab)[0] == "Ana,Red,0,0,40000,40000,8000,8000,8000,8000,8000,off,off"
+  expect downloaded_results(tab)[1] == "Ana,Red,0,0,40000,40000,8000,8000,8000,8000,8000,off,off"
 }
 
 test "the case shows the upload, and what each choice would score" {
@@ -120,7 +115,7 @@ test "an upload on a day off counts its devices' overlap once, and its odd steps
     == "Where devices overlap, 21,000 doubled steps are already left out."
   expect tab.texts(css(".advised span")) == ["Spread it over 3 days. Those that count get 16,001."]
   tab.click(choice("Take the repair"))
-  expect results(tab)[0]
+  expect downloaded_results(tab)[1]
     == "Ana,Red,48000,0,16001,64001,8000,8000,8000,8000,8000,8000,8001,off,8000"
 }
 

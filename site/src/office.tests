@@ -2,11 +2,10 @@
 //
 // Red has 78,000 (Ana) and 36,001 (Bo), or 57,001 each. Blue is Cy alone, with 32,600. Green is Di,
 // with 15,500.
+import csv
 import json
 import test_tabs { BrowserTab, css, open_blank_tab }
-import ./rules/fixtures { march }
-
-pub const heading = "walker,team,date,source,start,end,steps"
+import ./rules/fixtures { march, with_heading }
 
 const rows = """
   Ana,Red,2026-03-02,hand,,,5000
@@ -42,10 +41,24 @@ pub fn every_day(walker: Str, source: Str, steps: Int, last_day: Int) -> Text {
   List.filled_by(last_day - 1, at => "{walker},{march(2 + at)},{source},,,{steps}\n").join("")
 }
 
-pub fn import_rows(tab: BrowserTab, new_rows: Str) {
+// Opens the import's dialog and fills it in, but adds nothing yet.
+pub fn paste_cells(tab: BrowserTab, cells: Str) {
   tab.click("Import records")
-  tab.type("Or paste cells", "{heading}\n{new_rows}")
+  tab.type("Or paste cells", cells)
+}
+
+pub fn paste_rows(tab: BrowserTab, new_rows: Str) { paste_cells(tab, with_heading(new_rows)) }
+
+pub fn import_rows(tab: BrowserTab, new_rows: Str) {
+  paste_rows(tab, new_rows)
   tab.click("Add them")
+}
+
+// Returns the lines of the downloaded results, starting with their headings.
+pub fn downloaded_results(tab: BrowserTab) -> List<Text> {
+  tab.click("Standings")
+  tab.click("Download results")
+  csv.rows(tab.downloads()[0].body.utf8_lossy(), ',').map(cells => cells.join(","))
 }
 
 pub fn open_case(tab: BrowserTab, title: Str) { tab.click(css(".ticket strong", text: title)) }

@@ -3,7 +3,7 @@
 import json
 import random { Rng }
 import test_tabs { BrowserTab, css, in_row, open_blank_tab }
-import ./office { averages, choice, draft_ruling, heading, toggle_days_off }
+import ./office { averages, choice, draft_ruling, import_rows, toggle_days_off }
 import ./rules/challenge { Challenge, Stance, StandingRuling }
 import ./rules/changes { Change }
 import ./rules/drawn
@@ -113,9 +113,7 @@ fn take_step(tab: BrowserTab, step: Step, challenge: Challenge, edit rng: Rng) -
       kind = drawn.Kind.all[1 + rng.below(drawn.Kind.all.size - 1)]
       records = drawn.records_for(kind, drawn.walkers[rng.below(3)], 1 + rng.below(drawn.last_day))
       if records.any(record => challenge.records.has(record)) { return none }
-      tab.click("Import records")
-      tab.type("Or paste cells", "{heading}\n{records.map(row).join("\n")}")
-      tab.click("Add them")
+      import_rows(tab, records.map(row).join("\n"))
       :add(records.map(record => Entry { record, team: "" }))
     }
     :remove => {

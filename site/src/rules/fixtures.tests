@@ -35,9 +35,9 @@ pub fn rule(edit challenge: Challenge, walker: Str, day: Int, ruling: Ruling) {
   challenge.decide(Verdict { walker, date, evidence, ruling })
 }
 
-pub fn entries_in(rows: Str) -> List<Entry> {
-  sheet.read_sheet("walker,team,date,source,start,end,steps\n{rows}").entries
-}
+pub fn with_heading(rows: Str) -> Text { "walker,team,date,source,start,end,steps\n{rows}" }
+
+pub fn entries_in(rows: Str) -> List<Entry> { sheet.read_sheet(with_heading(rows)).entries }
 
 // A challenge from March 2 that has just these rows.
 pub fn from_rows(rows: Str, last_day: Int) -> Challenge {

@@ -1,10 +1,8 @@
 import random
 import ./counting
-import ./fixtures { on_day, total, walk }
+import ./fixtures { on_day, total, walk, with_heading }
 
-fn rows(lines: Str) -> Sheet {
-  read_sheet("walker,team,date,source,start,end,steps\n{lines}")
-}
+fn rows(lines: Str) -> Sheet { read_sheet(with_heading(lines)) }
 
 fn records(sheet: Sheet) -> List<Record> { sheet.entries.map(entry => entry.record) }
 

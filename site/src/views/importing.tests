@@ -1,15 +1,16 @@
 import test_tabs { BrowserTab, css, open_tab, role }
 import ../office {
-  averages, every_day, give_ruling, heading, open_case, open_challenge, open_office,
-  open_stormy_week, queued, race, toggle_days_off,
+  averages, every_day, give_ruling, import_rows, open_case, open_challenge, open_office,
+  open_stormy_week, paste_cells, paste_rows, queued, race, toggle_days_off,
 }
-import ../rules/fixtures { anas_overlap, two_device_week }
+import ../rules/fixtures { anas_overlap, two_device_week, with_heading }
 
 with test_tabs
 
+fn preview(tab: BrowserTab) -> List<Text> { tab.texts(css(".preview li")) }
+
 test "the preview accounts for every row, and a second import adds nothing" {
-  cells = """
-    {heading}
+  rows = """
     Ana,Red,2026-03-02,hand,,,5000
     Di,Green,2026-03-06,hand,,,8000
     Di,Green,2026-03-07,hand,,,8000
@@ -17,9 +18,8 @@ test "the preview accounts for every row, and a second import adds nothing" {
     """
 
   tab = open_office()
-  tab.click("Import records")
-  tab.type("Or paste cells", cells)
-  expect tab.texts(css(".preview li")) == [
+  paste_rows(tab, rows)
+  expect preview(tab) == [
     "2 new records.",
     "1 already here, and not added again.",
     "1 outside the challenge's dates, kept but not counted.",
@@ -28,14 +28,13 @@ test "the preview accounts for every row, and a second import adds nothing" {
 
   tab.click("Add them")
   expect averages(tab) == ["57,001", "32,600", "23,500"]
-  tab.click("Import records")
-  tab.type("Or paste cells", cells)
+  paste_rows(tab, rows)
   expect tab.is_disabled("Add them")
 }
 
 test "a dropped file replaces the sample, in one step that can be undone" {
   tab = open_tab("/")
-  tab.add_file("ours.csv", "text/csv", "{heading}\nZoë,Owls,2027-01-04,phone,,,9000".bytes)
+  tab.add_file("ours.csv", "text/csv", with_heading("Zoë,Owls,2027-01-04,phone,,,9000").bytes)
   tab.add_file("ours.xlsx", "application/zip", [0x50, 0x4b, 0xff])
   tab.click("Import records")
   tab.drop_files(css(".drop-zone"), ["ours.xlsx"])
@@ -50,8 +49,7 @@ test "a dropped file replaces the sample, in one step that can be undone" {
 test "the sample and its verdicts are kept if she says not to replace it" {
   tab = open_tab("/")
   tab.press("r")
-  tab.click("Import records")
-  tab.type("Or paste cells", "{heading}\nZoë,Owls,2026-03-04,phone,,,9000")
+  paste_rows(tab, "Zoë,Owls,2026-03-04,phone,,,9000")
   tab.click("Replace the sample challenge")
   tab.click("Add them")
   expect averages(tab).size == 5 and averages(tab)[4] == "9,000"
@@ -60,15 +58,13 @@ test "the sample and its verdicts are kept if she says not to replace it" {
 
 test "replacing the sample keeps the records and verdicts that she added to it" {
   tab = open_tab("/")
-  tab.click("Import records")
-  tab.type("Or paste cells", "{heading}\nZoë,Owls,2026-03-04,hand,,,70000")
+  paste_rows(tab, "Zoë,Owls,2026-03-04,hand,,,70000")
   tab.click("Replace the sample challenge")
   tab.click("Add them")
   tab.click(css(".ticket small", text: "Zoë · Wed, Mar 4"))
   tab.press("r")
   tab.reload()
-  tab.click("Import records")
-  tab.type("Or paste cells", "{heading}\nYan,Larks,2026-03-05,phone,,,6000")
+  paste_rows(tab, "Yan,Larks,2026-03-05,phone,,,6000")
   expect tab.is_visible("This keeps the 1 record that you added.")
   tab.click("Add them")
   expect tab.texts(css(".teams .team")) == ["Owls", "Larks"]
@@ -78,8 +74,7 @@ test "replacing the sample keeps the records and verdicts that she added to it" 
 test "a file that she added to the sample can replace it afterward" {
   tab = open_tab("/")
   for keeps_sample in [true, false] {
-    tab.click("Import records")
-    tab.type("Or paste cells", "{heading}\nZoë,Owls,2026-03-04,phone,,,9000")
+    paste_rows(tab, "Zoë,Owls,2026-03-04,phone,,,9000")
     if keeps_sample { tab.click("Replace the sample challenge") }
     tab.click("Add them")
   }
@@ -94,24 +89,17 @@ test "replacing the sample keeps the name and dates that she set" {
   tab.type("First day", "2027-01-04")
   tab.type("Last day", "2027-01-31")
   tab.click("Save")
-  tab.click("Import records")
-  tab.type("Or paste cells", "{heading}\nZoë,Owls,2027-01-05,phone,,,9000")
-  tab.click("Add them")
+  import_rows(tab, "Zoë,Owls,2027-01-05,phone,,,9000")
   expect tab.texts(css(".eyebrow")) == ["Winter walk · Jan 4, 2027 to Jan 31, 2027"]
   expect averages(tab) == ["9,000"]
 }
 
 test "records that aren't counted don't change who leads" {
   tab = open_office()
-  tab.click("Import records")
-  tab.type(
-    "Or paste cells",
-    """
-      {heading}
-      Yan,Red,2025-03-04,phone,,,9000
-      Zed,Red,2025-03-04,phone,,,9000
-      """,
-  )
+  paste_rows(tab, """
+    Yan,Red,2025-03-04,phone,,,9000
+    Zed,Red,2025-03-04,phone,,,9000
+    """)
   expect tab.is_visible("2 outside the challenge's dates, kept but not counted.")
   tab.click("Add them")
   expect averages(tab) == ["57,001", "32,600", "15,500"]
@@ -119,12 +107,8 @@ test "records that aren't counted don't change who leads" {
 
 test "the preview says when one name is on two teams" {
   tab = open_office()
-  tab.click("Import records")
-  tab.type(
-    "Or paste cells",
-    "{heading}\nSam,Red,2026-03-04,phone,,,9000\nsam,Blue,2026-03-04,phone,,,8000",
-  )
-  expect tab.texts(css(".preview li")) == [
+  paste_rows(tab, "Sam,Red,2026-03-04,phone,,,9000\nsam,Blue,2026-03-04,phone,,,8000")
+  expect preview(tab) == [
     "2 new records.",
     "Sam has rows for Red and Blue, and they'll all count for Blue. If that's more than one person, "
       + "give them different names.",
@@ -142,11 +126,11 @@ test "the preview names every team that a walker's steps won't count for" {
   for drawn in 0..64 {
     named = [drawn % 4, drawn / 4 % 4, drawn / 16].map(at => teams[at])
     rows = named.map(team => "{walker},{team},2026-03-06,phone,,,9000")
-    tab.type("Or paste cells", "{heading}\n{rows.join("\n")}")
+    tab.type("Or paste cells", with_heading(rows.join("\n")))
     history = (if walker == "Ana" { ["Red"] + named } else { named })
       .filter(team => not team.is_empty())
       .map(team => team.replace("RED", "Red"))
-    said = tab.texts(css(".preview li")).filter(line => line.starts_with(walker)).join(" ")
+    said = preview(tab).filter(line => line.starts_with(walker)).join(" ")
     expect said.is_empty() == (Set.of(history).size == 1)
     expect said.contains("No team") == history.is_empty()
     expect said.is_empty() or history.all(team => said.contains(team))
@@ -155,17 +139,12 @@ test "the preview names every team that a walker's steps won't count for" {
 
 test "the preview names a new walker who has no team, and not one who keeps theirs" {
   tab = open_challenge("", 6)
-  tab.click("Import records")
-  tab.type(
-    "Or paste cells",
-    "{heading}\nAna,Red,2026-03-02,phone,,,7000\nCy,,2026-03-02,phone,,,9000",
-  )
-  expect tab.texts(css(".preview li"))
+  paste_rows(tab, "Ana,Red,2026-03-02,phone,,,7000\nCy,,2026-03-02,phone,,,9000")
+  expect preview(tab)
     == ["2 new records.", "Cy would be on “No team”, which races like any other team."]
   tab.click("Add them")
-  tab.click("Import records")
-  tab.type("Or paste cells", "{heading}\nAna,,2026-03-03,phone,,,1000")
-  expect tab.texts(css(".preview li")) == ["1 new record."]
+  paste_rows(tab, "Ana,,2026-03-03,phone,,,1000")
+  expect preview(tab) == ["1 new record."]
   tab.click("Add them")
   expect tab.texts(css(".teams .team")) == ["No team", "Red"]
     and averages(tab) == ["9,000", "8,000"]
@@ -174,28 +153,22 @@ test "the preview names a new walker who has no team, and not one who keeps thei
 test "the preview says what the standing rulings would do to the new days" {
   tab = open_challenge(two_device_week(), 7)
   give_ruling(tab, "Everyone", "Go by the watch")
-  tab.click("Import records")
-  tab.type(
-    "Or paste cells",
-    """
-      {heading}
-      {anas_overlap(7)}
-      Bo,Blue,2026-03-07,watch,,,40000
-      Bo,Blue,2026-03-07,phone,,,39000
-      Cy,Blue,2026-03-07,watch,,,6000
-      Cy,Blue,2026-03-07,phone,,,5000
-      """,
-  )
-  expect tab.texts(css(".preview li")) == [
+  paste_rows(tab, """
+    {anas_overlap(7)}
+    Bo,Blue,2026-03-07,watch,,,40000
+    Bo,Blue,2026-03-07,phone,,,39000
+    Cy,Blue,2026-03-07,watch,,,6000
+    Cy,Blue,2026-03-07,phone,,,5000
+    """)
+  expect preview(tab) == [
     "7 new records.",
     "The standing rulings would settle 2 more days, and take off 2,625 steps there.",
   ]
 
   tab.click("Add them")
   expect queued(tab) == ["Bo · Sat, Mar 7"]
-  tab.click("Import records")
-  tab.type("Or paste cells", "{heading}\nAna,Red,2026-03-02,phone,18:00,18:20,2000")
-  expect tab.texts(css(".preview li"))[1] == "The standing rulings would settle no more days."
+  paste_rows(tab, "Ana,Red,2026-03-02,phone,18:00,18:20,2000")
+  expect preview(tab)[1] == "The standing rulings would settle no more days."
   tab.click("Add them")
   expect queued(tab) == ["Bo · Sat, Mar 7"]
   expect tab.texts(css(".fold")) == ["12 days, −15,750 steps"]
@@ -214,9 +187,8 @@ test "a ruling for everyone that was tried on the sample doesn't reach real peop
   tab = open_tab("/")
   open_case(tab, "One walk recorded twice")
   give_ruling(tab, "Everyone", "Go by the watch")
-  tab.click("Import records")
-  tab.type("Or paste cells", "{heading}\n{two_device_week()}")
-  expect tab.texts(css(".preview li")) == ["25 new records."]
+  paste_rows(tab, two_device_week())
+  expect preview(tab) == ["25 new records."]
   expect tab.is_visible("What you ruled for everyone goes with the sample.")
 
   // If she keeps the sample, the ruling stays, and she's told what it would do.
@@ -231,10 +203,8 @@ test "a ruling for everyone that was tried on the sample doesn't reach real peop
 test "someone whose only record is on a day off joins their team once it's unmarked" {
   tab = open_stormy_week()
   toggle_days_off(tab, [4])
-  tab.click("Import records")
-  tab.type("Or paste cells", "{heading}\nCy,Blue,2026-03-04,watch,,,3000")
-  expect tab.texts(css(".preview li"))
-    == ["1 new record.", "1 new record falls on a day off, kept but not counted."]
+  paste_rows(tab, "Cy,Blue,2026-03-04,watch,,,3000")
+  expect preview(tab) == ["1 new record.", "1 new record falls on a day off, kept but not counted."]
   tab.click("Add them")
   expect race(tab) == ["Blue", "36,000", "Red", "32,000"]
   toggle_days_off(tab, [4])
@@ -244,12 +214,11 @@ test "someone whose only record is on a day off joins their team once it's unmar
 test "the preview counts no record on a day off that goes with the sample" {
   tab = open_tab("/")
   toggle_days_off(tab, [4, 5])
-  tab.click("Import records")
-  tab.type("Or paste cells", "{heading}\n{two_device_week()}")
-  expect tab.texts(css(".preview li")) == ["25 new records."]
+  paste_rows(tab, two_device_week())
+  expect preview(tab) == ["25 new records."]
   expect tab.is_visible("The days off go with the sample's dates.")
   tab.click("Replace the sample challenge")
-  expect tab.texts(css(".preview li"))
+  expect preview(tab)
     == ["25 new records.", "10 new records fall on a day off, kept but not counted."]
   expect not tab.is_visible("The days off go with the sample's dates.")
   tab.click("Replace the sample challenge")
@@ -264,17 +233,12 @@ fn noted_cells(notes: [Str; 3], separator: Str) -> Text {
   "walker|team|date|source|steps|note\n{(anas + bos).join("\n")}".replace("|", separator)
 }
 
-fn preview_of(tab: BrowserTab, cells: Str) -> List<Text> {
-  tab.click("Import records")
-  tab.type("Or paste cells", cells)
-  tab.texts(css(".preview li"))
-}
-
 test "ditto marks and quotes within a note are plain text" {
   notes: [Str; 3] =
     each(["Pedometer", `"`, `"`], ["Pedometer", `"`, ""], [`the "long" way`, "", ""])
   tab = open_challenge("", 4)
-  expect preview_of(tab, noted_cells(notes, each("\t", ","))) == ["6 new records."]
+  paste_cells(tab, noted_cells(notes, each("\t", ",")))
+  expect preview(tab) == ["6 new records."]
   tab.click("Add them")
   expect race(tab) == ["Red", "27,000", "Blue", "24,000"]
   tab.click("Records")
@@ -284,13 +248,14 @@ test "ditto marks and quotes within a note are plain text" {
 
 test "the preview names the lines of a row that runs over several" {
   tab = open_challenge("", 4)
-  expect preview_of(tab, noted_cells(["\"Pedometer,\nand a walk\"", "", ""], each("\t", ",")))
-    == ["6 new records.", "Lines 2 to 3 were read as one row."]
+  paste_cells(tab, noted_cells(["\"Pedometer,\nand a walk\"", "", ""], each("\t", ",")))
+  expect preview(tab) == ["6 new records.", "Lines 2 to 3 were read as one row."]
 }
 
 test "a quote that stops the whole import says so" {
   tab = open_challenge("", 4)
-  expect preview_of(tab, noted_cells(["", `"Long" way`, ""], ",")) == [
+  paste_cells(tab, noted_cells(["", `"Long" way`, ""], ","))
+  expect preview(tab) == [
     "0 new records.",
     "Left out. Line 3: there's text after a cell's closing quote. Until that's mended, every row is "
       + "left out.",
@@ -300,10 +265,11 @@ test "a quote that stops the whole import says so" {
 test "the preview warns that a corrected row will count beside the old one" {
   rows = every_day("Ana,Red", "hand", 8000, 6) + every_day("Bo,Blue", "watch", 9000, 6)
   tab = open_challenge(rows, 6)
-  expect preview_of(tab, "{heading}\n{rows}Ana,Red,2026-03-06,hand,,,8100")
-    == ["1 new record.", "10 already here, and not added again."]
+  paste_rows(tab, "{rows}Ana,Red,2026-03-06,hand,,,8100")
+  expect preview(tab) == ["1 new record.", "10 already here, and not added again."]
   tab.click("Cancel")
-  expect preview_of(tab, "{heading}\n{rows.replace("06,hand,,,8000", "06,hand,,,8100")}") == [
+  paste_rows(tab, rows.replace("06,hand,,,8000", "06,hand,,,8100"))
+  expect preview(tab) == [
     "1 new record.",
     "9 already here, and not added again.",
     "Ana's typed 8,100 on Fri, Mar 6 may be a correction of the saved 8,000, which this file lacks. "
@@ -320,7 +286,8 @@ test "the preview warns that a corrected row will count beside the old one" {
 test "the warning gives a walk's times, and every count that it has" {
   walk = "Ana,Red,2026-03-02,hand,08:00,09:00"
   tab = open_challenge("{walk},4000\n{walk},500", 6)
-  expect preview_of(tab, "{heading}\n{walk},4100\nAna,Red,2026-03-02,hand,,,700") == [
+  paste_rows(tab, "{walk},4100\nAna,Red,2026-03-02,hand,,,700")
+  expect preview(tab) == [
     "2 new records.",
     "Ana's typed 4,100 on Mon, Mar 2 from 08:00 to 09:00 may be a correction of the saved 4,000 and "
       + "500, which this file lacks. All of them will count unless you remove the old ones under "
@@ -331,10 +298,10 @@ test "the warning gives a walk's times, and every count that it has" {
 test "the preview names twenty rows that it leaves out, and counts the rest" {
   rows = "Ana,Red,2026-03-02,hand,,,lots\n".repeat(23) + "Bo,Blue,2026-03-02,watch,,,9000"
   tab = open_tab("/")
-  tab.add_file("ours.csv", "text/csv", "{heading}\n{rows}".bytes)
+  tab.add_file("ours.csv", "text/csv", with_heading(rows).bytes)
   tab.click("Import records")
   tab.drop_files(css(".drop-zone"), ["ours.csv"])
   named =
     List.filled_by(20, at => "Left out. Line {at + 2}: “lots” isn't a count from 0 to 9,999,999.")
-  expect tab.texts(css(".preview li")) == ["1 new record."] + named + ["3 more left out."]
+  expect preview(tab) == ["1 new record."] + named + ["3 more left out."]
 }

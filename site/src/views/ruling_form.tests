@@ -1,8 +1,7 @@
-import csv
 import test_tabs { BrowserTab, css }
 import ../office {
-  averages, choice, draft_ruling, every_day, give_ruling, heading, open_case, open_challenge,
-  open_day, open_office, queued,
+  averages, choice, downloaded_results, draft_ruling, every_day, give_ruling, import_rows,
+  open_case, open_challenge, open_day, open_office, queued,
 }
 import ../rules/fixtures { two_device_week }
 
@@ -45,9 +44,7 @@ test "what a ruling takes off lasts through a reload, and shows under Verdicts" 
   expect tab.texts(css("tbody tr"))
     == ["Bo Blue 85,000 −40,000 – 45,000", "Ana Red 75,000 −24,375 −13,125 37,500"]
   expect tab.count(css(".strip .ruled")) == 5
-  tab.click("Download results")
-  expect csv.rows(tab.downloads()[0].body.utf8_lossy(), ',')[2].join(",")
-    == "Ana,Red,75000,-24375,-13125,37500,7500,7500,7500,7500,7500"
+  expect downloaded_results(tab)[2] == "Ana,Red,75000,-24375,-13125,37500,7500,7500,7500,7500,7500"
 }
 
 test "the preview allows for the rulings that already stand" {
@@ -88,9 +85,7 @@ test "a ruling passes over the days that she has accepted or asked about" {
   open_day(tab, "Ana · Tue, Mar 3")
   tab.click(choice("Ask the walker"))
   tab.click("Just mark as asked")
-  tab.click("Import records")
-  tab.type("Or paste cells", "{heading}\nAna,Red,2026-03-04,phone,18:00,18:20,2000")
-  tab.click("Add them")
+  import_rows(tab, "Ana,Red,2026-03-04,phone,18:00,18:20,2000")
   open_day(tab, "Ana · Mon, Mar 2")
   expect draft_ruling(tab, "Just Ana", "Go by the watch")[0]
     == "It would settle 2 days, and take off 5,250 steps."

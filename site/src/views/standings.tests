@@ -1,7 +1,7 @@
-import csv
 import test_tabs { css }
 import ../office {
-  choice, every_day, open_case, open_challenge, open_office, open_stormy_week, toggle_days_off,
+  choice, downloaded_results, every_day, open_case, open_challenge, open_office, open_stormy_week,
+  toggle_days_off,
 }
 
 with test_tabs
@@ -28,10 +28,7 @@ test "the results have each day's score, after spreading" {
   tab = open_office()
   open_case(tab, "3 days uploaded at once")
   tab.click(choice("Take the repair"))
-  tab.click("Standings")
-  tab.click("Download results")
-  rows = csv.rows(tab.downloads()[0].body.utf8_lossy(), ',')
-  expect rows[1..4].map(cells => cells.join(",")) == [
+  expect downloaded_results(tab)[1..4] == [
     "Ana,Red,78000,0,0,78000,5000,6000,60000,7000,0",
     "Bo,Red,36001,0,0,36001,7000,7000,7000,7001,8000",
     "Cy,Blue,35600,-3000,0,32600,9600,11000,12000,0,0",
@@ -47,10 +44,9 @@ test "a day off is shown as off, and keeps its column in the results" {
   expect tab.texts(css("tbody tr"))
     == ["Bo Blue off 36,000 – – 36,000", "Ana Red off 32,000 – – 32,000"]
   expect tab.name_of(css("tbody tr:last-child .off")) == "Ana, Wed, Mar 4: off"
-  tab.click("Download results")
-  rows = csv.rows(tab.downloads()[0].body.utf8_lossy(), ',')
-  expect rows[0][6..] == ["2026-03-02", "2026-03-03", "2026-03-04", "2026-03-05", "2026-03-06"]
-  expect rows[1..].map(cells => cells.join(",")) == [
+  expect downloaded_results(tab) == [
+    "walker,team,sent in,overlaps,verdicts,score,"
+      + "2026-03-02,2026-03-03,2026-03-04,2026-03-05,2026-03-06",
     "Bo,Blue,36000,0,0,36000,9000,9000,off,9000,9000",
     "Ana,Red,32000,0,0,32000,8000,8000,off,8000,8000",
   ]
