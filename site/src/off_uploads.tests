@@ -6,17 +6,17 @@ import ./office {
 
 with test_tabs
 
-// Ana sends nothing over the weekend, and then this on Monday the 9th.
-fn open_fortnight(monday: Int = 24_000) -> BrowserTab {
+// From March 2 to 10. Ana sends nothing over the weekend, and then this on Monday the 9th.
+fn open_monday_upload(monday: Int = 24_000) -> BrowserTab {
   anas = every_day("Ana,Red", "phone", 8000, 6)
     + "Ana,Red,2026-03-09,phone,,,{monday}\nAna,Red,2026-03-10,phone,,,8000\n"
   open_challenge(anas + every_day("Bo,Blue", "watch", 7000, 10), 10)
 }
 
-fn decisive(tab: BrowserTab) -> List<Text> { tab.texts(css(".stakes-decisive .ticket small")) }
+fn decisive_days(tab: BrowserTab) -> List<Text> { tab.texts(css(".stakes-decisive .ticket small")) }
 
 test "a spread keeps its weekend when its own day is called off" {
-  tab = open_fortnight()
+  tab = open_monday_upload()
   tab.click(choice("Take the repair"))
   toggle_days_off(tab, [9])
   expect race(tab) == ["Red", "64,000", "Blue", "56,000"] and queued(tab).is_empty()
@@ -28,11 +28,11 @@ test "a spread keeps its weekend when its own day is called off" {
 }
 
 test "an upload on a day off is queued, and only its spread makes it score" {
-  tab = open_fortnight()
+  tab = open_monday_upload()
   toggle_days_off(tab, [9])
   expect tab.texts(css("h1")) == ["Blue lead, for now"]
   expect race(tab) == ["Blue", "56,000", "Red", "48,000"]
-  expect decisive(tab) == ["Ana · Mon, Mar 9"]
+  expect decisive_days(tab) == ["Ana · Mon, Mar 9"]
   tab.click(choice("Take the repair"))
   expect race(tab) == ["Red", "64,000", "Blue", "56,000"] and queued(tab).is_empty()
   tab.click("Undo")
@@ -41,7 +41,7 @@ test "an upload on a day off is queued, and only its spread makes it score" {
 }
 
 test "an ordinary day off isn't queued, even after a silent weekend" {
-  tab = open_fortnight(monday: 8000)
+  tab = open_monday_upload(monday: 8000)
   toggle_days_off(tab, [9])
   expect tab.is_visible("The queue is clear")
 }
@@ -52,7 +52,7 @@ test "someone whose only record is an upload on a day off is in the race" {
     8,
   )
   toggle_days_off(tab, [7, 8])
-  expect race(tab) == ["Blue", "35,000", "Red", "0"] and decisive(tab) == ["Ana · Sun, Mar 8"]
+  expect race(tab) == ["Blue", "35,000", "Red", "0"] and decisive_days(tab) == ["Ana · Sun, Mar 8"]
   tab.click(choice("Accept the claim"))
   expect race(tab) == ["Blue", "35,000", "Red", "0"] and queued(tab).is_empty()
   tab.click("Undo")
@@ -62,7 +62,7 @@ test "someone whose only record is an upload on a day off is in the race" {
 }
 
 test "the case shows the upload, and what each choice would score" {
-  tab = open_fortnight()
+  tab = open_monday_upload()
   toggle_days_off(tab, [7, 9])
   expect tab.texts(css("#case-title")) == ["A weekend uploaded at once"]
   expect tab.texts(css(".figures dd")) == ["24,000", "0"] and tab.count(css(".timeline")) == 1
@@ -77,15 +77,16 @@ test "the case shows the upload, and what each choice would score" {
   expect tab.is_visible("You took the repair. Of its 3 days, those that count get 8,000 steps.")
   expect tab.texts(css(".settled .change")) == ["+8,000"]
   tab.click("Reopen")
-  expect race(tab) == ["Blue", "49,000", "Red", "48,000"] and decisive(tab) == ["Ana · Mon, Mar 9"]
+  expect race(tab) == ["Blue", "49,000", "Red", "48,000"]
+    and decisive_days(tab) == ["Ana · Mon, Mar 9"]
 }
 
 test "it waits while its walker is asked, and their answer scores nothing" {
-  tab = open_fortnight()
+  tab = open_monday_upload()
   toggle_days_off(tab, [9])
   tab.click(choice("Ask the walker"))
   tab.click("Just mark as asked")
-  expect decisive(tab) == ["Ana · Mon, Mar 9"]
+  expect decisive_days(tab) == ["Ana · Mon, Mar 9"]
   expect tab.is_visible("On a day off it scores nothing. Only the spread does.")
   tab.type("Their count for the day", "7500")
   tab.click("Use it")
@@ -95,7 +96,7 @@ test "it waits while its walker is asked, and their answer scores nothing" {
 }
 
 test "an upload whose days are all off is set aside, with any verdict" {
-  tab = open_fortnight()
+  tab = open_monday_upload()
   if each(false, true) { tab.click(choice("Take the repair")) }
   toggle_days_off(tab, [7, 8, 9])
   expect race(tab) == ["Red", "48,000", "Blue", "42,000"] and tab.count(css(".ticket")) == 0
@@ -107,7 +108,7 @@ test "an upload whose days are all off is set aside, with any verdict" {
 }
 
 test "an upload on a day off counts its devices' overlap once, and its odd steps go last" {
-  tab = open_fortnight(monday: 24_002)
+  tab = open_monday_upload(monday: 24_002)
   import_rows(tab, "Ana,Red,2026-03-09,watch,,,21000")
   toggle_days_off(tab, [9])
   expect tab.texts(css(".figures dd")) == ["45,002", "0"]
@@ -120,12 +121,12 @@ test "an upload on a day off counts its devices' overlap once, and its odd steps
 }
 
 test "a spread from a day off lapses when one of its days gets a record, and is offered again" {
-  tab = open_fortnight()
+  tab = open_monday_upload()
   toggle_days_off(tab, [9])
   tab.click(choice("Take the repair"))
   import_rows(tab, "Ana,Red,2026-03-07,phone,,,5000")
   expect race(tab) == ["Blue", "56,000", "Red", "53,000"]
-  expect decisive(tab) == ["Ana · Mon, Mar 9"]
+  expect decisive_days(tab) == ["Ana · Mon, Mar 9"]
   expect tab.texts(css("#case-title")) == ["2 days uploaded at once"]
   expect tab.is_visible("The records have changed since your verdict, so it no longer applies.")
   tab.click(choice("Take the repair"))

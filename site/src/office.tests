@@ -5,7 +5,7 @@
 import csv
 import json
 import test_tabs { BrowserTab, css, open_blank_tab }
-import ./rules/fixtures { march, with_heading }
+import ./rules/fixtures { march, two_device_week, with_heading }
 
 const rows = """
   Ana,Red,2026-03-02,hand,,,5000
@@ -35,6 +35,16 @@ pub fn open_challenge(all_rows: Str, last_day: Int) -> BrowserTab {
   tab.visit("/")
   tab
 }
+
+// Ana has 15,000 on the 4th and 8,000 on each other day, and Bo has 9,000 on every day. So Red
+// leads, 47,000 to 45,000.
+pub fn open_stormy_week(anas_fourth: Str = "watch,,,15000") -> BrowserTab {
+  anas = every_day("Ana,Red", "watch", 8000, 6).replace("04,watch,,,8000", "04,{anas_fourth}")
+  open_challenge(anas + every_day("Bo,Blue", "watch", 9000, 6), 6)
+}
+
+// Red leads, 50,625 to 45,000, and each of the ten days is queued for its two devices.
+pub fn open_two_device_week() -> BrowserTab { open_challenge(two_device_week(), 6) }
 
 // A row with no times for each day from March 2. `walker` has the team too, as in "Ana,Red".
 pub fn every_day(walker: Str, source: Str, steps: Int, last_day: Int) -> Text {
@@ -83,15 +93,9 @@ pub fn give_ruling(tab: BrowserTab, whom: Str, stance: Str) {
   tab.click("Give the ruling")
 }
 
+// The days that wait for a verdict, as their tickets have them, in alphabetical order.
 pub fn queued(tab: BrowserTab) -> List<Text> {
   tab.texts(css(".queue section:not(.settled) .ticket small")).sorted()
-}
-
-// Ana has 15,000 on the 4th and 8,000 on each other day, and Bo has 9,000 on every day. So Red
-// leads, 47,000 to 45,000.
-pub fn open_stormy_week(anas_fourth: Str = "watch,,,15000") -> BrowserTab {
-  anas = every_day("Ana,Red", "watch", 8000, 6).replace("04,watch,,,8000", "04,{anas_fourth}")
-  open_challenge(anas + every_day("Bo,Blue", "watch", 9000, 6), 6)
 }
 
 // Marks or unmarks these days of March in Settings, and saves.

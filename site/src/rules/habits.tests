@@ -22,14 +22,16 @@ fn week_with(rulings: [StandingRuling]) -> Challenge {
   challenge
 }
 
-fn scores(challenge: Challenge, walker: Str) -> List<Int> { diary_of(challenge, walker, "").scores }
+fn scores_of(challenge: Challenge, walker: Str) -> List<Int> {
+  diary_of(challenge, walker, "").scores
+}
 
-fn queued(challenge: Challenge) -> List<Text> {
+fn open_days(challenge: Challenge) -> List<Text> {
   review_of(challenge).queue.map(case => "{case.id.walker} {case.id.date.day}").sorted()
 }
 
-fn queued_for_ana(challenge: Challenge) -> List<Text> {
-  queued(challenge).filter(label => label.starts_with("Ana"))
+fn anas_open_days(challenge: Challenge) -> List<Text> {
+  open_days(challenge).filter(label => label.starts_with("Ana"))
 }
 
 fn evening_walk(day: Int) -> changes.Change {
@@ -39,11 +41,11 @@ fn evening_walk(day: Int) -> changes.Change {
 test "a walker's own ruling outranks the one for everyone, whichever came first" {
   (own, common) = (devices("Ana", :accept), devices(none, :repair))
   var challenge = week_with(each([own, common], [common, own]))
-  expect scores(challenge, "Ana").sum() == 50_625 and queued(challenge).is_empty()
+  expect scores_of(challenge, "Ana").sum() == 50_625 and open_days(challenge).is_empty()
   apply(edit challenge, :withdraw(own))
-  expect scores(challenge, "Ana").sum() == 37_500 and scores(challenge, "Bo").sum() == 45_000
+  expect scores_of(challenge, "Ana").sum() == 37_500 and scores_of(challenge, "Bo").sum() == 45_000
   apply(edit challenge, :withdraw(common))
-  expect challenge == week_with([]) and queued(challenge).size == 10
+  expect challenge == week_with([]) and open_days(challenge).size == 10
 }
 
 test "a new ruling replaces only the one for the same habit and the same people" {
@@ -55,14 +57,14 @@ test "a new ruling replaces only the one for the same habit and the same people"
 test "a settled day is worked out afresh as its records come and go" {
   var challenge = week_with([devices("Ana", :repair)])
   apply(edit challenge, evening_walk(2))
-  expect scores(challenge, "Ana")[0] == 9500 and queued_for_ana(challenge).is_empty()
+  expect scores_of(challenge, "Ana")[0] == 9500 and anas_open_days(challenge).is_empty()
 
   // This makes it a high day, for as long as it's there.
   hike = entries_in("Ana,Red,2026-03-02,watch,12:00,15:00,15000")
   apply(edit challenge, :add(hike))
-  expect scores(challenge, "Ana")[0] == 27_125 and queued_for_ana(challenge) == ["Ana 2"]
+  expect scores_of(challenge, "Ana")[0] == 27_125 and anas_open_days(challenge) == ["Ana 2"]
   apply(edit challenge, :remove(hike[0].record))
-  expect scores(challenge, "Ana")[0] == 9500 and queued_for_ana(challenge).is_empty()
+  expect scores_of(challenge, "Ana")[0] == 9500 and anas_open_days(challenge).is_empty()
 }
 
 test "a day's own verdict is passed over, even if it has lapsed or only asks" {
@@ -72,12 +74,12 @@ test "a day's own verdict is passed over, even if it has lapsed or only asks" {
   rule(edit challenge, "Ana", 4, :accepted)
   apply(edit challenge, evening_walk(4))
   apply(edit challenge, :give(devices("Ana", :repair)))
-  expect scores(challenge, "Ana") == [10_125, 10_125, 12_125, 7500, 7500]
-  expect queued_for_ana(challenge) == ["Ana 3", "Ana 4"]
+  expect scores_of(challenge, "Ana") == [10_125, 10_125, 12_125, 7500, 7500]
+  expect anas_open_days(challenge) == ["Ana 3", "Ana 4"]
 
   // Once she stops waiting, nothing holds the day back.
   apply(edit challenge, :reopen("Ana", march(3)))
-  expect queued_for_ana(challenge) == ["Ana 4"]
+  expect anas_open_days(challenge) == ["Ana 4"]
 }
 
 test "a reopened day waits for a new ruling that applies to it" {
@@ -85,14 +87,14 @@ test "a reopened day waits for a new ruling that applies to it" {
   apply(edit challenge, :reopen("Ana", march(4)))
   for other in [devices("Bo", :repair), copies("Ana", :repair), devices(none, :repair)] {
     apply(edit challenge, :give(other))
-    expect queued_for_ana(challenge) == ["Ana 4"]
+    expect anas_open_days(challenge) == ["Ana 4"]
   }
 
   apply(edit challenge, :withdraw(devices("Ana", :repair)))
   apply(edit challenge, evening_walk(4))
-  expect queued(challenge) == ["Ana 4"]
+  expect open_days(challenge) == ["Ana 4"]
   apply(edit challenge, :give(devices(none, :repair)))
-  expect queued(challenge).is_empty() and scores(challenge, "Ana")[2] == 9500
+  expect open_days(challenge).is_empty() and scores_of(challenge, "Ana")[2] == 9500
 }
 
 test "a typed copy is counted once, unless its day is high" {
@@ -110,14 +112,15 @@ test "a typed copy is counted once, unless its day is high" {
   expect review_of(challenge).queue
       .count(case => case.finding?.explanation is some(:copied_from_device(_)))
     == 3
-  expect scores(challenge, "Di").sum() == 85_800
+  expect scores_of(challenge, "Di").sum() == 85_800
   apply(edit challenge, :give(copies("Di", :repair)))
-  expect scores(challenge, "Di")[4..] == [8000, 8000, 22_000] and queued(challenge) == ["Di 8"]
-  expect scores(challenge, "Di").sum() == 70_000
+  expect scores_of(challenge, "Di")[4..] == [8000, 8000, 22_000]
+    and open_days(challenge) == ["Di 8"]
+  expect scores_of(challenge, "Di").sum() == 70_000
 
   // Accepting passes over it too.
   apply(edit challenge, :give(copies("Di", :accept)))
-  expect scores(challenge, "Di").sum() == 85_800 and queued(challenge) == ["Di 8"]
+  expect scores_of(challenge, "Di").sum() == 85_800 and open_days(challenge) == ["Di 8"]
 }
 
 test "an impossible pace stays in the queue, and a small overlap is left alone" {
@@ -134,8 +137,8 @@ test "an impossible pace stays in the queue, and a small overlap is left alone" 
     apply(edit challenge, :give(given))
   }
 
-  expect queued(challenge) == ["Ed 2"] and review_of(challenge).habitual.is_empty()
-  expect scores(challenge, "Ed") == [16_000] and scores(challenge, "Flo") == [400]
+  expect open_days(challenge) == ["Ed 2"] and review_of(challenge).habitual.is_empty()
+  expect scores_of(challenge, "Ed") == [16_000] and scores_of(challenge, "Flo") == [400]
 }
 
 test "a walker's rulings leave with them, and starting over clears the rest" {
@@ -176,7 +179,7 @@ test "a new ruling doesn't release a reopened day while it's off, as it wouldn't
   var challenge = with_days_off(week_with([]), [4])
   for day in [3, 4] { apply(edit challenge, :reopen("Ana", march(day))) }
   apply(edit challenge, :give(devices(none, :repair)))
-  expect queued(challenge).is_empty() and queued(with_days_off(challenge, [])) == ["Ana 4"]
+  expect open_days(challenge).is_empty() and open_days(with_days_off(challenge, [])) == ["Ana 4"]
 }
 
 test "a challenge that was saved before days off opens as it was" {

@@ -13,41 +13,41 @@ fn typed_by(entries: [(Str, Steps)]) -> Challenge {
   challenge
 }
 
-fn queued(challenge: Challenge) -> List<Text> {
+fn weighed_queue(challenge: Challenge) -> List<Text> {
   review_of(challenge).queue.map(case => "{case.id.walker} {case.stakes.name} {case.change()}")
 }
 
 test "the queue is put in order again after each verdict" {
   var challenge = typed_by([("Cy", 812), ("Bo", 50_000), ("Ana", 60_000), ("Di", 15_000)])
-  expect queued(challenge) == ["Ana decisive -54000", "Bo shared -45000", "Cy harmless 7308"]
+  expect weighed_queue(challenge) == ["Ana decisive -54000", "Bo shared -45000", "Cy harmless 7308"]
   rule(edit challenge, "Ana", 1, :repaired(:recount(6000)))
-  expect queued(challenge) == ["Bo decisive -45000", "Cy harmless 7308"]
+  expect weighed_queue(challenge) == ["Bo decisive -45000", "Cy harmless 7308"]
   rule(edit challenge, "Ana", 1, :accepted)
-  expect queued(challenge) == ["Bo harmless -45000", "Cy harmless 7308"]
+  expect weighed_queue(challenge) == ["Bo harmless -45000", "Cy harmless 7308"]
   rule(edit challenge, "Bo", 1, :asked)
-  expect queued(challenge) == ["Cy harmless 7308", "Bo harmless -45000"]
+  expect weighed_queue(challenge) == ["Cy harmless 7308", "Bo harmless -45000"]
 }
 
 test "an ordinary day can be looked at, and joins the queue if its walker is asked" {
   var challenge = typed_by([("Ana", 9000)])
   expect review_of(challenge).case(DayKey { walker: "Ana", date: march(1) })?.day.counted() == 9000
-  expect queued(challenge).is_empty()
+  expect weighed_queue(challenge).is_empty()
   rule(edit challenge, "Ana", 1, :asked)
-  expect queued(challenge) == ["Ana harmless 0"]
+  expect weighed_queue(challenge) == ["Ana harmless 0"]
 }
 
 test "a reopened day is queued until she decides it, even if nothing about it looks odd" {
   var challenge = typed_by([("Ana", 9000)])
   rule(edit challenge, "Ana", 1, :accepted)
   challenge.reopen("Ana", march(1))
-  expect queued(challenge) == ["Ana harmless 0"]
+  expect weighed_queue(challenge) == ["Ana harmless 0"]
 
   // Asking and then not waiting decides nothing.
   rule(edit challenge, "Ana", 1, :asked)
   challenge.reopen("Ana", march(1))
-  expect queued(challenge) == ["Ana harmless 0"]
+  expect weighed_queue(challenge) == ["Ana harmless 0"]
   rule(edit challenge, "Ana", 1, :accepted)
-  expect queued(challenge).is_empty() and challenge.reopened.is_empty()
+  expect weighed_queue(challenge).is_empty() and challenge.reopened.is_empty()
 }
 
 test "to stop waiting for an answer isn't to reopen the day" {
@@ -60,7 +60,7 @@ test "to stop waiting for an answer isn't to reopen the day" {
 test "a reopened day that has lost its records isn't queued, since there's nothing to decide" {
   var challenge = typed_by([("Ana", 9000)])
   challenge.reopen("Ana", march(2))
-  expect queued(challenge).is_empty()
+  expect weighed_queue(challenge).is_empty()
 }
 
 test "a walker takes part with any record within the dates, even one of no steps" {
@@ -202,7 +202,7 @@ test "an ordinary day off is never queued, and someone with no other records isn
 
   rule(edit challenge, "Bo", 1, :asked)
   challenge.reopen("Cy", march(1))
-  expect queued(challenge).size == 3
+  expect weighed_queue(challenge).size == 3
   review = review_of(with_days_off(challenge, [1]))
   expect review.queue.is_empty() and review.settled.is_empty()
   expect review.diaries.map(diary => diary.walker) == ["Ana", "Bo", "Cy"]

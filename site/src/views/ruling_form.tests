@@ -1,13 +1,10 @@
 import test_tabs { BrowserTab, css }
 import ../office {
   averages, choice, downloaded_results, draft_ruling, every_day, give_ruling, import_rows,
-  open_case, open_challenge, open_day, open_office, queued,
+  open_case, open_challenge, open_day, open_office, open_two_device_week, queued,
 }
-import ../rules/fixtures { two_device_week }
 
 with test_tabs
-
-fn open_week() -> BrowserTab { open_challenge(two_device_week(), 6) }
 
 fn open_from_standings(tab: BrowserTab, label: Str) {
   tab.click("Standings")
@@ -15,7 +12,7 @@ fn open_from_standings(tab: BrowserTab, label: Str) {
 }
 
 test "a ruling says what it would do, and then does it in one step" {
-  tab = open_week()
+  tab = open_two_device_week()
   expect averages(tab) == ["50,625", "45,000"] and queued(tab).size == 10
   expect draft_ruling(tab, "Just Ana", "Go by the watch")
     == ["It would settle 5 days, and take off 13,125 steps.", "Blue would lead."]
@@ -37,7 +34,7 @@ test "a ruling says what it would do, and then does it in one step" {
 }
 
 test "what a ruling takes off lasts through a reload, and shows under Verdicts" {
-  tab = open_week()
+  tab = open_two_device_week()
   give_ruling(tab, "Just Ana", "Go by the watch")
   tab.reload()
   tab.click("Standings")
@@ -48,7 +45,7 @@ test "what a ruling takes off lasts through a reload, and shows under Verdicts" 
 }
 
 test "the preview allows for the rulings that already stand" {
-  tab = open_week()
+  tab = open_two_device_week()
   give_ruling(tab, "Just Ana", "Go by the watch")
   expect draft_ruling(tab, "Just Ana", "Accept") == [
     "It would settle 5 days, and give back 13,125 steps.",
@@ -76,7 +73,7 @@ test "the preview allows for the rulings that already stand" {
 }
 
 test "a ruling passes over the days that she has accepted or asked about" {
-  tab = open_week()
+  tab = open_two_device_week()
   for day in ["Ana · Mon, Mar 2", "Ana · Wed, Mar 4"] {
     open_day(tab, day)
     tab.click(choice("Accept the claim"))
@@ -95,7 +92,7 @@ test "a ruling passes over the days that she has accepted or asked about" {
 }
 
 test "a reopened day stays queued until the ruling is given again" {
-  tab = open_week()
+  tab = open_two_device_week()
   give_ruling(tab, "Just Ana", "Go by the watch")
   open_from_standings(tab, "Ana, Wed, Mar 4: 7,500")
   tab.click("Reopen")

@@ -1,15 +1,15 @@
 import test_tabs { BrowserTab, css, open_tab }
-import ../office { averages, draft_ruling, give_ruling, open_challenge, open_day, queued }
+import ../office {
+  averages, draft_ruling, give_ruling, open_challenge, open_day, open_two_device_week, queued,
+}
 import ../rules/fixtures { two_device_week }
 
 with test_tabs
 
-fn open_week() -> BrowserTab { open_challenge(two_device_week(), 6) }
-
 fn listed(tab: BrowserTab) -> List<Text> { tab.texts(css(".terms strong, .terms small, .fold")) }
 
 test "the list accounts for each ruling, and a withdrawn one's days go to the next in line" {
-  tab = open_week()
+  tab = open_two_device_week()
   expect tab.count(css(".rulings")) == 0
   give_ruling(tab, "Everyone", "Go by the watch")
   expect queued(tab).is_empty() and averages(tab) == ["45,000", "37,500"]
@@ -38,7 +38,7 @@ test "the list accounts for each ruling, and a withdrawn one's days go to the ne
 }
 
 test "replacing a ruling is one step, and reopening a day takes it from the ruling" {
-  tab = open_week()
+  tab = open_two_device_week()
   give_ruling(tab, "Just Ana", "Go by the watch")
   give_ruling(tab, "Just Ana", "Accept")
   expect listed(tab) == ["For Ana: Accept", "On two devices", "5 days, ±0 steps"]
@@ -49,7 +49,7 @@ test "replacing a ruling is one step, and reopening a day takes it from the ruli
 }
 
 test "two tabs keep each other's rulings, and an open preview follows the other tab" {
-  tab = open_week()
+  tab = open_two_device_week()
   other = open_tab("/")
   open_day(other, "Ana · Tue, Mar 3")
   expect draft_ruling(other, "Everyone", "Go by the watch")[0]
@@ -62,7 +62,7 @@ test "two tabs keep each other's rulings, and an open preview follows the other 
 }
 
 test "the banner says who would lead without the rulings, if that's someone else" {
-  tab = open_week()
+  tab = open_two_device_week()
   give_ruling(tab, "Just Ana", "Accept")
   expect tab.count(css(".without")) == 0
   give_ruling(tab, "Just Ana", "Go by the watch")
@@ -71,7 +71,7 @@ test "the banner says who would lead without the rulings, if that's someone else
 }
 
 test "a ruling can be withdrawn even while no record lies within the dates" {
-  tab = open_week()
+  tab = open_two_device_week()
   give_ruling(tab, "Everyone", "Accept")
   tab.click("Settings")
   tab.type("Last day", "2026-04-30")

@@ -1,9 +1,8 @@
 import test_tabs { css, open_tab }
 import ../office {
-  averages, choice, day_box, give_ruling, open_challenge, open_office, open_stormy_week, queued,
-  race, toggle_days_off,
+  averages, choice, day_box, give_ruling, open_office, open_stormy_week, open_two_device_week,
+  queued, race, toggle_days_off,
 }
-import ../rules/fixtures { two_device_week }
 
 with test_tabs
 
@@ -130,7 +129,7 @@ test "at least one day must count, and a day off outside new dates is dropped" {
 }
 
 test "a day off is left out of a standing ruling's figures" {
-  tab = open_challenge(two_device_week(), 6)
+  tab = open_two_device_week()
   give_ruling(tab, "Everyone", "Go by the watch")
   expect tab.texts(css(".fold")) == ["10 days, −13,125 steps"]
   toggle_days_off(tab, [4])

@@ -66,17 +66,19 @@ test "two tabs keep each other's verdicts" {
   expect tab.is_disabled("Undo")
 }
 
-// Ana's watch has 8,000 a day until March 6, and she types these counts on that day.
-fn open_typed_day(typed: [Int], watch: Int = 8000) -> BrowserTab {
-  rows = typed.map(steps => "Ana,Red,2026-03-06,hand,,,{steps}").join("\n")
+// Ana's watch has 8,000 a day until March 5, and she has these on the 6th. Each is a row from its
+// source on.
+fn open_sixth(anas: [Str], bo_a_day: Int = 9000) -> BrowserTab {
   open_challenge(
-    "{every_day("Ana,Red", "watch", 8000, 5)}Ana,Red,2026-03-06,watch,,,{watch}\n{rows}",
+    every_day("Ana,Red", "watch", 8000, 5)
+      + anas.map(row => "Ana,Red,2026-03-06,{row}\n").join("")
+      + every_day("Bo,Blue", "watch", bo_a_day, 6),
     6,
   )
 }
 
 test "a slip that hides a copy is mended along with it" {
-  tab = open_typed_day([80_000])
+  tab = open_sixth(["watch,,,8000", "hand,,,80000"])
   expect tab.texts(css(".figures dd")) == ["88,000", "88,000"]
   expect tab.texts(css(".advised span")) == ["Count 8,000."]
   expect tab.texts(css(".explanation")) == [
@@ -86,47 +88,38 @@ test "a slip that hides a copy is mended along with it" {
   ]
 
   tab.click(choice("Take the repair"))
-  expect averages(tab) == ["40,000"]
+  expect race(tab) == ["Blue", "45,000", "Red", "40,000"]
 }
 
 test "a slip beside other walking is mended alone" {
-  tab = open_typed_day([80_000], watch: 2000)
+  tab = open_sixth(["watch,,,2000", "hand,,,80000"])
   expect tab.texts(css(".advised span")) == ["Count 10,000."]
   expect tab.texts(css(".explanation"))
     == ["80,000 was typed by hand. With one zero fewer it's 8,000, next to their usual 8,000."]
 }
 
 test "a repeated entry that hides a copy is mended along with it" {
-  tab = open_typed_day([7800, 7800])
+  tab = open_sixth(["watch,,,8000", "hand,,,7800", "hand,,,7800"])
   expect tab.texts(css(".figures dd")) == ["23,600", "23,600"]
   expect tab.texts(css(".advised span")) == ["Count it once, for 8,000."]
   expect tab.has_text(css(".explanation"), "That adds 7,800 steps. With that mended, a typed entry")
   expect tab.has_text(css(".explanation"), "7,800 steps are still in here twice")
 }
 
-// Ana's watch has 8,000 a day until March 5, and she has these on the 6th. Each is a row from its
-// source on.
-fn open_sixth(anas: [Str], bo_a_day: Int) -> BrowserTab {
-  open_challenge(
-    every_day("Ana,Red", "watch", 8000, 5)
-      + anas.map(row => "Ana,Red,2026-03-06,{row}\n").join("")
-      + every_day("Bo,Blue", "watch", bo_a_day, 6),
-    6,
-  )
+fn decisive_titles(tab: BrowserTab) -> List<Text> {
+  tab.texts(css(".stakes-decisive .ticket strong"))
 }
-
-fn decisive(tab: BrowserTab) -> List<Text> { tab.texts(css(".stakes-decisive .ticket strong")) }
 
 test "a typed copy of a watch's total is queued, if its times run for over twelve hours" {
   times = each("00:00,23:59", "00:00,00:00", "07:00,21:00")
-  tab = open_sixth(["watch,,,8000", "hand,{times},8000"], 9000)
-  expect decisive(tab) == ["Typed in, but already counted"]
+  tab = open_sixth(["watch,,,8000", "hand,{times},8000"])
+  expect decisive_titles(tab) == ["Typed in, but already counted"]
   tab.click(choice("Take the repair"))
   expect race(tab) == ["Blue", "45,000", "Red", "40,000"]
 }
 
 test "one of twelve hours is taken for other walking" {
-  tab = open_sixth(["watch,,,8000", "hand,07:00,19:00,8000"], 9000)
+  tab = open_sixth(["watch,,,8000", "hand,07:00,19:00,8000"])
   expect queued(tab).is_empty() and race(tab) == ["Red", "48,000", "Blue", "45,000"]
 }
 
@@ -135,8 +128,8 @@ const burst_day: [Str; 2] = ["watch,08:00,08:40,4000", "phone,17:00,17:10,9000"]
 fn repair_offered(tab: BrowserTab) -> List<Text> { tab.texts(css(".choice:nth-child(2) span")) }
 
 test "a typed copy doesn't hide a burst, and one repair mends both" {
-  tab = open_sixth(burst_day[..] + ["hand,08:00,08:40,4000"], 8000)
-  expect decisive(tab) == ["Faster than feet can go"]
+  tab = open_sixth(burst_day[..] + ["hand,08:00,08:40,4000"], bo_a_day: 8000)
+  expect decisive_titles(tab) == ["Faster than feet can go"]
   expect tab.has_text(css(".explanation"), "900 steps a minute")
   expect tab.has_text(css(".explanation"), "4,000 steps are still in here twice")
   expect tab.texts(css(".advised strong")) == ["Ask the walker"]
@@ -146,29 +139,29 @@ test "a typed copy doesn't hide a burst, and one repair mends both" {
 }
 
 test "nor does an entry that was sent twice" {
-  tab = open_sixth(burst_day[..] + ["hand,,,500", "hand,,,500"], 8000)
+  tab = open_sixth(burst_day[..] + ["hand,,,500", "hand,,,500"], bo_a_day: 8000)
   expect tab.has_text(css(".explanation"), "900 steps a minute")
   expect tab.has_text(css(".explanation"), "typed in more than once")
   expect repair_offered(tab) == ["Leave out the burst and mend the typing, for 4,500."]
 }
 
 test "nor does a burst hide a copy of the total that it outweighs" {
-  tab = open_sixth(["watch,,,8000", "hand,,,8000", "phone,17:00,17:10,20000"], 9000)
+  tab = open_sixth(["watch,,,8000", "hand,,,8000", "phone,17:00,17:10,20000"])
   expect repair_offered(tab) == ["Leave out the burst and mend the typing, for 8,000."]
   tab.click(choice("Take the repair"))
   expect race(tab) == ["Blue", "45,000", "Red", "40,000"]
 }
 
 test "a typed slip at an impossible pace is still just a slip" {
-  tab = open_sixth(["hand,08:00,09:00,80000"], 9000)
-  expect decisive(tab) == ["One zero too many"] and repair_offered(tab) == ["Count 8,000."]
+  tab = open_sixth(["hand,08:00,09:00,80000"])
+  expect decisive_titles(tab) == ["One zero too many"] and repair_offered(tab) == ["Count 8,000."]
 }
 
 test "every burst and every typing mistake is named" {
   slip = "hand,,,80000"
   tab = open_sixth(
     burst_day[..] + ["watch,20:00,20:10,3000", "hand,12:00,12:01,2000", slip, slip],
-    8000,
+    bo_a_day: 8000,
   )
   expect tab.texts(css(".explanation")) == [
     "One record runs at 900 steps a minute, where a fast runner manages about 200. A bumpy ride can "
@@ -182,7 +175,7 @@ test "every burst and every typing mistake is named" {
 }
 
 test "a typed entry at an impossible pace is named, and its repair leaves it out" {
-  tab = open_sixth(["watch,,,8000", "hand,08:00,08:10,6000"], 9000)
+  tab = open_sixth(["watch,,,8000", "hand,08:00,08:10,6000"])
   expect tab.texts(css("#case-title")) == ["Faster than feet can go"]
   expect tab.has_text(css(".explanation"), "600 steps a minute")
   expect tab.texts(css(".advised strong")) == ["Ask the walker"]
@@ -195,7 +188,7 @@ test "a typed entry at an impossible pace is named, and its repair leaves it out
 const phone_burst = "Ana,Red,2026-03-06,phone,17:00,17:10,4000"
 
 test "a copy's repair keeps a typed entry that's too fast, unless a device has a burst too" {
-  tab = open_sixth(["watch,,,8000", "hand,08:00,08:10,3000", "hand,,,8000"], 9000)
+  tab = open_sixth(["watch,,,8000", "hand,08:00,08:10,3000", "hand,,,8000"])
   expect tab.texts(css("#case-title")) == ["Typed in, but already counted"]
   expect repair_offered(tab) == ["Count it once, for 11,000."]
 
@@ -209,7 +202,7 @@ test "a copy's repair keeps a typed entry that's too fast, unless a device has a
 }
 
 test "only the largest of two slips is mended, unless a device has a burst too" {
-  tab = open_sixth(["watch,,,8000", "hand,,,88412", "hand,,,70000"], 9000)
+  tab = open_sixth(["watch,,,8000", "hand,,,88412", "hand,,,70000"])
   expect tab.texts(css("#case-title")) == ["A key pressed twice"]
   expect repair_offered(tab) == ["Count 78,412."]
   expect tab.texts(css(".caveat"))
