@@ -61,7 +61,7 @@ test "someone whose only record is an upload on a day off is in the race" {
   expect downloaded_results(tab)[1] == "Ana,Red,0,0,40000,40000,8000,8000,8000,8000,8000,off,off"
 }
 
-test "the case shows the upload, and what each choice would score" {
+test "the case of an upload on a day off shows the upload, and what each choice would score" {
   tab = open_monday_upload()
   toggle_days_off(tab, [7, 9])
   expect tab.texts(css("#case-title")) == ["A weekend uploaded at once"]
@@ -81,7 +81,7 @@ test "the case shows the upload, and what each choice would score" {
     and decisive_days(tab) == ["Ana · Mon, Mar 9"]
 }
 
-test "it waits while its walker is asked, and their answer scores nothing" {
+test "an upload on a day off waits while its walker is asked, and their answer scores nothing" {
   tab = open_monday_upload()
   toggle_days_off(tab, [9])
   tab.click(choice("Ask the walker"))

@@ -33,7 +33,7 @@ test "a late upload could change the winner, if an ordinary day in its place wou
   expect averages(tab) == ["95,000", "90,000"]
 }
 
-test "it still could while its walker is asked, and only the answer changes the score" {
+test "a high upload could still change the winner once asked about, and only the answer scores" {
   tab = open_race(["Ana"], 9000)
   tab.click(choice("Ask the walker"))
   tab.click("Just mark as asked")
@@ -44,19 +44,19 @@ test "it still could while its walker is asked, and only the answer changes the 
   expect tab.texts(css("h1")) == ["Blue lead"] and averages(tab) == ["90,000", "42,000"]
 }
 
-test "it won't if its team is ahead even with an ordinary day" {
+test "a high upload won't change the winner if its team is ahead even with an ordinary day" {
   tab = open_race(["Ana"], 4000)
   expect tab.texts(css(".stakes-harmless small")) == ["Ana · Wed, Mar 11"]
   expect tab.texts(css(".chance")) == ["Ahead either way", "Behind either way"]
   expect tab.texts(css("h1")) == ["Red lead"]
 }
 
-test "it could if an ordinary day would make a tie" {
+test "a high upload could change the winner if an ordinary day would make a tie" {
   tab = open_race(["Ana"], 4200)
   expect tab.texts(css(".stakes-decisive small")) == ["Ana · Wed, Mar 11"]
 }
 
-test "two such days may matter together" {
+test "two high uploads may matter together, though neither does alone" {
   tab = open_race(["Ana", "Al"], 5000)
   expect leaders_range(tab) == "From 42,000 to 95,000"
   expect tab.texts(css(".stakes-shared small")) == ["Ana · Wed, Mar 11", "Al · Wed, Mar 11"]
@@ -79,17 +79,17 @@ test "a case says who would lead at an ordinary day, until it's settled" {
   expect upset(tab).is_empty()
 }
 
-test "it says so of a tie too" {
+test "a case says who would be tied at an ordinary day" {
   tab = open_race(["Ana"], 4200)
   expect tab.has_text(css(".account .upset"), "At an ordinary 7,000, Red and Blue would be tied.")
 }
 
-test "it says nothing if an ordinary day alone leaves the lead as it is" {
+test "a case doesn't speak of an ordinary day if that alone leaves the lead as it is" {
   (reds, blue_a_day) = each((1, 4000), (2, 5000))
   expect upset(open_race(["Ana", "Al"][..reds], blue_a_day)).is_empty()
 }
 
-test "it says nothing if the repair already shows what's at stake" {
+test "a case doesn't speak of an ordinary day if its repair already shows what's at stake" {
   tab = open_office()
   expect tab.texts(css(".upset")) == ["Then Blue lead."]
 }

@@ -5,7 +5,7 @@ fn score(challenge: Challenge) -> Int { diary_of(challenge, "Ana", "Red").score(
 
 fn added(record: Record) -> Change { :add([Entry { record, team: "" }]) }
 
-test "a verdict rests while its day's records differ, and returns when they're the same again" {
+test "a verdict lapses while its day's records differ, and returns when they're the same again" {
   var challenge = week([total(:hand, 60_000)])
   rule(edit challenge, "Ana", 1, :repaired(:recount(6000)))
   apply(edit challenge, added(total(:phone, 500)))

@@ -36,7 +36,7 @@ test "the shorter record is the one that's cut, though it's the faster" {
   expect counted_steps([walk(:watch, 480, 540, 4800), walk(:phone, 530, 560, 3600)]) == 4800 + 2400
 }
 
-test "a record for every minute, beside one for every hour" {
+test "a record for every minute, beside one for every hour, earns the higher count once" {
   minutes = List.filled_by(960, at => walk(:phone, 360 + at, 361 + at, 10))
   hours = List.filled_by(16, at => walk(:watch, 360 + at * 60, 420 + at * 60, 660))
   expect counted_steps(minutes + hours) == 10_560

@@ -118,7 +118,7 @@ test "a big upload is taken at its daily average, over a week at most and rounde
   expect usual_of([total(:hand, 10_001), walk(:watch, 0, 100, 9999)], 1) == 10_000
 }
 
-test "any other day is taken as it counts" {
+test "for the usual day, a day that isn't a big upload is taken as it counts" {
   expect usual_of([total(:phone, 19_999)], 1) == 19_999
   expect usual_of([total(:phone, 56_000)], 0) == 56_000
   expect usual_of([walk(:phone, 0, 100, 25_000)], 1) == 25_000

@@ -54,7 +54,7 @@ test "a new ruling replaces only the one for the same habit and the same people"
   expect challenge.standing_rulings == others[..] + [devices("Ana", :accept)]
 }
 
-test "a settled day is worked out afresh as its records come and go" {
+test "a day under a standing ruling is worked out afresh as its records come and go" {
   var challenge = week_with([devices("Ana", :repair)])
   apply(edit challenge, evening_walk(2))
   expect scores_of(challenge, "Ana")[0] == 9500 and anas_open_days(challenge).is_empty()
@@ -67,7 +67,7 @@ test "a settled day is worked out afresh as its records come and go" {
   expect scores_of(challenge, "Ana")[0] == 9500 and anas_open_days(challenge).is_empty()
 }
 
-test "a day's own verdict is passed over, even if it has lapsed or only asks" {
+test "a standing ruling passes over a day's own verdict, even if it has lapsed or only asks" {
   var challenge = week_with([])
   rule(edit challenge, "Ana", 2, :accepted)
   rule(edit challenge, "Ana", 3, :asked)
@@ -97,7 +97,7 @@ test "a reopened day waits for a new ruling that applies to it" {
   expect open_days(challenge).is_empty() and scores_of(challenge, "Ana")[2] == 9500
 }
 
-test "a typed copy is counted once, unless its day is high" {
+test "a standing ruling counts a typed copy once, unless its day is high" {
   watch = [2, 3, 4, 5, 6, 7].map(day => "Di,Red,{march(day)},watch,,,8000").join("\n")
   var challenge = from_rows(
     """
@@ -123,7 +123,7 @@ test "a typed copy is counted once, unless its day is high" {
   expect scores_of(challenge, "Di").sum() == 85_800 and open_days(challenge) == ["Di 8"]
 }
 
-test "an impossible pace stays in the queue, and a small overlap is left alone" {
+test "a standing ruling leaves an impossible pace in the queue, and a small overlap alone" {
   var challenge = from_rows(
     """
       Ed,Red,2026-03-02,phone,10:00,10:10,8000

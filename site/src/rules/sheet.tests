@@ -169,7 +169,7 @@ test "an end at 59 seconds is the next minute, after any start that isn't later"
   }
 }
 
-test "any other seconds are dropped, and a start's always are" {
+test "an end's seconds are dropped unless they're 59, and a start's always are" {
   second = each(0..60)
   expect records(timed_row("08:00:{second}", "08:59")) == [walk(:phone, 480, 539, 900)]
   expect records(timed_row("08:00", "08:59:{second}"))

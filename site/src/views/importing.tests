@@ -283,7 +283,7 @@ test "the preview warns that a corrected row will count beside the old one" {
   expect race(tab) == ["Blue", "45,000", "Red", "40,100"]
 }
 
-test "the warning gives a walk's times, and every count that it has" {
+test "the warning of a corrected row gives its times, and every count that it has" {
   walk = "Ana,Red,2026-03-02,hand,08:00,09:00"
   tab = open_challenge("{walk},4000\n{walk},500", 6)
   paste_rows(tab, "{walk},4100\nAna,Red,2026-03-02,hand,,,700")

@@ -85,7 +85,7 @@ test "a week that's timed as one whole day is a late upload" {
   }
 }
 
-test "one that's timed as just twelve hours is a very long walk" {
+test "a week's steps that are timed as just twelve hours are a very long walk" {
   tab = open_sundays("08:00,20:00")
   expect tab.texts(css(".ticket strong")) == List.filled(3, "A very long walk")
 }

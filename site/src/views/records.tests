@@ -21,7 +21,7 @@ test "the right record is removed from a sorted table, and Undo brings it back" 
   expect averages(tab)[1] == "32,600"
 }
 
-test "a new record on a settled day reopens it" {
+test "a new record on a settled day makes its verdict lapse" {
   tab = open_office()
   tab.click(choice("Take the repair"))
   tab.click("Records")
@@ -32,7 +32,7 @@ test "a new record on a settled day reopens it" {
   expect tab.texts(css(".advised span")) == ["Count 6,500."]
 }
 
-test "the form says what's wrong, and adds nothing" {
+test "the form for a record says what's wrong with it, and adds nothing" {
   tab = open_office()
   tab.click("Records")
   tab.click("Add a record")
@@ -53,7 +53,7 @@ test "a double click removes one record, and not the next walk too" {
   expect averages(tab)[2] == "22,600"
 }
 
-test "a second press removes nothing more, on any row, even beside its own copy" {
+test "a second press of Remove takes no other record, on any row, even beside its own copy" {
   set_time_limit(120s)
   by_keyboard = each(false, true)
   tab = open_office("Di,Green,2026-03-06,hand,,,7000\n".repeat(3))

@@ -44,7 +44,7 @@ test "what a ruling takes off lasts through a reload, and shows under Verdicts" 
   expect downloaded_results(tab)[2] == "Ana,Red,75000,-24375,-13125,37500,7500,7500,7500,7500,7500"
 }
 
-test "the preview allows for the rulings that already stand" {
+test "a standing ruling's preview allows for the rulings that already stand" {
   tab = open_two_device_week()
   give_ruling(tab, "Just Ana", "Go by the watch")
   expect draft_ruling(tab, "Just Ana", "Accept") == [

@@ -8,7 +8,7 @@ with test_tabs
 
 fn listed(tab: BrowserTab) -> List<Text> { tab.texts(css(".terms strong, .terms small, .fold")) }
 
-test "the list accounts for each ruling, and a withdrawn one's days go to the next in line" {
+test "the list of rulings accounts for each, and a withdrawn one's days go to the next in line" {
   tab = open_two_device_week()
   expect tab.count(css(".rulings")) == 0
   give_ruling(tab, "Everyone", "Go by the watch")

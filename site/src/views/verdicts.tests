@@ -118,7 +118,7 @@ test "a typed copy of a watch's total is queued, if its times run for over twelv
   expect race(tab) == ["Blue", "45,000", "Red", "40,000"]
 }
 
-test "one of twelve hours is taken for other walking" {
+test "a typed entry of just twelve hours isn't taken for a copy of a watch's total" {
   tab = open_sixth(["watch,,,8000", "hand,07:00,19:00,8000"])
   expect queued(tab).is_empty() and race(tab) == ["Red", "48,000", "Blue", "45,000"]
 }
@@ -138,14 +138,14 @@ test "a typed copy doesn't hide a burst, and one repair mends both" {
   expect race(tab) == ["Blue", "40,000", "Red", "36,000"]
 }
 
-test "nor does an entry that was sent twice" {
+test "an entry that was sent twice doesn't hide a burst, and one repair mends both" {
   tab = open_sixth(burst_day[..] + ["hand,,,500", "hand,,,500"], bo_a_day: 8000)
   expect tab.has_text(css(".explanation"), "900 steps a minute")
   expect tab.has_text(css(".explanation"), "typed in more than once")
   expect repair_offered(tab) == ["Leave out the burst and mend the typing, for 4,500."]
 }
 
-test "nor does a burst hide a copy of the total that it outweighs" {
+test "a burst doesn't hide a typed copy of the total that it outweighs" {
   tab = open_sixth(["watch,,,8000", "hand,,,8000", "phone,17:00,17:10,20000"])
   expect repair_offered(tab) == ["Leave out the burst and mend the typing, for 8,000."]
   tab.click(choice("Take the repair"))
