@@ -41,9 +41,10 @@ pub Stance is Json
 pub data StandingRuling { habit: Habit, walker: Text?, stance: Stance }
 pub StandingRuling is Json
 
-pub fn StandingRuling.is_for(self, walker: Str) -> Bool { @walker is none or @names(walker) }
-
-pub fn StandingRuling.names(self, walker: Str) -> Bool { @walker is some(own) and own == walker }
+pub fn StandingRuling.is_for(self, walker: Str) -> Bool {
+  own = @walker else return true
+  own == walker
+}
 
 pub fn StandingRuling.replaces(self, other: StandingRuling) -> Bool {
   @habit == other.habit and @walker == other.walker

@@ -1,9 +1,10 @@
 // Everything that the organizer can do to the saved challenge, apart from Undo.
 import time { Date }
+import ./adding
 import ./challenge { Challenge, DayKey, Period, StandingRuling, Verdict }
 import ./diary { diary_of }
-import ./merging
 import ./record { Record }
+import ./removing
 import ./sample { sample_challenge }
 import ./sheet { Entry }
 
@@ -77,7 +78,7 @@ pub fn apply(edit challenge: Challenge, change: Change) {
   // A record is only lost if it's the one that she removes, or came with the sample.
   claim match change {
     :add(_) => challenge.records.starts_with(old challenge.records)
-    :remove(record) => merging.is_without(challenge.records, old challenge.records, record)
+    :remove(record) => removing.is_without(challenge.records, old challenge.records, record)
     :replace_sample(_) => if sample_challenge() returns sample {
       every record in old challenge.records {
         challenge.records.has(record) or sample.records.has(record)
@@ -140,12 +141,12 @@ pub fn apply(edit challenge: Challenge, change: Change) {
     :reopen(walker, date) => challenge.reopen(walker, date)
     :give(given) => give(edit challenge, given)
     :withdraw(given) => challenge.standing_rulings.retain(other => other != given)
-    :add(entries) => _ = merging.merge(edit challenge, entries)
+    :add(entries) => _ = adding.add(edit challenge, entries)
     :replace_sample(entries) => {
-      challenge = merging.without_sample(challenge, entries)
-      _ = merging.merge(edit challenge, entries)
+      challenge = removing.without_sample(challenge, entries)
+      _ = adding.add(edit challenge, entries)
     }
-    :remove(record) => merging.remove(edit challenge, record)
+    :remove(record) => removing.remove(edit challenge, record)
     :set_details(name, period, days_off) => challenge.set_details(name, period, days_off)
     :start_over(fresh) => challenge = Challenge {
       ..fresh,

@@ -1,7 +1,7 @@
 // Short ways to write records in tests. They're all Ana's, on March 1, until they're moved.
 import time { Date }
+import ./adding
 import ./challenge { Challenge, Period, Ruling, Verdict }
-import ./merging
 import ./record { Minute, Record, Source, Span, Steps }
 import ./sheet { Entry }
 
@@ -16,6 +16,10 @@ pub fn walk(source: Source, from: Minute, to: Minute, steps: Steps) -> Record {
 }
 
 pub fn on_day(day: Int, record: Record) -> Record { Record { ..record, date: march(day) } }
+
+pub fn entry(walker: Str, team: Str, record: Record) -> Entry {
+  Entry { record: Record { ..record, walker }, team }
+}
 
 // A challenge for the first week of March, in which Ana walks for Red.
 pub fn week(records: [Record]) -> Challenge {
@@ -46,7 +50,7 @@ pub fn from_rows(rows: Str, last_day: Int) -> Challenge {
     period: Period { first: march(2), last: march(last_day) },
   }
 
-  _ = merging.merge(edit office, entries_in(rows))
+  _ = adding.add(edit office, entries_in(rows))
   office
 }
 

@@ -5,9 +5,11 @@ import widgets/dialog
 import widgets/toasts
 import ../desk
 import ../rules/impact
-import ../rules/merging { Correction, Report }
+import ../rules/preview { Correction, Move, Report }
 import ../rules/record { Steps, clock_text }
+import ../rules/removing
 import ../rules/review { Case }
+import ../rules/roster
 import ../rules/sheet { Lines }
 import ../words
 
@@ -28,12 +30,12 @@ pub view ImportDialog(on.close) {
   live is_replacing =
     desk.challenge.is_sample and @replaces_sample and not @found.entries.is_empty()
   live kept = if @is_replacing {
-    merging.without_sample(desk.challenge, @found.entries)
+    removing.without_sample(desk.challenge, @found.entries)
   } else {
     desk.challenge
   }
 
-  live report = merging.preview(@kept, @found.entries)
+  live report = preview.report_on(@kept, @found.entries)
   live settled = impact.settled_by_import(
     if @is_replacing { :replace_sample(@found.entries) } else { :add(@found.entries) },
     desk.challenge,
@@ -135,10 +137,10 @@ view Preview(report: Report, settled: List<Case>?, problems: [Text], long_rows: 
       </li>
     }
     if settled is some(days) { <li>{describe_settled(days)}</li> }
-    for move in report.moves { <li>{move}</li> }
+    for move in report.moves { <li>{describe_move(move)}</li> }
     if not report.newly_teamless.is_empty() {
       <li class="danger">
-        "{words.list(report.newly_teamless)} would be on “{merging.no_team}”, which races like any "
+        "{words.list(report.newly_teamless)} would be on “{roster.no_team}”, which races like any "
         "other team."
       </li>
     }
@@ -159,6 +161,8 @@ view Preview(report: Report, settled: List<Case>?, problems: [Text], long_rows: 
     }
   </ul>
 }
+
+pub fn describe_move(move: Move) -> Text { "{move.walker} moves from {move.from} to {move.to}." }
 
 fn describe_correction(correction: Correction) -> Text {
   slot = correction.slot

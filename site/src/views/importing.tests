@@ -7,7 +7,7 @@ import ../rules/fixtures { anas_overlap, two_device_week, with_heading }
 
 with test_tabs
 
-fn preview(tab: BrowserTab) -> List<Text> { tab.texts(css(".preview li")) }
+fn previewed(tab: BrowserTab) -> List<Text> { tab.texts(css(".preview li")) }
 
 test "the preview accounts for every row, and a second import adds nothing" {
   rows = """
@@ -19,7 +19,7 @@ test "the preview accounts for every row, and a second import adds nothing" {
 
   tab = open_office()
   paste_rows(tab, rows)
-  expect preview(tab) == [
+  expect previewed(tab) == [
     "2 new records.",
     "1 already here, and not added again.",
     "1 outside the challenge's dates, kept but not counted.",
@@ -108,11 +108,17 @@ test "records that aren't counted don't change who leads" {
 test "the preview says when one name is on two teams" {
   tab = open_office()
   paste_rows(tab, "Sam,Red,2026-03-04,phone,,,9000\nsam,Blue,2026-03-04,phone,,,8000")
-  expect preview(tab) == [
+  expect previewed(tab) == [
     "2 new records.",
     "Sam has rows for Red and Blue, and they'll all count for Blue. If that's more than one person, "
       + "give them different names.",
   ]
+}
+
+test "the preview says when a walker moves to another team" {
+  tab = open_office()
+  paste_rows(tab, "Ana,Blue,2026-03-06,phone,,,9000")
+  expect previewed(tab) == ["1 new record.", "Ana moves from Red to Blue."]
 }
 
 test "the preview names every team that a walker's steps won't count for" {
@@ -130,7 +136,7 @@ test "the preview names every team that a walker's steps won't count for" {
     history = (if walker == "Ana" { ["Red"] + named } else { named })
       .filter(team => not team.is_empty())
       .map(team => team.replace("RED", "Red"))
-    said = preview(tab).filter(line => line.starts_with(walker)).join(" ")
+    said = previewed(tab).filter(line => line.starts_with(walker)).join(" ")
     expect said.is_empty() == (Set.of(history).size == 1)
     expect said.contains("No team") == history.is_empty()
     expect said.is_empty() or history.all(team => said.contains(team))
@@ -140,11 +146,11 @@ test "the preview names every team that a walker's steps won't count for" {
 test "the preview names a new walker who has no team, and not one who keeps theirs" {
   tab = open_challenge("", 6)
   paste_rows(tab, "Ana,Red,2026-03-02,phone,,,7000\nCy,,2026-03-02,phone,,,9000")
-  expect preview(tab)
+  expect previewed(tab)
     == ["2 new records.", "Cy would be on “No team”, which races like any other team."]
   tab.click("Add them")
   paste_rows(tab, "Ana,,2026-03-03,phone,,,1000")
-  expect preview(tab) == ["1 new record."]
+  expect previewed(tab) == ["1 new record."]
   tab.click("Add them")
   expect tab.texts(css(".teams .team")) == ["No team", "Red"]
     and averages(tab) == ["9,000", "8,000"]
@@ -160,7 +166,7 @@ test "the preview says what the standing rulings would do to the new days" {
     Cy,Blue,2026-03-07,watch,,,6000
     Cy,Blue,2026-03-07,phone,,,5000
     """)
-  expect preview(tab) == [
+  expect previewed(tab) == [
     "7 new records.",
     "The standing rulings would settle 2 more days, and take off 2,625 steps there.",
   ]
@@ -168,7 +174,7 @@ test "the preview says what the standing rulings would do to the new days" {
   tab.click("Add them")
   expect queued(tab) == ["Bo · Sat, Mar 7"]
   paste_rows(tab, "Ana,Red,2026-03-02,phone,18:00,18:20,2000")
-  expect preview(tab)[1] == "The standing rulings would settle no more days."
+  expect previewed(tab)[1] == "The standing rulings would settle no more days."
   tab.click("Add them")
   expect queued(tab) == ["Bo · Sat, Mar 7"]
   expect tab.texts(css(".fold")) == ["12 days, −15,750 steps"]
@@ -188,7 +194,7 @@ test "a ruling for everyone that was tried on the sample doesn't reach real peop
   open_case(tab, "One walk recorded twice")
   give_ruling(tab, "Everyone", "Go by the watch")
   paste_rows(tab, two_device_week())
-  expect preview(tab) == ["25 new records."]
+  expect previewed(tab) == ["25 new records."]
   expect tab.is_visible("What you ruled for everyone goes with the sample.")
 
   // If she keeps the sample, the ruling stays, and she's told what it would do.
@@ -204,7 +210,8 @@ test "someone whose only record is on a day off joins their team once it's unmar
   tab = open_stormy_week()
   toggle_days_off(tab, [4])
   paste_rows(tab, "Cy,Blue,2026-03-04,watch,,,3000")
-  expect preview(tab) == ["1 new record.", "1 new record falls on a day off, kept but not counted."]
+  expect previewed(tab)
+    == ["1 new record.", "1 new record falls on a day off, kept but not counted."]
   tab.click("Add them")
   expect race(tab) == ["Blue", "36,000", "Red", "32,000"]
   toggle_days_off(tab, [4])
@@ -215,10 +222,10 @@ test "the preview counts no record on a day off that goes with the sample" {
   tab = open_tab("/")
   toggle_days_off(tab, [4, 5])
   paste_rows(tab, two_device_week())
-  expect preview(tab) == ["25 new records."]
+  expect previewed(tab) == ["25 new records."]
   expect tab.is_visible("The days off go with the sample's dates.")
   tab.click("Replace the sample challenge")
-  expect preview(tab)
+  expect previewed(tab)
     == ["25 new records.", "10 new records fall on a day off, kept but not counted."]
   expect not tab.is_visible("The days off go with the sample's dates.")
   tab.click("Replace the sample challenge")
@@ -238,7 +245,7 @@ test "ditto marks and quotes within a note are plain text" {
     each(["Pedometer", `"`, `"`], ["Pedometer", `"`, ""], [`the "long" way`, "", ""])
   tab = open_challenge("", 4)
   paste_cells(tab, noted_cells(notes, each("\t", ",")))
-  expect preview(tab) == ["6 new records."]
+  expect previewed(tab) == ["6 new records."]
   tab.click("Add them")
   expect race(tab) == ["Red", "27,000", "Blue", "24,000"]
   tab.click("Records")
@@ -249,13 +256,13 @@ test "ditto marks and quotes within a note are plain text" {
 test "the preview names the lines of a row that runs over several" {
   tab = open_challenge("", 4)
   paste_cells(tab, noted_cells(["\"Pedometer,\nand a walk\"", "", ""], each("\t", ",")))
-  expect preview(tab) == ["6 new records.", "Lines 2 to 3 were read as one row."]
+  expect previewed(tab) == ["6 new records.", "Lines 2 to 3 were read as one row."]
 }
 
 test "a quote that stops the whole import says so" {
   tab = open_challenge("", 4)
   paste_cells(tab, noted_cells(["", `"Long" way`, ""], ","))
-  expect preview(tab) == [
+  expect previewed(tab) == [
     "0 new records.",
     "Left out. Line 3: there's text after a cell's closing quote. Until that's mended, every row is "
       + "left out.",
@@ -266,10 +273,10 @@ test "the preview warns that a corrected row will count beside the old one" {
   rows = every_day("Ana,Red", "hand", 8000, 6) + every_day("Bo,Blue", "watch", 9000, 6)
   tab = open_challenge(rows, 6)
   paste_rows(tab, "{rows}Ana,Red,2026-03-06,hand,,,8100")
-  expect preview(tab) == ["1 new record.", "10 already here, and not added again."]
+  expect previewed(tab) == ["1 new record.", "10 already here, and not added again."]
   tab.click("Cancel")
   paste_rows(tab, rows.replace("06,hand,,,8000", "06,hand,,,8100"))
-  expect preview(tab) == [
+  expect previewed(tab) == [
     "1 new record.",
     "9 already here, and not added again.",
     "Ana's typed 8,100 on Fri, Mar 6 may be a correction of the saved 8,000, which this file lacks. "
@@ -287,7 +294,7 @@ test "the warning of a corrected row gives its times, and every count that it ha
   walk = "Ana,Red,2026-03-02,hand,08:00,09:00"
   tab = open_challenge("{walk},4000\n{walk},500", 6)
   paste_rows(tab, "{walk},4100\nAna,Red,2026-03-02,hand,,,700")
-  expect preview(tab) == [
+  expect previewed(tab) == [
     "2 new records.",
     "Ana's typed 4,100 on Mon, Mar 2 from 08:00 to 09:00 may be a correction of the saved 4,000 and "
       + "500, which this file lacks. All of them will count unless you remove the old ones under "
@@ -303,5 +310,5 @@ test "the preview names twenty rows that it leaves out, and counts the rest" {
   tab.drop_files(css(".drop-zone"), ["ours.csv"])
   named =
     List.filled_by(20, at => "Left out. Line {at + 2}: “lots” isn't a count from 0 to 9,999,999.")
-  expect preview(tab) == ["1 new record."] + named + ["3 more left out."]
+  expect previewed(tab) == ["1 new record."] + named + ["3 more left out."]
 }

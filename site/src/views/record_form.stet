@@ -4,10 +4,11 @@ import widgets/combobox
 import widgets/dialog
 import widgets/toasts
 import ../desk
-import ../rules/merging
+import ../rules/preview
 import ../rules/record { Source }
 import ../rules/sheet { Row, Unreadable }
 import ../words
+import ./importing { describe_move }
 
 pub view RecordDialog(on.close) {
   var row = Row { source: "hand" }
@@ -71,7 +72,7 @@ view NameField(label: Str, edit text: Text, known: [Text]) {
 
 fn add_row(row: Row) {
   entries = sheet.read_row(row)
-  report = merging.preview(desk.challenge, entries)
+  report = preview.report_on(desk.challenge, entries)
   if report.added == 0 and report.moves.is_empty() {
     fail Unreadable { reason: "That record is already here." }
   }
@@ -82,5 +83,5 @@ fn add_row(row: Row) {
 
   desk.add(entries)
   uncounted = if report.on_days_off > 0 { "Steps on a day off aren't counted. " } else { "" }
-  toasts.show("Saved. {uncounted}{report.moves.join(" ")}", kind: :success)
+  toasts.show("Saved. {uncounted}{report.moves.map(describe_move).join(" ")}", kind: :success)
 }

@@ -82,3 +82,12 @@ test "a record can be added on a day off, and she's told that it isn't counted" 
   expect tab.has_text(css(".toast"), "Saved. Steps on a day off aren't counted.")
   expect tab.count(css("tbody tr")) == 15 and averages(tab)[1] == "32,600"
 }
+
+test "a record that names another team moves its walker, and she's told so" {
+  tab = open_office()
+  tab.click("Records")
+  tab.click("Add a record")
+  tab.type(css("dialog [aria-label^=Team]"), "Blue")
+  fill_in(tab, "Ana", "2026-03-06", "500")
+  expect tab.has_text(css(".toast"), "Saved. Ana moves from Red to Blue.")
+}

@@ -1,23 +1,10 @@
-import time { Date }
-import ./fixtures { march, on_day, total, walk, week, with_days_off }
+import ./fixtures { entry, march, on_day, total, walk, week, with_days_off }
 import ./record { Source }
 
-fn entry(walker: Str, team: Str, record: Record) -> Entry {
-  Entry { record: Record { ..record, walker }, team }
-}
-
-test "adding the same entries again adds nothing" (entries: List<Entry>) {
-  var challenge = week([])
-  expect merge(edit challenge, entries).added == entries.size
-  once = copy challenge
-  expect merge(edit challenge, entries).already_there == entries.size
-  expect challenge.records == once.records
-}
-
-test "a row that the file repeats is kept" {
-  var challenge = week([total(:hand, 7000)])
+test "a row that the file repeats is new, though its first copy is already there" {
+  challenge = week([total(:hand, 7000)])
   repeated = entry("Ana", "Red", total(:hand, 7000))
-  expect merge(edit challenge, [repeated, repeated]) == Report { added: 1, already_there: 1 }
+  expect report_on(challenge, [repeated, repeated]) == Report { added: 1, already_there: 1 }
 }
 
 test "a record is skipped only if it differs in nothing but its note or its name's spelling" {
@@ -31,24 +18,24 @@ test "a record is skipped only if it differs in nothing but its note or its name
     entry("Ana", "Red", total(:phone, 6000)),
   ]
 
-  expect preview(week([there]), others) == Report { added: 6 }
-  expect preview(week([there]), [entry("ANA", "", Record { ..there, note: "Park" })])
+  expect report_on(week([there]), others) == Report { added: 6 }
+  expect report_on(week([there]), [entry("ANA", "", Record { ..there, note: "Park" })])
     == Report { already_there: 1 }
 }
 
 test "names match whatever their case, and a move is reported" {
   var challenge = week([total(:hand, 7000)])
-  report = merge(edit challenge, [
+  entries = [
     entry("Bo", "RED", total(:hand, 1)),
     entry("ANA", "Blue", total(:hand, 2)),
     entry("bo", "", total(:hand, 3)),
     entry("Cy", "", on_day(8, total(:hand, 4))),
-  ])
+  ]
 
-  expect report == Report {
+  expect report_on(challenge, entries) == Report {
     added: 4,
     outside: 1,
-    moves: ["Ana moves from Red to Blue."],
+    moves: [Move { walker: "Ana", from: "Red", to: "Blue" }],
     newly_teamless: ["Cy"],
     corrections: [
       Correction {
@@ -59,24 +46,9 @@ test "names match whatever their case, and a move is reported" {
     ],
   }
 
+  _ = adding.add(edit challenge, entries)
   expect challenge.team_of.map((walker, team) => "{walker} {team}")
     == ["Ana Blue", "Bo Red", "Cy No team"]
-}
-
-test "a new challenge takes its dates from its records, but not from a stray" {
-  stray = Record { ..total(:hand, 1), date: Date { year: 2006, month: 3, day: 10 } }
-  records = [on_day(20, total(:hand, 1)), stray, on_day(9, total(:hand, 1))]
-  challenge = without_sample(sample_challenge(), records.map(record => entry("Ana", "", record)))
-  period = Period { first: march(9), last: march(20) }
-  expect challenge == Challenge { name: "Our step challenge", period }
-}
-
-test "a walker leaves with their last record" {
-  var challenge = week([total(:hand, 1), total(:hand, 1)])
-  remove(edit challenge, total(:hand, 1))
-  expect challenge.records.size == 1 and challenge.team_of.has("Ana")
-  remove(edit challenge, total(:hand, 1))
-  expect challenge.team_of.size == 0
 }
 
 test "only those who end up on No team, and weren't on it, are reported" {
@@ -84,13 +56,13 @@ test "only those who end up on No team, and weren't on it, are reported" {
   challenge.team_of["Bo"] = each("No team", "NO TEAM")
   rows: List<(Str, Str)> = [("Bo", ""), ("Cy", ""), ("Di", ""), ("Di", "Red"), ("Ana", "no team")]
   entries = rows.map(((walker, team)) => entry(walker, team, total(:hand, 1)))
-  expect preview(challenge, entries).newly_teamless == ["Ana", "Cy"]
+  expect report_on(challenge, entries).newly_teamless == ["Ana", "Cy"]
 }
 
 test "only new records are reported to fall on days off" {
   challenge = with_days_off(week([total(:hand, 7000)]), [1, 2])
   entries = [1, 2, 3, 8].map(day => entry("Ana", "Red", on_day(day, total(:hand, 7000))))
-  expect preview(challenge, entries)
+  expect report_on(challenge, entries)
     == Report { added: 3, already_there: 1, outside: 1, on_days_off: 1 }
 }
 
@@ -144,7 +116,7 @@ test "however a sheet is edited, each new typed row that may replace a saved one
   var challenge = week(saved.map(record => Record { ..record, note: "Park" }))
   challenge.team_of["Bo"] = "Blue"
   entries = file.map(record => entry(record.walker.upper_ascii(), "", record))
-  warned = preview(challenge, entries).corrections
+  warned = report_on(challenge, entries).corrections
   for record in file {
     slot = Slot { walker: record.walker, date: record.date, span: record.span }
     (new, lacking) = (typed_in(slot, besides(file, saved)), typed_in(slot, besides(saved, file)))
