@@ -3,9 +3,10 @@
 import csv
 import time { Date }
 import unicode
-import ../words
-import ./notes
+import ./headings { Headings, read_headings }
+import ./quote_marks
 import ./record { Record, Source, Span, Steps, minutes_a_day }
+import ./rows { Lines, Rows }
 
 // One row as it was written, in a file or in the form.
 pub data Row {
@@ -22,119 +23,51 @@ pub data Row {
 // `team` is blank if the row didn't name one.
 pub data Entry { record: Record, team: Text }
 pub data Unreadable { reason: Text }
-pub data Lines { key first: Int, last: Int }
 
 // `long_rows` are the rows that run over several lines, where a stray quote may have joined them.
 pub data Sheet { entries: List<Entry> = [], problems: List<Text> = [], long_rows: List<Lines> = [] }
-
-const known_columns: List<Text> = [
-  "walker", "team", "date", "source", "start", "end", "steps", "note",
-]
-
-const required_columns: List<Text> = ["walker", "date", "source", "steps"]
 
 // Past this, an end before its start is likelier to be two swapped times than a night's walking.
 const longest_night_walk = 6 * 60
 
 pub fn read_sheet(text: Str) -> Sheet {
-  var sheet = Sheet {}
-  if text.is_blank() { return sheet }
-  read_rows(text, edit sheet) catch e {
-    return Sheet {
+  if text.is_blank() { return Sheet {} }
+  read_csv(text) catch e {
+    Sheet {
       problems: ["Line {e.line}: {e.kind.message()}. Until that's mended, every row is left out."],
     }
   }
-
-  sheet
 }
 
-fn read_rows(text: Str, edit sheet: Sheet) {
-  separator = separator_of(text)
-  headings = first_row(text, separator) else return
-  columns = headings.map(heading => column_name(heading))
-  if required_columns.first_where(name => not columns.has(name)) is some(missing) {
-    sheet.problems.push("The first line has to name the columns, and “{missing}” is missing.")
-    return
+// This fails if the text isn't CSV, even once its notes are quoted.
+fn read_csv(text: Str) -> Sheet {
+  headings = read_headings(text) else return Sheet {}
+  if headings.missing_column() is some(missing) {
+    return Sheet {
+      problems: ["The first line has to name the columns, and “{missing}” is missing."],
+    }
   }
 
-  sheet.problems.append(unread_columns(headings))
-  repaired = csv.repair(notes.quote_notes(text, separator, columns), separator)
-  var reader = csv.reader(repaired, separator), is_heading = true, uncounted_lines = 0
-  while reader.next() {
-    (line_feeds, lone_returns) = line_breaks_in(reader.row)
-    first = reader.line + uncounted_lines
-    last = first + line_feeds + lone_returns
-    uncounted_lines += lone_returns
-    if last > first { sheet.long_rows.push(Lines { first, last }) }
-    if replace(edit is_heading, false) or reader.row.all(cell => cell.is_blank()) { continue }
-    entries = read_row(row_from(columns, reader.row)) catch e {
-      sheet.problems.push("Line {first}: {e.reason}")
+  quoted = quote_marks.quote_notes(text, headings.separator, headings.columns)
+  read_rows(csv.repair(quoted, headings.separator), headings)
+}
+
+fn read_rows(text: Str, headings: Headings) -> Sheet {
+  var sheet = Sheet { problems: headings.unread_columns() }, rows = Rows(text, headings.separator)
+
+  // The first row is the headings.
+  _ = rows.next()
+  while rows.next() {
+    if rows.cells().all(cell => cell.is_blank()) { continue }
+    entries = read_row(row_from(headings.columns, rows.cells())) catch e {
+      sheet.problems.push("Line {rows.line}: {e.reason}")
       continue
     }
 
     sheet.entries.append(entries)
   }
-}
 
-// Ditto marks can mislead a guess from the rows, so the headings have the last word.
-fn separator_of(text: Str) -> csv.Separator {
-  candidates: List<csv.Separator> = [csv.guess_separator(text), '\t', ';', ',', '|']
-  for separator in candidates {
-    headings = first_row(text, separator) catch _ { continue }
-    columns = (headings else []).map(heading => column_name(heading))
-    if required_columns.all(name => columns.has(name)) { return separator }
-  }
-
-  candidates[0]
-}
-
-fn first_row(text: Str, separator: csv.Separator) -> List<Text>? {
-  repaired = csv.repair(text, separator)
-  var reader = csv.reader(repaired, separator)
-  if reader.next() { reader.row } else { none }
-}
-
-// An old Mac ends its lines with lone returns, which the reader doesn't count within quotes.
-fn line_breaks_in(row: [Text]) -> (Int, Int) {
-  text = row.join(",").replace("\r\n", "\n")
-  (text.bytes.count(c => c == '\n'), text.bytes.count(c => c == '\r'))
-}
-
-fn column_name(heading: Str) -> Text {
-  name = heading.trim().lower_ascii()
-  match name {
-    "name" | "person" => "walker"
-    "device" => "source"
-    "from" | "start time" => "start"
-    "to" | "end time" => "end"
-    "notes" | "comment" => "note"
-    else => name
-  }
-}
-
-// A walk whose times aren't read becomes a total for its day, so the organizer has to be told.
-fn unread_columns(headings: [Text]) -> List<Text> {
-  var problems = List<Text>(), unknown = List<Text>(), taken = Map<Text, Text>()
-  for heading in headings {
-    if heading.is_blank() { continue }
-    (name, quoted) = (column_name(heading), "“{heading.trim().first_bytes(40)}”")
-    if not known_columns.has(name) {
-      unknown.push(quoted)
-    } else if taken.get(name) is some(first) {
-      problems.push("The column {quoted} isn't read, since {first} is taken for the {name}.")
-    } else {
-      taken[name] = quoted
-    }
-  }
-
-  if unknown.is_empty() { return problems }
-  subject = if unknown is [only] {
-    "column {only} isn't"
-  } else {
-    "columns {words.list(unknown)} aren't"
-  }
-
-  problems + ["The {subject} read. The ones that are: {words.list(known_columns)}."]
+  Sheet { ..sheet, long_rows: rows.long_rows }
 }
 
 fn row_from(columns: [Text], cells: [Text]) -> Row {

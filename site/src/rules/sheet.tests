@@ -2,12 +2,12 @@ import random
 import ./counting
 import ./fixtures { on_day, total, walk, with_heading }
 
-fn rows(lines: Str) -> Sheet { read_sheet(with_heading(lines)) }
+fn sheet_of(lines: Str) -> Sheet { read_sheet(with_heading(lines)) }
 
 fn records(sheet: Sheet) -> List<Record> { sheet.entries.map(entry => entry.record) }
 
 test "phone, watch and typed rows are read" {
-  sheet = rows(
+  sheet = sheet_of(
     "Ana,Red,2026-03-01,Fitbit,8:00,09:00:30,6000\n Ana ,,2026-03-01,manual,,,\"8,450\"\n,,,,,,\n"
   )
   expect records(sheet) == [walk(:watch, 480, 540, 6000), total(:hand, 8450)]
@@ -21,14 +21,16 @@ test "cells pasted from a spreadsheet are read, in any order" {
 }
 
 test "a walk past midnight is cut in two, and keeps its total" {
-  expect records(rows("Ana,Red,2026-03-01,phone,23:40,00:10,3001"))
+  expect records(sheet_of("Ana,Red,2026-03-01,phone,23:40,00:10,3001"))
     == [walk(:phone, 1420, 1440, 2000), on_day(2, walk(:phone, 0, 10, 1001))]
-  expect records(rows("Ana,Red,2026-03-01,phone,23:40,00:00,9")) == [walk(:phone, 1420, 1440, 9)]
-  expect records(rows("Ana,Red,2026-03-01,phone,23:59,23:59,9")) == [walk(:phone, 1439, 1440, 9)]
+  expect records(sheet_of("Ana,Red,2026-03-01,phone,23:40,00:00,9"))
+    == [walk(:phone, 1420, 1440, 9)]
+  expect records(sheet_of("Ana,Red,2026-03-01,phone,23:59,23:59,9"))
+    == [walk(:phone, 1439, 1440, 9)]
 }
 
 test "each bad row is named, and the good ones are kept" {
-  sheet = rows("""
+  sheet = sheet_of("""
     ,Red,2026-03-01,phone,,,1
     Ana,Red,03/01/2026,phone,,,1
     Ana,Red,2026-03-01,dog,,,1
@@ -59,13 +61,13 @@ expect read_steps("8,5") is none and read_steps("8.450") is none and read_steps(
 
 test "no text makes the reader panic" (text: Text) {
   _ = read_sheet(text)
-  _ = rows(text)
+  _ = sheet_of(text)
 }
 
 test "any times that are read keep the row's total" (times: [u8; 4], steps: Steps) {
   start = "{times[0] % 25}:{times[1] % 60}"
   end = "{times[2] % 25}:{times[3] % 60}"
-  sheet = rows("Ana,Red,2026-03-01,phone,{start},{end},{steps}")
+  sheet = sheet_of("Ana,Red,2026-03-01,phone,{start},{end},{steps}")
   expect sheet.problems.size == 1 or records(sheet).sum(record => Int(record.steps)) == steps
 }
 
@@ -124,38 +126,42 @@ test "every column is either read or reported, and not both" (seed: u32, picks: 
 
 test "a walk inside a record from midnight to midnight earns once" {
   sheet =
-    rows("Ana,Red,2026-03-01,watch,00:00,00:00,8000\nAna,Red,2026-03-01,phone,08:00,09:00,6000")
+    sheet_of("Ana,Red,2026-03-01,watch,00:00,00:00,8000\nAna,Red,2026-03-01,phone,08:00,09:00,6000")
   expect counting.counted_steps(records(sheet)) == 8000
 }
 
 test "seconds tell a day's first minute from the whole of it" {
-  expect records(rows("Ana,Red,2026-03-01,phone,00:00:10,00:00:40,9")) == [walk(:phone, 0, 1, 9)]
-  expect records(rows("Ana,Red,2026-03-01,phone,23:40,00:00:40,9")) == [walk(:phone, 1420, 1440, 9)]
+  expect records(sheet_of("Ana,Red,2026-03-01,phone,00:00:10,00:00:40,9"))
+    == [walk(:phone, 0, 1, 9)]
+  expect records(sheet_of("Ana,Red,2026-03-01,phone,23:40,00:00:40,9"))
+    == [walk(:phone, 1420, 1440, 9)]
 }
 
 test "an end at midnight is the end of the day, whatever the start and however it's written" {
   from = each(0..minutes_a_day)
   for end in ["24:00", "00:00", "0:00", "00:00:00"] {
-    expect records(rows("Ana,Red,2026-03-01,phone,{record.clock_text(from)},{end},900"))
+    expect records(sheet_of("Ana,Red,2026-03-01,phone,{record.clock_text(from)},{end},900"))
       == [walk(:phone, from, minutes_a_day, 900)]
   }
 }
 
 test "a walk that two devices cut at 59 seconds earns once" {
   by_minute = List.filled_by(5, at => "Ana,Red,2026-03-01,phone,08:0{at}:00,08:0{at}:59,100")
-  sheet = rows("Ana,Red,2026-03-01,watch,08:00:00,08:04:59,500\n{by_minute.join("\n")}")
+  sheet = sheet_of("Ana,Red,2026-03-01,watch,08:00:00,08:04:59,500\n{by_minute.join("\n")}")
   expect counting.counted_steps(records(sheet)) == 500
 }
 
 test "rows that meet within a minute both count in full" {
-  sheet = rows("""
+  sheet = sheet_of("""
     Ana,Red,2026-03-01,phone,09:00:10,09:10:20,1000
     Ana,Red,2026-03-01,phone,09:10:20,09:20:30,1000
     """)
   expect counting.counted_steps(records(sheet)) == 2000
 }
 
-fn timed_row(start: Str, end: Str) -> Sheet { rows("Ana,Red,2026-03-01,phone,{start},{end},900") }
+fn timed_row(start: Str, end: Str) -> Sheet {
+  sheet_of("Ana,Red,2026-03-01,phone,{start},{end},900")
+}
 
 test "an end at 59 seconds is the next minute, after any start that isn't later" {
   for last in 0..minutes_a_day {

@@ -10,7 +10,8 @@ import ../rules/record { Steps, clock_text }
 import ../rules/removing
 import ../rules/review { Case }
 import ../rules/roster
-import ../rules/sheet { Lines }
+import ../rules/rows { Lines }
+import ../rules/sheet
 import ../words
 
 const example = """
