@@ -6,7 +6,7 @@ import widgets/toasts
 import widgets/tooltips
 import ./desk { Screen }
 import ./keys
-import ./rules/review { Case }
+import ./rules/case { Case }
 import ./views/importing { ImportDialog }
 import ./views/notices { NoRecords, Notices }
 import ./views/queue { QueueScreen }

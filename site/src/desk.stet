@@ -2,10 +2,11 @@
 import storage
 import time { Date }
 import extra/undo
+import ./rules/case { Case }
 import ./rules/challenge { Challenge, DayKey, Period, Ruling, StandingRuling }
 import ./rules/changes { Change }
 import ./rules/record { Record }
-import ./rules/review { Case, review_of }
+import ./rules/review { review_of }
 import ./rules/sample { sample_challenge }
 import ./rules/sheet { Entry }
 

@@ -1,6 +1,6 @@
 // Drafts the message to a walker. It asks about the records, and accuses nobody.
 import locale
-import ./rules/review { Case }
+import ./rules/case { Case }
 import ./words
 
 pub fn draft(case: Case) -> Text {

@@ -4,13 +4,14 @@ import json
 import random { Rng }
 import test_tabs { BrowserTab, css, in_row, open_blank_tab }
 import ./office { averages, choice, draft_ruling, import_rows, toggle_days_off }
+import ./rules/case { Case }
 import ./rules/challenge { Challenge, Stance, StandingRuling }
 import ./rules/changes { Change }
 import ./rules/drawn
 import ./rules/fixtures { march }
 import ./rules/impact
 import ./rules/record { Record, clock_text }
-import ./rules/review { Case, Review, review_of }
+import ./rules/review { Review, review_of }
 import ./rules/sheet { Entry }
 import ./story
 import ./words

@@ -1,9 +1,10 @@
 // Puts a case into words. They describe the records, and never the walker's honesty.
+import ./rules/case { Case }
 import ./rules/challenge { Habit, Ruling, Stance, StandingRuling }
 import ./rules/counting
 import ./rules/findings { Explanation }
 import ./rules/race
-import ./rules/review { Case, Review }
+import ./rules/review { Review }
 import ./rules/slips { Slip }
 import ./words
 

@@ -1,8 +1,9 @@
 // What standing rulings do to the days and to the race, or what they would do.
+import ./case { Case }
 import ./challenge { Challenge, StandingRuling }
 import ./changes { Change }
 import ./race
-import ./review { Case, Review, review_of }
+import ./review { Review, review_of }
 
 pub fn days_under(given: StandingRuling, review: Review) -> List<Case> {
   review.habitual.filter(case => case.day.settled_by == given)

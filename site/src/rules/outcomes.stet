@@ -1,8 +1,10 @@
 // Proves what the groups "Could change the winner" and "Won't change the winner" promise of a real
 // queue, at every figure that its cases are weighed at.
+import ./case { Case }
 import ./challenge { Challenge, DayKey }
 import ./race { Team, wins }
-import ./review { Case, review_of }
+import ./review { review_of }
+import ./review_specs
 
 // A case's figures are its claim, its repair and, on a high day, an ordinary day.
 spec fn is_a_figure(case: Case, steps: Int) -> Bool {
@@ -114,7 +116,7 @@ proof fn in_any_weighed_queue(
   if_accepted: [Int],
   if_changed: [Int],
 ) {
-  require has_ranges(teams) and review.is_weighed(queue, teams)
+  require has_ranges(teams) and review_specs.is_weighed(queue, teams)
   require teams.all_distinct(team => team.name) and queue.all_distinct(each => each.id)
   require any team in teams { team.name == case.team }
   require queue.has(case) and case.stakes == :harmless and differ_in(case, queue, accepted, changed)

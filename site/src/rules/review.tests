@@ -1,4 +1,7 @@
+import ./challenge { Repair }
+import ./findings { Finding }
 import ./fixtures { march, on_day, rule, total, walk, week, with_days_off }
+import ./race { Swing }
 import ./record { Record, Source, Span, Steps }
 
 // Each walker is a team of one, who typed a single day.

@@ -3,7 +3,7 @@ import widgets/dialog
 import widgets/toasts
 import ../desk
 import ../letter
-import ../rules/review { Case }
+import ../rules/case { Case }
 import ../rules/sheet
 
 pub view AskDialog(case: Case, on.close) {

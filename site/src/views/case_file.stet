@@ -1,8 +1,8 @@
 // One day in full: what was sent in, what probably happened, and what can be done about it.
 import avatar
 import ../desk
+import ../rules/case { Case }
 import ../rules/counting
-import ../rules/review { Case }
 import ../story
 import ../words
 import ./nearby_days { NearbyDays }

@@ -4,11 +4,11 @@ import uploads
 import widgets/dialog
 import widgets/toasts
 import ../desk
+import ../rules/case { Case }
 import ../rules/impact
 import ../rules/preview { Correction, Move, Report }
 import ../rules/record { Steps, clock_text }
 import ../rules/removing
-import ../rules/review { Case }
 import ../rules/roster
 import ../rules/rows { Lines }
 import ../rules/sheet

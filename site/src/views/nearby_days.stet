@@ -1,9 +1,9 @@
 // The walker's days around a case, with an outline of what the repair would make of them.
 import locale
 import ../desk
+import ../rules/case { Case }
 import ../rules/challenge { DayKey }
 import ../rules/diary { Diary }
-import ../rules/review { Case }
 import ../words
 import ./scale { Scale }
 

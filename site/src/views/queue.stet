@@ -3,8 +3,8 @@ import icons { Icon }
 import widgets/shortcuts
 import ../desk
 import ../keys
+import ../rules/case { Case }
 import ../rules/race { Stakes }
-import ../rules/review { Case }
 import ../story
 import ../words
 import ./case_file { CaseFile }

@@ -2,10 +2,10 @@
 import icons { Icon }
 import widgets/dialog
 import ../desk
+import ../rules/case { Case }
 import ../rules/challenge { Habit, Stance, StandingRuling }
 import ../rules/impact { Forecast }
 import ../rules/race
-import ../rules/review { Case }
 import ../story
 import ../words
 

@@ -1,9 +1,9 @@
 // The organizer's choices on a case, each with what it would do to the race.
 import icons { Icon }
 import ../desk
+import ../rules/case { Case }
 import ../rules/challenge { Ruling }
 import ../rules/race
-import ../rules/review { Case }
 import ../story
 import ../words
 import ./asking { AnswerForm, AskDialog }
