@@ -78,7 +78,7 @@ fn take_step(tab: BrowserTab, step: Step, challenge: Challenge, edit rng: Rng) -
       :decide(case.verdict(:asked))
     }
     :reopen => {
-      case = try open_one(tab, now.settled + now.habitual, edit rng)
+      case = try open_one(tab, now.decided + now.habitual, edit rng)
 
       // A key can't overrule a verdict.
       tab.press("a")
@@ -88,7 +88,7 @@ fn take_step(tab: BrowserTab, step: Step, challenge: Challenge, edit rng: Rng) -
       :reopen(case.id.walker, case.id.date)
     }
     :give => {
-      cases = now.queue + now.settled + now.habitual
+      cases = now.queue + now.decided + now.habitual
       case = try open_one(tab, cases.filter(any_case => any_case.habit() is not none), edit rng)
       walker: Text? = if rng.below(2) == 0 { none } else { case.id.walker }
       given = StandingRuling { habit: try case.habit(), walker, stance: Stance.all[rng.below(2)] }
@@ -144,7 +144,7 @@ fn saved_in(tab: BrowserTab) -> Challenge? {
 fn expect_to_show(tab: BrowserTab, review: Review) {
   expect tab.texts(css(".teams .team")) == review.teams.map(team => team.name)
   expect averages(tab) == review.teams.map(team => team.average(team.steps).with_commas())
-  expect tab.texts(css(".queue .ticket small")) == (review.queue + review.settled).map(label)
+  expect tab.texts(css(".queue .ticket small")) == (review.queue + review.decided).map(label)
 
   // The standing rulings' days are left unfolded, so that the next step can open one.
   for nth in 1..=tab.count(css(".fold")) {

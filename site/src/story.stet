@@ -194,7 +194,7 @@ pub fn describe_repair(case: Case) -> Text? {
 
 pub fn describe_ruling(case: Case, ruling: Ruling) -> Text {
   steps = case.day.credit().with_commas()
-  if case.day.settled_by is some(given) {
+  if case.day.standing_ruling is some(given) {
     no_repair = if given.stance == :repair and ruling is :accepted {
       "There's nothing to repair. "
     } else {

@@ -28,7 +28,7 @@ pub proof fn a_settled_day_scores_as_by_hand(
 
   require at < ruled.days.size and at < before.days.size
   require verdict.date == before.days[at].date and verdict.evidence == before.days[at].records
-  require ruled.days[at].settled_by is some(given)
+  require ruled.days[at].standing_ruling is some(given)
     and match (
       given.stance,
       findings.examine(before.days[at], findings.usual_steps(before.days) else 8000)?.repair,
@@ -64,7 +64,7 @@ pub proof fn no_other_day_scores_differently(
 
   spec ruled = diary_of(challenge, walker, team)
 
-  require at < ruled.days.size and ruled.days[at].settled_by is none
+  require at < ruled.days.size and ruled.days[at].standing_ruling is none
 
   claim ruled.scores[at] == diary_of(unruled, walker, team).scores[at]
 

@@ -195,7 +195,7 @@ fn days_settled_by(given: StandingRuling, challenge: Challenge) -> Set<DayKey> {
   for walker, team in challenge.team_of {
     if not given.is_for(walker) { continue }
     for day in diary_of(challenge, walker, team).days {
-      if day.settled_by == given { ids.add(DayKey { walker, date: day.date }) }
+      if day.standing_ruling == given { ids.add(DayKey { walker, date: day.date }) }
     }
   }
 

@@ -41,7 +41,7 @@ pub type Day {
   pub readonly lapsed_for_a_day_off: Bool,
   pub readonly is_reopened: Bool,
   // Where `ruling` came from, if it isn't the day's own verdict.
-  pub readonly settled_by: StandingRuling? = none,
+  pub readonly standing_ruling: StandingRuling? = none,
 }
   claim if @records.is_empty() { @merged == 0 }
 
@@ -60,7 +60,7 @@ pub fn Day.new(
     or (verdict is some(given) and result.ruling == given.ruling and given.evidence == records)
   claim result.spread_days() <= result.room_before() + 1
   claim result.follows(verdict) and result.is_reopened == is_reopened
-  claim result.settled_by is none
+  claim result.standing_ruling is none
 
   ruling = if verdict is some(given) and still_fits(given, records, silence.room(is_off)) {
     some(given.ruling)
@@ -93,8 +93,8 @@ pub fn Day.counted(self) -> Size {
 // How many of the silent days before this one a spread from it could reach.
 pub fn Day.room_before(self) -> Size { @silence.room(@is_off) }
 
-pub fn Day.settled(self, given: StandingRuling, ruling: Ruling) -> Day {
-  Day { ..self, ruling, settled_by: given }
+pub fn Day.under_standing_ruling(self, given: StandingRuling, ruling: Ruling) -> Day {
+  Day { ..self, ruling, standing_ruling: given }
 }
 
 // A verdict applies unless the day's records have changed, or its spread has no room.
@@ -114,6 +114,8 @@ fn still_fits(verdict: Verdict, records: [Record], room_before: Size) -> Bool {
 
 pub fn Day.is_silent(self) -> Bool { @records.is_empty() }
 
+// It's settled by its own verdict or by a standing ruling, but not by asking its walker.
+//
 // This has to be a pattern. In a page, Stet 56 takes `@ruling == some(:asked)` to be true of any
 // ruling.
 pub fn Day.is_settled(self) -> Bool { @ruling is some(ruling) and ruling is not :asked }

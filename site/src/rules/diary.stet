@@ -34,7 +34,7 @@ pub fn diary_of(challenge: Challenge, walker: Str, team: Str) -> Diary {
     if challenge.days_off.has(day.date) {
       result.scores[at] == 0
         and (day.credit() == 0 or day.ruling is some(:repaired(:spread(_))))
-        and day.settled_by is none
+        and day.standing_ruling is none
     }
   }
 
@@ -48,7 +48,7 @@ pub fn diary_of(challenge: Challenge, walker: Str, team: Str) -> Diary {
   claim every day in result.days {
     day.is_off
       or day.credit() == day.counted()
-      or day.settled_by is not none
+      or day.standing_ruling is not none
       or any verdict in challenge.verdicts {
         verdict.walker == walker and verdict.date == day.date and is_recount(verdict.ruling)
       }
@@ -56,7 +56,7 @@ pub fn diary_of(challenge: Challenge, walker: Str, team: Str) -> Diary {
 
   // A standing ruling never settles a high day, a reopened one, or one with a verdict of its own.
   claim every day in result.days {
-    if day.settled_by is some(given) {
+    if day.standing_ruling is some(given) {
       challenge.standing_rulings.has(given)
         and given.is_for(walker)
         and day.is_settled()
@@ -81,7 +81,7 @@ pub fn diary_of(challenge: Challenge, walker: Str, team: Str) -> Diary {
   claim every at, day in result.days {
     is_silence_before(result.days, at, day.silence.days)
       and knows_its_room(result.days, at, day)
-      and (day.settled_by is not none
+      and (day.standing_ruling is not none
         or day.follows(
           challenge.verdicts.first_where(verdict => verdict.is_about(walker, day.date))
         ))
@@ -136,7 +136,7 @@ spec fn has_just(day: Day, sent: [Record]) -> Bool {
 }
 
 spec fn is_ruled_by(day: Day, verdict: Verdict?, is_reopened: Bool) -> Bool {
-  day.settled_by is none and day.follows(verdict) and day.is_reopened == is_reopened
+  day.standing_ruling is none and day.follows(verdict) and day.is_reopened == is_reopened
 }
 
 // A day's credit is shared between itself and the silent days that it's spread over, which get

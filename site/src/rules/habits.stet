@@ -11,7 +11,7 @@ pub table habit_of(explanation: Explanation) -> Habit? {
 
 // One walker's days, with the standing rulings applied.
 pub fn settle_all(take days: List<Day>, walker: Str, rulings: [StandingRuling]) -> List<Day> {
-  proved require every day in days { day.settled_by is none }
+  proved require every day in days { day.standing_ruling is none }
   claim are_settled_from(result, old days, walker, rulings)
 
   // No ruling moves the usual day, by which the next day is judged to be high.
@@ -25,14 +25,14 @@ pub fn settle_all(take days: List<Day>, walker: Str, rulings: [StandingRuling]) 
 }
 
 fn settle(day: Day, usual: Int, walker: Str, rulings: [StandingRuling]) -> Day {
-  proved require day.settled_by is none
+  proved require day.standing_ruling is none
   claim is_settled_from(result, day, usual, walker, rulings)
 
   if is_passed_over(day, usual) { return day }
   finding = findings.examine(day, usual) else return day
   habit = habit_of(finding.explanation) else return day
   given = in_force(rulings, habit, walker) else return day
-  day.settled(given, verdict_of(given, finding))
+  day.under_standing_ruling(given, verdict_of(given, finding))
 }
 
 // These days are for the organizer's own eyes.
@@ -70,7 +70,7 @@ pub spec fn are_settled_from(
 ) -> Bool {
   days.size == own.size and every at, day in days {
     (day == own[at]
-        and day.settled_by is none
+        and day.standing_ruling is none
         and not any given in rulings { given.is_for(walker) })
       or is_settled_from(day, own[at], findings.usual_steps(own) else 8000, walker, rulings)
   }
@@ -84,14 +84,15 @@ spec fn is_settled_from(
   walker: Str,
   rulings: [StandingRuling],
 ) -> Bool {
-  given = day.settled_by
+  given = day.standing_ruling
     else return day == own
       and not any other in rulings { is_due(other, own, usual, walker, rulings) }
 
   repair = findings.examine(own, usual)?.repair
   is_due(given, own, usual, walker, rulings) and match (given.stance, repair) {
-    (:repair, some(:recount(steps))) => day == own.settled(given, :repaired(:recount(steps)))
-    (:accept, _) | (:repair, none) => day == own.settled(given, :accepted)
+    (:repair, some(:recount(steps))) =>
+      day == own.under_standing_ruling(given, :repaired(:recount(steps)))
+    (:accept, _) | (:repair, none) => day == own.under_standing_ruling(given, :accepted)
     (:repair, some(:spread(_))) => false
   }
 }

@@ -6,7 +6,7 @@ import ./race
 import ./review { Review, review_of }
 
 pub fn days_under(given: StandingRuling, review: Review) -> List<Case> {
-  review.habitual.filter(case => case.day.settled_by == given)
+  review.habitual.filter(case => case.day.standing_ruling == given)
 }
 
 // What these days' rulings add to their counts.

@@ -80,7 +80,7 @@ fn one_of<T: Copy>(items: [T], edit rng: Rng) -> T? {
 fn draw_change(challenge: Challenge, now: Review, edit rng: Rng) -> Change? {
   match rng.below(10) {
     0..=2 => {
-      case = try one_of(now.queue + now.settled + now.habitual, edit rng)
+      case = try one_of(now.queue + now.decided + now.habitual, edit rng)
       walker: Text? = if rng.below(2) == 0 { none } else { case.id.walker }
       stance = Stance.all[rng.below(2)]
       :give(StandingRuling { habit: plain_habit(case) else :two_devices, walker, stance })
@@ -99,7 +99,7 @@ fn draw_change(challenge: Challenge, now: Review, edit rng: Rng) -> Change? {
     }
     5..=6 => {
       asked = now.queue.filter(case => case.day.ruling is not none)
-      case = try one_of(asked + now.settled + now.habitual, edit rng)
+      case = try one_of(asked + now.decided + now.habitual, edit rng)
       :reopen(case.id.walker, case.id.date)
     }
     7 => {
@@ -147,7 +147,7 @@ test "standing rulings do just what their verdicts would by hand, and what the p
     (now, followed_before) = (review_of(challenge), followed)
     expect now.diaries.map(diary => diary.scores) == expected.diaries.map(diary => diary.scores)
     expect now.teams == expected.teams and now.queue == expected.queue
-    expect now.settled == expected.settled.filter(case => not followed_before.has(case.id))
+    expect now.decided == expected.decided.filter(case => not followed_before.has(case.id))
     expect challenge.standing_rulings.size == model.says.size
     for given in challenge.standing_rulings {
       expect Set.of(days_under(given, now).map(case => case.id))

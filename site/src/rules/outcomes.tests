@@ -73,8 +73,8 @@ test "each verdict does what was promised, and leaves the other cases as they we
     if ruling is :repaired(_) { expect gained == case.change() }
     expect repairs(after.queue)
       == repairs(before.queue.filter(other => other.id != case.id or ruling is :asked))
-    expect repairs(after.settled)
-      == repairs(before.settled + if ruling is :asked { [] } else { [case] })
+    expect repairs(after.decided)
+      == repairs(before.decided + if ruling is :asked { [] } else { [case] })
     before = after
   }
 }
@@ -153,7 +153,7 @@ test "as days are called off between verdicts, each score is the plain one, and 
         is_waiting = ruling is none | some(:asked)
         gives_a_share = counting.any(day => off - reach(ruling) < day < off)
         expect review.queue.any(case => case.id == id) == (late[who].has(off) and is_waiting)
-        expect review.settled.any(case => case.id == id)
+        expect review.decided.any(case => case.id == id)
           == (gives_a_share or (late[who].has(off) and not is_waiting))
       }
     }

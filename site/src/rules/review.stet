@@ -14,8 +14,9 @@ pub data Review {
   diaries: List<Diary>,
   teams: List<Team>,
   queue: List<Case>,
-  // The days that their own verdicts settle, and those that standing rulings do.
-  settled: List<Case>,
+  // The days that their own verdicts settle.
+  decided: List<Case>,
+  // The days that standing rulings settle.
   habitual: List<Case>,
 }
 
@@ -29,15 +30,15 @@ pub fn review_of(challenge: Challenge) -> Review {
   // No team's steps are divided among people who have nothing for a day that counts.
   claim every diary in result.diaries { has_something_to_count(diary) }
 
-  // No day off is among a standing ruling's days, and only a late upload is queued or settled.
+  // No day off is among a standing ruling's days, and only a late upload is queued or decided.
   claim every case in result.habitual { not challenge.days_off.has(case.id.date) }
   claim has_no_other_day_off(result.queue, challenge)
-  claim has_no_other_day_off(result.settled, challenge)
+  claim has_no_other_day_off(result.decided, challenge)
 
   // Nobody wins on a huge day that the organizer was never shown.
   claim every diary in result.diaries {
     every day in diary.days {
-      if day.counted() >= 35_000 and (day.ruling is none or day.settled_by is not none) {
+      if day.counted() >= 35_000 and (day.ruling is none or day.standing_ruling is not none) {
         any case in result.queue { case.id.walker == diary.walker and case.id.date == day.date }
       }
     }
@@ -51,18 +52,18 @@ pub fn review_of(challenge: Challenge) -> Review {
   prove has_each_doubtful_day_once(open, diaries)
   proof weighing_keeps_the_cases(open, teams, queue, diaries)
   proof weighing_is_by_team(open, teams, queue)
-  settled = cases.filter(
-    case => case.day.is_settled() and case.day.settled_by is none and not case.is_set_aside()
+  decided = cases.filter(
+    case => case.day.is_settled() and case.day.standing_ruling is none and not case.is_set_aside()
   )
-  habitual = cases.filter(case => case.day.settled_by is not none)
-  Review { diaries, teams, queue, settled, habitual }
+  habitual = cases.filter(case => case.day.standing_ruling is not none)
+  Review { diaries, teams, queue, decided, habitual }
 }
 
 fn diaries_of(challenge: Challenge) -> List<Diary> {
   claim has_each_walker_once(result, challenge)
   claim every diary in result { has_something_to_count(diary) }
   claim every diary in result {
-    every day in diary.days { day.settled_by is none or day.counted() < 35_000 }
+    every day in diary.days { day.standing_ruling is none or day.counted() < 35_000 }
   }
 
   claim every diary in result { has_blank_days_off(diary, challenge) }

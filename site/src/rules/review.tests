@@ -207,7 +207,7 @@ test "an ordinary day off is never queued, and someone with no other records isn
   challenge.reopen("Cy", march(1))
   expect weighed_queue(challenge).size == 3
   review = review_of(with_days_off(challenge, [1]))
-  expect review.queue.is_empty() and review.settled.is_empty()
+  expect review.queue.is_empty() and review.decided.is_empty()
   expect review.diaries.map(diary => diary.walker) == ["Ana", "Bo", "Cy"]
 }
 

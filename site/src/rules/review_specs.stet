@@ -48,7 +48,7 @@ pub spec fn has_no_other_day_off(cases: [Case], challenge: Challenge) -> Bool {
 
 pub spec fn has_blank_days_off(diary: Diary, challenge: Challenge) -> Bool {
   every day in diary.days {
-    if challenge.days_off.has(day.date) { day.is_off and day.settled_by is none }
+    if challenge.days_off.has(day.date) { day.is_off and day.standing_ruling is none }
   }
 }
 

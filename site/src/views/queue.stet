@@ -22,7 +22,7 @@ pub view QueueScreen() {
         cases = desk.current.queue.filter(case => case.stakes == stakes)
         <Group class="stakes-{stakes.name}" label={stakes_label(stakes)} cases={cases}/>
       }
-      <Group class="settled" label="Settled" cases={desk.current.settled}/>
+      <Group class="settled" label="Settled" cases={desk.current.decided}/>
     </nav>
     if desk.shown_case is some(case) {
       <div>

@@ -66,8 +66,8 @@ view Adjustment(steps: Int) {
 view DayStrip(diary: Diary) {
   live doubtful =
     desk.current.queue.filter(case => case.id.walker == diary.walker).map(case => case.id.date)
-  live settled =
-    desk.current.settled.filter(case => case.id.walker == diary.walker).map(case => case.id.date)
+  live decided =
+    desk.current.decided.filter(case => case.id.walker == diary.walker).map(case => case.id.date)
 
   <div class="strip">
     for at, day in diary.days key day.date {
@@ -76,7 +76,7 @@ view DayStrip(diary: Diary) {
       <button
         class="plain"
         class.doubtful={@doubtful.has(day.date)}
-        class.ruled={day.settled_by is not none or @settled.has(day.date)}
+        class.ruled={day.standing_ruling is not none or @decided.has(day.date)}
         class.off={day.is_off}
         aria-label={label}
         data-tip={label}
