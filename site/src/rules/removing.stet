@@ -25,6 +25,8 @@ pub spec fn is_without(after: [Record], before: [Record], record: Record) -> Boo
 
 // Every other walker leaves, and so does all that was decided about them.
 fn keep_walkers(edit challenge: Challenge, stays: fn(Text) -> Bool) {
+  claim every walker, _ in old challenge.team_of { challenge.team_of.has(walker) == stays(walker) }
+
   challenge.team_of.retain((walker, _) => stays(walker))
   challenge.verdicts.retain(verdict => stays(verdict.walker))
   challenge.reopened.retain(id => stays(id.walker))
