@@ -1,12 +1,12 @@
-// A small challenge for page tests, whose figures can be worked out by hand.
-//
-// Red has 78,000 (Ana) and 36,001 (Bo), or 57,001 each. Blue is Cy alone, with 32,600. Green is Di,
-// with 15,500.
+// What the page tests share: small challenges whose figures can be worked out by hand, and the
+// steps and questions that several of them use.
 import csv
 import json
 import test_tabs { BrowserTab, css, open_blank_tab }
 import ./rules/fixtures { march, two_device_week, with_heading }
 
+// Red has 78,000 (Ana) and 36,001 (Bo), or 57,001 each. Blue is Cy alone, with 32,600. Green is Di,
+// with 15,500.
 const rows = """
   Ana,Red,2026-03-02,hand,,,5000
   Ana,Red,2026-03-03,hand,,,6000

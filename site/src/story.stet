@@ -35,7 +35,7 @@ fn stands_for_a_day_off(case: Case) -> Bool {
 pub fn caveats(case: Case) -> List<Text> {
   var sentences = List<Text>()
   if case.is_set_aside() { return sentences }
-  doubled = counting.claimed_steps(case.day.records) - case.day.merged
+  doubled = counting.sent_in_steps(case.day.records) - case.day.merged
   if doubled > 0 and case.finding?.explanation is not some(:overlap(_)) {
     sentences.push(
       "Where devices overlap, {doubled.with_commas()} doubled steps are already left out."
@@ -120,10 +120,10 @@ pub fn explanation(case: Case) -> Text {
 }
 
 fn explain(likely: Explanation, case: Case) -> Text {
-  counted = case.day.merged.with_commas()
+  merged = case.day.merged.with_commas()
   match likely {
     :late_upload(days) => "Nothing arrived for {case.day.silence.days.with_noun("day", "days")}, "
-      + "and then {counted} steps did. Over {days} days that's about "
+      + "and then {merged} steps did. Over {days} days that's about "
       + "{(case.day.merged / days).with_commas()} a day, {beside_usual(case)}."
     :typing_slip(slip) => "{explain_slip(slip)}, {beside_usual(case)}."
     :entered_twice(steps) => "The very same count was typed in more than once, as happens when a "
@@ -134,9 +134,9 @@ fn explain(likely: Explanation, case: Case) -> Text {
       + "as the Merged row shows, which leaves out {doubled.with_commas()} doubled steps."
     :impossible_pace(pace) => "One record runs at {pace.with_commas()} steps a minute, where a "
       + "fast runner manages about 200. A bumpy ride can do that, and so can a wrong end time."
-    :long_walk(minutes) => "{counted} is a lot, {beside_usual(case)}. But a device measured "
+    :long_walk(minutes) => "{merged} is a lot, {beside_usual(case)}. But a device measured "
       + "{words.duration(minutes)} of walking at a human pace, so it looks real."
-    :unexplained => "{counted} is a lot, {beside_usual(case)}. The records show neither a mistake "
+    :unexplained => "{merged} is a lot, {beside_usual(case)}. The records show neither a mistake "
       + "nor when all of it was walked, so only the walker can say."
   }
 }

@@ -1,7 +1,6 @@
 // Proves that a standing ruling scores its days as the same verdicts by hand would, and leaves
 // every other day's score alone.
-import ./challenge { Challenge, Ruling, Verdict }
-import ./day { Day }
+import ./challenge { Challenge, Verdict }
 import ./diary { Diary, diary_of, lands_nowhere_else, lands_on_its_own_days, own_days }
 import ./findings
 

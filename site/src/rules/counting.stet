@@ -63,7 +63,7 @@ pub fn typed_steps(records: [Record]) -> Int {
   records.sum(record => if record.is_typed() { Int(record.steps) } else { 0 })
 }
 
-// What the day earns until the organizer says otherwise. Typed steps are taken on trust.
+// What a day's records come to before any verdict. Typed steps are taken on trust.
 pub fn counted_steps(records: [Record]) -> Int {
   // There's no cap. A record that has the day to itself earns every one of its steps.
   claim if records is [only] { result == only.steps }
@@ -97,7 +97,7 @@ pub proof fn the_same_records_count_the_same(some_way: [Record], another: [Recor
 }
 
 // What the records come to if they're simply added up.
-pub fn claimed_steps(records: [Record]) -> Int { records.sum(record => Int(record.steps)) }
+pub fn sent_in_steps(records: [Record]) -> Int { records.sum(record => Int(record.steps)) }
 
 // The figure for "Go by the watch". The watch keeps every minute that it covers, and otherwise the
 // faster record does.

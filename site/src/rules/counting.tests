@@ -5,7 +5,7 @@ expect counted_steps([]) == 0
 
 test "a shared half hour counts once, for whichever of two equally long records gives more" {
   records = [walk(:watch, 480, 540, 6000), walk(:phone, 510, 570, 6600)]
-  expect claimed_steps(records) == 12_600
+  expect sent_in_steps(records) == 12_600
   expect counted_steps(records) == 3000 + 6600
   expect steps_by_watch(records) == 6000 + 3300
 }
@@ -76,5 +76,5 @@ test "walks that don't overlap keep every step" (counts: List<Steps>) {
     records.push(walk(:phone, hour * 60, hour * 60 + 60, counts[hour]))
   }
 
-  expect counted_steps(records) == claimed_steps(records)
+  expect counted_steps(records) == sent_in_steps(records)
 }

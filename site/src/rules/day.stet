@@ -35,7 +35,7 @@ pub type Day {
   pub readonly merged: Size,
   pub readonly silence: Silence,
   pub readonly ruling: Ruling?,
-  // There was a verdict, but the records have changed since.
+  // There was a verdict, but the records have changed since, or its spread has lost its room.
   pub readonly has_lapsed: Bool,
   // It has lapsed only because its spread would reach a day off.
   pub readonly lapsed_for_a_day_off: Bool,
@@ -105,8 +105,9 @@ pub spec fn Day.follows(self, verdict: Verdict?) -> Bool {
   @ruling == given.ruling and not @has_lapsed
 }
 
-// A verdict is about what the organizer saw. A spread also lapses if one of its silent days gets
-// records of its own, since that day would otherwise be paid for twice, or if one is called off.
+// A verdict is about what the organizer saw, and a spread also needs its room. It loses that if one
+// of its silent days leaves the challenge, or gets records and would be paid for twice. A spread
+// from a day that counts also loses it if one of them is called off.
 fn still_fits(verdict: Verdict, records: [Record], room_before: Size) -> Bool {
   if verdict.ruling is :repaired(:spread(days)) and days > room_before + 1 { return false }
   verdict.evidence == records
@@ -146,7 +147,8 @@ pub fn Day.credit_if(self, ruling: Ruling?) -> Size {
   }
 
   match ruling {
-    // A saved figure may hold doubled steps. The only repair that adds any is a missing digit.
+    // An older save's figure may hold doubled steps. The only repair that's meant to raise a day is
+    // for a missing digit, and that day has no device records.
     some(:repaired(:recount(steps))) if @records.any(record => not record.is_typed()) =>
       min(steps, @merged)
     some(:repaired(:recount(steps))) | some(:agreed(steps)) => min(steps, @ceiling() else steps)

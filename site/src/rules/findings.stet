@@ -9,15 +9,15 @@ import ./slips { Slip }
 
 // It stands in for a walker's usual day until they have enough days of their own.
 pub const typical_steps = 8000
-const days_for_a_habit = 3
+const days_for_a_usual_day = 3
 
 // A smaller total after silence may well be one day's walking.
 const big_upload_steps = 20_000
 
 // In steps a minute. A fast runner manages about 200.
-pub const max_human_pace = 250
+const max_human_pace = 250
 
-// A longer record is a device's summary of the day, and doesn't show when anything was walked.
+// A longer record is a summary of the day, and doesn't show when anything was walked.
 const longest_walk_minutes = 12 * 60
 
 // Devices often overlap by a minute or two. That's counted once without troubling the organizer.
@@ -45,7 +45,7 @@ pub data Finding {
 // The median, which a few wild days can't drag upward.
 pub fn usual_steps(days: [Day]) -> Size? {
   counts = days.map(one_days_steps).filter(steps => steps > 0).sorted()
-  if counts.size < days_for_a_habit { return none }
+  if counts.size < days_for_a_usual_day { return none }
   counts[(counts.size - 1) / 2]
 }
 
@@ -56,7 +56,8 @@ pub proof fn usual_is_by_records(days: [Day], others: [Day]) {
   require days.size == others.size and usual_steps(others) returns _
   require every at, day in days {
     day.records == others[at].records
-      and day.counted() == others[at].counted()
+      and day.is_off == others[at].is_off
+      and day.merged == others[at].merged
       and day.silence == others[at].silence
   }
 
@@ -65,7 +66,7 @@ pub proof fn usual_is_by_records(days: [Day], others: [Day]) {
 
 // A big upload is taken at its daily average, or a weekly uploader's usual day would be a week.
 fn one_days_steps(day: Day) -> Size {
-  if day.counted() >= big_upload_steps and has_lump(day.records, day.counted()) {
+  if day.counted() >= big_upload_steps and has_lump(day) {
     day.counted() / upload_days(day)
   } else {
     day.counted()
@@ -134,7 +135,7 @@ pub fn ordinary_steps(usual: Int) -> Int {
   if is_high(usual, usual) { typical_steps } else { usual }
 }
 
-pub fn pace(record: Record) -> Int? { record.steps / (try record.span).minutes() }
+fn pace(record: Record) -> Int? { record.steps / (try record.span).minutes() }
 
 pub fn is_too_fast(record: Record) -> Bool {
   pace(record) is some(steps) and steps > max_human_pace
@@ -150,9 +151,7 @@ fn late_upload(day: Day, usual: Int) -> Finding? {
   days = try SpreadDays.of(upload_days(day))
   steps = day.merged
   is_several_days = steps * 10 >= usual * 17
-  if not has_lump(day.records, steps) or not is_several_days or steps / days > usual * 2 {
-    return none
-  }
+  if not has_lump(day) or not is_several_days or steps / days > usual * 2 { return none }
 
   reach = SpreadDays.of(min(days, day.room_before() + 1))
   Finding { explanation: :late_upload(days), repair: reach.map(within => Repair.spread(within)) }
@@ -167,8 +166,8 @@ fn upload_on_a_day_off(day: Day, usual: Int) -> Finding? {
 // The day itself, and the silent ones just before it that an upload could stand for.
 fn upload_days(day: Day) -> Int { min(day.silence.days + 1, max_spread_days) }
 
-fn has_lump(records: [Record], counted: Int) -> Bool {
-  records.any(record => is_lump(record) and record.steps * 2 > counted)
+fn has_lump(day: Day) -> Bool {
+  day.records.any(record => is_lump(record) and record.steps * 2 > day.merged)
 }
 
 fn is_lump(record: Record) -> Bool { is_summary(record) or is_too_fast(record) }
@@ -235,7 +234,7 @@ fn high_count(day: Day, usual: Int) -> Finding? {
 }
 
 fn overlap(day: Day) -> Finding? {
-  doubled = counting.claimed_steps(day.records) - day.counted()
+  doubled = counting.sent_in_steps(day.records) - day.counted()
   if doubled < overlap_worth_showing { return none }
   by_watch = counting.steps_by_watch(day.records)
   if by_watch >= day.counted() {

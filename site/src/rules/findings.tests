@@ -154,7 +154,7 @@ test "whichever walks were typed in again, the repair counts what was walked" (
   }
 
   walked = outings.sum(outing => Int(outing.measured))
-  doubled = counting.claimed_steps(records) - walked
+  doubled = counting.sent_in_steps(records) - walked
   for arrival in [records, records.reversed()] {
     if doubled == 0 {
       expect found(arrival) is none

@@ -1,4 +1,5 @@
-// Short ways to write records in tests. They're all Ana's, on March 1, until they're moved.
+// Short ways to write records and challenges in tests. A record is Ana's, on March 1, until it's
+// moved.
 import time { Date }
 import ./adding
 import ./challenge { Challenge, Period, Ruling, Verdict }

@@ -44,7 +44,7 @@ pub fn shared_spans(records: [Record]) -> List<Span> {
 }
 
 // The device records that count, each with the minutes and steps that it keeps.
-pub fn credited_blocks(records: [Record]) -> List<Block> {
+pub fn merged_blocks(records: [Record]) -> List<Block> {
   totals = records.filter(counting.is_device_total)
   highest_total = totals.max_by(record => (record.steps, -Int(record.source)))
   if highest_total is some(total) and total.steps > counting.timed_steps(records) {

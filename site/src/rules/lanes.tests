@@ -1,7 +1,7 @@
 import ./fixtures { total, walk }
 
-test "the credited blocks add up to what the devices earn" (records: List<Record>) {
-  expect credited_blocks(records).sum(block => block.steps) == counting.device_steps(records)
+test "the merged blocks add up to what the devices earn" (records: List<Record>) {
+  expect merged_blocks(records).sum(block => block.steps) == counting.device_steps(records)
 }
 
 test "a tie is drawn the same way in any order of arrival" {
@@ -11,13 +11,13 @@ test "a tie is drawn the same way in any order of arrival" {
     [walk(:phone, 480, 540, 3000), walk(:watch, 510, 570, 3000)],
     [walk(:phone, 490, 520, 3000), walk(:watch, 480, 540, 3000)],
   ] {
-    expect credited_blocks(records) == credited_blocks(records.reversed())
+    expect merged_blocks(records) == merged_blocks(records.reversed())
   }
 }
 
 test "each counted record has its own block, even beside another or with no steps" {
   hours = [walk(:watch, 420, 480, 0), walk(:watch, 480, 540, 2000), walk(:watch, 540, 600, 1000)]
-  expect credited_blocks(hours + [walk(:phone, 520, 550, 3000)]) == hours.map(block_of)
+  expect merged_blocks(hours + [walk(:phone, 520, 550, 3000)]) == hours.map(block_of)
 }
 
 test "every record is in a lane" (records: List<Record>) {

@@ -11,7 +11,7 @@ pub Line is fields.Fields
 pub fn line_of(diary: Diary) -> Line {
   claim result.sent_in + result.overlaps + result.verdicts == result.score == diary.score()
 
-  sent_in = diary.days.sum(day => if day.is_off { 0 } else { counting.claimed_steps(day.records) })
+  sent_in = diary.days.sum(day => if day.is_off { 0 } else { counting.sent_in_steps(day.records) })
   counted = diary.days.sum(day => Int(day.counted()))
   score = diary.score()
   Line {

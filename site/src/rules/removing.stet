@@ -33,8 +33,8 @@ fn keep_walkers(edit challenge: Challenge, stays: fn(Text) -> Bool) {
   challenge.standing_rulings.retain(given => given.walker.map(walker => stays(walker)) else true)
 }
 
-// Takes out what came with the sample, to make way for these entries. Whatever the organizer has
-// added or changed stays.
+// Takes out what came with the sample, to make way for these entries. The records that the
+// organizer added stay, with their walkers, and so do a name and dates that she set.
 pub fn without_sample(take challenge: Challenge, entries: [Entry]) -> Challenge {
   claim if old challenge.has_a_team_for_all() { result.has_a_team_for_all() }
   claim if old challenge.has_sound_days_off() { result.has_sound_days_off() }

@@ -5,7 +5,7 @@ import ./diary { Diary, diary_of }
 import ./findings
 import ./race { Team }
 import ./review_specs {
-  adds_up, has_blank_days_off, has_each_day_once, has_each_doubtful_day_once, has_each_walker_once,
+  adds_up, has_days_off_marked, has_each_day_once, has_each_doubtful_day_once, has_each_walker_once,
   has_no_other_day_off, has_something_to_count, is_in_order, is_weighed, weighing_is_by_team,
   weighing_keeps_the_cases,
 }
@@ -66,7 +66,7 @@ fn diaries_of(challenge: Challenge) -> List<Diary> {
     every day in diary.days { day.standing_ruling is none or day.counted() < 35_000 }
   }
 
-  claim every diary in result { has_blank_days_off(diary, challenge) }
+  claim every diary in result { has_days_off_marked(diary, challenge) }
 
   all = challenge.team_of.map((walker, team) => diary_of(challenge, walker, team))
 

@@ -170,9 +170,9 @@ fn swings(totals: [(Int, Steps)]) -> List<Swing> {
 }
 
 test "a late upload is weighed as an ordinary day only if it's high" {
-  habit: List<(Int, Steps)> = [(1, 7000), (2, 7000), (3, 7000)]
-  expect swings(habit + [(6, 19_999)]) == [Swing { repaired: 0 }]
-  expect swings(habit + [(6, 20_000)]) == [Swing { repaired: 0, ordinary: -13_000 }]
+  usual_days: List<(Int, Steps)> = [(1, 7000), (2, 7000), (3, 7000)]
+  expect swings(usual_days + [(6, 19_999)]) == [Swing { repaired: 0 }]
+  expect swings(usual_days + [(6, 20_000)]) == [Swing { repaired: 0, ordinary: -13_000 }]
 }
 
 test "an ordinary day is a typical walker's for someone who has no usual day, or a huge one" {

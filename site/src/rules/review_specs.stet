@@ -46,7 +46,8 @@ pub spec fn has_no_other_day_off(cases: [Case], challenge: Challenge) -> Bool {
   }
 }
 
-pub spec fn has_blank_days_off(diary: Diary, challenge: Challenge) -> Bool {
+// Each day off knows that it is one, and no standing ruling settles it.
+pub spec fn has_days_off_marked(diary: Diary, challenge: Challenge) -> Bool {
   every day in diary.days {
     if challenge.days_off.has(day.date) { day.is_off and day.standing_ruling is none }
   }

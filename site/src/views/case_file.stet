@@ -25,7 +25,7 @@ pub view CaseFile(case: Case) {
       <dl class="figures">
         <div>
           <dt class="caption">"Sent in"</dt>
-          <dd>{counting.claimed_steps(records).with_commas()}</dd>
+          <dd>{counting.sent_in_steps(records).with_commas()}</dd>
         </div>
         <div><dt class="caption">"Counts now"</dt><dd>{case.score.with_commas()}</dd></div>
       </dl>

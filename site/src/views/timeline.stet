@@ -32,7 +32,7 @@ pub view Timeline(records: [Record]) {
     if not @shared.is_empty() {
       <div class="lane once">
         <span class="name"><Icon name={icons.git_merge}/>"Merged"</span>
-        <Track blocks={lanes.credited_blocks(records)} shared={[]} axis={@axis}/>
+        <Track blocks={lanes.merged_blocks(records)} shared={[]} axis={@axis}/>
       </div>
     }
     <div class="hours" aria-hidden="true">
@@ -55,7 +55,7 @@ view Figures(records: [Record], is_merged: Bool) {
     <dl>
       <BlockList label="Sent in" blocks={lanes.lanes_of(records).flat_map(lane => lane.blocks)}/>
       if is_merged {
-        <BlockList label="Merged" blocks={lanes.credited_blocks(records)}/>
+        <BlockList label="Merged" blocks={lanes.merged_blocks(records)}/>
       }
     </dl>
   }

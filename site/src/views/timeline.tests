@@ -3,7 +3,7 @@ import ../office { open_case, open_office }
 
 with test_tabs
 
-test "the timeline shows both records, their shared half hour, and what's credited" {
+test "the timeline shows both records, their shared half hour, and what counts once they're merged" {
   tab = open_office()
   open_case(tab, "One walk recorded twice")
 
