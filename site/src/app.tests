@@ -1,5 +1,5 @@
 import test_tabs { css, open_tab }
-import ./office { averages, choice, open_office }
+import ./office { averages, choice, open_office, paste_cells, race }
 
 with test_tabs
 
@@ -17,6 +17,35 @@ test "a first visit opens on the sample, whose repairs hand the win to its third
 
   // Sole Mates had 595,598 among four, less 54,000, 9,315 and 7,000.
   expect averages(tab)[1] == "131,321"
+}
+
+test "the README's first case goes as it says" {
+  tab = open_tab("/")
+  paste_cells(tab, """
+    walker,team,date,source,steps
+    Ana,Red,2026-03-02,hand,6500
+    Ana,Red,2026-03-03,hand,7000
+    Ana,Red,2026-03-04,hand,60000
+    Bo,Blue,2026-03-02,watch,8000
+    Bo,Blue,2026-03-03,watch,9000
+    Bo,Blue,2026-03-04,watch,8500
+    """)
+  expect tab.texts(css(".preview li")) == ["6 new records."]
+  tab.click("Add them")
+  expect tab.texts(css("h1")) == ["Red lead, for now"]
+  expect race(tab) == ["Red", "73,500", "Blue", "25,500"]
+  expect tab.texts(css(".ticket small")) == ["Ana · Wed, Mar 4"]
+  expect tab.texts(css(".stakes-decisive .ticket strong")) == ["One zero too many"]
+  expect tab.is_visible(
+    "60,000 was typed by hand. With one zero fewer it's 6,000, next to their usual 7,000."
+  )
+  expect tab.texts(css(".advised span, .advised small")) == ["Count 6,000.", "Then Blue lead."]
+
+  tab.click(choice("Take the repair"))
+  expect tab.texts(css("h1")) == ["Blue lead"] and tab.is_visible("No day is in doubt.")
+  expect race(tab) == ["Blue", "25,500", "Red", "19,500"]
+  tab.click("Standings")
+  expect tab.texts(css("tbody tr"))[1] == "Ana Red 73,500 – −54,000 19,500"
 }
 
 test "a tie is called a tie" {
