@@ -217,6 +217,12 @@ fn typed_burst(edit mending: Mending) -> Finding? {
 
 // The fastest comes first.
 fn burst_paces(records: [Record]) -> List<Int> {
+  claim every record in records {
+    if pace(record) is some(steps) and steps > max_human_pace {
+      result.first() is some(fastest) and fastest >= steps
+    }
+  }
+
   records.filter(is_too_fast).filter_map(pace).sorted_by(steps => -steps)
 }
 

@@ -25,6 +25,9 @@ pub spec fn is_without(after: [Record], before: [Record], record: Record) -> Boo
 
 // Every other walker leaves, and so does all that was decided about them.
 fn keep_walkers(edit challenge: Challenge, stays: fn(Text) -> Bool) {
+  claim challenge.verdicts == (old challenge.verdicts).filter(verdict => stays(verdict.walker))
+  claim every given in challenge.standing_rulings { (old challenge.standing_rulings).has(given) }
+  claim if old challenge.has_no_rival_rulings() { challenge.has_no_rival_rulings() }
   claim every walker, _ in old challenge.team_of { challenge.team_of.has(walker) == stays(walker) }
 
   challenge.team_of.retain((walker, _) => stays(walker))
@@ -38,6 +41,7 @@ fn keep_walkers(edit challenge: Challenge, stays: fn(Text) -> Bool) {
 pub fn without_sample(take challenge: Challenge, entries: [Entry]) -> Challenge {
   claim if old challenge.has_a_team_for_all() { result.has_a_team_for_all() }
   claim if old challenge.has_sound_days_off() { result.has_sound_days_off() }
+  claim if old challenge.has_no_rival_rulings() { result.has_no_rival_rulings() }
 
   sample = sample_challenge()
   made_up = Set.of(sample.records)
