@@ -15,6 +15,9 @@ pub type Silence {
 pub fn Silence.new(days: Size = 0) -> Silence { Silence { days } }
 
 pub fn Silence.a_day_longer(self, is_off: Bool) -> Silence {
+  claim result.days == @days + 1 and result.days_off.has(1) == is_off
+  claim every back in 1..=@days { result.days_off.has(back + 1) == @days_off.has(back) }
+
   earlier = @days_off.map(back => back + 1)
   Silence { days: @days + 1, days_off: if is_off { earlier + [1] } else { earlier } }
 }

@@ -27,6 +27,10 @@ pub spec fn is_without(after: [Record], before: [Record], record: Record) -> Boo
 fn keep_walkers(edit challenge: Challenge, stays: fn(Text) -> Bool) {
   claim challenge.verdicts == (old challenge.verdicts).filter(verdict => stays(verdict.walker))
   claim every given in challenge.standing_rulings { (old challenge.standing_rulings).has(given) }
+  claim every given in old challenge.standing_rulings {
+    challenge.standing_rulings.has(given) or (given.walker is some(walker) and not stays(walker))
+  }
+
   claim if old challenge.has_no_rival_rulings() { challenge.has_no_rival_rulings() }
   claim every walker, _ in old challenge.team_of { challenge.team_of.has(walker) == stays(walker) }
 
