@@ -42,7 +42,6 @@ pub proof fn every_share_is_scored(
   // The day has the records that she saw, and room for the spread, so the verdict applies.
   prove day.records == verdict.evidence
   prove every on in at + 1 - days..at { diary.days[on].is_silent() }
-  prove day.is_off or every on in at + 1 - days..at { not diary.days[on].is_off }
   prove day.ruling == verdict.ruling
   prove day.spread_days() == days and not day.is_silent()
   prove day.is_off or day.credit() == day.merged
